@@ -1,0 +1,44 @@
+part of clue
+
+// A comparison's weight is the sales at the chosen stop, less those at the declined one.
+proof fn weighs_the_difference(
+  beach: Beach,
+  crowd: List<Count>,
+  turn: Turn,
+  stop: Int,
+  weights: [Weight],
+  count: Int,
+) {
+  require 0 <= count <= crowd.size == beach.patches.size, weights.size == crowd.size
+  require turn.is_on(beach), beach.has_stop(stop)
+  require every i, weight in weights {
+    weight == beach.shares(turn.to, turn.rival)[i] - beach.shares(stop, turn.rival)[i]
+  }
+
+  claim heaviest(weights, all_known(crowd), count)
+    == sold(beach, crowd, turn.to, turn.rival, count) - sold(beach, crowd, stop, turn.rival, count)
+
+  if count > 0 {
+    weighs_the_difference(beach, crowd, turn, stop, weights, count - 1)
+  }
+}
+
+// The weight of a seller's customers is what that seller sells.
+proof fn weighs_the_sales(
+  beach: Beach,
+  crowd: List<Count>,
+  turn: Turn,
+  sign: Int,
+  weights: [Weight],
+  count: Int,
+) {
+  require 0 <= count <= crowd.size == beach.patches.size, weights.size == crowd.size
+  require turn.is_on(beach), sign == 1 or sign == -1
+  require every i, weight in weights { weight == sign * beach.shares(turn.to, turn.rival)[i] }
+  claim heaviest(weights, all_known(crowd), count)
+    == sign * sold(beach, crowd, turn.to, turn.rival, count)
+
+  if count > 0 {
+    weighs_the_sales(beach, crowd, turn, sign, weights, count - 1)
+  }
+}
