@@ -45,9 +45,9 @@ pub fn explains(beach: Beach, crowd: [Count], log: [Turn]) -> Bool {
 }
 
 // Whether `next` can come straight after this turn: the other seller goes on from where the carts
-// were left, unless it's the next morning.
+// were left, unless a new day has begun.
 pub fn Turn.leads_to(self, next: Turn) -> Bool {
-  if next.day != @day { return next.day - 1 == @day }
+  if next.day != @day { return next.day > @day }
   next.seller != @seller and next.from == @rival and next.rival == @to
 }
 

@@ -1,0 +1,92 @@
+// A puzzle, and the check that's the only way to make one.
+import ./beach { Beach, Count }
+import ./clue { Clue, clues_of, scales_of }
+import ./scale { Range, Scale, all_known, are_inside, are_spent, deduce, nothing_known }
+import ./turn { Turn, explains }
+
+pub type Puzzle {
+  pub readonly beach: Beach,
+  pub readonly log: List<Turn>,
+  pub readonly clues: List<Clue>,
+  pub readonly answer: List<Count>,
+}
+  // The sellers take turns, and do what's best for them with this crowd.
+  claim every i in 1..@log.size { @log[i - 1].leads_to(@log[i]) }
+  claim explains(@beach, @answer, @log)
+  // No other crowd would make them do the same.
+  claim every crowd: List<Count> {
+    if explains(@beach, crowd, @log) { crowd == @answer }
+  }
+  // Takings are only given where they're needed: without any one of them, another crowd would fit.
+  claim every i, turn in @log {
+    turn.takings is none or has_rival(@beach, hide_takings(@log, i), @answer)
+  }
+  // The clues are true, and one of them has something to say until the whole crowd is known.
+  claim every clue in @clues { clue.follows_from(@beach, @log) }
+  claim every ranges: List<Range> {
+    if ranges.size == @answer.size and are_spent(scales_of(@clues), ranges) {
+      are_inside(ranges, all_known(@answer))
+    }
+  }
+
+// It's none unless the log and its answer keep all of a Puzzle's rules.
+pub fn Puzzle.checked(beach: Beach, log: [Turn], answer: [Count]) -> Puzzle? {
+  claim if result is some(puzzle) {
+    puzzle.beach == beach and puzzle.log == log and puzzle.answer == answer
+  }
+
+  if not explains(beach, answer, log) { return none }
+  for i in 1..log.size {
+    if not log[i - 1].leads_to(log[i]) { return none }
+  }
+
+  clues = clues_of(beach, log)
+  if deduce(scales_of(clues), nothing_known(answer.size)) != all_known(answer) { return none }
+  for i, turn in log {
+    if turn.takings is not none and not finds_rival(beach, hide_takings(log, i), answer) {
+      return none
+    }
+  }
+
+  Puzzle { beach, log, clues, answer }
+}
+
+pub fn hide_takings(log: [Turn], index: Int) -> List<Turn> {
+  claim result.size == log.size
+  claim every i, turn in log {
+    result[i] == Turn { ..turn, takings: if i == index { none } else { turn.takings } }
+  }
+
+  List.filled_by(log.size, i => if i == index { Turn { ..log[i], takings: none } } else { log[i] })
+}
+
+// Whether some other crowd than the answer explains the log.
+pub spec fn has_rival(beach: Beach, log: [Turn], answer: [Count]) -> Bool {
+  any crowd: List<Count> { crowd != answer and explains(beach, crowd, log) }
+}
+
+fn finds_rival(beach: Beach, log: [Turn], answer: [Count]) -> Bool {
+  claim if result { has_rival(beach, log, answer) }
+
+  scales = scales_of(clues_of(beach, log))
+  rival = find_other(scales, nothing_known(answer.size), answer) else return false
+  rival != answer and explains(beach, rival, log)
+}
+
+// Searches the ranges for a crowd that satisfies the scales, and isn't `known`.
+fn find_other(scales: [Scale], start: [Range], known: [Count]) -> List<Count>? {
+  var ranges = deduce(scales, start)
+  if scales.any(scale => scale.slack(ranges) < 0) { return none }
+  open = ranges.find_where(range => range.doubt() > 0) else {
+    crowd = ranges.map(range => range.low)
+    return if crowd == known { none } else { crowd }
+  }
+
+  Range { low, high } = ranges[open]
+  for count in low..=high {
+    ranges[open] = Range.exactly(count)
+    if find_other(scales, ranges, known) is some(crowd) { return crowd }
+  }
+
+  none
+}
