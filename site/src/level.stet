@@ -1,0 +1,39 @@
+// The four beaches, and the numbering of their puzzles.
+import ./beach { Beach }
+
+pub table Level | title: Str | difficulty: Str | days: Size {
+  cove          | "Cove"     | "Gentle"        | 3
+  dunes         | "Dunes"    | "Moderate"      | 4
+  bay           | "Bay"      | "Tricky"        | 5
+  strand        | "Strand"   | "Hard"          | 6
+}
+
+pub const last_number = 999
+
+pub type Number = Int where 1 <= it <= last_number
+
+pub data PuzzleId { level: Level, number: Number }
+
+// The boardwalks wind, because on a straight one a step never wins one strip and loses another.
+// Of the many that were tried, these are ones on which the moves say the most.
+fn Level.plans(self) -> List<Text> {
+  match self {
+    :cove => ["a..hi bc.g. .def.", "ab..i .c..h .defg", "a...i bcd.h ..efg"]
+    :dunes => ["ab..k .c.ij .d.h. .efg.", "a...k b..ij c..h. defg.", "a...k b...j cde.i ..fgh"]
+    :bay => [
+      "a...m. bc..lk .d...j .efghi",
+      "ab.hij .c.g.k .def.l .....m",
+      "abcd.. ...ef. m...g. lkjih.",
+    ]
+    :strand => [
+      "..hijk a.g..l b.f..m cde..n ....po",
+      ".cdefg ab...h .....i ..mlkj pon...",
+      ".pon.. ...mlk a....j b.fghi cde...",
+    ]
+  }
+}
+
+pub fn PuzzleId.beach(self) -> Beach {
+  plans = @level.plans()
+  Beach.from_plan(plans[(@number - 1) % plans.size])
+}
