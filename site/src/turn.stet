@@ -16,6 +16,11 @@ pub fn Seller.other(self) -> Seller {
 // the seller sold at `to`, in halves.
 pub data Turn { day: Int, seller: Seller, from: Int, to: Int, rival: Int, takings: Int? = none }
 
+// Where a cart stands when the turn is over.
+pub fn Turn.stop_of(self, seller: Seller) -> Int {
+  if seller == @seller { @to } else { @rival }
+}
+
 // Whether both carts are on the boardwalk, and the seller rolls no more than one step.
 pub fn Turn.is_on(self, beach: Beach) -> Bool {
   beach.has_stop(@from)

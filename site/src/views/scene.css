@@ -1,0 +1,24 @@
+.scene { overflow: hidden; border-radius: 18px; background: #f1dba9; user-select: none }
+.scene > svg { display: block; width: 100%; max-height: var(--scene-height); overflow: visible }
+.overlay { pointer-events: none }
+text { text-anchor: middle; font-weight: 700 }
+
+.boardwalk { fill: none; stroke: #c9975f; stroke-width: 50; stroke-linejoin: round; stroke-linecap: square }
+.boardwalk.edge { stroke: #9a6a3a; stroke-width: 57 }
+.boardwalk.gaps { stroke: #9a6a3a80; stroke-dasharray: 0 25 2 10 2 10 2 10 2 10 2 25; stroke-linecap: butt }
+.stop { fill: #7a5029 }
+.stop-name { fill: #fff6e3; font-size: 15px }
+
+.sand { fill: #fcf1d4; transition: fill .2s }
+.buys { transition: fill .3s }
+.buys.rosa { fill: var(--rosa) }
+.buys.milo { fill: var(--milo) }
+.letter { fill: #fff; font-size: 17px }
+.maybe { fill: none; stroke: #b89a6290; stroke-width: 1.2; stroke-dasharray: 3 3 }
+
+.divide { stroke: #4a3524; stroke-width: 2; opacity: .55 }
+.rolling { transition: translate .5s ease-in-out }
+
+@media (prefers-reduced-motion: reduce) {
+  .rolling { transition: none }
+}
