@@ -3,9 +3,8 @@ import site
 import worker
 import ./level { Level, Number, PuzzleId }
 import ./puzzle { Puzzle }
-import ./scale { all_known }
 import ./setter { set_puzzle }
-import ./views/scene { Scene }
+import ./views/board { Board }
 
 const config = site.Config { base: "./" }
 
@@ -41,7 +40,7 @@ view Loader(id: PuzzleId) {
   }
 
   if @puzzle is some(puzzle) {
-    <main><Scene beach={puzzle.beach} turn={puzzle.log[0]} marks={all_known(puzzle.answer)}/></main>
+    <Board puzzle={puzzle}/>
   } else if @has_failed {
     <main class="waiting" role="alert">"This puzzle couldn't be set. Please try another."</main>
   } else {

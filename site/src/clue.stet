@@ -82,3 +82,9 @@ fn takings_bound(beach: Beach, log: [Turn], index: Int, sign: Int) -> Clue {
 }
 
 pub fn scales_of(clues: [Clue]) -> List<Scale> { clues.map(clue => clue.scale) }
+
+// The two clues for takings are shown as one. This gives the position of the one that's shown.
+pub fn row_of(clues: [Clue], index: Int) -> Int {
+  is_upper_bound = index > 0 and clues[index].fact == :takings and clues[index - 1].fact == :takings
+  if is_upper_bound { index - 1 } else { index }
+}

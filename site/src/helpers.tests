@@ -10,3 +10,20 @@ pub fn open_puzzle(address: Str = "/") -> BrowserTab {
   wait_for_beach(tab)
   tab
 }
+
+// Most page tests play the first cove. Its patches are A to F, and its stops 1 to 9:
+//
+//     1 A B 8 9
+//     2 3 C 7 D
+//     E 4 5 6 F
+pub const first_answer = [0, 2, 1, 4, 3, 3]
+
+// Days and turns are counted from 1.
+pub fn pick_turn(tab: BrowserTab, day: Int, turn: Int) {
+  tab.click(css(".day:nth-child({day}) .entry:nth-of-type({turn})"))
+}
+
+// The letters of the patches that are tinted "orange" or "blue".
+pub fn tinted(tab: BrowserTab, color: Str) -> Text {
+  tab.texts(css(".patch.{color} .letter")).join("")
+}

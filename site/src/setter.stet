@@ -50,12 +50,17 @@ fn any_morning(beach: Beach, edit rng: Rng) -> Morning {
 
 fn Draft.crowd(self, beach: Beach) -> [Count] { @deck[..beach.patches.size] }
 
-// It's none if a day is repeated, or can't be played.
+// It's none if a day can't be played, or if it repeats a position from an earlier one, which would
+// tell the player nothing.
 fn Draft.log(self, beach: Beach) -> List<Turn>? {
   var log = List<Turn>()
   for day, morning in @mornings {
-    if @mornings[..day].has(morning) { return none }
-    log.append(try play_day(beach, @crowd(beach), day, morning))
+    turns = try play_day(beach, @crowd(beach), day, morning)
+    for turn in turns {
+      if log.any(seen => seen.from == turn.from and seen.rival == turn.rival) { return none }
+    }
+
+    log.append(turns)
   }
 
   log

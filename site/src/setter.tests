@@ -23,6 +23,9 @@ test "each beach has puzzles, with its number of days and only a few takings" {
   puzzle = puzzle_of(level, each(1, 2, 3, 999))
   expect puzzle.log.last()?.day == level.days - 1
   expect puzzle.log.count(turn => turn.takings is not none) <= 3
+  for a in puzzle.log {
+    expect puzzle.log.all(b => a.day == b.day or (a.from, a.rival) != (b.from, b.rival))
+  }
 }
 
 // This tries all 15,625 crowds of a cove, so it owes nothing to the deductions.

@@ -6,10 +6,17 @@ text { text-anchor: middle; font-weight: 700 }
 .boardwalk { fill: none; stroke: #c9975f; stroke-width: 50; stroke-linejoin: round; stroke-linecap: square }
 .boardwalk.edge { stroke: #9a6a3a; stroke-width: 57 }
 .boardwalk.gaps { stroke: #9a6a3a80; stroke-dasharray: 0 25 2 10 2 10 2 10 2 10 2 25; stroke-linecap: butt }
-.stop { fill: #7a5029 }
-.stop-name { fill: #fff6e3; font-size: 15px }
+.stop { fill: #7a5029; transition: opacity .3s }
+.stop.covered { opacity: 0 }
+.stop text { fill: #fff6e3; font-size: 15px }
 
 .sand { fill: #fcf1d4; transition: fill .2s }
+.patch.orange .sand { fill: #ffd9ae }
+.patch.blue .sand { fill: #d3e4fb }
+.half { font-size: 19px }
+.patch.orange .half { fill: #a84700 }
+.patch.blue .half { fill: #1b4fae }
+.peg { fill: #4a3524 }
 .buys { transition: fill .3s }
 .buys.rosa { fill: var(--rosa) }
 .buys.milo { fill: var(--milo) }
@@ -17,6 +24,11 @@ text { text-anchor: middle; font-weight: 700 }
 .maybe { fill: none; stroke: #b89a6290; stroke-width: 1.2; stroke-dasharray: 3 3 }
 
 .divide { stroke: #4a3524; stroke-width: 2; opacity: .55 }
+.divide.declined { stroke-dasharray: 3 6; stroke-linecap: round }
+.outline { fill: none; stroke-width: 4.5; stroke-linecap: round }
+.outline.orange { stroke: var(--orange) }
+.outline.blue { stroke: var(--blue); stroke-dasharray: 11 9.25 }
+.ghost { opacity: .5 }
 .rolling { transition: translate .5s ease-in-out }
 
 @media (prefers-reduced-motion: reduce) {

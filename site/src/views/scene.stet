@@ -1,40 +1,71 @@
 // The picture of the beach, at the end of one turn.
 import ../beach { Beach, Point, most_in_patch }
-import ../geometry { boardwalk_path, divide_path, middle, square }
+import ../clue { Clue }
+import ../geometry { boardwalk_path, divide_path, middle, outline_path, square }
+import ../reading { Side, area }
 import ../scale { Range }
 import ../turn { Seller, Turn }
 import ../words { patch_name, stop_name }
+import ./session { session }
 import ./sprites { Cart, Sea, Sunbather }
 
-pub view Scene(beach: Beach, turn: Turn, marks: [Range]) {
+pub view Scene(play: session) {
+  (beach, turn, clue) = (play.puzzle.beach, play.turn, play.clue)
   (width, height) = (beach.width * square, beach.height * square)
 
   <div class="scene">
     <svg viewBox="-8 -66 {width + 16} {height + 76}" role="group" aria-label="The beach">
       <Sea/>
-      <Boardwalk beach={beach}/>
+      <Boardwalk beach={beach} turn={turn} clue={clue}/>
       for patch, rosas_share in rosas_shares(beach, turn) key patch {
         <Patch
           patch={patch}
           point={beach.patches[patch]}
-          mark={marks[patch]}
+          mark={play.marks[patch]}
           rosas_share={rosas_share}
+          weight={clue.scale.weights[patch]}
         />
       }
-      // An inner svg cuts the line off at the beach's edges.
-      <svg class="overlay" width={width} height={height}>
-        <path class="divide" d={divide_path(beach.stops[turn.to], beach.stops[turn.rival])}/>
+      // An inner svg cuts the lines off at the beach's edges.
+      <svg class="overlay" width={width} height={height} aria-hidden="true">
+        <Comparison beach={beach} turn={turn} clue={clue}/>
       </svg>
       <Carts beach={beach} turn={turn} key={turn.day}/>
     </svg>
   </div>
 }
 
+// The two areas, and the two dividing lines that they lie between. A pale cart stands at the stop
+// that was declined.
+view Comparison(beach: Beach, turn: Turn, clue: Clue) {
+  rival = beach.stops[turn.rival]
+
+  <path class="divide" d={divide_path(beach.stops[turn.to], rival)}/>
+  for side in Side.all {
+    points = area(clue.scale, side).map(term => beach.patches[term.patch])
+    <path class="outline {side.name}" d={outline_path(points)}/>
+  }
+  if clue.fact is :declined(stop) {
+    (x, y) = middle(beach.stops[stop])
+    aside = if stop == turn.rival { side_step(turn.seller) } else { 0 }
+    <path class="divide declined" d={divide_path(beach.stops[stop], rival)}/>
+    <g class="ghost" transform="translate({x + aside} {y})">
+      <Cart seller={turn.seller} stop={stop}/>
+    </g>
+  }
+}
+
+// How far a cart moves over to share a stop.
+fn side_step(seller: Seller) -> Int {
+  if seller == :rosa { -22 } else { 22 }
+}
+
 fn rosas_shares(beach: Beach, turn: Turn) -> List<Int> {
   beach.shares(turn.stop_of(:rosa), turn.stop_of(:milo))
 }
 
-view Boardwalk(beach: Beach) {
+// A cart carries the number of its stop, in place of the one that's painted there.
+view Boardwalk(beach: Beach, turn: Turn, clue: Clue) {
   path = boardwalk_path(beach)
 
   <g aria-hidden="true">
@@ -43,17 +74,20 @@ view Boardwalk(beach: Beach) {
     <path class="boardwalk gaps" d={path}/>
     for stop, point in beach.stops key stop {
       (x, y) = middle(point)
-      <circle class="stop" cx={x} cy={y} r="13"/>
-      <text class="stop-name" x={x} y={y + 5}>{stop_name(stop)}</text>
+      is_covered = stop == turn.to or stop == turn.rival or clue.fact == :declined(stop)
+      <g class="stop" class.covered={is_covered} transform="translate({x} {y})">
+        <circle r="13"/>
+        <text y="5">{stop_name(stop)}</text>
+      </g>
     }
   </g>
 }
 
 // The disc with the patch's letter has the color of the cart that it buys from.
-view Patch(patch: Int, point: Point, mark: Range, rosas_share: Int) {
+view Patch(patch: Int, point: Point, mark: Range, rosas_share: Int, weight: Int) {
   (x, y) = middle(point)
 
-  <g class="patch" transform="translate({x} {y})">
+  <g class="patch" class.orange={weight > 0} class.blue={weight < 0} transform="translate({x} {y})">
     <rect class="sand" x="-46" y="-46" width="92" height="92" rx="10"/>
     <path
       class={if rosas_share > 0 { "buys rosa" } else { "buys milo" }}
@@ -64,8 +98,9 @@ view Patch(patch: Int, point: Point, mark: Range, rosas_share: Int) {
       d="M-27-39a13 13 0 0 1 0 26Z"
     />
     <text class="letter" x="-27" y="-20">{patch_name(patch)}</text>
+    if weight.abs() == 1 { <text class="half" x="-4" y="-20">"½"</text> }
     for place in 0..most_in_patch {
-      <g transform="translate({place * 21 - 31} 17)">
+      <g transform="translate({place * 21 - 31} 19)">
         if place < mark.low {
           <Sunbather look={patch * 7 + place * 2}/>
         } else if place < mark.high {
@@ -73,6 +108,7 @@ view Patch(patch: Int, point: Point, mark: Range, rosas_share: Int) {
         }
       </g>
     }
+    <circle class="peg" r="2.5"/>
   </g>
 }
 
@@ -80,12 +116,12 @@ view Patch(patch: Int, point: Point, mark: Range, rosas_share: Int) {
 view Carts(beach: Beach, turn: Turn) {
   for seller in Seller.all {
     (x, y) = middle(beach.stops[turn.stop_of(seller)])
-    aside = if turn.to != turn.rival { 0 } else if seller == :rosa { -22 } else { 22 }
+    aside = if turn.to == turn.rival { side_step(seller) } else { 0 }
     <g
       class="overlay rolling"
       role="img"
       aria-label="{seller.title} at stop {stop_name(turn.stop_of(seller))}"
-      style.translate="{x + aside}px {y + aside / 4}px"
+      style.translate="{x + aside}px {y}px"
     >
       <Cart seller={seller} stop={turn.stop_of(seller)}/>
     </g>

@@ -1,0 +1,18 @@
+// One puzzle, with all that's needed to play it.
+import ../puzzle { Puzzle }
+import ./logbook { Logbook }
+import ./scene { Scene }
+import ./session { session }
+import ./turn_card { TurnCard }
+
+pub view Board(puzzle: Puzzle) {
+  live play = session(puzzle)
+
+  <main class="board">
+    <div class="on-the-sand"><Scene play={@play}/></div>
+    <div class="on-paper">
+      <Logbook play={@play}/>
+      <TurnCard play={@play}/>
+    </div>
+  </main>
+}

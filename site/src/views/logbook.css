@@ -1,0 +1,35 @@
+.logbook { display: grid; gap: .45rem }
+.day { display: grid; grid-template-columns: 2.7rem repeat(4, minmax(0, 1fr)); gap: .35rem; align-items: center }
+h2 { font-size: .95rem; font-style: italic; white-space: nowrap }
+
+.entry {
+  position: relative;
+  display: grid;
+  justify-content: start;
+  gap: 0;
+  padding: .3rem .5rem;
+  border: 1px solid var(--line);
+  border-radius: 8px;
+  background: var(--panel);
+  line-height: 1.2;
+  text-align: start;
+  white-space: nowrap;
+}
+.entry.rosa { --seller: var(--rosa); --seller-text: var(--rosa-text) }
+.entry.milo { --seller: var(--milo); --seller-text: var(--milo-text) }
+.entry small { color: var(--seller-text); font-size: .75rem; font-weight: 700 }
+.entry:hover { border-color: var(--seller) }
+.entry[aria-pressed=true] { border-color: var(--seller); background: var(--seller); color: #fff }
+.entry[aria-pressed=true] small { color: inherit }
+
+.takings {
+  position: absolute;
+  inset: -.45rem -.25rem auto auto;
+  padding: .05rem .35rem;
+  border-radius: 1rem;
+  background: #ffd43b;
+  color: #3d2c00;
+  font-size: .72rem;
+  font-weight: 700;
+  rotate: 4deg;
+}

@@ -1,0 +1,32 @@
+// Every turn of every day, at a glance.
+import ../turn { Turn }
+import ../words { amount, move_in_brief, move_in_full }
+import ./session { session }
+
+pub view Logbook(play: session) {
+  log = play.puzzle.log
+
+  <section class="logbook" aria-label="The sellers' log">
+    for day in 0..=log[log.size - 1].day {
+      <div class="day">
+        <h2>"Day {day + 1}"</h2>
+        for index, turn in log key index {
+          if turn.day == day { <Entry play={play} index={index} turn={turn}/> }
+        }
+      </div>
+    }
+  </section>
+}
+
+view Entry(play: session, index: Int, turn: Turn) {
+  <button
+    class="plain entry {turn.seller.name}"
+    title={move_in_full(turn)}
+    aria-pressed={play.clue.turn == index}
+    on.click={play.show_turn(index)}
+  >
+    <small>"{turn.seller.title} "</small>
+    <b>{move_in_brief(turn)}</b>
+    if turn.takings is some(takings) { <span class="takings">" sold {amount(takings)}"</span> }
+  </button>
+}

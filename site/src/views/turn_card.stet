@@ -1,0 +1,68 @@
+// One turn in full, with a row for each thing that it shows.
+import icons { Icon }
+import ../clue { Clue, row_of }
+import ../reading { Side, area, span }
+import ../words { amount, amounts, fact_in_full, move_in_full, stop_name, sum_of }
+import ./session { session }
+
+pub view TurnCard(play: session) {
+  (turn, position) = (play.turn, play.clue.turn)
+
+  <section class="turn-card" aria-label="This turn">
+    <header>
+      <hgroup>
+        <h2>{move_in_full(turn)}</h2>
+        <p>"Day {turn.day + 1}, with {turn.seller.other().title} at {stop_name(turn.rival)}"</p>
+      </hgroup>
+      <button
+        class="icon"
+        aria-label="Previous turn"
+        disabled={position == 0}
+        on.click={play.show_turn(position - 1)}
+      >
+        <Icon name={icons.chevron_left}/>
+      </button>
+      <button
+        class="icon"
+        aria-label="Next turn"
+        disabled={position == play.puzzle.log.size - 1}
+        on.click={play.show_turn(position + 1)}
+      >
+        <Icon name={icons.chevron_right}/>
+      </button>
+    </header>
+    for index, clue in play.puzzle.clues key index {
+      if clue.turn == position and row_of(play.puzzle.clues, index) == index {
+        <ClueRow play={play} index={index} clue={clue}/>
+      }
+    }
+  </section>
+}
+
+view ClueRow(play: session, index: Int, clue: Clue) {
+  turn = play.puzzle.log[clue.turn]
+
+  <button class="plain clue" aria-pressed={play.clue == clue} on.click={play.show_clue(index)}>
+    <span class="fact">{fact_in_full(turn, clue.fact)}</span>
+    <Pan play={play} clue={clue} side={:orange}/>
+    if clue.fact == :takings {
+      <span class="relation">" = "</span>
+      <span class="pan sold"><b>{amount(clue.scale.least)}</b><small>" ice creams"</small></span>
+    } else {
+      <span class="relation">
+        if clue.scale.least > 0 { " > " } else { " ≥ " }
+      </span>
+      <Pan play={play} clue={clue} side={:blue}/>
+    }
+  </button>
+}
+
+// An area, with what it comes to by the player's marks.
+view Pan(play: session, clue: Clue, side: Side) {
+  terms = area(clue.scale, side)
+
+  <span class="pan {side.name}">
+    <b>{sum_of(terms)}</b>
+    <small>" {amounts(span(terms, play.marks))}"</small>
+  </span>
+}
