@@ -12,6 +12,7 @@
   --milo: #0c8568;
   --rosa-text: light-dark(#c2255c, #ff8fb5);
   --milo-text: light-dark(#087a5f, #5fd9b5);
+  --clash: #e03131;
   --orange: #ea6a0a;
   --blue: #2f6fe0;
   --scene-height: max(20rem, 100dvh - 18.5rem);

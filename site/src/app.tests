@@ -1,5 +1,5 @@
 import test_tabs { css, role }
-import ./helpers { open_puzzle, pick_turn, tinted }
+import ./helpers { fill_in, mark, marks, message, open_puzzle, pick_turn, tinted }
 
 with test_tabs
 
@@ -9,7 +9,7 @@ test "the first cove opens on a simple move, with its two areas outlined" {
   expect tab.is_visible("Rosa rolled from 1 to 2") and tab.is_visible("Day 2, with Milo at 3")
   expect tab.is_visible(role(:img, "Rosa at stop 2"))
   expect tab.is_visible(role(:img, "Milo at stop 3"))
-  expect tab.attribute(css(".ghost"), "transform") == "translate(50 50)"
+  expect tab.attribute(css(".phantom"), "transform") == "translate(50 50)"
   expect (tinted(tab, "orange"), tinted(tab, "blue")) == ("E", "A")
   expect tab.attribute(css(".outline.orange"), "d")?.starts_with("M4 204L96 204") == true
   expect tab.attribute(css(".outline.blue"), "d")?.starts_with("M104 4L196 4") == true
@@ -60,4 +60,61 @@ test "the arrows step through the log, from one day to the next, and stop at its
   pick_turn(tab, 3, 3)
   tab.click("Next turn")
   expect tab.is_visible("Milo stayed at 3") and tab.is_disabled("Next turn")
+}
+
+test "marks show as numbers and sunbathers, and feed the totals of the areas" {
+  tab = open_puzzle()
+  mark(tab, "E", "At least 1")
+  tab.click("At most 3")
+  mark(tab, "A", "Exactly 3")
+  expect marks(tab) == "3,,,,1–3,"
+  expect (tab.count(css("#patch-4 .sunbather")), tab.count(css("#patch-4 .maybe"))) == (1, 2)
+  expect (tab.count(css("#patch-0 .sunbather")), tab.count(css("#patch-0 .maybe"))) == (3, 0)
+  expect tab.texts(css(".pan small")) == ["1 to 3", "1½"]
+  expect tab.texts(css(".keypad [aria-pressed=true]")) == ["3"]
+  tab.click("Patch E")
+  expect tab.texts(css(".keypad h2")) == ["Patch E holds 1 to 3"]
+  expect tab.texts(css(".keypad [aria-pressed=true]")) == ["1", "3"]
+  tab.click("Clear")
+  expect marks(tab) == "3,,,,,"
+}
+
+test "a turn is ticked once it must hold, and crossed once it can't" {
+  tab = open_puzzle()
+
+  // Any crowd at all would have kept Milo where he was on these two turns.
+  expect tab.texts(css(".entry.fits")) == ["Milo stays 7", "Milo stays 3"]
+  mark(tab, "E", "At least 3")
+  expect tab.texts(css(".entry.fits")) == ["Milo stays 7", "Rosa 1 → 2", "Milo stays 3"]
+  expect message(tab) == "0 of 6 patches filled in."
+  tab.click("Exactly 0")
+  expect tab.texts(css(".entry.clashes")) == ["Rosa 1 → 2", "Milo 3 → 4 sold 10½"]
+  expect message(tab).starts_with("With these numbers, 2 turns couldn't have happened.")
+  expect tab.count(css(".clue .tick.clashes")) == 1
+}
+
+test "takings clash with too many customers, as well as with too few" {
+  tab = open_puzzle()
+  pick_turn(tab, 2, 2)
+  fill_in(tab, [0, 2, 1, 4, 3, 4])
+  expect tab.texts(css(".entry.clashes")) == ["Milo 3 → 4 sold 10½"]
+  expect tab.texts(css(".clue:has(.clashes) .fact")) == ["Milo's takings at 4"]
+  tab.click("Exactly 2")
+  expect tab.texts(css(".clue:has(.clashes) .fact")) == ["Milo's takings at 4"]
+}
+
+test "undo takes back a mark or a fresh start, and a mark that's made twice is one step" {
+  tab = open_puzzle()
+  expect tab.is_disabled("Undo") and tab.is_disabled("Start over")
+  mark(tab, "B", "Exactly 2")
+  mark(tab, "C", "At most 1")
+  tab.click("At most 1")
+  tab.click("Start over")
+  expect marks(tab) == ",,,,,"
+  tab.click("Undo")
+  expect marks(tab) == ",2,0–1,,,"
+  tab.click("Undo")
+  expect marks(tab) == ",2,,,,"
+  tab.click("Redo")
+  expect marks(tab) == ",2,0–1,,,"
 }

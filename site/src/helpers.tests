@@ -27,3 +27,22 @@ pub fn pick_turn(tab: BrowserTab, day: Int, turn: Int) {
 pub fn tinted(tab: BrowserTab, color: Str) -> Text {
   tab.texts(css(".patch.{color} .letter")).join("")
 }
+
+// `key` is a label on the keypad, such as "At least 2".
+pub fn mark(tab: BrowserTab, patch: Str, key: Str) {
+  tab.click("Patch {patch}")
+  tab.click(key)
+}
+
+pub fn fill_in(tab: BrowserTab, crowd: [Int]) {
+  for i, count in crowd { mark(tab, "ABCDEF"[i..i + 1], "Exactly {count}") }
+}
+
+// What's written in each patch, with commas between them.
+pub fn marks(tab: BrowserTab) -> Text {
+  List
+    .filled_by(tab.count(css(".patch")), i => tab.texts(css("#patch-{i} .mark")).join(""))
+    .join(",")
+}
+
+pub fn message(tab: BrowserTab) -> Text { tab.texts(css(".message")).join("") }

@@ -1,5 +1,6 @@
 // How a clue reads to a player: which patches are in each area, and what their marks make of it.
 import ./clue { Clue }
+import ./puzzle { Puzzle }
 import ./scale { Range, Scale }
 
 // The orange area favors what the seller did, and the blue one favors what was declined.
@@ -48,4 +49,16 @@ pub fn clearest(clues: [Clue]) -> Int {
     (orange, blue) = (area(scale, :orange).size, area(scale, :blue).size)
     (orange == 0 or blue == 0, scale.least != 1, orange + blue)
   }) else panic("there are no clues")
+}
+
+pub fn turn_verdicts(puzzle: Puzzle, marks: [Range]) -> List<Verdict> {
+  List.filled_by(
+    puzzle.log.size,
+    turn => verdict(puzzle.clues.filter(clue => clue.turn == turn), marks),
+  )
+}
+
+// The verdict on a clue's row, which for takings covers both of their bounds.
+pub fn row_verdict(puzzle: Puzzle, row: Clue, marks: [Range]) -> Verdict {
+  verdict(puzzle.clues.filter(clue => clue.turn == row.turn and clue.fact == row.fact), marks)
 }

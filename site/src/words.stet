@@ -1,6 +1,8 @@
 // The names and sentences that the page uses for things.
 import ./clue { Fact }
-import ./reading { Term }
+import ./puzzle { Puzzle }
+import ./reading { Term, turn_verdicts }
+import ./scale { Range }
 import ./turn { Turn }
 
 // Patches have letters, and stops have numbers.
@@ -40,4 +42,28 @@ pub fn fact_in_full(turn: Turn, fact: Fact) -> Text {
   there = stop_name(stop)
   if stop == turn.from { return "Stop {here} sold more than staying at {there}" }
   "Stop {here} sold at least as much as stop {there} would"
+}
+
+// What's written in a patch, as in "2", "1–3" or nothing.
+pub fn mark_in_brief(mark: Range) -> Text {
+  if mark == Range {} { return "" }
+  if mark.doubt() == 0 { "{mark.low}" } else { "{mark.low}–{mark.high}" }
+}
+
+pub fn mark_in_full(mark: Range) -> Text {
+  if mark.doubt() == 0 { "holds {mark.low}" } else { "holds {mark.low} to {mark.high}" }
+}
+
+// How the puzzle stands, when there's no hint to show.
+pub fn status(puzzle: Puzzle, marks: [Range]) -> Text {
+  clashes = turn_verdicts(puzzle, marks).count(found => found == :clashes)
+  if clashes > 0 {
+    return "With these numbers, {clashes.with_noun("turn", "turns")} couldn't have happened. Look for the ✗ in the log."
+  }
+
+  if marks.all(mark => mark == Range {}) {
+    return "Pick a turn in the log to see which strip of sand outweighed which. Then pick a patch, and mark what you know."
+  }
+
+  "{marks.count(mark => mark.doubt() == 0)} of {marks.size} patches filled in."
 }

@@ -1,5 +1,7 @@
 // One puzzle, with all that's needed to play it.
 import ../puzzle { Puzzle }
+import ./coach { Coach }
+import ./keypad { Keypad }
 import ./logbook { Logbook }
 import ./scene { Scene }
 import ./session { session }
@@ -9,7 +11,13 @@ pub view Board(puzzle: Puzzle) {
   live play = session(puzzle)
 
   <main class="board">
-    <div class="on-the-sand"><Scene play={@play}/></div>
+    <div class="on-the-sand">
+      <Scene play={@play}/>
+      <div class="controls">
+        <Keypad play={@play}/>
+        <Coach play={@play}/>
+      </div>
+    </div>
     <div class="on-paper">
       <Logbook play={@play}/>
       <TurnCard play={@play}/>

@@ -21,6 +21,10 @@ h2 { font-size: .95rem; font-style: italic; white-space: nowrap }
 .entry:hover { border-color: var(--seller) }
 .entry[aria-pressed=true] { border-color: var(--seller); background: var(--seller); color: #fff }
 .entry[aria-pressed=true] small { color: inherit }
+.entry.fits:not([aria-pressed=true]) { background: none }
+.entry.fits:not([aria-pressed=true]) b { color: var(--muted-foreground); font-weight: 400 }
+.entry.clashes { outline: 2px solid var(--clash); outline-offset: -1px }
+.corner { position: absolute; inset: auto .25rem .25rem auto; display: flex }
 
 .takings {
   position: absolute;

@@ -1,9 +1,13 @@
 // Every turn of every day, at a glance.
+import ../reading { Verdict, turn_verdicts }
 import ../turn { Turn }
 import ../words { amount, move_in_brief, move_in_full }
 import ./session { session }
+import ./tick { Tick }
 
 pub view Logbook(play: session) {
+  live verdicts = turn_verdicts(play.puzzle, play.marks)
+
   log = play.puzzle.log
 
   <section class="logbook" aria-label="The sellers' log">
@@ -11,16 +15,18 @@ pub view Logbook(play: session) {
       <div class="day">
         <h2>"Day {day + 1}"</h2>
         for index, turn in log key index {
-          if turn.day == day { <Entry play={play} index={index} turn={turn}/> }
+          if turn.day == day {
+            <Entry play={play} index={index} turn={turn} verdict={@verdicts[index]}/>
+          }
         }
       </div>
     }
   </section>
 }
 
-view Entry(play: session, index: Int, turn: Turn) {
+view Entry(play: session, index: Int, turn: Turn, verdict: Verdict) {
   <button
-    class="plain entry {turn.seller.name}"
+    class="plain entry {turn.seller.name} {verdict.name}"
     title={move_in_full(turn)}
     aria-pressed={play.clue.turn == index}
     on.click={play.show_turn(index)}
@@ -28,5 +34,6 @@ view Entry(play: session, index: Int, turn: Turn) {
     <small>"{turn.seller.title} "</small>
     <b>{move_in_brief(turn)}</b>
     if turn.takings is some(takings) { <span class="takings">" sold {amount(takings)}"</span> }
+    <span class="corner"><Tick verdict={verdict}/></span>
   </button>
 }

@@ -10,12 +10,18 @@ text { text-anchor: middle; font-weight: 700 }
 .stop.covered { opacity: 0 }
 .stop text { fill: #fff6e3; font-size: 15px }
 
-.sand { fill: #fcf1d4; transition: fill .2s }
-.patch.orange .sand { fill: #ffd9ae }
-.patch.blue .sand { fill: #d3e4fb }
+.sand { fill: #fffbeab8; transition: fill .2s }
+.patch.orange .sand { fill: #ffcf9eb0 }
+.patch.blue .sand { fill: #c9e2ffc4 }
 .half { font-size: 19px }
 .patch.orange .half { fill: #a84700 }
 .patch.blue .half { fill: #1b4fae }
+.patch { cursor: pointer; outline: none }
+.patch:hover .sand { filter: brightness(1.04) }
+.cursor { fill: none; stroke: #2b2016; stroke-width: 2.5 }
+.patch:focus-visible .cursor { stroke-width: 4 }
+.mark { fill: #6b5433; font-size: 18px; text-anchor: end }
+.mark.exact { fill: #2b2016; font-size: 29px; translate: -2px 4px }
 .peg { fill: #4a3524 }
 .buys { transition: fill .3s }
 .buys.rosa { fill: var(--rosa) }
@@ -23,12 +29,12 @@ text { text-anchor: middle; font-weight: 700 }
 .letter { fill: #fff; font-size: 17px }
 .maybe { fill: none; stroke: #b89a6290; stroke-width: 1.2; stroke-dasharray: 3 3 }
 
-.divide { stroke: #4a3524; stroke-width: 2; opacity: .55 }
+.divide { stroke: #4a3524; stroke-width: 2; opacity: .8 }
 .divide.declined { stroke-dasharray: 3 6; stroke-linecap: round }
 .outline { fill: none; stroke-width: 4.5; stroke-linecap: round }
 .outline.orange { stroke: var(--orange) }
 .outline.blue { stroke: var(--blue); stroke-dasharray: 11 9.25 }
-.ghost { opacity: .5 }
+.phantom { opacity: .5 }
 .rolling { transition: translate .5s ease-in-out }
 
 @media (prefers-reduced-motion: reduce) {

@@ -5,7 +5,7 @@ import ../geometry { boardwalk_path, divide_path, middle, outline_path, square }
 import ../reading { Side, area }
 import ../scale { Range }
 import ../turn { Seller, Turn }
-import ../words { patch_name, stop_name }
+import ../words { mark_in_brief, mark_in_full, patch_name, stop_name }
 import ./session { session }
 import ./sprites { Cart, Sea, Sunbather }
 
@@ -17,6 +17,7 @@ pub view Scene(play: session) {
     <svg viewBox="-8 -66 {width + 16} {height + 76}" role="group" aria-label="The beach">
       <Sea/>
       <Boardwalk beach={beach} turn={turn} clue={clue}/>
+      <Divides beach={beach} turn={turn} clue={clue}/>
       for patch, rosas_share in rosas_shares(beach, turn) key patch {
         <Patch
           patch={patch}
@@ -24,35 +25,45 @@ pub view Scene(play: session) {
           mark={play.marks[patch]}
           rosas_share={rosas_share}
           weight={clue.scale.weights[patch]}
+          is_chosen={patch == play.patch}
+          on.choose={play.choose_patch(patch)}
         />
       }
-      // An inner svg cuts the lines off at the beach's edges.
-      <svg class="overlay" width={width} height={height} aria-hidden="true">
-        <Comparison beach={beach} turn={turn} clue={clue}/>
-      </svg>
+      <Outlines beach={beach} clue={clue}/>
+      if clue.fact is :declined(stop) { <Phantom beach={beach} turn={turn} stop={stop}/> }
       <Carts beach={beach} turn={turn} key={turn.day}/>
     </svg>
   </div>
 }
 
-// The two areas, and the two dividing lines that they lie between. A pale cart stands at the stop
-// that was declined.
-view Comparison(beach: Beach, turn: Turn, clue: Clue) {
+// Where the carts' customers divide, and where they would have. The areas lie between these lines.
+view Divides(beach: Beach, turn: Turn, clue: Clue) {
   rival = beach.stops[turn.rival]
 
-  <path class="divide" d={divide_path(beach.stops[turn.to], rival)}/>
+  // An inner svg cuts the lines off at the beach's edges.
+  <svg width={beach.width * square} height={beach.height * square} aria-hidden="true">
+    <path class="divide" d={divide_path(beach.stops[turn.to], rival)}/>
+    if clue.fact is :declined(stop) {
+      <path class="divide declined" d={divide_path(beach.stops[stop], rival)}/>
+    }
+  </svg>
+}
+
+view Outlines(beach: Beach, clue: Clue) {
   for side in Side.all {
     points = area(clue.scale, side).map(term => beach.patches[term.patch])
-    <path class="outline {side.name}" d={outline_path(points)}/>
+    <path class="overlay outline {side.name}" d={outline_path(points)}/>
   }
-  if clue.fact is :declined(stop) {
-    (x, y) = middle(beach.stops[stop])
-    aside = if stop == turn.rival { side_step(turn.seller) } else { 0 }
-    <path class="divide declined" d={divide_path(beach.stops[stop], rival)}/>
-    <g class="ghost" transform="translate({x + aside} {y})">
-      <Cart seller={turn.seller} stop={stop}/>
-    </g>
-  }
+}
+
+// A pale cart, at the stop that was declined.
+view Phantom(beach: Beach, turn: Turn, stop: Int) {
+  (x, y) = middle(beach.stops[stop])
+  aside = if stop == turn.rival { side_step(turn.seller) * 3 / 2 } else { 0 }
+
+  <g class="overlay phantom" transform="translate({x + aside} {y})" aria-hidden="true">
+    <Cart seller={turn.seller} stop={stop}/>
+  </g>
 }
 
 // How far a cart moves over to share a stop.
@@ -84,10 +95,32 @@ view Boardwalk(beach: Beach, turn: Turn, clue: Clue) {
 }
 
 // The disc with the patch's letter has the color of the cart that it buys from.
-view Patch(patch: Int, point: Point, mark: Range, rosas_share: Int, weight: Int) {
+view Patch(
+  patch: Int,
+  point: Point,
+  mark: Range,
+  rosas_share: Int,
+  weight: Int,
+  is_chosen: Bool,
+  on.choose,
+) {
   (x, y) = middle(point)
 
-  <g class="patch" class.orange={weight > 0} class.blue={weight < 0} transform="translate({x} {y})">
+  <g
+    id="patch-{patch}"
+    class="patch"
+    role="button"
+    tabindex="0"
+    aria-label="Patch {patch_name(patch)}"
+    aria-description={mark_in_full(mark)}
+    aria-pressed={is_chosen}
+    on.click={on.choose()}
+    on.focus={on.choose()}
+    on.keydown.enter={on.choose()}
+    class.orange={weight > 0}
+    class.blue={weight < 0}
+    transform="translate({x} {y})"
+  >
     <rect class="sand" x="-46" y="-46" width="92" height="92" rx="10"/>
     <path
       class={if rosas_share > 0 { "buys rosa" } else { "buys milo" }}
@@ -99,6 +132,7 @@ view Patch(patch: Int, point: Point, mark: Range, rosas_share: Int, weight: Int)
     />
     <text class="letter" x="-27" y="-20">{patch_name(patch)}</text>
     if weight.abs() == 1 { <text class="half" x="-4" y="-20">"½"</text> }
+    <text class="mark" class.exact={mark.doubt() == 0} x="39" y="-19">{mark_in_brief(mark)}</text>
     for place in 0..most_in_patch {
       <g transform="translate({place * 21 - 31} 19)">
         if place < mark.low {
@@ -109,6 +143,9 @@ view Patch(patch: Int, point: Point, mark: Range, rosas_share: Int, weight: Int)
       </g>
     }
     <circle class="peg" r="2.5"/>
+    if is_chosen {
+      <rect class="cursor" x="-42" y="-42" width="84" height="84" rx="7"/>
+    }
   </g>
 }
 

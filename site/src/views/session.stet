@@ -1,17 +1,27 @@
 // The state of one puzzle while it's being played.
+import extra/undo { History }
+import ../marks { Note, is_solved, noted }
 import ../puzzle { Puzzle }
 import ../reading { clearest }
-import ../scale { nothing_known }
+import ../scale { Range, nothing_known }
 
 pub helper session(given: Puzzle) {
   var clue_index = clearest(given.clues)
+  var history = History<List<Range>>.new()
+  pub var marks = nothing_known(given.answer.size)
+
+  // The patch that the keypad writes in.
+  pub var patch = 0
 
   pub live puzzle = given
-  pub live marks = nothing_known(given.answer.size)
 
   // The clue that's outlined on the beach, and its turn.
   pub live clue = given.clues[@clue_index]
   pub live turn = given.log[@clue.turn]
+  pub live is_blank = @marks == nothing_known(given.answer.size)
+  pub live is_won = is_solved(given, @marks)
+  pub live can_undo = @history.can_undo()
+  pub live can_redo = @history.can_redo()
 
   pub fn show_clue(index: Int) { @clue_index = index }
 
@@ -19,4 +29,32 @@ pub helper session(given: Puzzle) {
   pub fn show_turn(turn: Int) {
     if given.clues.find_where(clue => clue.turn == turn) is some(index) { show_clue(index) }
   }
+
+  pub fn choose_patch(chosen: Int) { @patch = chosen }
+
+  pub fn write(note: Note) {
+    var next = copy @marks
+    next[@patch] = noted(next[@patch], note)
+    change_marks(next)
+  }
+
+  pub fn start_over() { change_marks(nothing_known(given.answer.size)) }
+
+  pub fn undo() {
+    var next = copy @marks
+    if @history.undo(edit next) { store(next) }
+  }
+
+  pub fn redo() {
+    var next = copy @marks
+    if @history.redo(edit next) { store(next) }
+  }
+
+  fn change_marks(next: [Range]) {
+    if next == @marks { return }
+    @history.record(@marks)
+    store(next)
+  }
+
+  fn store(next: [Range]) { @marks = next }
 }

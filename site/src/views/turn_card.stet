@@ -1,9 +1,10 @@
 // One turn in full, with a row for each thing that it shows.
 import icons { Icon }
 import ../clue { Clue, row_of }
-import ../reading { Side, area, span }
+import ../reading { Side, area, row_verdict, span }
 import ../words { amount, amounts, fact_in_full, move_in_full, stop_name, sum_of }
 import ./session { session }
+import ./tick { Tick }
 
 pub view TurnCard(play: session) {
   (turn, position) = (play.turn, play.clue.turn)
@@ -43,7 +44,9 @@ view ClueRow(play: session, index: Int, clue: Clue) {
   turn = play.puzzle.log[clue.turn]
 
   <button class="plain clue" aria-pressed={play.clue == clue} on.click={play.show_clue(index)}>
-    <span class="fact">{fact_in_full(turn, clue.fact)}</span>
+    <span class="fact">
+      {fact_in_full(turn, clue.fact)} <Tick verdict={row_verdict(play.puzzle, clue, play.marks)}/>
+    </span>
     <Pan play={play} clue={clue} side={:orange}/>
     if clue.fact == :takings {
       <span class="relation">" = "</span>

@@ -1,0 +1,11 @@
+.keypad { display: grid; gap: .3rem; align-content: start }
+header { display: flex; align-items: center; justify-content: space-between }
+h2 { font-size: 1.1rem }
+h2 small { color: var(--muted-foreground); font-family: var(--font-sans); font-weight: 400; letter-spacing: 0 }
+
+.keys { display: grid; grid-template-columns: 3.8rem repeat(5, minmax(0, 1fr)); gap: .3rem; align-items: center }
+.keys span { color: var(--muted-foreground); font-size: .88rem }
+.keys button { min-height: 2rem; padding: 0; border: 1px solid var(--line); background: var(--panel); color: var(--foreground); touch-action: manipulation }
+.keys.exactly button { min-height: 2.6rem; font-size: 1.25rem; font-weight: 700 }
+.keys button:hover { border-color: var(--primary) }
+.keys button[aria-pressed=true] { border-color: var(--primary); background: var(--primary); color: var(--primary-foreground) }

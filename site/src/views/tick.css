@@ -1,0 +1,4 @@
+.tick { display: grid; flex: none; place-content: center; width: 1rem; height: 1rem; border-radius: 50%; color: #fff }
+.tick :global(svg) { width: .7rem; height: .7rem; stroke-width: 4 }
+.fits { background: #8a9a8e }
+.clashes { background: var(--clash); box-shadow: 0 0 0 1.5px #fff }
