@@ -102,7 +102,7 @@ fn Scale.narrow(self, edit ranges: List<Range>) -> Bool {
   prove every inner: List<Range> {
     if @is_spent(inner) and are_inside(inner, old ranges) { are_inside(inner, ranges) }
   } by {
-    narrowing_keeps_all(self, inner, old ranges, ranges, slack)
+    narrowing_keeps(self, inner, old ranges, slack)
   }
 
   has_changed

@@ -23,22 +23,21 @@ proof fn tighter_is_lighter(
   if count > 0 { tighter_is_lighter(weights, inner, outer, at, count - 1) }
 }
 
-// Narrowing never cuts into ranges for which the scale is spent.
-proof fn narrowing_keeps_all(
-  scale: Scale,
-  inner: [Range],
-  before: [Range],
-  after: [Range],
-  slack: Int,
-) {
-  require before.size == after.size == scale.weights.size
-  require 0 <= slack == heaviest(scale.weights, before, before.size) - scale.least
-  require every i in 0..after.size { after[i] == before[i].narrowed(scale.weights[i], slack) }
-  claim if scale.is_spent(inner) and are_inside(inner, before) { are_inside(inner, after) }
+// Narrowing never cuts into ranges for which the scale is spent, such as a crowd that satisfies it.
+pub proof fn narrowing_keeps(scale: Scale, inner: [Range], outer: [Range], slack: Int) {
+  require scale.is_spent(inner), are_inside(inner, outer)
+  require slack == heaviest(scale.weights, outer, outer.size) - scale.least
+  claim slack >= 0 and every i in 0..inner.size {
+    inner[i].is_inside(outer[i].narrowed(scale.weights[i], slack))
+  }
 
-  if scale.is_spent(inner) and are_inside(inner, before) {
-    prove every i in 0..inner.size { inner[i].is_inside(after[i]) } by {
-      tighter_is_lighter(scale.weights, inner, before, i, before.size)
-    }
+  if outer.size > 0 {
+    tighter_is_lighter(scale.weights, inner, outer, 0, outer.size)
+  }
+
+  prove every i in 0..inner.size {
+    inner[i].is_inside(outer[i].narrowed(scale.weights[i], slack))
+  } by {
+    tighter_is_lighter(scale.weights, inner, outer, i, outer.size)
   }
 }
