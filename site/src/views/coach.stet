@@ -1,12 +1,22 @@
-// Says how the puzzle is going, and has the buttons that take things back.
+// Says how the puzzle is going, gives hints, and has the buttons that take things back.
 import icons { Icon }
-import ../words { status }
+import ../advice { explanation, mistake_advice, nudge }
+import ../words { patch_name, status }
 import ./session { session }
 
 pub view Coach(play: session) {
-  <section class="coach" aria-label="Help">
-    <p class="message" role="status">{status(play.puzzle, play.marks)}</p>
+  (message, offer) = match play.hint {
+    none => (status(play.puzzle, play.marks), "Hint")
+    some(:mistake(patch)) => (mistake_advice(patch), "Clear {patch_name(patch)}")
+    some(:step(step)) if play.is_hint_explained =>
+      (explanation(play.puzzle, play.marks, step), "Mark it")
+    some(:step(step)) => (nudge(play.puzzle, step), "Explain")
+  }
+
+  <section class="coach" class.hinting={play.hint is not none} aria-label="Help">
+    <p class="message" role="status">{message}</p>
     <div class="tools">
+      <button class="primary" on.click={play.help()}><Icon name={icons.lightbulb}/>{offer}</button>
       <button
         class="ghost icon"
         aria-label="Undo"

@@ -1,5 +1,7 @@
 // The state of one puzzle while it's being played.
 import extra/undo { History }
+import ../clue { row_of }
+import ../hint { Hint, next_hint }
 import ../marks { Note, is_solved, noted }
 import ../puzzle { Puzzle }
 import ../reading { clearest }
@@ -13,6 +15,10 @@ pub helper session(given: Puzzle) {
   // The patch that the keypad writes in.
   pub var patch = 0
 
+  // A hint is about the marks and the outlines, so it goes when either of them changes.
+  pub var hint: Hint? = none
+  pub var is_hint_explained = false
+
   pub live puzzle = given
 
   // The clue that's outlined on the beach, and its turn.
@@ -23,7 +29,10 @@ pub helper session(given: Puzzle) {
   pub live can_undo = @history.can_undo()
   pub live can_redo = @history.can_redo()
 
-  pub fn show_clue(index: Int) { @clue_index = index }
+  pub fn show_clue(index: Int) {
+    if index != @clue_index { @hint = none }
+    @clue_index = index
+  }
 
   // Does nothing past either end of the log.
   pub fn show_turn(turn: Int) {
@@ -32,10 +41,16 @@ pub helper session(given: Puzzle) {
 
   pub fn choose_patch(chosen: Int) { @patch = chosen }
 
-  pub fn write(note: Note) {
-    var next = copy @marks
-    next[@patch] = noted(next[@patch], note)
-    change_marks(next)
+  pub fn write(note: Note) { set_mark(@patch, noted(@marks[@patch], note)) }
+
+  // Each call helps a little more: it points to a clue, then explains it, and then marks the patch.
+  pub fn help() {
+    match @hint {
+      none => show_hint()
+      some(:mistake(wrong)) => set_mark(wrong, Range {})
+      some(:step(step)) if @is_hint_explained => set_mark(step.patch, step.range)
+      some(:step(_)) => @is_hint_explained = true
+    }
   }
 
   pub fn start_over() { change_marks(nothing_known(given.answer.size)) }
@@ -50,11 +65,34 @@ pub helper session(given: Puzzle) {
     if @history.redo(edit next) { store(next) }
   }
 
+  fn show_hint() {
+    found = next_hint(given, @marks) else return
+    match found {
+      :mistake(wrong) => @patch = wrong
+      :step(step) => {
+        @patch = step.patch
+        show_clue(row_of(given.clues, step.clue))
+      }
+    }
+
+    @hint = found
+    @is_hint_explained = false
+  }
+
+  fn set_mark(marked: Int, range: Range) {
+    var next = copy @marks
+    next[marked] = range
+    change_marks(next)
+  }
+
   fn change_marks(next: [Range]) {
     if next == @marks { return }
     @history.record(@marks)
     store(next)
   }
 
-  fn store(next: [Range]) { @marks = next }
+  fn store(next: [Range]) {
+    @hint = none
+    @marks = next
+  }
 }
