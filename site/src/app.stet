@@ -5,13 +5,26 @@ import ./level { Level, Number, PuzzleId }
 import ./puzzle { Puzzle }
 import ./setter { set_puzzle }
 import ./views/board { Board }
+import ./views/picker { Picker, address_of }
+import ./views/saved
 
 const config = site.Config { base: "./" }
 
 // The address names the puzzle, as in ?beach=dunes&number=12, so that it can be shared.
-live id = PuzzleId {
-  level: Level.from_name(router.query("beach") else "") else :cove,
-  number: Number.of((router.query("number") else "").to_int() else 1) else 1,
+live named: PuzzleId? = Level.from_name(router.query("beach") else "").map(level => {
+  number = (router.query("number") else "").to_int() else 1
+  PuzzleId { level, number: Number.of(number) else 1 }
+})
+
+// Without a name, the player goes back to where they left off.
+task follow_address {
+  restart on @named
+
+  if @named is some(id) {
+    saved.note_opened(id)
+  } else {
+    router.replace(address_of(saved.progress.latest()))
+  }
 }
 
 view Page() {
@@ -23,8 +36,9 @@ view Page() {
           "Two sellers always went where sales were best. How many sunbathers are in each patch?"
         </p>
       </hgroup>
+      if @named is some(id) { <Picker id={id}/> }
     </header>
-    <Loader id={@id} key={@id}/>
+    if @named is some(id) { <Loader id={id} key={id}/> }
   </div>
 }
 
@@ -40,7 +54,7 @@ view Loader(id: PuzzleId) {
   }
 
   if @puzzle is some(puzzle) {
-    <Board puzzle={puzzle}/>
+    <Board id={id} puzzle={puzzle}/>
   } else if @has_failed {
     <main class="waiting" role="alert">"This puzzle couldn't be set. Please try another."</main>
   } else {

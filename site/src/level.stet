@@ -1,4 +1,5 @@
 // The four beaches, and the numbering of their puzzles.
+import json { Json }
 import ./beach { Beach }
 
 pub table Level | title: Str | difficulty: Str | days: Size {
@@ -13,6 +14,13 @@ pub const last_number = 999
 pub type Number = Int where 1 <= it <= last_number
 
 pub data PuzzleId { level: Level, number: Number }
+pub PuzzleId is Json
+pub Level is Json
+
+// The puzzle this many places on, going round from the last number to the first.
+pub fn PuzzleId.step(self, places: Int) -> PuzzleId {
+  PuzzleId { level: @level, number: (@number - 1 + places).floor_mod(last_number) + 1 }
+}
 
 // The boardwalks wind, because on a straight one a step never wins one strip and loses another.
 // Of the many that were tried, these are ones on which the moves say the most.

@@ -1,10 +1,12 @@
 // Reasoning about a crowd, one comparison at a time.
+import json { Json }
 import ./beach { Count, most_in_patch }
 
 part proofs/scale
 
 // What's known of a patch: it holds from `low` to `high` sunbathers.
 pub data Range { low: Count = 0, high: Count = most_in_patch } where low <= high
+pub Range is Json
 
 pub fn Range.exactly(count: Count) -> Range { Range { low: count, high: count } }
 

@@ -1,4 +1,5 @@
 // One puzzle, with all that's needed to play it.
+import ../level { PuzzleId }
 import ../puzzle { Puzzle }
 import ./coach { Coach }
 import ./keypad { Keypad }
@@ -7,8 +8,8 @@ import ./scene { Scene }
 import ./session { session }
 import ./turn_card { TurnCard }
 
-pub view Board(puzzle: Puzzle) {
-  live play = session(puzzle)
+pub view Board(id: PuzzleId, puzzle: Puzzle) {
+  live play = session(id, puzzle)
 
   <main class="board">
     <div class="on-the-sand">

@@ -2,15 +2,17 @@
 import extra/undo { History }
 import ../clue { row_of }
 import ../hint { Hint, next_hint }
+import ../level { PuzzleId }
 import ../marks { Note, is_solved, noted }
 import ../puzzle { Puzzle }
 import ../reading { clearest }
 import ../scale { Range, nothing_known }
+import ./saved
 
-pub helper session(given: Puzzle) {
+pub helper session(id: PuzzleId, given: Puzzle) {
   var clue_index = clearest(given.clues)
   var history = History<List<Range>>.new()
-  pub var marks = nothing_known(given.answer.size)
+  pub var marks = saved.progress.marks_for(id, given.answer.size)
 
   // The patch that the keypad writes in.
   pub var patch = 0
@@ -28,6 +30,17 @@ pub helper session(given: Puzzle) {
   pub live is_won = is_solved(given, @marks)
   pub live can_undo = @history.can_undo()
   pub live can_redo = @history.can_redo()
+
+  // If another tab changes this puzzle, Undo here mustn't wipe out its work.
+  task follow_other_tabs {
+    restart on saved.outside_changes
+
+    theirs = saved.progress.marks_for(id, given.answer.size)
+    if theirs == @marks { return }
+    @marks = theirs
+    @hint = none
+    @history.clear()
+  }
 
   pub fn show_clue(index: Int) {
     if index != @clue_index { @hint = none }
@@ -94,5 +107,6 @@ pub helper session(given: Puzzle) {
   fn store(next: [Range]) {
     @hint = none
     @marks = next
+    saved.save_marks(id, next, is_solved(given, next))
   }
 }

@@ -1,0 +1,44 @@
+// What's kept between visits.
+import json { Json }
+import ./level { Level, PuzzleId }
+import ./scale { Range, nothing_known }
+
+// Puzzles aren't saved, since an id always gives the same one.
+pub data Progress {
+  marks: Map<Text, List<Range>> = Map(),
+  // The puzzles that have ever been solved.
+  solved: List<PuzzleId> = [],
+  // The last puzzle that was opened on each beach, with the latest at the end.
+  opened: List<PuzzleId> = [],
+}
+
+pub Progress is Json
+
+fn key_of(id: PuzzleId) -> Text { "{id.level.name} {id.number}" }
+
+pub fn Progress.marks_for(self, id: PuzzleId, patch_count: Size) -> List<Range> {
+  claim result.size == patch_count
+
+  if @marks.get(key_of(id)) is some(marks) and marks.size == patch_count { return marks }
+  nothing_known(patch_count)
+}
+
+pub fn Progress.save(edit self, id: PuzzleId, marks: [Range], is_solved: Bool) {
+  @marks[key_of(id)] = marks
+  if is_solved and not @solved.has(id) { @solved.push(id) }
+}
+
+pub fn Progress.open(edit self, id: PuzzleId) {
+  @opened.retain(other => other.level != id.level)
+  @opened.push(id)
+}
+
+pub fn Progress.latest(self) -> PuzzleId {
+  @opened.last() else PuzzleId { level: :cove, number: 1 }
+}
+
+pub fn Progress.latest_on(self, level: Level) -> PuzzleId {
+  @opened.first_where(id => id.level == level) else PuzzleId { level, number: 1 }
+}
+
+pub fn Progress.solved_on(self, level: Level) -> Int { @solved.count(id => id.level == level) }
