@@ -1,5 +1,7 @@
-import test_tabs { css, role }
-import ./helpers { fill_in, mark, marks, message, open_puzzle, pick_turn, tinted, wait_for_beach }
+import test_tabs { css, role, wait }
+import ./helpers {
+  fill_in, first_answer, mark, marks, message, open_puzzle, pick_turn, tinted, wait_for_beach,
+}
 
 with test_tabs
 
@@ -214,4 +216,41 @@ test "play goes on when nothing can be saved" {
   mark(tab, "B", "Exactly 2")
   mark(tab, "C", "Exactly 1")
   expect marks(tab) == ",2,1,,,"
+}
+
+test "only the right crowd wins, and the win is remembered" {
+  tab = open_puzzle()
+  fill_in(tab, [1, 2, 1, 4, 3, 3])
+  expect not tab.is_visible(css(".finish"))
+  mark(tab, "A", "Exactly 0")
+  expect tab.texts(css(".finish p"))
+    == ["These 13 sunbathers explain all 12 turns, and no other crowd does."]
+  expect tab.count(css(".sunbather")) == 13 and tab.count(css(".entry.fits")) == 12
+
+  tab.reload()
+  wait_for_beach(tab)
+  expect tab.is_visible(css(".finish")) and tab.is_visible("No. 1 ✓")
+
+  // Solving it a second time doesn't count twice.
+  tab.click("Start over")
+  fill_in(tab, first_answer)
+  expect tab.texts(css(".levels small")) == ["1 solved", "Moderate", "Tricky", "Hard"]
+  tab.click("Another beach day")
+  wait_for_beach(tab)
+  expect tab.is_visible("No. 2") and marks(tab) == ",,,,,"
+}
+
+test "the days can be watched to their end, or until the player wants something else" {
+  tab = open_puzzle()
+  tab.click("Watch every turn")
+  expect tab.is_visible("Rosa stayed at 9")
+  wait(2s)
+  expect tab.is_visible("Milo rolled from 8 to 7") and tab.is_visible("Stop watching")
+  wait(30s)
+  expect tab.is_visible("Milo stayed at 3")
+
+  tab.click("Watch every turn")
+  tab.click("Hint")
+  wait(10s)
+  expect tab.is_visible("Rosa rolled from 1 to 2") and tab.is_visible("Explain")
 }

@@ -2,6 +2,7 @@
 import ../level { PuzzleId }
 import ../puzzle { Puzzle }
 import ./coach { Coach }
+import ./finish { Finish }
 import ./keypad { Keypad }
 import ./logbook { Logbook }
 import ./scene { Scene }
@@ -14,10 +15,14 @@ pub view Board(id: PuzzleId, puzzle: Puzzle) {
   <main class="board">
     <div class="on-the-sand">
       <Scene play={@play}/>
-      <div class="controls">
-        <Keypad play={@play}/>
-        <Coach play={@play}/>
-      </div>
+      if @play.is_won {
+        <div class="controls won"><Finish id={id} play={@play}/></div>
+      } else {
+        <div class="controls">
+          <Keypad play={@play}/>
+          <Coach play={@play}/>
+        </div>
+      }
     </div>
     <div class="on-paper">
       <Logbook play={@play}/>

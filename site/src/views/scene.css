@@ -35,8 +35,16 @@ text { text-anchor: middle; font-weight: 700 }
 .outline.orange { stroke: var(--orange) }
 .outline.blue { stroke: var(--blue); stroke-dasharray: 11 9.25 }
 .phantom { opacity: .5 }
-.rolling { transition: translate .5s ease-in-out }
+.rolling { animation: roll-in .6s .15s ease-in-out both }
+.treat { opacity: 0; animation: float-up 2.2s ease-out }
+
+@keyframes roll-in { to { translate: 0 0 } }
+@keyframes float-up {
+  from { scale: .3 }
+  20%, 70% { opacity: 1 }
+  to { translate: 0 -90px; scale: 1.4 }
+}
 
 @media (prefers-reduced-motion: reduce) {
-  .rolling { transition: none }
+  .rolling, .treat { animation-duration: 0s; animation-delay: 0s }
 }

@@ -1,5 +1,5 @@
 // The picture of the beach, at the end of one turn.
-import ../beach { Beach, Point, most_in_patch }
+import ../beach { Beach, Count, Point, most_in_patch }
 import ../clue { Clue }
 import ../geometry { boardwalk_path, divide_path, middle, outline_path, square }
 import ../reading { Side, area }
@@ -7,7 +7,7 @@ import ../scale { Range }
 import ../turn { Seller, Turn }
 import ../words { mark_in_brief, mark_in_full, patch_name, stop_name }
 import ./session { session }
-import ./sprites { Cart, Sea, Sunbather }
+import ./sprites { Cart, Cone, Sea, Sunbather }
 
 pub view Scene(play: session) {
   (beach, turn, clue) = (play.puzzle.beach, play.turn, play.clue)
@@ -25,13 +25,14 @@ pub view Scene(play: session) {
           mark={play.marks[patch]}
           rosas_share={rosas_share}
           weight={clue.scale.weights[patch]}
-          is_chosen={patch == play.patch}
+          is_chosen={patch == play.patch and not play.is_won}
           on.choose={play.choose_patch(patch)}
         />
       }
       <Outlines beach={beach} clue={clue}/>
       if clue.fact is :declined(stop) { <Phantom beach={beach} turn={turn} stop={stop}/> }
-      <Carts beach={beach} turn={turn} key={turn.day}/>
+      <Carts beach={beach} turn={turn} key={clue.turn}/>
+      if play.is_won { <Treats beach={beach} crowd={play.puzzle.answer}/> }
     </svg>
   </div>
 }
@@ -134,7 +135,7 @@ view Patch(
     if weight.abs() == 1 { <text class="half" x="-4" y="-20">"½"</text> }
     <text class="mark" class.exact={mark.doubt() == 0} x="39" y="-19">{mark_in_brief(mark)}</text>
     for place in 0..most_in_patch {
-      <g transform="translate({place * 21 - 31} 19)">
+      <g transform="translate({place_x(place)} 19)">
         if place < mark.low {
           <Sunbather look={patch * 7 + place * 2}/>
         } else if place < mark.high {
@@ -149,18 +150,39 @@ view Patch(
   </g>
 }
 
-// The carts roll from stop to stop within a day. Two at one stop stand side by side.
+// The seller's cart rolls in from where it was. Two at one stop stand side by side.
 view Carts(beach: Beach, turn: Turn) {
   for seller in Seller.all {
-    (x, y) = middle(beach.stops[turn.stop_of(seller)])
+    stop = turn.stop_of(seller)
+    (x, y) = middle(beach.stops[stop])
+    (start_x, start_y) = middle(beach.stops[if seller == turn.seller { turn.from } else { stop }])
     aside = if turn.to == turn.rival { side_step(seller) } else { 0 }
     <g
-      class="overlay rolling"
+      class="overlay"
       role="img"
-      aria-label="{seller.title} at stop {stop_name(turn.stop_of(seller))}"
-      style.translate="{x + aside}px {y}px"
+      aria-label="{seller.title} at stop {stop_name(stop)}"
+      transform="translate({x + aside} {y})"
     >
-      <Cart seller={seller} stop={turn.stop_of(seller)}/>
+      <g class="rolling" style.translate="{start_x - x}px {start_y - y}px">
+        <Cart seller={seller} stop={stop}/>
+      </g>
     </g>
   }
 }
+
+// When the puzzle is solved, an ice cream floats up from each sunbather.
+view Treats(beach: Beach, crowd: [Count]) {
+  for patch, count in crowd key patch {
+    (x, y) = middle(beach.patches[patch])
+    for place in 0..Int(count) {
+      <g class="overlay" transform="translate({x + place_x(place)} {y})" aria-hidden="true">
+        <g class="treat" style.animation-delay="{patch * 90 + place * 140}ms">
+          <Cone flavor={patch + place}/>
+        </g>
+      </g>
+    }
+  }
+}
+
+// How far one of a patch's four towels is from its middle.
+fn place_x(place: Int) -> Int { place * 21 - 31 }

@@ -9,6 +9,8 @@ import ../reading { clearest }
 import ../scale { Range, nothing_known }
 import ./saved
 
+const replay_pause = 1.8s
+
 pub helper session(id: PuzzleId, given: Puzzle) {
   var clue_index = clearest(given.clues)
   var history = History<List<Range>>.new()
@@ -20,6 +22,7 @@ pub helper session(id: PuzzleId, given: Puzzle) {
   // A hint is about the marks and the outlines, so it goes when either of them changes.
   pub var hint: Hint? = none
   pub var is_hint_explained = false
+  pub var is_replaying = false
 
   pub live puzzle = given
 
@@ -42,14 +45,31 @@ pub helper session(id: PuzzleId, given: Puzzle) {
     @history.clear()
   }
 
+  task replay {
+    run while @is_replaying
+
+    loop {
+      await sleep(replay_pause)
+      next = first_clue_of(@clue.turn + 1) else break
+      @clue_index = next
+    }
+
+    @is_replaying = false
+  }
+
   pub fn show_clue(index: Int) {
     if index != @clue_index { @hint = none }
     @clue_index = index
+    @is_replaying = false
   }
 
   // Does nothing past either end of the log.
   pub fn show_turn(turn: Int) {
-    if given.clues.find_where(clue => clue.turn == turn) is some(index) { show_clue(index) }
+    if first_clue_of(turn) is some(index) { show_clue(index) }
+  }
+
+  pub fn toggle_replay() {
+    if @is_replaying { @is_replaying = false } else { start_replay() }
   }
 
   pub fn choose_patch(chosen: Int) { @patch = chosen }
@@ -76,6 +96,14 @@ pub helper session(id: PuzzleId, given: Puzzle) {
   pub fn redo() {
     var next = copy @marks
     if @history.redo(edit next) { store(next) }
+  }
+
+  fn first_clue_of(turn: Int) -> Int? { given.clues.find_where(clue => clue.turn == turn) }
+
+  fn start_replay() {
+    @clue_index = 0
+    @hint = none
+    @is_replaying = true
   }
 
   fn show_hint() {
@@ -107,6 +135,7 @@ pub helper session(id: PuzzleId, given: Puzzle) {
   fn store(next: [Range]) {
     @hint = none
     @marks = next
-    saved.save_marks(id, next, is_solved(given, next))
+    saved.save_marks(id, next, @is_won)
+    if @is_won { start_replay() } else { @is_replaying = false }
   }
 }

@@ -25,6 +25,12 @@
 .head { fill: var(--skin) }
 .shades { stroke: #222; stroke-width: 2; stroke-linecap: round }
 
+.wafer { fill: #d9a35f; stroke: #9a6a3a }
+.scoop { stroke: #fff; stroke-width: 1.5 }
+.flavor-0 { fill: #f783ac }
+.flavor-1 { fill: #63e6be }
+.flavor-2 { fill: #8a5a3b }
+
 .sea path { animation: lap 6s ease-in-out infinite alternate }
 .sea .wet { fill: #e2c58f; animation-delay: -1s }
 .sea .shallows { fill: #7fd3d8; stroke: #fff; stroke-width: 5 }

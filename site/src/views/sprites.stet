@@ -34,6 +34,11 @@ pub view Sunbather(look: Int) {
   </g>
 }
 
+pub view Cone(flavor: Int) {
+  <path class="wafer" d="M-8 0H8L0 24Z"/>
+  <circle class="scoop flavor-{flavor % 3}" cy="-4" r="10"/>
+}
+
 // The sea runs far past both sides of the beach, to fill however wide a frame it's in.
 pub view Sea() {
   swell = "q25 12 50 0t50 0".repeat(36)

@@ -7,6 +7,8 @@ import ./session { session }
 import ./tick { Tick }
 
 pub view TurnCard(play: session) {
+  live replay_label = if play.is_replaying { "Stop watching" } else { "Watch every turn" }
+
   (turn, position) = (play.turn, play.clue.turn)
 
   <section class="turn-card" aria-label="This turn">
@@ -15,6 +17,14 @@ pub view TurnCard(play: session) {
         <h2>{move_in_full(turn)}</h2>
         <p>"Day {turn.day + 1}, with {turn.seller.other().title} at {stop_name(turn.rival)}"</p>
       </hgroup>
+      <button
+        class="icon"
+        aria-label={@replay_label}
+        title={@replay_label}
+        on.click={play.toggle_replay()}
+      >
+        <Icon name={if play.is_replaying { icons.circle_stop } else { icons.play }}/>
+      </button>
       <button
         class="icon"
         aria-label="Previous turn"
