@@ -20,7 +20,8 @@
 
 html, body { background: var(--paper) }
 
-.page { max-width: 78rem; margin: auto; padding: 1rem 1.25rem }
-.page > header { display: flex; flex-wrap: wrap; gap: .75rem 1.5rem; align-items: center; justify-content: space-between; margin-bottom: 1rem }
+.masthead, main { max-width: 78rem; margin-inline: auto; padding: 1rem 1.25rem; outline: none }
+.masthead { display: flex; flex-wrap: wrap; gap: .75rem 1.5rem; align-items: center; justify-content: space-between; padding-bottom: 0 }
+h1, .day h2 { font-family: var(--font-heading) }
 h1 { font-size: 1.9rem; font-style: italic; line-height: 1.1 }
 .waiting { display: grid; place-content: center; min-height: 60dvh; color: var(--muted-foreground) }

@@ -28,18 +28,14 @@ task follow_address {
 }
 
 view Page() {
-  <div class="page">
-    <header>
-      <hgroup>
-        <h1>"Why the Carts Moved"</h1>
-        <p>
-          "Two sellers always went where sales were best. How many sunbathers are in each patch?"
-        </p>
-      </hgroup>
-      if @named is some(id) { <Picker id={id}/> }
-    </header>
-    if @named is some(id) { <Loader id={id} key={id}/> }
-  </div>
+  <header class="masthead">
+    <hgroup>
+      <h1>"Why the Carts Moved"</h1>
+      <p>"Two sellers always went where sales were best. How many sunbathers are in each patch?"</p>
+    </hgroup>
+    if @named is some(id) { <Picker id={id}/> }
+  </header>
+  if @named is some(id) { <Loader id={id} key={id}/> }
 }
 
 // Setting a large puzzle takes a moment, so a worker does it.

@@ -1,18 +1,29 @@
 // One puzzle, with all that's needed to play it.
+import widgets/shortcuts { Listener }
 import ../level { PuzzleId }
 import ../puzzle { Puzzle }
 import ./coach { Coach }
 import ./finish { Finish }
 import ./keypad { Keypad }
+import ./keys { commands, obey }
 import ./logbook { Logbook }
+import ./rules { Rules }
 import ./scene { Scene }
 import ./session { session }
 import ./turn_card { TurnCard }
 
 pub view Board(id: PuzzleId, puzzle: Puzzle) {
   live play = session(id, puzzle)
+  live keys = commands(puzzle.answer.size, @play.is_won)
+  var listener = Listener()
 
-  <main class="board">
+  // A new puzzle takes the focus from the link that led to it, so that the keys work at once.
+  <main
+    class="board"
+    tabindex="-1"
+    autofocus
+    on.keydown={if @listener.press(event, @keys) is some(command) { obey(@play, command) }}
+  >
     <div class="on-the-sand">
       <Scene play={@play}/>
       if @play.is_won {
@@ -27,6 +38,7 @@ pub view Board(id: PuzzleId, puzzle: Puzzle) {
     <div class="on-paper">
       <Logbook play={@play}/>
       <TurnCard play={@play}/>
+      <Rules/>
     </div>
   </main>
 }

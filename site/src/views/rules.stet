@@ -1,0 +1,34 @@
+// How to play.
+import ./keys { KeyGuide }
+
+pub view Rules() {
+  <section class="rules">
+    <h2>"How it works"</h2>
+    <ul>
+      <li>
+        "Each patch holds " <b>"0 to 4 sunbathers"</b> ", the same every day. They buy from the "
+        "nearer cart, measured straight from the patch's dot. If it's a tie, each cart gets half."
+      </li>
+      <li>
+        "Rosa and Milo take turns to roll one stop or stay put, whichever sells the most. "
+        "They only move if it's " <b>"strictly better"</b> "."
+      </li>
+      <li>
+        "So every choice weighs two areas. " <b class="orange">"Orange"</b> " is the trade that it "
+        "won or kept, and " <b class="blue">"blue"</b> " is what it gave up for that."
+      </li>
+      <li>
+        "Only one crowd fits the log, and you never have to guess. Mark what a patch holds "
+        <b>"at least"</b> " or " <b>"at most"</b> ", and one comparison will lead to the next."
+      </li>
+      <li>
+        "A letter has the color of the cart that its patch buys from. A turn gets a ✓ once your "
+        "marks are sure to explain it, and a ✗ if they can't."
+      </li>
+    </ul>
+    <details>
+      <summary>"Keyboard"</summary>
+      <KeyGuide/>
+    </details>
+  </section>
+}
