@@ -5,9 +5,9 @@
 :root {
   --radius: 10px;
   --font-heading: "Iowan Old Style", "Palatino Linotype", Palatino, Georgia, "Liberation Serif", serif;
-  --paper: light-dark(#fdf8ec, #171c22);
-  --panel: light-dark(#fff, #212830);
-  --line: light-dark(#e6dac0, #39434e);
+  --paper: light-dark(#fdf8ec, #1c1a17);
+  --panel: light-dark(#fff, #292622);
+  --line: light-dark(#e6dac0, #474138);
   --rosa: #d6336c;
   --milo: #0c8568;
   --rosa-text: light-dark(#c2255c, #ff8fb5);
@@ -25,3 +25,10 @@ html, body { background: var(--paper) }
 h1, .day h2 { font-family: var(--font-heading) }
 h1 { font-size: 1.9rem; font-style: italic; line-height: 1.1 }
 .waiting { display: grid; place-content: center; min-height: 60dvh; color: var(--muted-foreground) }
+
+@media (max-width: 36rem) {
+  .masthead, main { padding: .6rem }
+  .masthead { gap: .4rem; padding-bottom: 0 }
+  .masthead > * { flex: 1 1 100% }
+  h1 { font-size: 1.5rem }
+}

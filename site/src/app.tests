@@ -292,3 +292,11 @@ test "random play never breaks the page" {
   set_time_limit(120s)
   open_puzzle().run_random_steps(80)
 }
+
+test "the largest beach opens with the title in sight, and fits a small phone" {
+  set_time_limit(120s)
+  tab = open_puzzle("/?beach=strand&number=1")
+  expect tab.bounding_box(css("h1")).y >= 0.0
+  tab.resize(340, 700)
+  expect not tab.overflows_horizontally(css("html"))
+}

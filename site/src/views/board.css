@@ -1,4 +1,14 @@
 .board { display: grid; grid-template-columns: minmax(0, 1fr) minmax(22rem, 28rem); gap: 1.25rem; align-items: start }
+/* The margin keeps the title in sight when the board takes the focus. */
+.board { scroll-margin-top: 100vh }
 .on-the-sand, .on-paper { display: grid; gap: .8rem }
-.controls { display: grid; grid-template-columns: minmax(16rem, 5fr) 6fr; gap: 1rem }
+.controls { display: grid; grid-template-columns: repeat(auto-fit, minmax(15rem, 1fr)); gap: .8rem 1rem }
 .controls.won { display: block }
+
+/* In one column, the turn and the keypad come straight after the beach. */
+@media (max-width: 60rem) {
+  .board { display: flex; flex-direction: column; gap: .7rem; align-items: stretch }
+  .on-the-sand, .on-paper { display: contents }
+  .controls { order: 1 }
+  .board :global(.logbook), .board :global(.rules) { order: 2 }
+}

@@ -3,3 +3,9 @@
 .tools { display: flex; flex-wrap: wrap; gap: .2rem; align-items: center }
 .tools .primary { min-width: 6.6rem; margin-inline-end: auto }
 .coach.hinting { border-color: #f0b800; background: color-mix(in srgb, #ffd43b 16%, var(--panel)) }
+
+/* The buttons go first, so that a longer message doesn't move them from under a thumb. */
+@media (max-width: 36rem) {
+  .coach { grid-template-rows: auto 1fr }
+  .message { order: 1 }
+}

@@ -35,8 +35,14 @@ pub view Coach(play: session) {
       >
         <Icon name={icons.redo_2}/>
       </button>
-      <button class="ghost" disabled={play.is_blank} on.click={play.start_over()}>
-        "Start over"
+      <button
+        class="ghost icon"
+        aria-label="Start over"
+        title="Start over"
+        disabled={play.is_blank}
+        on.click={play.start_over()}
+      >
+        <Icon name={icons.eraser}/>
       </button>
     </div>
   </section>

@@ -37,3 +37,10 @@ h2 { font-size: .95rem; font-style: italic; white-space: nowrap }
   font-weight: 700;
   rotate: 4deg;
 }
+
+@media (max-width: 36rem) {
+  .logbook { margin-top: .3rem }
+  .day { grid-template-columns: 2.4rem repeat(4, minmax(0, 1fr)); gap: .25rem }
+  .entry { padding-inline: .35rem; font-size: .8rem }
+  .corner { right: .15rem }
+}

@@ -8,3 +8,8 @@ a:hover { background: var(--line) }
 .levels a[aria-current] small { color: inherit }
 .numbers { display: flex; align-items: center; font-weight: 700; white-space: nowrap }
 .numbers a { display: grid; place-content: center; width: 2rem; height: 2.4rem }
+
+@media (max-width: 36rem) {
+  .picker { gap: 0 }
+  .levels a { padding-inline: .3rem }
+}

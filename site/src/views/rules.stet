@@ -11,7 +11,8 @@ pub view Rules() {
       </li>
       <li>
         "Rosa and Milo take turns to roll one stop or stay put, whichever sells the most. "
-        "They only move if it's " <b>"strictly better"</b> "."
+        "They only move if it's " <b>"strictly better"</b> ". If they share a stop, they split "
+        "the whole beach."
       </li>
       <li>
         "So every choice weighs two areas. " <b class="orange">"Orange"</b> " is the trade that it "

@@ -48,3 +48,8 @@ text { text-anchor: middle; font-weight: 700 }
 @media (prefers-reduced-motion: reduce) {
   .rolling, .treat { animation-duration: 0s; animation-delay: 0s }
 }
+
+/* On a tall, narrow screen, the beach stays in sight while the rest scrolls under it. */
+@media (max-width: 60rem) and (min-height: 36rem) {
+  .scene { --scene-height: 38svh; position: sticky; top: 0; z-index: 1; box-shadow: 0 0 0 .4rem var(--paper) }
+}

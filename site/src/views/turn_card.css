@@ -25,3 +25,12 @@ hgroup p { margin: 0 }
 .pan.blue { --area: var(--blue); border-style: dashed }
 .pan.sold { --area: #f0b800 }
 [aria-pressed=true] .pan { border-color: var(--area); background: color-mix(in srgb, var(--area) 14%, var(--panel)) }
+
+@media (max-width: 36rem) {
+  .turn-card { gap: .35rem; padding: .5rem }
+  header { gap: .25rem }
+  h2 { font-size: 1.05rem }
+  .clue { padding: .25rem .4rem .4rem }
+  .pan { padding: 0 .2rem }
+  .pan b { font-size: .9rem }
+}
