@@ -48,3 +48,12 @@ test "a cove has one answer, and would have more without any of its takings" {
     expect crowds_that_explain(puzzle.beach, hide_takings(puzzle.log, i)) > 1
   }
 }
+
+// Players' saved marks and shared links would go with different puzzles if this changed.
+test "an id goes on giving the same puzzle" {
+  set_time_limit(120s)
+  expect puzzle_of(:cove, 7).answer == [1, 0, 0, 1, 3, 4]
+  expect puzzle_of(:dunes, 7).answer == [1, 2, 0, 1, 2, 0, 3, 4, 3]
+  expect puzzle_of(:bay, 7).answer == [1, 0, 3, 4, 0, 0, 2, 3, 1, 1, 4]
+  expect puzzle_of(:strand, 7).answer == [3, 0, 4, 2, 2, 4, 0, 3, 1, 1, 0, 0, 1, 2]
+}
