@@ -11,6 +11,14 @@ test "hints alone solve a puzzle on every beach" {
   var marks = nothing_known(puzzle.answer.size)
   while next_hint(puzzle, marks) is some(hint) {
     :step(step) = hint else panic("a hint led to a mistake")
+
+    // The clue that the hint names is enough to rule out each number that goes.
+    for count in marks[step.patch].low..=marks[step.patch].high {
+      var trial = copy marks
+      trial[step.patch] = Range.exactly(count)
+      expect step.range.has(count) == (puzzle.clues[step.clue].scale.slack(trial) >= 0)
+    }
+
     marks[step.patch] = step.range
   }
 

@@ -45,6 +45,21 @@ pub fn Turn.is_explained(self, beach: Beach, crowd: [Count]) -> Bool {
   @takings is none or @takings == sold
 }
 
+// The same rule, from the seller's side: no stop in reach would have sold more, and nobody pushes a
+// cart for nothing.
+pub proof fn sellers_never_regret(beach: Beach, crowd: [Count], turn: Turn) {
+  require turn.is_on(beach), crowd.size == beach.patches.size
+
+  spec sold = beach.sales(crowd, turn.to, turn.rival)
+  spec is_best = every stop in 0..beach.stops.size {
+    if -1 <= stop - turn.from <= 1 { beach.sales(crowd, stop, turn.rival) <= sold }
+  }
+
+  spec is_worthwhile = turn.to == turn.from or sold > beach.sales(crowd, turn.from, turn.rival)
+  claim turn.is_explained(beach, crowd)
+    == (is_best and is_worthwhile and (turn.takings is none or turn.takings == sold))
+}
+
 pub fn explains(beach: Beach, crowd: [Count], log: [Turn]) -> Bool {
   crowd.size == beach.patches.size and log.all(turn => turn.is_explained(beach, crowd))
 }
