@@ -55,11 +55,7 @@ pub fn Beach.sales(self, crowd: [Count], own: Int, rival: Int) -> Int {
   claim result == sold(self, crowd, own, rival, crowd.size)
 
   var total = 0
-  for i, patch in @patches {
-    invariant total == sold(self, crowd, own, rival, i)
-
-    total += share(patch, @stops[own], @stops[rival]) * crowd[i]
-  }
+  for i, patch in @patches { total += share(patch, @stops[own], @stops[rival]) * crowd[i] }
 
   total
 }

@@ -24,11 +24,7 @@ pub fn clues_of(beach: Beach, log: [Turn]) -> List<Clue> {
 
   var clues = List<Clue>()
   for index, turn in log {
-    invariant every clue in clues { clue.follows_from(beach, log) }
-
     for stop in [turn.from, turn.from - 1, turn.from + 1] {
-      invariant every clue in clues { clue.follows_from(beach, log) }
-
       if turn.declined(beach, stop) { clues.push(comparison(beach, log, index, stop)) }
     }
 

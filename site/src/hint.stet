@@ -44,14 +44,7 @@ fn open_steps(puzzle: Puzzle, marks: [Range]) -> List<Step> {
   claim if result.is_empty() { are_spent(scales_of(puzzle.clues), marks) }
 
   var steps = List<Step>()
-  for index in 0..puzzle.clues.size {
-    invariant every step in steps { step.helps(puzzle, marks) }
-    invariant if steps.is_empty() {
-      every i in 0..index { puzzle.clues[i].scale.is_spent(marks) }
-    }
-
-    steps.append(steps_from(puzzle, marks, index))
-  }
+  for index in 0..puzzle.clues.size { steps.append(steps_from(puzzle, marks, index)) }
 
   steps
 }

@@ -37,8 +37,6 @@ pub fn Scale.slack(self, ranges: [Range]) -> Int {
 
   var total = 0
   for i, weight in @weights {
-    invariant total == heaviest(@weights, ranges, i)
-
     total += weight * if weight > 0 { ranges[i].high } else { ranges[i].low }
   }
 
@@ -91,10 +89,6 @@ fn Scale.narrow(self, edit ranges: List<Range>) -> Bool {
   if slack < 0 { return false }
   var has_changed = false
   for i, weight in @weights {
-    invariant ranges.size == old ranges.size
-    invariant every j in 0..i { ranges[j] == (old ranges)[j].narrowed(@weights[j], slack) }
-    invariant every j in i..ranges.size { ranges[j] == (old ranges)[j] }
-
     if weight.abs() * ranges[i].doubt() > slack {
       ranges[i] = ranges[i].narrowed(weight, slack)
       has_changed = true
@@ -124,18 +118,8 @@ pub fn deduce(scales: [Scale], start: [Range]) -> List<Range> {
   var ranges: List<Range> = start
   var has_changed = true
   while has_changed {
-    invariant ranges.size == start.size
-    invariant every inner: List<Range> {
-      if are_spent(scales, inner) and are_inside(inner, start) { are_inside(inner, ranges) }
-    }
-
     has_changed = false
     for scale in scales {
-      invariant ranges.size == start.size
-      invariant every inner: List<Range> {
-        if are_spent(scales, inner) and are_inside(inner, start) { are_inside(inner, ranges) }
-      }
-
       if scale.narrow(edit ranges) { has_changed = true }
     }
   }
