@@ -22,7 +22,7 @@ pub fn PuzzleId.step(self, places: Int) -> PuzzleId {
   PuzzleId { level: @level, number: (@number - 1 + places).floor_mod(last_number) + 1 }
 }
 
-// The boardwalks wind, because on a straight one a step never wins one strip and loses another.
+// The boardwalks wind, because on a straight one a step seldom wins one strip and loses another.
 // Of the many that were tried, these are ones on which the moves say the most.
 fn Level.plans(self) -> List<Text> {
   match self {

@@ -1,0 +1,43 @@
+import test_tabs
+import ../helpers { mark, marks, message, open_puzzle, pick_turn, tinted }
+
+with test_tabs
+
+test "a hint outlines two areas, then explains them, and only then marks the patch" {
+  tab = open_puzzle()
+  pick_turn(tab, 1, 1)
+  tab.click("Hint")
+  expect (tinted(tab, "orange"), tinted(tab, "blue")) == ("E", "A")
+  expect message(tab) == "The orange area outweighs the blue one. What does that say about patch E?"
+  tab.click("Explain")
+  expect message(tab)
+    == "Even if blue is empty, orange needs at least ½ to beat it. So E holds at least 1."
+  expect marks(tab) == ",,,,,"
+  tab.click("Patch B")
+  tab.click("Mark it")
+  expect marks(tab) == ",,,,1–4,"
+  tab.click("Hint")
+  expect tab.is_visible("Explain")
+}
+
+test "a hint goes when the marks or the outlines that it's about change" {
+  tab = open_puzzle()
+  tab.click("Hint")
+  tab.click("Next turn")
+  tab.click("Hint")
+  tab.click("Explain")
+  tab.click("At least 2")
+  tab.click("Hint")
+  tab.click("Undo")
+  expect tab.is_visible("Hint") and marks(tab) == ",,,,,"
+}
+
+test "a hint points out a wrong mark, and offers to clear it" {
+  tab = open_puzzle()
+  mark(tab, "D", "At most 3")
+  mark(tab, "B", "Exactly 2")
+  tab.click("Hint")
+  expect message(tab).starts_with("Have another look at patch D.")
+  tab.click("Clear D")
+  expect marks(tab) == ",2,,,,"
+}

@@ -1,0 +1,37 @@
+import test_tabs { BrowserTab, css }
+import ../helpers { marks, open_puzzle, wait_for_beach }
+
+with test_tabs
+
+fn press_all(tab: BrowserTab, keys: Str) {
+  for key in keys.words() { tab.press(key) }
+}
+
+test "a puzzle can be played from the keyboard" {
+  tab = open_puzzle()
+  press_all(tab, "e + 2 - 3 b 2 c 4 backspace 7 z")
+  expect marks(tab) == ",2,,,2–3,"
+  press_all(tab, "control+z")
+  expect marks(tab) == ",2,4,,2–3,"
+  press_all(tab, "right right left")
+  expect tab.is_visible("Milo rolled from 3 to 4")
+  press_all(tab, "? ?")
+  expect marks(tab) == ",2,,,2–3,"
+}
+
+test "the keys work after a click outside the board, and on the next puzzle" {
+  tab = open_puzzle()
+  tab.click(css("h1"))
+  press_all(tab, "b 1")
+  expect marks(tab) == ",1,,,,"
+  tab.click("Next puzzle")
+  wait_for_beach(tab)
+  press_all(tab, "c 3")
+  expect marks(tab) == ",,3,,,"
+}
+
+test "a stray key doesn't spoil a solved beach" {
+  tab = open_puzzle()
+  press_all(tab, "a 0 b 2 c 1 d 4 e 3 f 3 1 backspace")
+  expect marks(tab) == "0,2,1,4,3,3"
+}

@@ -1,0 +1,57 @@
+import test_tabs
+import ../helpers { mark, marks, open_puzzle, wait_for_beach }
+
+with test_tabs
+
+test "each puzzle keeps its own marks, and a return visit opens the latest one" {
+  tab = open_puzzle()
+  mark(tab, "B", "Exactly 2")
+  tab.click("Next puzzle")
+  wait_for_beach(tab)
+  expect marks(tab) == ",,,,," and tab.is_disabled("Undo")
+  mark(tab, "A", "At most 3")
+  tab.click("Dunes")
+  wait_for_beach(tab)
+  expect tab.address() == "/?beach=dunes&number=1"
+  tab.click("Cove")
+  tab.close()
+
+  later = open_puzzle("/")
+  expect later.address() == "/?beach=cove&number=2" and marks(later) == "0–3,,,,,"
+  later.click("Previous puzzle")
+  wait_for_beach(later)
+  expect marks(later) == ",2,,,,"
+}
+
+test "two tabs share a puzzle, and neither can undo the other's work" {
+  (left, right) = (open_puzzle(), open_puzzle())
+  mark(left, "B", "Exactly 2")
+  mark(right, "C", "Exactly 1")
+  expect marks(left) == ",2,1,,," and marks(right) == ",2,1,,,"
+  expect left.is_disabled("Undo")
+
+  // Work on another puzzle leaves this one's history alone.
+  left.click("Next puzzle")
+  wait_for_beach(left)
+  mark(left, "A", "Exactly 1")
+  right.click("Undo")
+  expect marks(right) == ",2,,,," and marks(left) == "1,,,,,"
+}
+
+test "saved marks that are damaged, or the wrong size, are passed over" {
+  tab = open_puzzle()
+  damaged = each("oops", `{"marks":{"cove 1":[{"low":1}]}}`, `{"marks":{"cove 1":[{"low":9}]}}`)
+  tab.store(:local, "why-the-carts-moved", damaged)
+  tab.reload()
+  wait_for_beach(tab)
+  mark(tab, "B", "Exactly 2")
+  expect marks(tab) == ",2,,,,"
+}
+
+test "play goes on when nothing can be saved" {
+  tab = open_puzzle()
+  tab.set_storage_full(true)
+  mark(tab, "B", "Exactly 2")
+  mark(tab, "C", "Exactly 1")
+  expect marks(tab) == ",2,1,,,"
+}
