@@ -1,6 +1,8 @@
+import ./beach { Beach }
 import ./level { PuzzleId }
 import ./scale { nothing_known }
 import ./setter { set_puzzle }
+import ./turn { Turn }
 
 // Words the step that a clue of the first cove gives for a patch. The clue is named by its weights.
 fn advice(weights: [Int], patch: Int, known: [(Int, Range)]) -> (Text, Text) {
@@ -59,4 +61,14 @@ test "takings bound a patch from below, and from above" {
   expect advice([0, -1, -2, -2, -1, -2], 5, known + [(5, Range { low: 3 })]).1
     == "Orange comes to exactly 10½. Without F, it already comes to at least 7½. "
       + "So F holds at most 3, which makes it exactly 3."
+}
+
+test "a patch that a seller could have had for nothing is empty" {
+  stay = Turn { day: 0, seller: :rosa, from: 1, to: 1, rival: 2 }
+  puzzle = Puzzle.checked(Beach.from_plan("abc."), [stay], [0]) else panic("it was refused")
+  step = Step { clue: 1, patch: 0, range: Range.exactly(0) }
+  expect nudge(puzzle, step).starts_with("The blue area was there for the taking")
+  expect explanation(puzzle, nothing_known(1), step)
+    == "Anyone in the blue area would have been worth going for. "
+      + "Only half of A counts, so A holds nobody."
 }

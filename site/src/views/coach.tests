@@ -1,5 +1,5 @@
-import test_tabs
-import ../helpers { mark, marks, message, open_puzzle, pick_turn, tinted }
+import test_tabs { css }
+import ../helpers { fill_in, mark, marks, message, open_puzzle, pick_turn, tinted }
 
 with test_tabs
 
@@ -40,4 +40,20 @@ test "a hint points out a wrong mark, and offers to clear it" {
   expect message(tab).starts_with("Have another look at patch D.")
   tab.click("Clear D")
   expect marks(tab) == ",2,,,,"
+}
+
+test "a hint from the takings shows their row, and picks the patch for the keypad" {
+  tab = open_puzzle()
+  mark(tab, "F", "At least 3")
+  fill_in(tab, [0, 2, 1, 4, 3])
+  expect message(tab) == "5 of 6 patches filled in."
+  tab.click("Hint")
+  expect tab.texts(css(".clue[aria-pressed=true] .fact")) == ["Milo's takings at 4"]
+  expect (tinted(tab, "orange"), tinted(tab, "blue")) == ("BCDEF", "")
+  expect tab.texts(css(".keypad h2")) == ["Patch F holds 3 to 4"]
+
+  // The last mark wins, which starts a replay from the first turn.
+  tab.click("Explain")
+  tab.click("Mark it")
+  expect tab.is_visible("Rosa stayed at 9") and tab.is_visible("Stop watching")
 }
