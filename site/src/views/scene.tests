@@ -22,4 +22,9 @@ test "the seller's cart rolls in from its last stop, while the other stands stil
   expect place_of(tab, `[aria-label="Rosa at stop 3"]`) == "translate(150 150)"
   expect tab.attribute(css(".rolling:has(.milo)"), "style")?.contains("-100px") == true
   expect tab.attribute(css(".rolling:has(.rosa)"), "style")?.contains("100px") == false
+
+  pick_turn(tab, 3, 1)
+  expect place_of(tab, `[aria-label="Rosa at stop 7"]`) == "translate(350 150)"
+  expect place_of(tab, `[aria-label="Milo at stop 4"]`) == "translate(150 250)"
+  expect tab.attribute(css(".rolling:has(.rosa)"), "style")?.contains("0px -100px") == true
 }
