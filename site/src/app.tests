@@ -21,6 +21,21 @@ test "the address picks the beach" {
   expect open_puzzle("/?beach=dunes&number=2").count(css(".patch")) == 9
 }
 
+// setter.tests pins this puzzle too, but runs as native code, and players get JavaScript.
+test "a shared link goes on opening the same log" {
+  set_time_limit(120s)
+  tab = open_puzzle("/?beach=strand&number=7")
+  expect [1, 2, 3, 4, 5, 6].map(day => tab.texts(css(".day:nth-child({day}) .entry")).join(", "))
+    == [
+      "Rosa 9 → 10, Milo 15 → 16 sold 8½, Rosa 10 → 9, Milo stays 16",
+      "Rosa 15 → 16, Milo 4 → 5, Rosa stays 16, Milo 5 → 6",
+      "Rosa stays 6, Milo stays 1 sold 7",
+      "Rosa 8 → 7, Milo 9 → 10, Rosa 7 → 6, Milo stays 10",
+      "Rosa stays 12, Milo 4 → 5, Rosa stays 12, Milo 5 → 6",
+      "Rosa 1 → 2, Milo 9 → 8 sold 12, Rosa 2 → 1, Milo 8 → 7",
+    ]
+}
+
 test "an address that makes no sense still gives a puzzle" {
   tab = open_puzzle(each("/?beach=moon", "/?beach=cove&number=0", "/?beach=cove&number=x"))
   expect tab.is_visible("No. 1") and tab.is_visible("Rosa rolled from 1 to 2")

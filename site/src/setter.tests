@@ -1,3 +1,5 @@
+import codec
+import sha256 { Sha256 }
 import ./level { Level }
 import ./turn { explains }
 
@@ -56,4 +58,35 @@ test "an id goes on giving the same puzzle" {
   expect puzzle_of(:dunes, 7).answer == [1, 2, 0, 1, 2, 0, 3, 4, 3]
   expect puzzle_of(:bay, 7).answer == [1, 0, 3, 4, 0, 0, 2, 3, 1, 1, 4]
   expect puzzle_of(:strand, 7).answer == [3, 0, 4, 2, 2, 4, 0, 3, 1, 1, 0, 0, 1, 2]
+}
+
+// All that makes a puzzle what it is: where its patches and stops are, its log and its answer.
+fn transcript(puzzle: Puzzle) -> Text {
+  places = [puzzle.beach.patches, puzzle.beach.stops].map(points => {
+    points.map(point => "{point.x},{point.y}").join(" ")
+  })
+
+  turns = puzzle.log.map(turn => {
+    takings = turn.takings.map(halves => " sold {halves}") else ""
+    "{turn.day} {turn.seller.title} {turn.from}>{turn.to} against {turn.rival}{takings}"
+  })
+
+  (places + turns + [puzzle.answer.map(count => "{count}").join(" ")]).join("\n")
+}
+
+// slow/every_puzzle.sh uses this too, for all the numbers.
+fn fingerprint(level: Level, first: Int, last: Int) -> Text {
+  var hash = Sha256()
+  for number in first..=last { hash.add("{transcript(puzzle_of(level, number))}\n\n") }
+
+  codec.hex(hash.digest()[..6])
+}
+
+// The first nine numbers use each of a beach's boardwalks three times.
+test "an id goes on giving the same beach, log and takings" {
+  set_time_limit(120s)
+  expect Level.all.map(level => fingerprint(level, 1, 9))
+    == ["716c32e7579e", "e1b952758cef", "0b427f2f38e2", "9d9bbee0277c"]
+  expect Level.all.map(level => fingerprint(level, 999, 999))
+    == ["bc18078714d0", "b4affb418951", "272e0a6e134b", "0174ff0a5838"]
 }
