@@ -65,7 +65,8 @@ test "takings bound a patch from below, and from above" {
 
 test "a patch that a seller could have had for nothing is empty" {
   stay = Turn { day: 0, seller: :rosa, from: 1, to: 1, rival: 2 }
-  puzzle = Puzzle.checked(Beach.from_plan("abc."), [stay], [0]) else panic("it was refused")
+  reply = Turn { day: 0, seller: :milo, from: 2, to: 2, rival: 1 }
+  puzzle = Puzzle.checked(Beach.from_plan("abc."), [stay, reply], [0]) else panic("it was refused")
   step = Step { clue: 1, patch: 0, range: Range.exactly(0) }
   expect nudge(puzzle, step).starts_with("The blue area was there for the taking")
   expect explanation(puzzle, nothing_known(1), step)

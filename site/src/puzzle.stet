@@ -1,8 +1,9 @@
 // A puzzle, and the check that's the only way to make one.
 import ./beach { Beach, Count }
 import ./clue { Clue, clues_of, scales_of }
+import ./days { begins_rightly, ends_rightly, is_whole_days }
 import ./scale { Range, Scale, all_known, are_inside, are_spent, deduce, nothing_known }
-import ./turn { Turn, explains }
+import ./turn { Turn, best_stop, explains }
 
 pub type Puzzle {
   pub readonly beach: Beach,
@@ -10,9 +11,18 @@ pub type Puzzle {
   pub readonly clues: List<Clue>,
   pub readonly answer: List<Count>,
 }
-  // The sellers take turns, and do what's best for them with this crowd.
-  claim every i in 1..@log.size { @log[i - 1].leads_to(@log[i]) }
+  // The sellers take turns through whole days, and do what's best for them with this crowd.
+  claim @log.size > 0
+    and every i in 0..@log.size { begins_rightly(@log, i) and ends_rightly(@log, i) }
   claim explains(@beach, @answer, @log)
+  // A seller who moves is never torn: each stop that was passed over would have sold less.
+  claim every turn in @log {
+    every stop in 0..@beach.stops.size {
+      if turn.to != turn.from and turn.declined(@beach, stop) {
+        @beach.sales(@answer, stop, turn.rival) < @beach.sales(@answer, turn.to, turn.rival)
+      }
+    }
+  }
   // No other crowd would make them do the same.
   claim every crowd: List<Count> {
     if explains(@beach, crowd, @log) { crowd == @answer }
@@ -35,9 +45,9 @@ pub fn Puzzle.checked(beach: Beach, log: [Turn], answer: [Count]) -> Puzzle? {
     puzzle.beach == beach and puzzle.log == log and puzzle.answer == answer
   }
 
-  if not explains(beach, answer, log) { return none }
-  for i in 1..log.size {
-    if not log[i - 1].leads_to(log[i]) { return none }
+  if not is_whole_days(log) or not explains(beach, answer, log) { return none }
+  for turn in log {
+    if best_stop(beach, answer, turn.from, turn.rival) != turn.to { return none }
   }
 
   clues = clues_of(beach, log)
