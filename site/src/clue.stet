@@ -1,5 +1,5 @@
 // Turns a log into the comparisons that it implies.
-import ./beach { Beach, Count, sold }
+import ./beach { Beach, Count, share, sold }
 import ./scale { Range, Scale, Weight, all_known, heaviest }
 import ./turn { Turn, explains }
 
@@ -18,12 +18,77 @@ pub spec fn Clue.follows_from(self, beach: Beach, log: [Turn]) -> Bool {
   }
 }
 
+// Whether the clue is just what its turn and its fact say. For a declined stop, each patch weighs
+// what the seller sells there from the chosen stop, less what they would from the declined one.
+pub spec fn Clue.is_faithful(self, beach: Beach, log: [Turn]) -> Bool {
+  opaque
+  if not (0 <= @turn < log.size and log[@turn].is_on(beach)) { return false }
+  if @scale.weights.size != beach.patches.size { return false }
+  turn = log[@turn]
+  (chosen, rival) = (beach.stops[turn.to], beach.stops[turn.rival])
+  :declined(stop) =
+    @fact else return @bounds_takings(beach, turn, 1) or @bounds_takings(beach, turn, -1)
+  turn.declined(beach, stop)
+    and @scale.least == (if stop == turn.from { 1 } else { 0 })
+    and every i, patch in beach.patches {
+      @scale.weights[i] == share(patch, chosen, rival) - share(patch, beach.stops[stop], rival)
+    }
+}
+
+// Whether the clue weighs the seller's customers against the turn's takings. A sign of 1 bounds
+// them from below, and -1 from above.
+pub spec fn Clue.bounds_takings(self, beach: Beach, turn: Turn, sign: Int) -> Bool {
+  takings = turn.takings else return false
+  @fact == :takings
+    and turn.is_on(beach)
+    and @scale.least == sign * takings
+    and @scale.weights.size == beach.patches.size
+    and every i, patch in beach.patches {
+      @scale.weights[i] == sign * share(patch, beach.stops[turn.to], beach.stops[turn.rival])
+    }
+}
+
+// Whether there's a clue for each stop that was declined on the turn at `index`, and for both
+// bounds of its takings.
+pub spec fn covers(clues: [Clue], beach: Beach, log: [Turn], index: Int) -> Bool {
+  opaque
+
+  require 0 <= index < log.size
+
+  turn = log[index]
+  has_stops = every stop in 0..beach.stops.size {
+    if turn.declined(beach, stop) {
+      any clue in clues { clue.turn == index and clue.fact == :declined(stop) }
+    }
+  }
+
+  has_lower = any clue in clues { clue.turn == index and clue.bounds_takings(beach, turn, 1) }
+  has_upper = any clue in clues { clue.turn == index and clue.bounds_takings(beach, turn, -1) }
+  has_stops and (turn.takings is none or (has_lower and has_upper))
+}
+
+// Whether the clue at `at` is faithful, and isn't an upper bound that comes before its lower one.
+pub spec fn is_in_place(clues: [Clue], beach: Beach, log: [Turn], at: Int) -> Bool {
+  require 0 <= at < clues.size
+
+  clue = clues[at]
+  clue.is_faithful(beach, log)
+    and if clue.fact == :takings {
+      clue.bounds_takings(beach, log[clue.turn], 1) or (at > 0 and clues[at - 1].is_like(clue))
+    }
+}
+
 pub fn clues_of(beach: Beach, log: [Turn]) -> List<Clue> {
   require every turn in log { turn.is_on(beach) }
   claim every clue in result { clue.follows_from(beach, log) }
+  claim every at in 0..result.size { is_in_place(result, beach, log, at) }
+  claim every index in 0..log.size { covers(result, beach, log, index) }
 
   var clues = List<Clue>()
   for index, turn in log {
+    invariant every at in 0..clues.size { is_in_place(clues, beach, log, at) }
+    invariant every done in 0..index { covers(clues, beach, log, done) }
+
     for stop in [turn.from, turn.from - 1, turn.from + 1] {
       if turn.declined(beach, stop) { clues.push(comparison(beach, log, index, stop)) }
     }
@@ -41,7 +106,8 @@ pub fn clues_of(beach: Beach, log: [Turn]) -> List<Clue> {
 // won by the seller's choice, to weigh against the strip that's lost by it.
 fn comparison(beach: Beach, log: [Turn], index: Int, stop: Int) -> Clue {
   require 0 <= index < log.size, log[index].is_on(beach), log[index].declined(beach, stop)
-  claim result.follows_from(beach, log)
+  claim result.follows_from(beach, log) and result.is_faithful(beach, log)
+  claim result.turn == index and result.fact == :declined(stop)
 
   turn = log[index]
   chosen = beach.shares(turn.to, turn.rival)
@@ -63,6 +129,7 @@ fn comparison(beach: Beach, log: [Turn], index: Int, stop: Int) -> Clue {
 fn takings_bound(beach: Beach, log: [Turn], index: Int, sign: Int) -> Clue {
   require 0 <= index < log.size, log[index].is_on(beach), sign == 1 or sign == -1
   claim result.follows_from(beach, log)
+  claim result.turn == index and result.bounds_takings(beach, log[index], sign)
 
   turn = log[index]
   takings = turn.takings else panic("the turn has no takings")
@@ -79,8 +146,15 @@ fn takings_bound(beach: Beach, log: [Turn], index: Int, sign: Int) -> Clue {
 
 pub fn scales_of(clues: [Clue]) -> List<Scale> { clues.map(clue => clue.scale) }
 
+// Whether the two are about the same fact of the same turn.
+pub fn Clue.is_like(self, other: Clue) -> Bool { @turn == other.turn and @fact == other.fact }
+
 // The two clues for takings are shown as one. This gives the position of the one that's shown.
 pub fn row_of(clues: [Clue], index: Int) -> Int {
-  is_upper_bound = index > 0 and clues[index].fact == :takings and clues[index - 1].fact == :takings
-  if is_upper_bound { index - 1 } else { index }
+  require 0 <= index < clues.size
+  claim 0 <= result <= index
+  claim clues[result].turn == clues[index].turn and clues[result].fact == clues[index].fact
+  claim every i in 0..result { not clues[i].is_like(clues[index]) }
+
+  clues[..index].find_where(clue => clue.is_like(clues[index])) else index
 }

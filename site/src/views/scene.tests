@@ -1,5 +1,5 @@
 import test_tabs { BrowserTab, css }
-import ../helpers { open_puzzle, pick_turn }
+import ../helpers { open_puzzle, pick_turn, tinted }
 
 with test_tabs
 
@@ -27,4 +27,55 @@ test "the seller's cart rolls in from its last stop, while the other stands stil
   expect place_of(tab, `[aria-label="Rosa at stop 7"]`) == "translate(350 150)"
   expect place_of(tab, `[aria-label="Milo at stop 4"]`) == "translate(150 250)"
   expect tab.attribute(css(".rolling:has(.rosa)"), "style")?.contains("0px -100px") == true
+}
+
+fn numbers_in(text: Str) -> List<Int> {
+  text.replace("(", " ").replace(")", " ").words().list().filter_map(word => word.to_int())
+}
+
+// The square that something is drawn in.
+fn square_of(tab: BrowserTab, selector: Str) -> Point {
+  place = numbers_in(place_of(tab, selector))
+  Point { x: u8(place[0] / 100), y: u8(place[1] / 100) }
+}
+
+// This is 1 if the first cart is nearer to the patch, -1 if the second is, and 0 for a tie.
+fn lead(patch: Point, first: Point, second: Point) -> Int {
+  distances =
+    [first, second].map(cart => (Int(cart.x) - patch.x).pow(2) + (Int(cart.y) - patch.y).pow(2))
+  (distances[1] - distances[0]).clamp(-1, 1)
+}
+
+// It works the areas out as a player would, from nothing but where things are drawn.
+test "every row of every turn outlines the patches that its choice won and lost" {
+  set_time_limit(120s)
+  tab = open_puzzle("/?beach=bay&number=2")
+  patches = List.filled_by(tab.count(css(".patch")), i => square_of(tab, "#patch-{i}"))
+  pick_turn(tab, 1, 1)
+  for _ in 0..tab.count(css(".entry")) {
+    seller = if tab.texts(css(".turn-card h2"))[0].starts_with("Rosa") { "Rosa" } else { "Milo" }
+    carts = ["Rosa", "Milo"].map(name => square_of(tab, "[aria-label^='{name} at stop']"))
+    (own, rival) = if seller == "Rosa" { (carts[0], carts[1]) } else { (carts[1], carts[0]) }
+    for row, fact in tab.texts(css(".fact")) {
+      tab.click(css(".clue:nth-of-type({row + 1})"))
+      gains = if fact.contains("takings") {
+        patches.map(patch => lead(patch, own, rival) + 1)
+      } else {
+        declined = square_of(tab, ".phantom")
+        expect tab.texts(css(".phantom")) == ["{numbers_in(fact)[1]}{seller}"]
+        patches.map(patch => lead(patch, own, rival) - lead(patch, declined, rival))
+      }
+
+      for (color, sign) in [("orange", 1), ("blue", -1)] {
+        inside = List.filled_by(patches.size, i => i).filter(i => gains[i] * sign > 0)
+        expect tinted(tab, color) == inside.map(i => patch_name(i)).join("")
+        expect tab.attribute(css(".outline.{color}"), "d")
+          == outline_path(inside.map(i => patches[i]))
+      }
+    }
+
+    tab.press("right")
+  }
+
+  expect tab.is_disabled("Next turn")
 }
