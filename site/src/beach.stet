@@ -63,6 +63,7 @@ pub fn Beach.sales(self, crowd: [Count], own: Int, rival: Int) -> Int {
 // The sales to the first `count` patches.
 pub spec fn sold(beach: Beach, crowd: [Count], own: Int, rival: Int, count: Int) -> Int {
   require 0 <= count <= crowd.size == beach.patches.size, beach.has_stop(own), beach.has_stop(rival)
+  claim 0 <= result <= 8 * count
 
   if count == 0 { return 0 }
   last = count - 1

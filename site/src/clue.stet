@@ -1,6 +1,6 @@
 // Turns a log into the comparisons that it implies.
 import ./beach { Beach, Count, share, sold }
-import ./scale { Range, Scale, Weight, all_known, heaviest }
+import ./scale { Range, Scale, Weight, all_known, heaviest, known_weight, weighed }
 import ./turn { Turn, explains }
 
 part proofs/clue
@@ -100,6 +100,31 @@ pub fn clues_of(beach: Beach, log: [Turn]) -> List<Clue> {
   }
 
   clues
+}
+
+// A turn's clues say all that it does, and no more: a crowd satisfies them just when it explains
+// it.
+pub proof fn clues_say_it_all(
+  clues: [Clue],
+  beach: Beach,
+  log: [Turn],
+  index: Int,
+  crowd: List<Count>,
+) {
+  require 0 <= index < log.size, log[index].is_on(beach), crowd.size == beach.patches.size
+  require covers(clues, beach, log, index)
+  require every at in 0..clues.size { is_in_place(clues, beach, log, at) }
+  claim log[index].is_explained(beach, crowd)
+    == every clue in clues { clue.turn != index or clue.scale.holds_for(crowd) }
+
+  prove every at, clue in clues {
+    if clue.turn == index {
+      clue.scale.holds_for(crowd) == is_borne_out(clue, beach, log[index], crowd)
+    }
+  } by {
+    prove is_in_place(clues, beach, log, at)
+    weighs_its_fact(clue, beach, log, crowd)
+  }
 }
 
 // Most patches buy from the same cart at either stop, and cancel out. That leaves the strip that's

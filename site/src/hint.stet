@@ -1,8 +1,11 @@
 // Finds the easiest next step from the player's own marks.
-import ./clue { scales_of }
+import ./beach { Count }
+import ./clue { clues_say_it_all, is_in_place, scales_of }
 import ./marks { is_solved }
 import ./puzzle { Puzzle }
-import ./scale { Range, all_known, are_inside, are_spent, narrowing_keeps }
+import ./scale {
+  Range, all_known, are_inside, are_spent, is_within, narrowing_is_sound, narrowing_keeps,
+}
 
 // The clue at position `clue` narrows the patch to `range`.
 pub data Step { clue: Int, patch: Int, range: Range }
@@ -11,6 +14,8 @@ pub type Hint = mistake(patch: Int) | step(Step)
 
 pub fn next_hint(puzzle: Puzzle, marks: [Range]) -> Hint? {
   require marks.size == puzzle.answer.size
+  claim never panics
+  claim terminates
 
   // Nobody is ever left without a hint, and no hint is false or tells them what they already know.
   claim (result is none) == is_solved(puzzle, marks)
@@ -19,6 +24,11 @@ pub fn next_hint(puzzle: Puzzle, marks: [Range]) -> Hint? {
   }
 
   claim if result is some(:step(step)) { step.helps(puzzle, marks) }
+
+  // A step is never built on a mistake, and owes nothing to the answer.
+  claim if result is some(:step(step)) {
+    is_within(puzzle.answer, marks) and step.follows(puzzle, marks)
+  }
 
   for patch, mark in marks {
     if not mark.has(puzzle.answer[patch]) { return :mistake(patch) }
@@ -37,10 +47,35 @@ pub spec fn Step.helps(self, puzzle: Puzzle, marks: [Range]) -> Bool {
     and @range.has(puzzle.answer[@patch])
 }
 
+// Whether the marks and the step's own clue are enough to make it: however the marks are filled in,
+// the patch is in the step's range or the clue is false.
+pub spec fn Step.follows(self, puzzle: Puzzle, marks: [Range]) -> Bool {
+  0 <= @clue < puzzle.clues.size and 0 <= @patch < marks.size and every crowd: List<Count> {
+    if is_within(crowd, marks) and puzzle.clues[@clue].scale.holds_for(crowd) {
+      @range.has(crowd[@patch])
+    }
+  }
+}
+
+// The same, from the player's side: someone who has seen only their marks and the one turn that a
+// hint points to can be sure of what it says.
+pub proof fn one_turn_is_enough(puzzle: Puzzle, marks: [Range], crowd: List<Count>) {
+  require marks.size == puzzle.answer.size, is_within(crowd, marks)
+  claim if next_hint(puzzle, marks) is some(:step(step)) {
+    if puzzle.log[puzzle.clues[step.clue].turn].is_explained(puzzle.beach, crowd) {
+      step.range.has(crowd[step.patch])
+    }
+  }
+
+  if next_hint(puzzle, marks) is some(:step(step)) {
+    clues_say_it_all(puzzle.clues, puzzle.beach, puzzle.log, puzzle.clues[step.clue].turn, crowd)
+  }
+}
+
 // All that a single clue can add to marks that have no mistakes.
 fn open_steps(puzzle: Puzzle, marks: [Range]) -> List<Step> {
   proved require are_inside(all_known(puzzle.answer), marks)
-  claim every step in result { step.helps(puzzle, marks) }
+  claim every step in result { step.helps(puzzle, marks) and step.follows(puzzle, marks) }
   claim if result.is_empty() { are_spent(scales_of(puzzle.clues), marks) }
 
   var steps = List<Step>()
@@ -51,20 +86,28 @@ fn open_steps(puzzle: Puzzle, marks: [Range]) -> List<Step> {
 
 fn steps_from(puzzle: Puzzle, marks: [Range], clue: Int) -> List<Step> {
   proved require are_inside(all_known(puzzle.answer), marks), 0 <= clue < puzzle.clues.size
-  claim every step in result { step.helps(puzzle, marks) }
+  claim every step in result { step.helps(puzzle, marks) and step.follows(puzzle, marks) }
   claim if result.is_empty() { puzzle.clues[clue].scale.is_spent(marks) }
 
   scale = puzzle.clues[clue].scale
+  prove is_in_place(puzzle.clues, puzzle.beach, puzzle.log, clue)
+  prove -8 * marks.size <= scale.least <= 8 * marks.size + 1
   slack = scale.slack(marks)
   proof narrowing_keeps(scale, all_known(puzzle.answer), marks, slack)
   var steps = List<Step>()
   for patch, mark in marks {
-    invariant every step in steps { step.helps(puzzle, marks) }
+    invariant every step in steps { step.helps(puzzle, marks) and step.follows(puzzle, marks) }
     invariant if steps.is_empty() {
       every i in 0..patch { scale.weights[i].abs() * marks[i].doubt() <= slack }
     }
 
     range = mark.narrowed(scale.weights[patch], slack)
+    prove every crowd: List<Count> {
+      if is_within(crowd, marks) and scale.holds_for(crowd) { range.has(crowd[patch]) }
+    } by {
+      narrowing_is_sound(scale, crowd, marks, slack)
+    }
+
     if range != mark { steps.push(Step { clue, patch, range }) }
   }
 
@@ -74,6 +117,8 @@ fn steps_from(puzzle: Puzzle, marks: [Range], clue: Int) -> List<Step> {
 // A step is easier if its clue has fewer patches in doubt. Of those, the one that rules out the
 // most comes first.
 fn effort(puzzle: Puzzle, marks: [Range], step: Step) -> (Int, Int, Int) {
+  proved require step.helps(puzzle, marks)
+
   var involved = 0, in_doubt = 0
   for patch, weight in puzzle.clues[step.clue].scale.weights {
     if weight == 0 { continue }

@@ -1,13 +1,9 @@
-import ./level { Level, PuzzleId }
+import ./level { Level, Number }
+import ./samples { every_filling, marks_around, puzzle_of }
 import ./scale { nothing_known }
-import ./setter { set_puzzle }
-
-fn first_puzzle(level: Level) -> Puzzle {
-  set_puzzle(PuzzleId { level, number: 1 }) else panic("no puzzle was set")
-}
 
 test "hints alone solve a puzzle on every beach" {
-  puzzle = first_puzzle(each(Level.cove, Level.dunes, Level.bay, Level.strand))
+  puzzle = puzzle_of(each(Level.cove, Level.dunes, Level.bay, Level.strand), 1)
   var marks = nothing_known(puzzle.answer.size)
   while next_hint(puzzle, marks) is some(hint) {
     :step(step) = hint else panic("a hint led to a mistake")
@@ -28,5 +24,25 @@ test "hints alone solve a puzzle on every beach" {
 test "a mistake is pointed out before anything is built on it" {
   var marks = nothing_known(6)
   marks[3] = Range { high: 3 }
-  expect next_hint(first_puzzle(:cove), marks) == :mistake(3)
+  expect next_hint(puzzle_of(:cove, 1), marks) == :mistake(3)
+}
+
+// This tries every way to fill in the marks against the rule for a turn, and uses no scale.
+test "from a player's own marks, each hint follows from its one turn, and they lead to the answer" (
+  number: Number,
+  margins: [(Count, Count); 6],
+) {
+  puzzle = puzzle_of(:cove, number)
+  var marks = marks_around(puzzle.answer, margins)
+  while next_hint(puzzle, marks) is some(hint) {
+    :step(step) = hint else panic("a true mark was called a mistake")
+    turn = puzzle.log[puzzle.clues[step.clue].turn]
+    for crowd in every_filling(marks) {
+      expect step.range.has(crowd[step.patch]) or not turn.is_explained(puzzle.beach, crowd)
+    }
+
+    marks[step.patch] = step.range
+  }
+
+  expect marks == all_known(puzzle.answer)
 }

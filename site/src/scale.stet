@@ -21,6 +21,11 @@ pub fn nothing_known(patch_count: Size) -> List<Range> { List.filled(patch_count
 
 pub fn all_known(crowd: [Count]) -> List<Range> { crowd.map(count => Range.exactly(count)) }
 
+// Whether the crowd is one of the ways to fill in the ranges.
+pub spec fn is_within(crowd: [Count], ranges: [Range]) -> Bool {
+  crowd.size == ranges.size and every i, range in ranges { range.low <= crowd[i] <= range.high }
+}
+
 // How many halves each of a patch's sunbathers adds to one pan of a scale. It's negative for the
 // other pan.
 pub type Weight = Int where -2 <= it <= 2
@@ -29,9 +34,21 @@ pub type Weight = Int where -2 <= it <= 2
 // `least` or more.
 pub data Scale { weights: List<Weight>, least: Int }
 
+pub spec fn Scale.holds_for(self, crowd: [Count]) -> Bool {
+  crowd.size == @weights.size and weighed(@weights, crowd, crowd.size) >= @least
+}
+
+// What the first `count` patches weigh.
+pub spec fn weighed(weights: [Weight], crowd: [Count], count: Int) -> Int {
+  require 0 <= count <= crowd.size == weights.size
+
+  if count == 0 { return 0 }
+  weighed(weights, crowd, count - 1) + weights[count - 1] * crowd[count - 1]
+}
+
 // How far the scale could go past `least`, if everything in doubt went its way. When that's
 // negative, no crowd within the ranges can satisfy it.
-pub fn Scale.slack(self, ranges: [Range]) -> Int {
+pub inline fn Scale.slack(self, ranges: [Range]) -> Int {
   require ranges.size == @weights.size
   claim result == heaviest(@weights, ranges, ranges.size) - @least
 
@@ -46,6 +63,7 @@ pub fn Scale.slack(self, ranges: [Range]) -> Int {
 // The most that the first `count` patches can weigh.
 pub spec fn heaviest(weights: [Weight], ranges: [Range], count: Int) -> Int {
   require 0 <= count <= ranges.size == weights.size
+  claim -8 * count <= result <= 8 * count
 
   if count == 0 { return 0 }
   last = count - 1

@@ -1,11 +1,8 @@
 import codec
 import sha256 { Sha256 }
 import ./level { Level }
+import ./samples { puzzle_of }
 import ./turn { explains }
-
-fn puzzle_of(level: Level, number: Int) -> Puzzle {
-  set_puzzle(PuzzleId { level, number }) else panic("no puzzle was set")
-}
 
 test "each boardwalk is unbroken" {
   for level in Level.all {

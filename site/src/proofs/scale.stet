@@ -41,3 +41,22 @@ pub proof fn narrowing_keeps(scale: Scale, inner: [Range], outer: [Range], slack
     tighter_is_lighter(scale.weights, inner, outer, i, outer.size)
   }
 }
+
+// Ranges that are all known weigh just what their crowd does.
+pub proof fn known_weight(weights: [Weight], crowd: [Count], count: Int) {
+  require 0 <= count <= crowd.size == weights.size
+  claim heaviest(weights, all_known(crowd), count) == weighed(weights, crowd, count)
+
+  if count > 0 { known_weight(weights, crowd, count - 1) }
+}
+
+// Narrowing rules out no crowd that satisfies the scale.
+pub proof fn narrowing_is_sound(scale: Scale, crowd: [Count], ranges: [Range], slack: Int) {
+  require scale.holds_for(crowd), is_within(crowd, ranges)
+  require slack == heaviest(scale.weights, ranges, ranges.size) - scale.least
+  claim slack >= 0
+    and every i, range in ranges { range.narrowed(scale.weights[i], slack).has(crowd[i]) }
+
+  known_weight(scale.weights, crowd, crowd.size)
+  narrowing_keeps(scale, all_known(crowd), ranges, slack)
+}

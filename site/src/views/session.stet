@@ -34,6 +34,10 @@ pub helper session(id: PuzzleId, given: Puzzle) {
   pub live can_undo = @history.can_undo()
   pub live can_redo = @history.can_redo()
 
+  // The hint that's showing is the one for the marks as they are now, and its clue is outlined.
+  tested claim @hint is none or @hint == next_hint(given, @marks)
+  tested claim if @hint is some(:step(step)) { @clue_index == row_of(given.clues, step.clue) }
+
   // If another tab changes this puzzle, Undo here mustn't wipe out its work.
   task follow_other_tabs {
     restart on saved.outside_changes
