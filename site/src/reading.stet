@@ -1,8 +1,11 @@
 // How a clue reads to a player: which patches are in each area, and what their marks make of it.
-import ./beach { share }
-import ./clue { Clue, row_of }
+import ./beach { Beach, Count, share }
+import ./clue { Clue, clues_say_it_all, row_of, scales_of }
+import ./filling { can_all_hold, must_hold }
+import ./marks { is_full, is_solved }
 import ./puzzle { Puzzle }
-import ./scale { Range, Scale }
+import ./scale { Range, Scale, is_within }
+import ./turn { Turn }
 
 // The orange area favors what the seller did, and the blue one favors what was declined.
 pub type Side = orange | blue
@@ -63,19 +66,26 @@ pub fn span(terms: [Term], marks: [Range]) -> (Int, Int) {
   (low, high)
 }
 
-// A clue fits if it holds however the marks are filled in, and clashes if it can't hold at all.
-// The cases are in order from the worst.
+// Clues fit if they hold however the marks are filled in, and clash if they can't all hold.
 pub type Verdict = clashes | open | fits
 
-fn scale_verdict(scale: Scale, marks: [Range]) -> Verdict {
-  if scale.slack(marks) < 0 { return :clashes }
-  lightest = span(area(scale, :orange), marks).0 - span(area(scale, :blue), marks).1
-  if lightest >= scale.least { :fits } else { :open }
+pub fn verdict(clues: [Clue], marks: [Range]) -> Verdict {
+  require every clue in clues { clue.scale.weights.size == marks.size }
+  claim (result == :fits) == every crowd: List<Count> {
+    if is_within(crowd, marks) { are_true_of(clues, crowd) }
+  }
+
+  claim (result == :clashes) == every crowd: List<Count> {
+    if is_within(crowd, marks) { not are_true_of(clues, crowd) }
+  }
+
+  scales = scales_of(clues)
+  if not can_all_hold(scales, marks) { return :clashes }
+  if scales.all(scale => must_hold(scale, marks)) { :fits } else { :open }
 }
 
-// The worst verdict of any of these clues.
-pub fn verdict(clues: [Clue], marks: [Range]) -> Verdict {
-  clues.map(clue => scale_verdict(clue.scale, marks)).min_by(found => Int(found)) else :fits
+spec fn are_true_of(clues: [Clue], crowd: [Count]) -> Bool {
+  every clue in clues { clue.scale.holds_for(crowd) }
 }
 
 // The clue to show first: a move that weighs as few patches as it can, with some on each side.
@@ -89,13 +99,47 @@ pub fn clearest(clues: [Clue]) -> Int {
 }
 
 pub fn turn_verdicts(puzzle: Puzzle, marks: [Range]) -> List<Verdict> {
-  List.filled_by(
-    puzzle.log.size,
-    turn => verdict(puzzle.clues.filter(clue => clue.turn == turn), marks),
-  )
+  require marks.size == puzzle.answer.size
+  claim result.size == puzzle.log.size
+  claim every i, turn in puzzle.log { is_right_verdict(result[i], puzzle.beach, turn, marks) }
+
+  // True marks never get a ✗, and a full beach that's wrong always gets one.
+  claim if is_within(puzzle.answer, marks) { not result.has(:clashes) }
+  claim if is_full(marks) and not is_solved(puzzle, marks) { result.has(:clashes) }
+
+  List.filled_by(puzzle.log.size, index => turn_verdict(puzzle, index, marks))
+}
+
+// A turn gets a ✓ just when the marks are sure to explain it, and a ✗ just when they can't.
+spec fn is_right_verdict(found: Verdict, beach: Beach, turn: Turn, marks: [Range]) -> Bool {
+  is_sure = every crowd: List<Count> {
+    if is_within(crowd, marks) { turn.is_explained(beach, crowd) }
+  }
+
+  is_possible = any crowd: List<Count> {
+    is_within(crowd, marks) and turn.is_explained(beach, crowd)
+  }
+
+  (found == :fits) == is_sure and (found == :clashes) == not is_possible
+}
+
+fn turn_verdict(puzzle: Puzzle, index: Int, marks: [Range]) -> Verdict {
+  proved require marks.size == puzzle.answer.size, 0 <= index < puzzle.log.size
+  claim is_right_verdict(result, puzzle.beach, puzzle.log[index], marks)
+
+  clues = puzzle.clues.filter(clue => clue.turn == index)
+  prove every crowd: List<Count> {
+    if is_within(crowd, marks) {
+      are_true_of(clues, crowd) == puzzle.log[index].is_explained(puzzle.beach, crowd)
+    }
+  } by {
+    clues_say_it_all(puzzle.clues, puzzle.beach, puzzle.log, index, crowd)
+  }
+
+  verdict(clues, marks)
 }
 
 // The verdict on a clue's row, which for takings covers both of their bounds.
 pub fn row_verdict(puzzle: Puzzle, row: Clue, marks: [Range]) -> Verdict {
-  verdict(puzzle.clues.filter(clue => clue.turn == row.turn and clue.fact == row.fact), marks)
+  verdict(puzzle.clues.filter(clue => clue.is_like(row)), marks)
 }

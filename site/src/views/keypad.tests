@@ -44,6 +44,29 @@ test "takings clash with too many customers, as well as with too few" {
   expect tab.texts(css(".clue:has(.clashes) .fact")) == ["Milo's takings at 4"]
 }
 
+test "takings that end in a half clash once only whole patches are left" {
+  tab = open_puzzle()
+  pick_turn(tab, 2, 2)
+  mark(tab, "E", "Exactly 4")
+  mark(tab, "B", "Exactly 2")
+  expect tab.texts(css(".entry.clashes")) == ["Milo 3 → 4 sold 10½"]
+  expect tab.texts(css(".clue:has(.clashes) .fact")) == ["Milo's takings at 4"]
+  tab.click("Exactly 1")
+  expect tab.count(css(".clashes")) == 0
+}
+
+test "a turn clashes when its rows could each hold, but not together" {
+  tab = open_puzzle()
+  pick_turn(tab, 2, 2)
+
+  // Milo's move then needs B to be empty, and his takings need it to be full.
+  mark(tab, "E", "Exactly 1")
+  mark(tab, "F", "Exactly 0")
+  expect tab.texts(css(".entry.clashes")) == ["Milo 3 → 4 sold 10½"]
+  expect tab.count(css(".clue .clashes")) == 0
+  expect message(tab).starts_with("With these numbers, 1 turn couldn't have happened.")
+}
+
 test "undo takes back a mark or a fresh start, and a mark that's made twice is one step" {
   tab = open_puzzle()
   expect tab.is_disabled("Undo") and tab.is_disabled("Start over")
