@@ -1,8 +1,9 @@
 // Puts a hint into words.
+import ./argument { Argument, argument_for }
 import ./clue { Clue, row_of }
 import ./hint { Step }
 import ./puzzle { Puzzle }
-import ./reading { Side, area, span }
+import ./reading { area }
 import ./scale { Range }
 import ./words { amount, patch_name }
 
@@ -32,48 +33,41 @@ pub fn nudge(puzzle: Puzzle, step: Step) -> Text {
 // supply, and so what's left for the patch.
 pub fn explanation(puzzle: Puzzle, marks: [Range], step: Step) -> Text {
   row = puzzle.clues[row_of(puzzle.clues, step.clue)]
-  is_raised = step.range.low > marks[step.patch].low
-  side: Side = if row.scale.weights[step.patch] > 0 { :orange } else { :blue }
-  others = area(row.scale, side).filter(term => term.patch != step.patch)
+  argument = argument_for(puzzle, marks, step)
   name = patch_name(step.patch)
 
-  var text = demand(row, side, marks)
-  (least, most) = span(others, marks)
-  if not others.is_empty() and is_raised {
-    text.add(" Without {name}, it comes to at most {amount(most)}.")
-  } else if least > 0 {
-    text.add(" Without {name}, it already comes to at least {amount(least)}.")
+  var text = demand(row, argument)
+  if argument.is_raised and area(row.scale, argument.side).size > 1 {
+    text.add(" Without {name}, it comes to at most {amount(argument.rest)}.")
+  } else if not argument.is_raised and argument.rest > 0 {
+    text.add(" Without {name}, it already comes to at least {amount(argument.rest)}.")
   }
 
-  is_half = row.scale.weights[step.patch].abs() == 1
-  text.add(if is_half { " Only half of {name} counts, so" } else { " So" })
-  "{text} {name} holds {conclusion(step.range, is_raised)}."
+  text.add(if argument.halves == 1 { " Only half of {name} counts, so" } else { " So" })
+  "{text} {name} holds {conclusion(step.range, argument.is_raised)}."
 }
 
-// What the area on this side has to come to.
-fn demand(row: Clue, side: Side, marks: [Range]) -> Text {
-  margin = row.scale.least
-  if row.fact == :takings { return "Orange comes to exactly {amount(margin)}." }
-  (orange, blue) = (area(row.scale, :orange), area(row.scale, :blue))
-  if blue.is_empty() {
-    return "The move gained something, so orange needs at least ½."
+// What the patch's area has to come to.
+fn demand(row: Clue, argument: Argument) -> Text {
+  (facing, needed) = (amount(argument.facing), amount(argument.needed))
+  if row.fact == :takings { return "Orange comes to exactly {needed}." }
+  if area(row.scale, :blue).is_empty() {
+    return "The move gained something, so orange needs at least {needed}."
   }
 
-  if orange.is_empty() {
+  if area(row.scale, :orange).is_empty() {
     return "Anyone in the blue area would have been worth going for."
   }
 
-  if side == :orange {
-    floor = span(blue, marks).0
-    if floor == 0 {
-      return "Even if blue is empty, orange needs at least ½ to beat it."
-    }
-
-    return "Blue comes to at least {amount(floor)}, so orange needs at least {amount(floor + margin)}."
+  if argument.side == :blue {
+    return "Orange comes to at most {facing}, so blue can be at most {needed}."
   }
 
-  ceiling = span(orange, marks).1
-  "Orange comes to at most {amount(ceiling)}, so blue can be at most {amount(ceiling - margin)}."
+  if argument.facing == 0 {
+    return "Even if blue is empty, orange needs at least {needed} to beat it."
+  }
+
+  "Blue comes to at least {facing}, so orange needs at least {needed}."
 }
 
 fn conclusion(range: Range, is_raised: Bool) -> Text {

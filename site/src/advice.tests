@@ -1,12 +1,13 @@
-import ./beach { Beach }
-import ./level { PuzzleId }
+import ./beach { Beach, Count }
+import ./hint { next_hint }
+import ./level { Level, Number }
+import ./samples { marks_around, puzzle_of }
 import ./scale { nothing_known }
-import ./setter { set_puzzle }
 import ./turn { Turn }
 
 // Words the step that a clue of the first cove gives for a patch. The clue is named by its weights.
 fn advice(weights: [Int], patch: Int, known: [(Int, Range)]) -> (Text, Text) {
-  puzzle = set_puzzle(PuzzleId { level: :cove, number: 1 }) else panic("no puzzle was set")
+  puzzle = puzzle_of(:cove, 1)
   clue = puzzle.clues.find_where(clue => clue.scale.weights.map(weight => Int(weight)) == weights)
     else panic("no such clue")
   var marks = nothing_known(6)
@@ -72,4 +73,103 @@ test "a patch that a seller could have had for nothing is empty" {
   expect explanation(puzzle, nothing_known(1), step)
     == "Anyone in the blue area would have been worth going for. "
       + "Only half of A counts, so A holds nobody."
+}
+
+// The amounts in a sentence, in halves.
+fn figures_in(sentence: Str) -> List<Int> {
+  sentence.replace(",", "").replace(".", "").words().list().filter_map(word => {
+    if word == "½" { return 1 }
+    whole = try (word.strip_suffix("½") else word).to_int()
+    whole * 2 + if word.ends_with("½") { 1 } else { 0 }
+  })
+}
+
+// Reads an explanation as a doubting player would. Each sentence has to be true of areas that are
+// worked out afresh from the carts, and the last has to follow from the figures before it.
+fn expect_sound(puzzle: Puzzle, marks: [Range], step: Step) {
+  (clue, mark, name) = (puzzle.clues[step.clue], marks[step.patch], patch_name(step.patch))
+  turn = puzzle.log[clue.turn]
+  var gains = puzzle.beach.shares(turn.to, turn.rival)
+  if clue.fact is :declined(stop) {
+    for i, lost in puzzle.beach.shares(stop, turn.rival) { gains[i] -= lost }
+  }
+
+  var orange = (0, 0), blue = (0, 0)
+  for i, gain in gains {
+    edit total = if gain > 0 { orange } else { blue }
+    total = (total.0 + gain.abs() * marks[i].low, total.1 + gain.abs() * marks[i].high)
+  }
+
+  (own, halves) = (if gains[step.patch] > 0 { orange } else { blue }, gains[step.patch].abs())
+  (has_orange, has_blue) = (gains.any(gain => gain > 0), gains.any(gain => gain < 0))
+  margin = if clue.fact == :declined(turn.from) { 1 } else { 0 }
+
+  look = nudge(puzzle, step)
+  expect look.ends_with("about patch {name}?")
+  expect look.contains("takings") == (clue.fact == :takings)
+  if look.contains("outweighs") { expect margin == 1 }
+  if look.contains("at least matches") { expect margin == 0 }
+  if look.contains("lost nobody") { expect not has_blue and margin == 1 }
+  if look.contains("nothing would have been lost") { expect not has_orange }
+
+  sentences = explanation(puzzle, marks, step).split_text(". ").list()
+  (first, last) = (sentences[0], sentences[sentences.size - 1])
+  figures = figures_in(first)
+  if first.starts_with("Orange comes to exactly") {
+    expect clue.fact == :takings and turn.takings == figures[0]
+  } else if first.starts_with("Orange comes to at most") {
+    expect gains[step.patch] < 0 and figures == [orange.1, orange.1 - margin]
+  } else if first.starts_with("Blue comes to at least") {
+    expect gains[step.patch] > 0 and figures == [blue.0, blue.0 + margin]
+  } else if first.starts_with("Even if blue is empty") {
+    expect gains[step.patch] > 0 and blue.0 == 0 and margin == 1 and figures == [1]
+  } else if first.starts_with("The move gained something") {
+    expect not has_blue and margin == 1 and figures == [1]
+  } else {
+    expect first.starts_with("Anyone in the blue area") and not has_orange and margin == 0
+  }
+
+  // If the rest of the area isn't mentioned, the reader counts it as nothing.
+  is_raised = last.contains("at least")
+  rest = if is_raised { own.1 - halves * mark.high } else { own.0 - halves * mark.low }
+  if sentences.size == 2 {
+    expect rest == 0
+  } else {
+    bound = if is_raised { "it comes to at most" } else { "it already comes to at least" }
+    expect sentences[1].starts_with("Without {name}, {bound}")
+      and figures_in(sentences[1]) == [rest]
+  }
+
+  left = (figures.last() else 0) - rest
+  follows = if is_raised {
+    Range { low: left.ceil_div(halves), high: mark.high }
+  } else {
+    Range { low: mark.low, high: left.floor_div(halves) }
+  }
+
+  expect step.range == follows
+  expect last.starts_with(
+    if halves == 1 { "Only half of {name} counts, so {name}" } else { "So {name}" }
+  )
+  expect last.ends_with("nobody.") == (follows.high == 0)
+  if follows.high > 0 {
+    bound = if is_raised { follows.low } else { follows.high }
+    expect figures_in(last) == List.filled(if follows.doubt() == 0 { 2 } else { 1 }, bound * 2)
+  }
+}
+
+test "every explanation adds up, on any beach and from any true marks" (
+  level: Level,
+  number: Number,
+  margins: [(Count, Count); 14],
+) {
+  set_time_limit(120s)
+  puzzle = puzzle_of(level, number)
+  for start in [nothing_known(puzzle.answer.size), marks_around(puzzle.answer, margins)] {
+    var marks = copy start
+    while next_hint(puzzle, marks) is some(:step(step)) {
+      expect_sound(puzzle, marks, step)
+      marks[step.patch] = step.range
+    }
+  }
 }

@@ -4,7 +4,7 @@ import ./clue { clues_say_it_all, is_in_place, scales_of }
 import ./marks { is_solved }
 import ./puzzle { Puzzle }
 import ./scale {
-  Range, all_known, are_inside, are_spent, is_within, narrowing_is_sound, narrowing_keeps,
+  Range, all_known, are_inside, are_spent, heaviest, is_within, narrowing_is_sound, narrowing_keeps,
 }
 
 // The clue at position `clue` narrows the patch to `range`.
@@ -23,7 +23,9 @@ pub fn next_hint(puzzle: Puzzle, marks: [Range]) -> Hint? {
     0 <= patch < marks.size and not marks[patch].has(puzzle.answer[patch])
   }
 
-  claim if result is some(:step(step)) { step.helps(puzzle, marks) }
+  claim if result is some(:step(step)) {
+    step.helps(puzzle, marks) and step.is_fullest(puzzle, marks)
+  }
 
   // A step is never built on a mistake, and owes nothing to the answer.
   claim if result is some(:step(step)) {
@@ -45,6 +47,18 @@ pub spec fn Step.helps(self, puzzle: Puzzle, marks: [Range]) -> Bool {
     and @range.is_inside(marks[@patch])
     and @range != marks[@patch]
     and @range.has(puzzle.answer[@patch])
+}
+
+// Whether the step rules out all that its clue does: a number stays just if the clue could hold
+// with it, when every other patch goes the clue's way.
+pub spec fn Step.is_fullest(self, puzzle: Puzzle, marks: [Range]) -> Bool {
+  if not @helps(puzzle, marks) { return false }
+  (scale, mark) = (puzzle.clues[@clue].scale, marks[@patch])
+  weight = scale.weights[@patch]
+  others = heaviest(scale.weights, marks, marks.size) - max(weight * mark.low, weight * mark.high)
+  every count in 0..5 {
+    @range.has(count) == (mark.has(count) and others + weight * count >= scale.least)
+  }
 }
 
 // Whether the marks and the step's own clue are enough to make it: however the marks are filled in,
@@ -75,7 +89,10 @@ pub proof fn one_turn_is_enough(puzzle: Puzzle, marks: [Range], crowd: List<Coun
 // All that a single clue can add to marks that have no mistakes.
 fn open_steps(puzzle: Puzzle, marks: [Range]) -> List<Step> {
   proved require are_inside(all_known(puzzle.answer), marks)
-  claim every step in result { step.helps(puzzle, marks) and step.follows(puzzle, marks) }
+  claim every step in result {
+    step.is_fullest(puzzle, marks) and step.follows(puzzle, marks)
+  }
+
   claim if result.is_empty() { are_spent(scales_of(puzzle.clues), marks) }
 
   var steps = List<Step>()
@@ -86,7 +103,10 @@ fn open_steps(puzzle: Puzzle, marks: [Range]) -> List<Step> {
 
 fn steps_from(puzzle: Puzzle, marks: [Range], clue: Int) -> List<Step> {
   proved require are_inside(all_known(puzzle.answer), marks), 0 <= clue < puzzle.clues.size
-  claim every step in result { step.helps(puzzle, marks) and step.follows(puzzle, marks) }
+  claim every step in result {
+    step.is_fullest(puzzle, marks) and step.follows(puzzle, marks)
+  }
+
   claim if result.is_empty() { puzzle.clues[clue].scale.is_spent(marks) }
 
   scale = puzzle.clues[clue].scale
@@ -96,7 +116,10 @@ fn steps_from(puzzle: Puzzle, marks: [Range], clue: Int) -> List<Step> {
   proof narrowing_keeps(scale, all_known(puzzle.answer), marks, slack)
   var steps = List<Step>()
   for patch, mark in marks {
-    invariant every step in steps { step.helps(puzzle, marks) and step.follows(puzzle, marks) }
+    invariant every step in steps {
+      step.is_fullest(puzzle, marks) and step.follows(puzzle, marks)
+    }
+
     invariant if steps.is_empty() {
       every i in 0..patch { scale.weights[i].abs() * marks[i].doubt() <= slack }
     }

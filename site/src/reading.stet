@@ -4,8 +4,10 @@ import ./clue { Clue, clues_say_it_all, row_of, scales_of }
 import ./filling { can_all_hold, must_hold }
 import ./marks { is_full, is_solved }
 import ./puzzle { Puzzle }
-import ./scale { Range, Scale, is_within }
+import ./scale { Range, Scale, Weight, is_within }
 import ./turn { Turn }
+
+part proofs/reading
 
 // The orange area favors what the seller did, and the blue one favors what was declined.
 pub type Side = orange | blue
@@ -59,10 +61,32 @@ pub proof fn outlines_what_was_weighed(puzzle: Puzzle, clue: Int, patch: Int) {
   claim area(row.scale, :blue).any(term => term.patch == patch) == (chosen < declined)
 }
 
+// How many halves of sunbathers the first `count` patches put on one side of a scale.
+pub spec fn comes_to(weights: [Weight], side: Side, crowd: [Count], count: Int) -> Int {
+  require 0 <= count <= crowd.size == weights.size
+
+  if count == 0 { return 0 }
+  last = count - 1
+  comes_to(weights, side, crowd, last) + halves_on(side, weights[last]) * crowd[last]
+}
+
+pub spec fn emptiest(marks: [Range]) -> [Count] { marks.map(mark => mark.low) }
+
+pub spec fn fullest(marks: [Range]) -> [Count] { marks.map(mark => mark.high) }
+
 // The least and the most that an area can come to, in halves.
-pub fn span(terms: [Term], marks: [Range]) -> (Int, Int) {
-  low = terms.sum(term => term.halves * marks[term.patch].low)
-  high = terms.sum(term => term.halves * marks[term.patch].high)
+pub fn span(scale: Scale, side: Side, marks: [Range]) -> (Int, Int) {
+  require marks.size == scale.weights.size
+  claim result.0 == comes_to(scale.weights, side, emptiest(marks), marks.size)
+  claim result.1 == comes_to(scale.weights, side, fullest(marks), marks.size)
+
+  var low = 0, high = 0
+  for patch, weight in scale.weights {
+    halves = max(if side == :orange { weight } else { -weight }, 0)
+    low += halves * marks[patch].low
+    high += halves * marks[patch].high
+  }
+
   (low, high)
 }
 

@@ -15,7 +15,7 @@ test "a scale's patches are sorted into two areas" {
 
 test "an area's span follows the marks" {
   marks = [Range { low: 1, high: 2 }, Range {}, Range { low: 3 }, Range {}]
-  expect span(area(sample, :orange), marks) == (5, 8)
+  expect span(sample, :orange, marks) == (5, 8)
 }
 
 test "a clue is open until the marks settle it, and a tie isn't outweighing" {

@@ -24,7 +24,7 @@ proof fn weighs_the_difference(
 }
 
 // The weight of a seller's customers is what that seller sells.
-proof fn weighs_the_sales(
+pub proof fn weighs_the_sales(
   beach: Beach,
   crowd: List<Count>,
   turn: Turn,

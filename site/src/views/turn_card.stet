@@ -72,10 +72,8 @@ view ClueRow(play: session, index: Int, clue: Clue) {
 
 // An area, with what it comes to by the player's marks.
 view Pan(play: session, clue: Clue, side: Side) {
-  terms = area(clue.scale, side)
-
   <span class="pan {side.name}">
-    <b>{sum_of(terms)}</b>
-    <small>" {amounts(span(terms, play.marks))}"</small>
+    <b>{sum_of(area(clue.scale, side))}</b>
+    <small>" {amounts(span(clue.scale, side, play.marks))}"</small>
   </span>
 }
