@@ -8,6 +8,13 @@ pub type Note = exactly(Count) | at_least(Count) | at_most(Count) | blank
 
 // A new bound keeps the one at the other end, unless the two would contradict each other.
 pub fn noted(mark: Range, note: Note) -> Range {
+  claim match note {
+    :exactly(count) => result.low == count and result.high == count
+    :at_least(low) => result.low == low and (low > mark.high or result.high == mark.high)
+    :at_most(high) => result.high == high and (high < mark.low or result.low == mark.low)
+    :blank => result.low == 0 and result.high == 4
+  }
+
   match note {
     :exactly(count) => Range.exactly(count)
     :at_least(low) => Range { low, high: if mark.high < low { most_in_patch } else { mark.high } }

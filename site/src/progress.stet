@@ -18,17 +18,30 @@ fn key_of(id: PuzzleId) -> Text { "{id.level.name} {id.number}" }
 
 pub fn Progress.marks_for(self, id: PuzzleId, patch_count: Size) -> List<Range> {
   claim result.size == patch_count
+  claim result == nothing_known(patch_count) or @marks.get(key_of(id)) == result
 
   if @marks.get(key_of(id)) is some(marks) and marks.size == patch_count { return marks }
   nothing_known(patch_count)
 }
 
 pub fn Progress.save(edit self, id: PuzzleId, marks: [Range], is_solved: Bool) {
+  // The marks come back as they were saved, and no other puzzle's are touched.
+  claim @marks_for(id, marks.size) == marks
+  claim every other: PuzzleId {
+    other == id or @marks.get(key_of(other)) == (old @marks).get(key_of(other))
+  }
+
+  // A win is never forgotten, made up or counted twice.
+  claim @solved == if is_solved and not (old @solved).has(id) { old @solved + [id] } else { old @solved }
+
   @marks[key_of(id)] = marks
   if is_solved and not @solved.has(id) { @solved.push(id) }
 }
 
 pub fn Progress.open(edit self, id: PuzzleId) {
+  claim identical(self, Progress { ..old self, opened: @opened })
+  claim @latest() == id and @latest_on(id.level) == id
+
   @opened.retain(other => other.level != id.level)
   @opened.push(id)
 }

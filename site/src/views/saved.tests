@@ -1,4 +1,4 @@
-import test_tabs
+import test_tabs { css }
 import ../helpers { mark, marks, open_puzzle, wait_for_beach }
 
 with test_tabs
@@ -36,6 +36,27 @@ test "two tabs share a puzzle, and neither can undo the other's work" {
   mark(left, "A", "Exactly 1")
   right.click("Undo")
   expect marks(right) == ",2,,,," and marks(left) == "1,,,,,"
+}
+
+// Players have text like this in their browsers, so a change to a key or a name would lose it.
+test "progress that the first release saved can still be read" {
+  tab = open_puzzle()
+  blank = `{"low":0,"high":4}`
+  beach = [blank, `{"low":2,"high":2}`, `{"low":1,"high":3}`, blank, blank, blank].join(",")
+  tab.store(
+    :local,
+    "why-the-carts-moved",
+    `{"marks":{"cove 12":[`
+      + beach
+      + `]},`
+      + `"solved":[{"level":"bay","number":3},{"level":"cove","number":12}],`
+      + `"opened":[{"level":"dunes","number":5},{"level":"cove","number":12}]}`,
+  )
+  tab.visit("/")
+  wait_for_beach(tab)
+  expect tab.is_visible("No. 12 ✓") and marks(tab) == ",2,1–3,,,"
+  expect tab.texts(css(".levels small")) == ["1 solved", "Moderate", "1 solved", "Hard"]
+  expect tab.attribute("Dunes", "href") == "?beach=dunes&number=5"
 }
 
 test "saved marks that are damaged, or the wrong size, are passed over" {
