@@ -26,7 +26,7 @@ proof fn tighter_is_lighter(
 // Narrowing never cuts into ranges for which the scale is spent, such as a crowd that satisfies it.
 pub proof fn narrowing_keeps(scale: Scale, inner: [Range], outer: [Range], slack: Int) {
   require scale.is_spent(inner), are_inside(inner, outer)
-  require slack == heaviest(scale.weights, outer, outer.size) - scale.least
+  require slack == heaviest(scale.weights, outer, outer.size) - scale.least <= Int.max_value()
   claim slack >= 0 and every i in 0..inner.size {
     inner[i].is_inside(outer[i].narrowed(scale.weights[i], slack))
   }
@@ -53,7 +53,7 @@ pub proof fn known_weight(weights: [Weight], crowd: [Count], count: Int) {
 // Narrowing rules out no crowd that satisfies the scale.
 pub proof fn narrowing_is_sound(scale: Scale, crowd: [Count], ranges: [Range], slack: Int) {
   require scale.holds_for(crowd), is_within(crowd, ranges)
-  require slack == heaviest(scale.weights, ranges, ranges.size) - scale.least
+  require slack == heaviest(scale.weights, ranges, ranges.size) - scale.least <= Int.max_value()
   claim slack >= 0
     and every i, range in ranges { range.narrowed(scale.weights[i], slack).has(crowd[i]) }
 
