@@ -65,7 +65,7 @@ pub fn is_whole_days(log: [Turn]) -> Bool {
       (day, morning) = (day + 1, at)
       is_new = log[..at].all(seen => (seen.from, seen.rival) != (turn.from, turn.rival))
       if turn.day != day or turn.seller != :rosa or not is_new { return false }
-    } else if turn.day != day or not log[at - 1].leads_to(turn) {
+    } else if not log[at - 1].leads_to(turn) {
       return false
     }
 

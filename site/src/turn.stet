@@ -64,11 +64,10 @@ pub fn explains(beach: Beach, crowd: [Count], log: [Turn]) -> Bool {
   crowd.size == beach.patches.size and log.all(turn => turn.is_explained(beach, crowd))
 }
 
-// Whether `next` can come straight after this turn: the other seller goes on from where the carts
-// were left, unless a new day has begun.
+// Whether `next` can come straight after this turn on the same day: the other seller goes on from
+// where the carts were left.
 pub fn Turn.leads_to(self, next: Turn) -> Bool {
-  if next.day != @day { return next.day > @day }
-  next.seller != @seller and next.from == @rival and next.rival == @to
+  next.day == @day and next.seller != @seller and next.from == @rival and next.rival == @to
 }
 
 // Where a seller goes. It's none if both directions beat staying and tie with each other, since
