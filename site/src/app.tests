@@ -37,7 +37,9 @@ test "a shared link goes on opening the same log" {
 }
 
 test "an address that makes no sense still gives a puzzle" {
-  tab = open_puzzle(each("/?beach=moon", "/?beach=cove&number=0", "/?beach=cove&number=x"))
+  tab = open_puzzle(
+    each("/?beach=moon", "/?beach=cove", "/?beach=cove&number=0", "/?beach=cove&number=x")
+  )
   expect tab.is_visible("No. 1") and tab.is_visible("Rosa rolled from 1 to 2")
 }
 

@@ -32,7 +32,8 @@ pub fn Progress.save(edit self, id: PuzzleId, marks: [Range], is_solved: Bool) {
   }
 
   // A win is never forgotten, made up or counted twice.
-  claim @solved == if is_solved and not (old @solved).has(id) { old @solved + [id] } else { old @solved }
+  claim @solved
+    == if is_solved and not (old @solved).has(id) { old @solved + [id] } else { old @solved }
 
   @marks[key_of(id)] = marks
   if is_solved and not @solved.has(id) { @solved.push(id) }

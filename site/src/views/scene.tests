@@ -29,6 +29,14 @@ test "the seller's cart rolls in from its last stop, while the other stands stil
   expect tab.attribute(css(".rolling:has(.rosa)"), "style")?.contains("0px -100px") == true
 }
 
+test "two carts at one stop stand side by side, and share every patch" {
+  tab = open_puzzle("/?beach=cove&number=5")
+  tab.click(css(`.day:nth-child(3) [title="Milo rolled from 4 to 3"]`))
+  expect place_of(tab, `[aria-label="Rosa at stop 3"]`) == "translate(128 150)"
+  expect place_of(tab, `[aria-label="Milo at stop 3"]`) == "translate(172 150)"
+  expect (tab.count(css(".buys.rosa")), tab.count(css(".buys.milo"))) == (6, 6)
+}
+
 fn numbers_in(text: Str) -> List<Int> {
   text.replace("(", " ").replace(")", " ").words().list().filter_map(word => word.to_int())
 }

@@ -58,3 +58,12 @@ test "the days can be watched to their end, or until the player wants something 
   wait(10s)
   expect tab.is_visible("Rosa rolled from 1 to 2") and tab.is_visible("Explain")
 }
+
+test "the replay stays where it's stopped" {
+  tab = open_puzzle()
+  tab.click("Watch every turn")
+  wait(2s)
+  tab.click("Stop watching")
+  wait(10s)
+  expect tab.is_visible("Milo rolled from 8 to 7") and tab.is_visible("Watch every turn")
+}
