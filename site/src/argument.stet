@@ -1,10 +1,10 @@
 // The figures that explain a hint. They're all in halves.
 import ./beach { Count }
-import ./clue { Clue, clues_say_it_all, is_in_place, row_of, weighs_the_sales }
+import ./clue { Clue, clues_say_it_all, is_in_place, row_of }
 import ./hint { Step }
 import ./puzzle { Puzzle }
 import ./reading { Side, comes_to, emptiest, fullest, halves_on, more_comes_to_more, span }
-import ./scale { Range, Weight, heaviest, is_within, known_weight, weighed }
+import ./scale { Range, Weight, heaviest, is_within, weighed }
 
 part proofs/argument
 
@@ -56,7 +56,6 @@ pub fn argument_for(puzzle: Puzzle, marks: [Range], step: Step) -> Argument {
   prove every crowd: List<Count> {
     if is_hint and is_within(crowd, marks) { argument.is_true_of(puzzle, step, crowd) }
   } by {
-    row_matches(puzzle, step.clue)
     row_is_true(puzzle, row_of(puzzle.clues, step.clue), crowd)
     spec weights = row.scale.weights
     if row.fact == :takings {

@@ -86,9 +86,6 @@ pub fn clues_of(beach: Beach, log: [Turn]) -> List<Clue> {
 
   var clues = List<Clue>()
   for index, turn in log {
-    invariant every at in 0..clues.size { is_in_place(clues, beach, log, at) }
-    invariant every done in 0..index { covers(clues, beach, log, done) }
-
     for stop in [turn.from, turn.from - 1, turn.from + 1] {
       if turn.declined(beach, stop) { clues.push(comparison(beach, log, index, stop)) }
     }

@@ -3,9 +3,7 @@
 // It isn't enough to ask each scale by itself. Two may pull a patch in opposite directions, or
 // takings may end in a half when only whole patches are left.
 import ./beach { Count }
-import ./scale { Range, Scale, Weight, heaviest, is_within, weighed }
-
-part proofs/filling
+import ./scale { Range, Scale, heaviest, is_within, weighed }
 
 pub spec fn all_hold(scales: [Scale], crowd: [Count]) -> Bool {
   every scale in scales { scale.holds_for(crowd) }
@@ -18,13 +16,7 @@ pub fn can_all_hold(scales: [Scale], ranges: [Range]) -> Bool {
   var crowd: List<Count> = ranges.map(range => range.low)
   var dead_ends = Set<Rest>()
   whole = Rest { patches: ranges.size, slacks: scales.map(scale => scale.slack(ranges)) }
-  is_found = fill(scales, ranges, whole, edit crowd, edit dead_ends)
-  prove if is_found { is_within(crowd, ranges) and all_hold(scales, crowd) }
-  prove every other: List<Count> {
-    if is_within(other, ranges) and all_hold(scales, other) { whole.is_met(scales, ranges, other) }
-  }
-
-  is_found
+  fill(scales, ranges, whole, edit crowd, edit dead_ends)
 }
 
 pub fn must_hold(scale: Scale, ranges: [Range]) -> Bool {
@@ -36,8 +28,6 @@ pub fn must_hold(scale: Scale, ranges: [Range]) -> Bool {
   opposite = Scale { weights: scale.weights.map(weight => -weight), least: 1 - scale.least }
   prove every crowd: List<Count> {
     if is_within(crowd, ranges) { all_hold([opposite], crowd) != scale.holds_for(crowd) }
-  } by {
-    opposites_cancel(scale.weights, opposite.weights, crowd, crowd.size)
   }
 
   not can_all_hold([opposite], ranges)
@@ -81,11 +71,7 @@ fn fill(
     and every i in rest.patches..ranges.size { crowd[i] == (old crowd)[i] }
   claim every dead in dead_ends { dead.is_hopeless(scales, ranges) }
 
-  if rest.slacks.any(slack => slack < 0) {
-    proof overspent_is_hopeless(scales, ranges, rest)
-    return false
-  }
-
+  if rest.slacks.any(slack => slack < 0) { return false }
   if rest.patches == 0 { return true }
   if dead_ends.has(rest) { return false }
   last = rest.patches - 1

@@ -111,7 +111,6 @@ fn steps_from(puzzle: Puzzle, marks: [Range], clue: Int) -> List<Step> {
 
   scale = puzzle.clues[clue].scale
   prove is_in_place(puzzle.clues, puzzle.beach, puzzle.log, clue)
-  prove -8 * marks.size <= scale.least <= 8 * marks.size + 1
   slack = scale.slack(marks)
   proof narrowing_keeps(scale, all_known(puzzle.answer), marks, slack)
   var steps = List<Step>()

@@ -1,6 +1,6 @@
 // How a clue reads to a player: which patches are in each area, and what their marks make of it.
 import ./beach { Beach, Count, share }
-import ./clue { Clue, clues_say_it_all, row_of, scales_of }
+import ./clue { Clue, clues_say_it_all, is_in_place, row_of, scales_of }
 import ./filling { can_all_hold, must_hold }
 import ./marks { is_full, is_solved }
 import ./puzzle { Puzzle }
@@ -59,6 +59,10 @@ pub proof fn outlines_what_was_weighed(puzzle: Puzzle, clue: Int, patch: Int) {
 
   claim area(row.scale, :orange).any(term => term.patch == patch) == (chosen > declined)
   claim area(row.scale, :blue).any(term => term.patch == patch) == (chosen < declined)
+
+  // The row that's shown is never the upper bound of the takings, whose weights are negative.
+  prove is_in_place(puzzle.clues, puzzle.beach, puzzle.log, row_of(puzzle.clues, clue))
+  prove row.scale.weights[patch] == chosen - declined
 }
 
 // How many halves of sunbathers the first `count` patches put on one side of a scale.

@@ -60,16 +60,6 @@ proof fn row_is_true(puzzle: Puzzle, index: Int, crowd: List<Count>) {
     lead >= row.scale.least and if row.fact == :takings { lead == row.scale.least }
   }
 
-  prove is_in_place(puzzle.clues, puzzle.beach, puzzle.log, index)
   weighs_the_areas(weights, crowd, crowd.size)
   clues_say_it_all(puzzle.clues, puzzle.beach, puzzle.log, row.turn, crowd)
-  if row.bounds_takings(puzzle.beach, puzzle.log[row.turn], 1) {
-    known_weight(weights, crowd, crowd.size)
-    weighs_the_sales(puzzle.beach, crowd, puzzle.log[row.turn], 1, weights, crowd.size)
-  }
-
-  if row.bounds_takings(puzzle.beach, puzzle.log[row.turn], -1) {
-    known_weight(weights, crowd, crowd.size)
-    weighs_the_sales(puzzle.beach, crowd, puzzle.log[row.turn], -1, weights, crowd.size)
-  }
 }

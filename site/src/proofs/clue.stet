@@ -24,7 +24,7 @@ proof fn weighs_the_difference(
 }
 
 // The weight of a seller's customers is what that seller sells.
-pub proof fn weighs_the_sales(
+proof fn weighs_the_sales(
   beach: Beach,
   crowd: List<Count>,
   turn: Turn,
@@ -66,6 +66,7 @@ proof fn weighs_its_fact(clue: Clue, beach: Beach, log: [Turn], crowd: List<Coun
     weighs_the_difference(beach, crowd, turn, stop, weights, crowd.size)
   }
 
+  // Each bound of the takings weighs the sales, with its own sign.
   if clue.bounds_takings(beach, turn, 1) {
     weighs_the_sales(beach, crowd, turn, 1, weights, crowd.size)
   }

@@ -31,10 +31,6 @@ pub proof fn narrowing_keeps(scale: Scale, inner: [Range], outer: [Range], slack
     inner[i].is_inside(outer[i].narrowed(scale.weights[i], slack))
   }
 
-  if outer.size > 0 {
-    tighter_is_lighter(scale.weights, inner, outer, 0, outer.size)
-  }
-
   prove every i in 0..inner.size {
     inner[i].is_inside(outer[i].narrowed(scale.weights[i], slack))
   } by {
@@ -57,6 +53,5 @@ pub proof fn narrowing_is_sound(scale: Scale, crowd: [Count], ranges: [Range], s
   claim slack >= 0
     and every i, range in ranges { range.narrowed(scale.weights[i], slack).has(crowd[i]) }
 
-  known_weight(scale.weights, crowd, crowd.size)
   narrowing_keeps(scale, all_known(crowd), ranges, slack)
 }
