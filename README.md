@@ -14,7 +14,7 @@ It's written in Stet, whose pages are experimental. It has only been tried in Ch
     stet run --watch       # serves it at http://127.0.0.1:8080 (needs Node 22.15 or later)
     stet prove             # proves the claims
     stet test              # runs the tests, a few of them in Chromium
-    slow/every_puzzle.sh   # sets all 3,996 puzzles
+    slow/every_puzzle.sh   # sets all 3,996 puzzles, and checks that none has changed
     stet release           # writes the site to site/dist, which works from any folder
 
 ## The rules
@@ -30,36 +30,81 @@ The brief left these open, and this is what was decided:
 - Distance is a straight line, from the middle of a patch to the middle of a stop.
 - The boardwalk winds through the sand, since along a straight one the moves say very little.
 - The carts may share a stop, where they split the whole beach, and so may pass each other.
-- The crowd is the same every day, and the carts start each day somewhere new. Rosa goes first. A
-  day lasts four turns, or until both have stayed put.
+- The crowd is the same every day, and the carts start each day somewhere new: no earlier turn began
+  with its seller where Rosa is, and the other cart where Milo is. Now and then that's just where
+  they were left the night before, as in Cove 12.
+- Rosa goes first. A day lasts four turns, or until both have stayed put.
 - If both directions beat staying and tie with each other, the rules don't say where a seller goes.
   The setter never uses such a day.
 - Takings are what the seller sells at the end of that one turn.
 - Any turn's areas can be outlined without asking for a hint. A hint's job is to find one that helps.
+- A turn gets a ✓ once the marks are sure to explain it, and a ✗ if they can't. Each of its rows is
+  judged by itself, so a turn can have a ✗ when no one row does.
 
 ## What's proved
 
-For every input, as long as the call returns:
+These hold for every input, as long as the call returns. They're about the values that the page is
+given. No proof says what it draws or writes.
+
+**The sellers**
 
 - A patch buys from the nearer cart or splits evenly, and the two carts' sales add up to the crowd.
 - When the setter plays a turn, the seller stays put just when no step sells more, and otherwise
   goes to the one best stop.
-- Every comparison that's drawn from a log is true of every crowd that explains that log.
-- In every puzzle, the sellers alternate within a day, go on from where the carts were left, and
-  do what's best for them with the answer's crowd. No other crowd explains the log, and with any one
-  of its takings hidden, another would. The setter isn't proved to achieve this. Each puzzle is
-  checked as it's made, and what's proved is that nothing else gets through that check.
+
+**Every puzzle.** The setter isn't proved to achieve these. Each puzzle is checked as it's made, and
+what's proved is that nothing else gets through that check.
+
+- The days are numbered without gaps. Rosa begins each one somewhere new, the sellers alternate and
+  go on from where the carts were left, and it ends just when the rules above say.
+- The sellers do what's best for them with the answer's crowd, and one who moves is never torn
+  between two directions.
+- No other crowd explains the log, and with any one of its takings hidden, another would.
+
+**The comparisons**
+
+- Every stop that was declined, and every takings, has its comparison. A crowd satisfies a turn's
+  comparisons just when it explains that turn.
+- A comparison's areas belong to the turn and the stop that it names. Orange is just the patches that
+  buy more from the seller at the chosen stop, and blue is those that would at the declined one. For
+  takings, orange is just the seller's customers.
+- The totals under an area are what it comes to with every mark at its lowest, and at its highest.
+
+**Playing**
+
+- A turn gets a ✓ just when every way of filling in your marks explains it, and a ✗ just when none
+  does. So true marks never get a ✗, and a full beach that's wrong always gets one.
 - You win just when every patch has a number, and those numbers explain the log.
-- Until you win, there's always a hint. It either names a mark that really is wrong, or narrows a
-  mark and keeps the true number. So you never have to guess.
+- Until you win, there's always a hint, and finding it can't panic or go on forever. If a mark is
+  wrong, the hint names one that is, which it tells by the answer. Otherwise it narrows a mark and
+  keeps the true number.
+- What such a hint rules out follows from your marks and the one comparison that it outlines. So you
+  never have to guess.
+- The figures that explain a hint are true of its areas, and lead to just the mark that it makes.
+  Putting them into sentences is only tested.
+- Marking "at least" or "at most" keeps the other bound, unless the two contradict each other.
+- Saving a puzzle's marks changes no other puzzle's, and never forgets a win. The proof stops at the
+  value that's handed to the browser's storage.
 
 ## What's only tested
 
-- That the setter finds a puzzle for each number. The tests try some, and slow/every_puzzle.sh
-  tries them all. A cove's one answer is also confirmed by trying all 15,625 crowds.
-- That a hint follows from the very comparison that it outlines, and the words that explain it.
-- The ticks and crosses, the totals under each area, and all that's drawn.
-- The keypad, the keyboard, undo, saving, two tabs at once, and that the page fits a phone's width.
+- That the setter finds a puzzle for each number, and always the same one. The tests pin the beach,
+  log and answer of 40, and one log as the page shows it. slow/every_puzzle.sh pins them all, but the
+  gate doesn't run it. A cove's one answer is also confirmed by trying all 15,625 crowds.
+- That a plan becomes the right beach, and all that's drawn. One test works out every outline of a
+  puzzle afresh, from where the page puts the carts and the patches.
+- The words of a hint. A test reads each sentence back and checks its sums, on generated puzzles and
+  marks.
+- The ✓ or ✗ on one row of a turn. The judging is proved, but picking that row's comparisons isn't.
+- That the hint on show is the one for the present marks, with its own comparison outlined. That's
+  two `tested claim`s in views/session.stet, which the page's tests check after each event.
+- The keypad, the keyboard, undo and two tabs at once, partly against a plain model. Also that what
+  the first release saved can still be read, and that the page fits a phone's width.
+
+## What's checked as it runs
+
+Besides each new puzzle, that's any index, sum or `require` that the compiler couldn't prove safe,
+and the saved marks as they're read. Marks that are damaged, or the wrong size, are passed over.
 
 ## The code
 
@@ -67,16 +112,19 @@ The rules are in site/src, and have no state. Each builds on those before it.
 
 | File | What it has |
 |-|-|
-| beach.stet, turn.stet | Who buys from whom, and how a seller moves |
+| beach.stet, turn.stet, days.stet | Who buys from whom, how a seller moves, and the order of turns |
 | scale.stet, clue.stet | A turn as a comparison, and what one comparison rules out |
+| filling.stet | Whether some marks can satisfy several comparisons at once |
 | puzzle.stet | The Puzzle type with its claims, and the check that makes one |
 | level.stet, setter.stet | The beaches, and the search for a puzzle |
 | marks.stet, hint.stet, progress.stet | The player's marks, the next step, and what's saved |
-| reading.stet, words.stet, advice.stet, geometry.stet | The sums, sentences and paths that the views show |
+| reading.stet, argument.stet | The areas and their totals, the ticks, and the figures behind a hint |
+| words.stet, advice.stet, geometry.stet | The sentences and paths that the views show |
+| proofs/ | Lemmas, which never run |
 | views/ | The page. session.stet has the state of the puzzle in play |
 
-Puzzles aren't stored, so a change to the setter changes what each number gives. A test pins four
-of them, to warn of that.
+Puzzles aren't stored, so a change to the setter changes what each number gives, and so what saved
+marks and shared links refer to. Run slow/every_puzzle.sh after one.
 
 Of Stet's parts, the page uses the look, icons, widgets/shortcuts and extra/undo. It leaves
 extra/data_table, since the log is a set of buttons in a fixed order, with nothing to sort or
