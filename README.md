@@ -97,7 +97,7 @@ what's proved is that nothing else gets through that check.
   marks.
 - The ✓ or ✗ on one row of a turn. The judging is proved, but picking that row's comparisons isn't.
 - That the hint on show is the one for the present marks, with its own comparison outlined. That's
-  two `tested claim`s in views/session.stet, which the page's tests check after each event.
+  two `tested claim`s in views/session.stet, which the page's tests check as they play.
 - The keypad, the keyboard, undo and two tabs at once, partly against a plain model. Also that what
   the first release saved can still be read, and that the page fits a phone's width.
 
