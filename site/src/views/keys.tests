@@ -19,6 +19,12 @@ test "a puzzle can be played from the keyboard" {
   expect marks(tab) == ",2,,,2–3,"
 }
 
+test "a plus that's typed with Shift marks a lower bound" {
+  tab = open_puzzle()
+  press_all(tab, "b shift++ 2")
+  expect marks(tab) == ",2–4,,,,"
+}
+
 test "the keys work after a click outside the board, and on the next puzzle" {
   tab = open_puzzle()
   tab.click(css("h1"))
