@@ -1,5 +1,5 @@
 import test_tabs { BrowserTab, css }
-import ../helpers { marks, open_puzzle, wait_for_beach }
+import ../helpers { mark, marks, open_puzzle, wait_for_beach }
 
 with test_tabs
 
@@ -23,6 +23,19 @@ test "a plus that's typed with Shift marks a lower bound" {
   tab = open_puzzle()
   press_all(tab, "b shift++ 2")
   expect marks(tab) == ",2–4,,,,"
+}
+
+// Each mark is read back straight away, since a later one could hide what it did.
+test "each of the keypad's buttons has keys that write the same mark" {
+  (row, sign) = each(("Exactly", ""), ("At least", "+"), ("At most", "-"))
+  tab = open_puzzle()
+  for count in 0..=4 {
+    mark(tab, "A", "{row} {count}")
+    press_all(tab, "b {sign} {count}")
+    expect tab.texts(css("#patch-1 .mark")) == tab.texts(css("#patch-0 .mark"))
+    press_all(tab, "backspace a delete")
+    expect marks(tab) == ",,,,,"
+  }
 }
 
 test "the keys work after a click outside the board, and on the next puzzle" {
