@@ -22,8 +22,12 @@ pub fn commands(patch_count: Int, is_won: Bool) -> List<Command<Action>> {
   all.push(Command { id: :write(:blank), label: "Clear", keys: "delete" })
   for count in 0..=most_in_patch {
     all.push(Command { id: :write(:exactly(count)), label: "Exactly", keys: "{count}" })
-    all.push(Command { id: :write(:at_least(count)), label: "At least", keys: "plus {count}" })
     all.push(Command { id: :write(:at_most(count)), label: "At most", keys: "- {count}" })
+
+    // Many keyboards need Shift for a plus, and the listener counts that as another shortcut.
+    for plus in ["plus", "shift+plus"] {
+      all.push(Command { id: :write(:at_least(count)), label: "At least", keys: "{plus} {count}" })
+    }
   }
 
   for patch in 0..patch_count {
