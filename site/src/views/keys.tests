@@ -54,3 +54,28 @@ test "a stray key doesn't spoil a solved beach" {
   press_all(tab, "a 0 b 2 c 1 d 4 e 3 f 3 1 backspace")
   expect marks(tab) == "0,2,1,4,3,3"
 }
+
+// Presses the key, which is "tab" or "shift+tab", until the target has the focus.
+fn move_focus(tab: BrowserTab, key: Str, target: Str) {
+  for _ in 0..60 {
+    if tab.is_focused(target) { return }
+    tab.press(key)
+  }
+
+  expect tab.is_focused(target)
+}
+
+test "the keypad writes in the patch that Enter picked" {
+  tab = open_puzzle()
+  move_focus(tab, "tab", "Patch B")
+  tab.press("enter")
+  move_focus(tab, "tab", "At least 2")
+  tab.press("enter")
+  expect marks(tab) == ",2–4,,,,"
+}
+
+test "a hint that's asked for by its key takes the focus to the patch that it picks" {
+  tab = open_puzzle()
+  press_all(tab, "b ?")
+  expect tab.attribute("Patch E", "aria-pressed") == "true" and tab.is_focused("Patch E")
+}
