@@ -1,5 +1,6 @@
+import random
 import test_tabs { BrowserTab, css }
-import ../helpers { mark, marks, open_puzzle, wait_for_beach }
+import ../helpers { fill_in, first_answer, mark, marks, open_puzzle, wait_for_beach }
 
 with test_tabs
 
@@ -78,4 +79,31 @@ test "a hint that's asked for by its key takes the focus to the patch that it pi
   tab = open_puzzle()
   press_all(tab, "b ?")
   expect tab.attribute("Patch E", "aria-pressed") == "true" and tab.is_focused("Patch E")
+}
+
+test "a puzzle can be solved with just Tab, and either Enter or Space" {
+  set_time_limit(120s)
+  push = each("enter", "space")
+  tab = open_puzzle()
+  for patch, count in first_answer {
+    move_focus(tab, if patch == 0 { "tab" } else { "shift+tab" }, "Patch {patch_name(patch)}")
+    tab.press(push)
+    move_focus(tab, "tab", "Exactly {count}")
+    tab.press(push)
+  }
+
+  expect marks(tab) == "0,2,1,4,3,3"
+}
+
+// A patch has no focus ring apart from its cursor.
+test "whatever keys are pressed, a patch only has the focus while it has the cursor" {
+  set_time_limit(120s)
+  tab = open_puzzle()
+  if each(false, true) { fill_in(tab, first_answer) }
+  keys = "tab shift+tab shift+tab ? ? b f 1 backspace right".words().list()
+  var rng = random.new(1)
+  for _ in 0..60 {
+    tab.press(keys[rng.below(keys.size)])
+    expect tab.count(css(".patch:focus")) == tab.count(css(".patch:focus .cursor"))
+  }
 }
