@@ -31,7 +31,7 @@ fn Row.is_lit(self, count: Count, mark: Range) -> Bool {
 pub view Keypad(play: session) {
   mark = play.marks[play.patch]
 
-  <section class="keypad" aria-label="Keypad">
+  <section id="keypad" class="keypad" aria-label="Keypad" tabindex="-1">
     <header>
       <h2>"Patch {patch_name(play.patch)} " <small>{mark_in_full(mark)}</small></h2>
       <button class="ghost small" disabled={mark == Range {}} on.click={play.write(:blank)}>

@@ -41,20 +41,29 @@ pub fn obey(play: session, command: Action) {
   match command {
     :choose(patch) => {
       play.choose_patch(patch)
-      Window.focus("patch-{patch}")
+      follow_cursor(play)
     }
     :write(note) => play.write(note)
     :step(turns) => play.show_turn(play.clue.turn + turns)
-    :help => play.help()
+    :help => {
+      play.help()
+      follow_cursor(play)
+    }
     :undo => play.undo()
     :redo => play.redo()
   }
+}
+
+// The cursor is all that shows which patch has the focus, so the two stay together.
+fn follow_cursor(play: session) {
+  if not play.is_won { Window.focus("patch-{play.patch}") }
 }
 
 // The full list has a command for each patch and number, so this gives one example of each kind.
 pub view KeyGuide() {
   <dl class="shortcuts">
     <div><dt>"Pick a patch by its letter"</dt><dd><KeyCaps keys="a"/></dd></div>
+    <div><dt>"Go from a patch to the keypad"</dt><dd><KeyCaps keys="enter"/></dd></div>
     <div><dt>"Exactly 2"</dt><dd><KeyCaps keys="2"/></dd></div>
     <div><dt>"At least 2"</dt><dd><KeyCaps keys="plus 2"/></dd></div>
     <div><dt>"At most 2"</dt><dd><KeyCaps keys="- 2"/></dd></div>

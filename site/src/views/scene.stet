@@ -25,6 +25,7 @@ pub view Scene(play: session) {
           mark={play.marks[patch]}
           rosas_share={rosas_share}
           weight={clue.scale.weights[patch]}
+          is_open={not play.is_won}
           is_chosen={patch == play.patch and not play.is_won}
           on.choose={play.choose_patch(patch)}
         />
@@ -102,22 +103,29 @@ view Patch(
   mark: Range,
   rosas_share: Int,
   weight: Int,
+  is_open: Bool,
   is_chosen: Bool,
   on.choose,
 ) {
+  // Tab picks each patch that it passes, so this is the way to the keypad that keeps this one.
+  fn go_to_keypad() {
+    if is_open { Window.focus("keypad") }
+  }
+
   (x, y) = middle(point)
 
   <g
     id="patch-{patch}"
     class="patch"
     role="button"
-    tabindex="0"
+    tabindex={if is_open { 0 } else { -1 }}
     aria-label="Patch {patch_name(patch)}"
     aria-description={mark_in_full(mark)}
     aria-pressed={is_chosen}
     on.click={on.choose()}
     on.focus={on.choose()}
-    on.keydown.enter={on.choose()}
+    on.keydown.enter={go_to_keypad()}
+    on.keydown.space.prevent={go_to_keypad()}
     class.orange={weight > 0}
     class.blue={weight < 0}
     transform="translate({x} {y})"
