@@ -50,6 +50,13 @@ test "the keys work after a click outside the board, and on the next puzzle" {
   expect marks(tab) == ",,3,,,"
 }
 
+test "the keys work after a click on the beach that's already open" {
+  tab = open_puzzle()
+  tab.click("Cove")
+  press_all(tab, "b 1")
+  expect marks(tab) == ",1,,,,"
+}
+
 test "a stray key doesn't spoil a solved beach" {
   tab = open_puzzle()
   press_all(tab, "a 0 b 2 c 1 d 4 e 3 f 3 1 backspace")
