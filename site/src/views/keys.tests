@@ -57,6 +57,20 @@ test "the keys work after a click on the beach that's already open" {
   expect marks(tab) == ",1,,,,"
 }
 
+test "the keys work after a click on any link or tool" {
+  set_time_limit(120s)
+  tab = open_puzzle()
+  links = ["Cove", "Dunes", "Dunes", "Next puzzle", "Previous puzzle"]
+  tools = ["Hint", "Undo", "Clear", "Start over", "Next turn", "Watch every turn"]
+  for target in links[..] + tools {
+    press_all(tab, "b 0")
+    tab.click(target)
+    wait_for_beach(tab)
+    press_all(tab, "b 1")
+    expect tab.texts(css("#patch-1 .mark")) == ["1"]
+  }
+}
+
 test "a stray key doesn't spoil a solved beach" {
   tab = open_puzzle()
   press_all(tab, "a 0 b 2 c 1 d 4 e 3 f 3 1 backspace")
