@@ -19,6 +19,7 @@ pub view Board(id: PuzzleId, puzzle: Puzzle) {
 
   // A new puzzle takes the focus from the link that led to it, so that the keys work at once.
   <main
+    id="board"
     class="board"
     tabindex="-1"
     autofocus

@@ -5,6 +5,7 @@ import ./saved
 
 pub fn address_of(id: PuzzleId) -> Href { "?beach={id.level.name}&number={id.number}" }
 
+// A new board takes the focus by itself. The open beach's link has to give it back, for the keys.
 pub view Picker(id: PuzzleId) {
   <nav class="picker" aria-label="Puzzles">
     <div class="levels">
@@ -14,6 +15,7 @@ pub view Picker(id: PuzzleId) {
           href={address_of(if level == id.level { id } else { saved.progress.latest_on(level) })}
           aria-label={level.title}
           aria-current={if level == id.level { "page" }}
+          on.click={if level == id.level { Window.focus("board") }}
         >
           <b>{level.title}</b>
           <small>
