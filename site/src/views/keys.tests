@@ -1,5 +1,5 @@
 import random
-import test_tabs { BrowserTab, css }
+import test_tabs { BrowserTab, css, role, wait }
 import ../helpers { fill_in, first_answer, mark, marks, open_puzzle, wait_for_beach }
 
 with test_tabs
@@ -127,4 +127,12 @@ test "whatever keys are pressed, a patch only has the focus while it has the cur
     tab.press(keys[rng.below(keys.size)])
     expect tab.count(css(".patch:focus")) == tab.count(css(".patch:focus .cursor"))
   }
+}
+
+test "the eraser says what it does when it has the focus" {
+  tab = open_puzzle()
+  press_all(tab, "b 1")
+  move_focus(tab, "tab", "Start over")
+  wait(1s)
+  expect tab.texts(role(:tooltip)) == ["Start over"]
 }
