@@ -136,3 +136,20 @@ test "the eraser says what it does when it has the focus" {
   wait(1s)
   expect tab.texts(role(:tooltip)) == ["Start over"]
 }
+
+test "each control that's only a picture shows its name when Tab reaches it" {
+  set_time_limit(120s)
+  tab = open_puzzle()
+  press_all(tab, "b 1 2 control+z")
+  move_focus(tab, "shift+tab", "Cove")
+  var named = 0
+  while not tab.is_focused(css("summary")) {
+    tab.press("tab")
+    if tab.texts(css(":focus")) != [""] { continue }
+    wait(1s)
+    expect tab.texts(role(:tooltip)) == [tab.name_of(css(":focus"))]
+    named += 1
+  }
+
+  expect named == 8
+}
