@@ -1,6 +1,7 @@
 import router
 import site
 import worker
+import widgets/tooltips { Tooltips }
 import ./level { Level, Number, PuzzleId }
 import ./puzzle { Puzzle }
 import ./setter { set_puzzle }
@@ -36,6 +37,7 @@ view Page() {
     if @named is some(id) { <Picker id={id}/> }
   </header>
   if @named is some(id) { <Loader id={id} key={id}/> }
+  <Tooltips/>
 }
 
 // Setting a large puzzle takes a moment, so a worker does it.

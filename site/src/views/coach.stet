@@ -20,7 +20,7 @@ pub view Coach(play: session) {
       <button
         class="ghost icon"
         aria-label="Undo"
-        title="Undo"
+        data-tip="Undo"
         disabled={not play.can_undo}
         on.click={play.undo()}
       >
@@ -29,7 +29,7 @@ pub view Coach(play: session) {
       <button
         class="ghost icon"
         aria-label="Redo"
-        title="Redo"
+        data-tip="Redo"
         disabled={not play.can_redo}
         on.click={play.redo()}
       >
@@ -38,7 +38,7 @@ pub view Coach(play: session) {
       <button
         class="ghost icon"
         aria-label="Start over"
-        title="Start over"
+        data-tip="Start over"
         disabled={play.is_blank}
         on.click={play.start_over()}
       >

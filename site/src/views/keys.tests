@@ -132,7 +132,7 @@ test "whatever keys are pressed, a patch only has the focus while it has the cur
 test "the eraser says what it does when it has the focus" {
   tab = open_puzzle()
   press_all(tab, "b 1")
-  move_focus(tab, "tab", "Start over")
+  move_focus(tab, "tab", role(:button, "Start over"))
   wait(1s)
   expect tab.texts(role(:tooltip)) == ["Start over"]
 }

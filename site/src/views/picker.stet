@@ -25,13 +25,13 @@ pub view Picker(id: PuzzleId) {
       }
     </div>
     <div class="numbers">
-      <a href={address_of(id.step(-1))} aria-label="Previous puzzle">
+      <a href={address_of(id.step(-1))} aria-label="Previous puzzle" data-tip="Previous puzzle">
         <Icon name={icons.chevron_left}/>
       </a>
       <span class="puzzle-number">
         "No. {id.number}" if saved.progress.solved.has(id) { " ✓" }
       </span>
-      <a href={address_of(id.step(1))} aria-label="Next puzzle">
+      <a href={address_of(id.step(1))} aria-label="Next puzzle" data-tip="Next puzzle">
         <Icon name={icons.chevron_right}/>
       </a>
     </div>

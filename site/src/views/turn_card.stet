@@ -20,7 +20,7 @@ pub view TurnCard(play: session) {
       <button
         class="icon"
         aria-label={@replay_label}
-        title={@replay_label}
+        data-tip={@replay_label}
         on.click={play.toggle_replay()}
       >
         <Icon name={if play.is_replaying { icons.circle_stop } else { icons.play }}/>
@@ -28,6 +28,7 @@ pub view TurnCard(play: session) {
       <button
         class="icon"
         aria-label="Previous turn"
+        data-tip="Previous turn"
         disabled={position == 0}
         on.click={play.show_turn(position - 1)}
       >
@@ -36,6 +37,7 @@ pub view TurnCard(play: session) {
       <button
         class="icon"
         aria-label="Next turn"
+        data-tip="Next turn"
         disabled={position == play.puzzle.log.size - 1}
         on.click={play.show_turn(position + 1)}
       >
