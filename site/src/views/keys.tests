@@ -153,3 +153,12 @@ test "each control that's only a picture shows its name when Tab reaches it" {
 
   expect named == 8
 }
+
+test "in a narrow window, the beach doesn't cover the Hint button when it has the focus" {
+  set_time_limit(120s)
+  tab = open_puzzle("/?beach=strand&number=7")
+  tab.resize(600, 700)
+  tab.focus(css("summary"))
+  move_focus(tab, "shift+tab", "Hint")
+  expect not tab.bounding_box("Hint").overlaps(tab.bounding_box(css(".scene")))
+}
