@@ -162,3 +162,16 @@ test "in a narrow window, the beach doesn't cover the Hint button when it has th
   move_focus(tab, "shift+tab", "Hint")
   expect not tab.bounding_box("Hint").overlaps(tab.bounding_box(css(".scene")))
 }
+
+test "the beach never covers a control that Shift+Tab reaches" {
+  set_time_limit(120s)
+  tab = open_puzzle()
+  (width, height) = each((340, 580), (950, 600))
+  tab.resize(width, height)
+  tab.focus(css("summary"))
+  tab.press("shift+tab")
+  while not tab.is_focused("Patch F") {
+    expect not tab.bounding_box(css(":focus")).overlaps(tab.bounding_box(css(".scene")))
+    tab.press("shift+tab")
+  }
+}
