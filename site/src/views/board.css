@@ -12,3 +12,9 @@
   .controls { order: 1 }
   .board :global(.logbook), .board :global(.rules) { order: 2 }
 }
+
+/* The beach sticks to the top here, so whatever takes the focus has to stop below it. */
+@media (max-width: 60rem) and (min-height: 36rem) {
+  .board { --scene-height: 38svh }
+  .board :global(:is(section, button, a, summary)) { scroll-margin-top: calc(var(--scene-height) + 1rem) }
+}

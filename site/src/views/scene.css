@@ -51,5 +51,5 @@ text { text-anchor: middle; font-weight: 700 }
 
 /* On a tall, narrow screen, the beach stays in sight while the rest scrolls under it. */
 @media (max-width: 60rem) and (min-height: 36rem) {
-  .scene { --scene-height: 38svh; position: sticky; top: 0; z-index: 1; box-shadow: 0 0 0 .4rem var(--paper) }
+  .scene { position: sticky; top: 0; z-index: 1; box-shadow: 0 0 0 .4rem var(--paper) }
 }
