@@ -1,5 +1,5 @@
 import test_tabs { css }
-import ../helpers { mark, marks, open_puzzle, wait_for_beach }
+import ../helpers { fill_in, first_answer, mark, marks, open_puzzle, wait_for_beach }
 
 with test_tabs
 
@@ -67,6 +67,18 @@ test "saved marks that are damaged, or the wrong size, are passed over" {
   wait_for_beach(tab)
   mark(tab, "B", "Exactly 2")
   expect marks(tab) == ",2,,,,"
+}
+
+test "one puzzle's damaged marks cost no other puzzle its marks or its win" {
+  tab = open_puzzle()
+  fill_in(tab, first_answer)
+  text = tab.stored(:local, "why-the-carts-moved") else panic("nothing was saved")
+  damaged = text.replace(`"marks":{`, `"marks":{"bay 3":[{"low":9}],`)
+  expect damaged != text
+  tab.store(:local, "why-the-carts-moved", damaged)
+  tab.reload()
+  wait_for_beach(tab)
+  expect marks(tab) == "0,2,1,4,3,3" and tab.is_visible("No. 1 ✓")
 }
 
 test "play goes on when nothing can be saved" {
