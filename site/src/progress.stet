@@ -14,6 +14,8 @@ pub data Progress {
 
 pub Progress is Json
 
+pub fn read_progress(text: Str) -> Progress? { json.try_decode<Progress>(text) }
+
 fn key_of(id: PuzzleId) -> Text { "{id.level.name} {id.number}" }
 
 pub fn Progress.marks_for(self, id: PuzzleId, patch_count: Size) -> List<Range> {

@@ -1,14 +1,14 @@
 // The player's progress, which every tab shares.
 import storage
 import ../level { PuzzleId }
-import ../progress { Progress }
+import ../progress { Progress, read_progress }
 import ../scale { Range }
 
 // How many times another tab has saved.
 pub var outside_changes = 0
 
 live slot =
-  storage.slot("why-the-carts-moved", Progress {}, on.outside_change: @outside_changes += 1)
+  storage.slot("why-the-carts-moved", Progress {}, from_text: read_progress, on.outside_change: @outside_changes += 1)
 
 pub live progress = @slot.value
 
