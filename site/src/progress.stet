@@ -1,5 +1,5 @@
 // What's kept between visits.
-import json { Json }
+import json { Json, RawJson }
 import ./level { Level, PuzzleId }
 import ./scale { Range, nothing_known }
 
@@ -14,7 +14,29 @@ pub data Progress {
 
 pub Progress is Json
 
-pub fn read_progress(text: Str) -> Progress? { json.try_decode<Progress>(text) }
+// A Progress whose entries are still to be read.
+data Entries is Json {
+  marks: Map<Text, RawJson> = Map(),
+  solved: List<RawJson> = [],
+  opened: List<RawJson> = [],
+}
+
+// All the puzzles share one text, so an entry that's damaged, or from another version of the page,
+// is left out by itself.
+pub fn read_progress(text: Str) -> Progress? {
+  if json.try_decode<Progress>(text) is some(whole) { return whole }
+  entries = try json.try_decode<Entries>(text)
+  var marks = Map<Text, List<Range>>()
+  for key, entry in entries.marks {
+    if json.try_decode<List<Range>>(entry.text()) is some(ranges) { marks[key] = ranges }
+  }
+
+  Progress { marks, solved: read_ids(entries.solved), opened: read_ids(entries.opened) }
+}
+
+fn read_ids(entries: [RawJson]) -> List<PuzzleId> {
+  entries.filter_map(entry => json.try_decode<PuzzleId>(entry.text()))
+}
 
 fn key_of(id: PuzzleId) -> Text { "{id.level.name} {id.number}" }
 
