@@ -7,8 +7,12 @@ import ../scale { Range }
 // How many times another tab has saved.
 pub var outside_changes = 0
 
-live slot =
-  storage.slot("why-the-carts-moved", Progress {}, from_text: read_progress, on.outside_change: @outside_changes += 1)
+live slot = storage.slot(
+  "why-the-carts-moved",
+  Progress {},
+  from_text: read_progress,
+  on.outside_change: @outside_changes += 1,
+)
 
 pub live progress = @slot.value
 

@@ -38,6 +38,20 @@ test "two tabs share a puzzle, and neither can undo the other's work" {
   expect marks(right) == ",2,,,," and marks(left) == "1,,,,,"
 }
 
+test "a tab that hasn't heard of another's mark doesn't save over it" {
+  tab = open_puzzle()
+  mark(tab, "B", "Exactly 2")
+  text = tab.stored(:local, "why-the-carts-moved") else panic("nothing was saved")
+  theirs = text.replace(`[{"low":0,"high":4}`, `[{"low":1,"high":1}`)
+  tab.store(:local, "why-the-carts-moved", theirs, is_heard: false)
+  (button, left) = each(("Exactly 3", "1,3,,,,"), ("Undo", "1,,,,,"), ("Start over", "1,,,,,"))
+  tab.click(button)
+  expect marks(tab) == left and tab.is_disabled("Undo")
+  tab.reload()
+  wait_for_beach(tab)
+  expect marks(tab) == left
+}
+
 // Players have text like this in their browsers, so a change to a key or a name would lose it.
 test "progress that the first release saved can still be read" {
   tab = open_puzzle()
