@@ -48,9 +48,16 @@ pub fn Progress.marks_for(self, id: PuzzleId, patch_count: Size) -> List<Range> 
   nothing_known(patch_count)
 }
 
-pub fn Progress.save(edit self, id: PuzzleId, marks: [Range], is_solved: Bool) {
-  // The marks come back as they were saved, and no other puzzle's are touched.
-  claim @marks_for(id, marks.size) == marks
+// Saves a player's change from `seen` to `marks`. Another tab may have saved since they were seen.
+pub fn Progress.save(edit self, id: PuzzleId, seen: [Range], marks: [Range], is_solved: Bool) {
+  require seen.size == marks.size
+
+  // What the player changed is saved. No other patch is touched, and no other puzzle.
+  claim every patch, mark in marks {
+    @marks_for(id, marks.size)[patch]
+      == if mark == seen[patch] { (old self).marks_for(id, marks.size)[patch] } else { mark }
+  }
+
   claim every other: PuzzleId {
     other == id or @marks.get(key_of(other)) == (old @marks).get(key_of(other))
   }

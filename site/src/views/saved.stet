@@ -16,8 +16,8 @@ live slot = storage.slot(
 
 pub live progress = @slot.value
 
-pub fn save_marks(id: PuzzleId, marks: List<Range>, is_solved: Bool) {
-  @slot.change(it => it.save(id, marks, is_solved))
+pub fn save_marks(id: PuzzleId, seen: List<Range>, marks: List<Range>, is_solved: Bool) {
+  @slot.change(it => it.save(id, seen, marks, is_solved))
 }
 
 pub fn note_opened(id: PuzzleId) { @slot.change(it => it.open(id)) }

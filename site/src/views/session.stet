@@ -138,8 +138,8 @@ pub helper session(id: PuzzleId, given: Puzzle) {
 
   fn store(next: [Range]) {
     @hint = none
-    @marks = next
-    saved.save_marks(id, next, @is_won)
+    seen = replace(edit @marks, next)
+    saved.save_marks(id, seen, next, @is_won)
     if @is_won { start_replay() } else { @is_replaying = false }
   }
 }
