@@ -1,6 +1,8 @@
 // What's kept between visits.
 import json { Json, RawJson }
 import ./level { Level, PuzzleId }
+import ./marks { is_solved }
+import ./puzzle { Puzzle }
 import ./scale { Range, nothing_known }
 
 // Puzzles aren't saved, since an id always gives the same one.
@@ -49,7 +51,7 @@ pub fn Progress.marks_for(self, id: PuzzleId, patch_count: Size) -> List<Range> 
 }
 
 // Saves a player's change from `seen` to `marks`. Another tab may have saved since they were seen.
-pub fn Progress.save(edit self, id: PuzzleId, seen: [Range], marks: [Range], is_solved: Bool) {
+pub fn Progress.save(edit self, id: PuzzleId, puzzle: Puzzle, seen: [Range], marks: [Range]) {
   require seen.size == marks.size
 
   // What the player changed is saved. No other patch is touched, and no other puzzle.
@@ -63,11 +65,16 @@ pub fn Progress.save(edit self, id: PuzzleId, seen: [Range], marks: [Range], is_
   }
 
   // A win is never forgotten, made up or counted twice.
-  claim @solved
-    == if is_solved and not (old @solved).has(id) { old @solved + [id] } else { old @solved }
+  claim if is_solved(puzzle, @marks_for(id, marks.size)) and not (old @solved).has(id) {
+    @solved == old @solved + [id]
+  } else {
+    @solved == old @solved
+  }
 
-  @marks[key_of(id)] = marks
-  if is_solved and not @solved.has(id) { @solved.push(id) }
+  saved = @marks_for(id, marks.size)
+  merged = List.filled_by(marks.size, i => if marks[i] == seen[i] { saved[i] } else { marks[i] })
+  if is_solved(puzzle, merged) and not @solved.has(id) { @solved.push(id) }
+  @marks[key_of(id)] = merged
 }
 
 pub fn Progress.open(edit self, id: PuzzleId) {

@@ -2,6 +2,7 @@
 import storage
 import ../level { PuzzleId }
 import ../progress { Progress, read_progress }
+import ../puzzle { Puzzle }
 import ../scale { Range }
 
 // How many times another tab has saved.
@@ -16,8 +17,8 @@ live slot = storage.slot(
 
 pub live progress = @slot.value
 
-pub fn save_marks(id: PuzzleId, seen: List<Range>, marks: List<Range>, is_solved: Bool) {
-  @slot.change(it => it.save(id, seen, marks, is_solved))
+pub fn save_marks(id: PuzzleId, puzzle: Puzzle, seen: List<Range>, marks: List<Range>) {
+  @slot.change(it => it.save(id, puzzle, seen, marks))
 }
 
 pub fn note_opened(id: PuzzleId) { @slot.change(it => it.open(id)) }

@@ -95,6 +95,16 @@ test "one puzzle's damaged marks cost no other puzzle its marks or its win" {
   expect marks(tab) == "0,2,1,4,3,3" and tab.is_visible("No. 1 ✓")
 }
 
+test "the marks on show outlast saved text that's ruined under them" {
+  tab = open_puzzle()
+  mark(tab, "B", "Exactly 2")
+  tab.store(:local, "why-the-carts-moved", "oops", is_heard: each(true, false))
+  mark(tab, "C", "Exactly 1")
+  tab.reload()
+  wait_for_beach(tab)
+  expect marks(tab) == ",2,1,,,"
+}
+
 test "play goes on when nothing can be saved" {
   tab = open_puzzle()
   tab.set_storage_full(true)

@@ -38,15 +38,10 @@ pub helper session(id: PuzzleId, given: Puzzle) {
   tested claim @hint is none or @hint == next_hint(given, @marks)
   tested claim if @hint is some(:step(step)) { @clue_index == row_of(given.clues, step.clue) }
 
-  // If another tab changes this puzzle, Undo here mustn't wipe out its work.
   task follow_other_tabs {
     restart on saved.outside_changes
 
-    theirs = saved.progress.marks_for(id, given.answer.size)
-    if theirs == @marks { return }
-    @marks = theirs
-    @hint = none
-    @history.clear()
+    catch_up()
   }
 
   task replay {
@@ -139,7 +134,17 @@ pub helper session(id: PuzzleId, given: Puzzle) {
   fn store(next: [Range]) {
     @hint = none
     seen = replace(edit @marks, next)
-    saved.save_marks(id, seen, next, @is_won)
+    saved.save_marks(id, given, seen, next)
+    catch_up()
     if @is_won { start_replay() } else { @is_replaying = false }
+  }
+
+  // If another tab has changed this puzzle, Undo here mustn't wipe out its work.
+  fn catch_up() {
+    theirs = saved.progress.marks_for(id, given.answer.size)
+    if theirs == @marks { return }
+    @marks = theirs
+    @hint = none
+    @history.clear()
   }
 }
