@@ -10,8 +10,10 @@ pub type Note = exactly(Count) | at_least(Count) | at_most(Count) | blank
 pub fn noted(mark: Range, note: Note) -> Range {
   claim match note {
     :exactly(count) => result.low == count and result.high == count
-    :at_least(low) => result.low == low and (low > mark.high or result.high == mark.high)
-    :at_most(high) => result.high == high and (high < mark.low or result.low == mark.low)
+    :at_least(low) => result.low == low
+      and result.high == if low > mark.high { 4 } else { mark.high }
+    :at_most(high) => result.high == high
+      and result.low == if high < mark.low { 0 } else { mark.low }
     :blank => result.low == 0 and result.high == 4
   }
 

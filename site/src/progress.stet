@@ -71,6 +71,8 @@ pub fn Progress.save(edit self, id: PuzzleId, puzzle: Puzzle, seen: [Range], mar
     @solved == old @solved
   }
 
+  claim @opened == old @opened
+
   saved = @marks_for(id, marks.size)
   merged = List.filled_by(marks.size, i => if marks[i] == seen[i] { saved[i] } else { marks[i] })
   if is_solved(puzzle, merged) and not @solved.has(id) { @solved.push(id) }
@@ -80,6 +82,9 @@ pub fn Progress.save(edit self, id: PuzzleId, puzzle: Puzzle, seen: [Range], mar
 pub fn Progress.open(edit self, id: PuzzleId) {
   claim identical(self, Progress { ..old self, opened: @opened })
   claim @latest() == id and @latest_on(id.level) == id
+  claim every level: Level {
+    level == id.level or @latest_on(level) == (old self).latest_on(level)
+  }
 
   @opened.retain(other => other.level != id.level)
   @opened.push(id)

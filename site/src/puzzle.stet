@@ -15,6 +15,8 @@ pub type Puzzle {
   claim @log.size > 0
     and every i in 0..@log.size { begins_rightly(@log, i) and ends_rightly(@log, i) }
   claim explains(@beach, @answer, @log)
+  // No cart jumps a stop.
+  claim every turn in @log { turn.from - 1 <= turn.to <= turn.from + 1 }
   // A seller who moves is never torn: each stop that was passed over would have sold less.
   claim every turn in @log {
     every stop in 0..@beach.stops.size {
