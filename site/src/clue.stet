@@ -8,6 +8,16 @@ part proofs/clue
 // One thing that a turn shows: that the seller passed over a stop, or how much was sold.
 pub type Fact = declined(stop: Int) | takings
 
+// Whether the seller's sales to this crowd are as the fact says.
+pub spec fn Fact.is_true_of(self, beach: Beach, turn: Turn, crowd: [Count]) -> Bool {
+  if not turn.is_on(beach) or crowd.size != beach.patches.size { return false }
+  sales = sold(beach, crowd, turn.to, turn.rival, crowd.size)
+  :declined(stop) = self else return turn.takings == sales
+  if not beach.has_stop(stop) { return false }
+  missed = sold(beach, crowd, stop, turn.rival, crowd.size)
+  if stop == turn.from { sales > missed } else { sales >= missed }
+}
+
 // `turn` is a position in the log. Takings make two clues, for "no less" and then "no more".
 pub data Clue { turn: Int, fact: Fact, scale: Scale }
 
@@ -122,6 +132,34 @@ pub proof fn clues_say_it_all(
     prove is_in_place(clues, beach, log, at)
     weighs_its_fact(clue, beach, log, crowd)
   }
+}
+
+// The same for one row: a crowd satisfies the clues that are shown there just when its fact is
+// true.
+pub proof fn row_says_its_fact(
+  clues: [Clue],
+  beach: Beach,
+  log: [Turn],
+  row: Clue,
+  crowd: List<Count>,
+) {
+  require clues.has(row), crowd.size == beach.patches.size
+  require every index in 0..log.size { covers(clues, beach, log, index) }
+  require every at in 0..clues.size { is_in_place(clues, beach, log, at) }
+  claim 0 <= row.turn < log.size
+    and row.fact.is_true_of(beach, log[row.turn], crowd)
+      == every clue in clues { not clue.is_like(row) or clue.scale.holds_for(crowd) }
+
+  prove every at, clue in clues {
+    clue.is_faithful(beach, log)
+      and clue.scale.holds_for(crowd) == is_borne_out(clue, beach, log[clue.turn], crowd)
+  } by {
+    prove is_in_place(clues, beach, log, at)
+    weighs_its_fact(clue, beach, log, crowd)
+  }
+
+  prove row.is_faithful(beach, log)
+  prove covers(clues, beach, log, row.turn)
 }
 
 // Most patches buy from the same cart at either stop, and cancel out. That leaves the strip that's

@@ -1,6 +1,6 @@
 // How a clue reads to a player: which patches are in each area, and what their marks make of it.
 import ./beach { Beach, Count, share }
-import ./clue { Clue, clues_say_it_all, is_in_place, row_of, scales_of }
+import ./clue { Clue, clues_say_it_all, is_in_place, row_of, row_says_its_fact, scales_of }
 import ./filling { can_all_hold, must_hold }
 import ./marks { is_full, is_solved }
 import ./puzzle { Puzzle }
@@ -169,5 +169,25 @@ fn turn_verdict(puzzle: Puzzle, index: Int, marks: [Range]) -> Verdict {
 
 // The verdict on a clue's row, which for takings covers both of their bounds.
 pub fn row_verdict(puzzle: Puzzle, row: Clue, marks: [Range]) -> Verdict {
-  verdict(puzzle.clues.filter(clue => clue.is_like(row)), marks)
+  require marks.size == puzzle.answer.size, puzzle.clues.has(row)
+  claim (result == :fits) == every crowd: List<Count> {
+    if is_within(crowd, marks) { is_row_true(puzzle, row, crowd) }
+  }
+
+  claim (result == :clashes) == every crowd: List<Count> {
+    if is_within(crowd, marks) { not is_row_true(puzzle, row, crowd) }
+  }
+
+  clues = puzzle.clues.filter(clue => clue.is_like(row))
+  prove every crowd: List<Count> {
+    if is_within(crowd, marks) { are_true_of(clues, crowd) == is_row_true(puzzle, row, crowd) }
+  } by {
+    row_says_its_fact(puzzle.clues, puzzle.beach, puzzle.log, row, crowd)
+  }
+
+  verdict(clues, marks)
+}
+
+spec fn is_row_true(puzzle: Puzzle, row: Clue, crowd: [Count]) -> Bool {
+  0 <= row.turn < puzzle.log.size and row.fact.is_true_of(puzzle.beach, puzzle.log[row.turn], crowd)
 }
