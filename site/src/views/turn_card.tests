@@ -67,3 +67,9 @@ test "the replay stays where it's stopped" {
   wait(10s)
   expect tab.is_visible("Milo rolled from 8 to 7") and tab.is_visible("Watch every turn")
 }
+
+test "takings of one are one ice cream" {
+  tab = open_puzzle("/?beach=cove&number=2")
+  tab.click(css(".entry", showing: "sold 1"))
+  expect tab.texts(css(".pan.sold")) == ["1 ice cream"]
+}
