@@ -15,6 +15,9 @@ pub fn amount(halves: Int) -> Text {
   if halves == 1 { "½" } else if halves % 2 == 1 { "{halves / 2}½" } else { "{halves / 2}" }
 }
 
+// The noun that follows an amount of takings.
+pub fn ice_creams(halves: Int) -> Str { "ice creams" }
+
 pub fn amounts(span: (Int, Int)) -> Text {
   if span.0 == span.1 { amount(span.0) } else { "{amount(span.0)} to {amount(span.1)}" }
 }

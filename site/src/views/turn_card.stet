@@ -2,7 +2,7 @@
 import icons { Icon }
 import ../clue { Clue, row_of }
 import ../reading { Side, area, row_verdict, span }
-import ../words { amount, amounts, fact_in_full, move_in_full, stop_name, sum_of }
+import ../words { amount, amounts, fact_in_full, ice_creams, move_in_full, stop_name, sum_of }
 import ./session { session }
 import ./tick { Tick }
 
@@ -62,7 +62,7 @@ view ClueRow(play: session, index: Int, clue: Clue) {
     <Pan play={play} clue={clue} side={:orange}/>
     if clue.fact == :takings {
       <span class="relation">" = "</span>
-      <span class="pan sold"><b>{amount(clue.scale.least)}</b><small>" ice creams"</small></span>
+      <span class="pan sold"><b>{amount(clue.scale.least)}</b><small>" {ice_creams(clue.scale.least)}"</small></span>
     } else {
       <span class="relation">
         if clue.scale.least > 0 { " > " } else { " ≥ " }
