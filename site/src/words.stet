@@ -16,7 +16,9 @@ pub fn amount(halves: Int) -> Text {
 }
 
 // The noun that follows an amount of takings.
-pub fn ice_creams(halves: Int) -> Str { "ice creams" }
+pub fn ice_creams(halves: Int) -> Str {
+  if 1 <= halves <= 2 { "ice cream" } else { "ice creams" }
+}
 
 pub fn amounts(span: (Int, Int)) -> Text {
   if span.0 == span.1 { amount(span.0) } else { "{amount(span.0)} to {amount(span.1)}" }

@@ -62,7 +62,9 @@ view ClueRow(play: session, index: Int, clue: Clue) {
     <Pan play={play} clue={clue} side={:orange}/>
     if clue.fact == :takings {
       <span class="relation">" = "</span>
-      <span class="pan sold"><b>{amount(clue.scale.least)}</b><small>" {ice_creams(clue.scale.least)}"</small></span>
+      <span class="pan sold">
+        <b>{amount(clue.scale.least)}</b><small>" {ice_creams(clue.scale.least)}"</small>
+      </span>
     } else {
       <span class="relation">
         if clue.scale.least > 0 { " > " } else { " ≥ " }
