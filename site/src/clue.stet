@@ -157,9 +157,6 @@ pub proof fn row_says_its_fact(
     prove is_in_place(clues, beach, log, at)
     weighs_its_fact(clue, beach, log, crowd)
   }
-
-  prove row.is_faithful(beach, log)
-  prove covers(clues, beach, log, row.turn)
 }
 
 // Most patches buy from the same cart at either stop, and cancel out. That leaves the strip that's
