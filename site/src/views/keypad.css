@@ -1,4 +1,5 @@
 .keypad { display: grid; gap: .3rem; align-content: start }
+.keypad:focus-visible { border-radius: 8px; outline: 2px solid var(--primary); outline-offset: 4px }
 header { display: flex; align-items: center; justify-content: space-between }
 h2 { font-size: 1.1rem }
 h2 small { color: var(--muted-foreground); font-family: var(--font-sans); font-weight: 400; letter-spacing: 0 }
