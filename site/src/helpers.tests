@@ -34,6 +34,10 @@ pub fn mark(tab: BrowserTab, patch: Str, key: Str) {
   tab.click(key)
 }
 
+pub fn press_all(tab: BrowserTab, keys: Str) {
+  for key in keys.words() { tab.press(key) }
+}
+
 pub fn fill_in(tab: BrowserTab, crowd: [Int]) {
   for i, count in crowd { mark(tab, "ABCDEF"[i..i + 1], "Exactly {count}") }
 }

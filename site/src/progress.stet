@@ -71,6 +71,7 @@ pub fn Progress.save(edit self, id: PuzzleId, puzzle: Puzzle, seen: [Range], mar
     @solved == old @solved
   }
 
+  // Each beach keeps its place.
   claim @opened == old @opened
 
   saved = @marks_for(id, marks.size)
