@@ -17,6 +17,22 @@ It's written in Stet, whose pages are experimental. It has only been tried in Ch
     slow/every_puzzle.sh   # sets all 3,996 puzzles, and checks that none has changed
     stet release           # writes the site to site/dist, which works from any folder
 
+## Open questions
+
+The brief doesn't settle these. A different answer to any of the first three would change some
+published puzzles.
+
+- Should a day be allowed to start just where the carts were left? It does in 29 puzzles, such as
+  Cove 12. Nor does the page say that the carts are moved overnight.
+- May a player count on a seller never being torn between two directions? The page doesn't say so,
+  and a crowd that would cause such a tie still counts as a second answer. If it didn't, at least
+  380 puzzles, such as Cove 14, would have takings that they don't need.
+- Should the coves be more varied? Five repeat an earlier one exactly, and 531 have the boardwalk
+  and the answer of an earlier one.
+- Should a hint about a wrong mark outline a comparison? It only names the patch, from the answer.
+- Is it enough to keep the marks in local storage? A browser that's killed can lose a minute of
+  saves, and if two tabs save within a few milliseconds, one change may be lost.
+
 ## The rules
 
 - A patch holds 0 to 4 sunbathers, who buy from the nearer cart. If the carts are equally far, each
@@ -40,6 +56,8 @@ The brief left these open, and this is what was decided:
 - Any turn's areas can be outlined without asking for a hint. A hint's job is to find one that helps.
 - A turn gets a ✓ once the marks are sure to explain it, and a ✗ if they can't. Each of its rows is
   judged by itself, so a turn can have a ✗ when no one row does.
+- On the keyboard, the number has to follow + or − within a second and a half, or it counts as
+  "exactly". Enter goes from a patch to the keypad, which has no such limit.
 
 ## What's proved
 
@@ -57,8 +75,8 @@ what's proved is that nothing else gets through that check.
 
 - The days are numbered without gaps. Rosa begins each one somewhere new, the sellers alternate and
   go on from where the carts were left, and it ends just when the rules above say.
-- The sellers do what's best for them with the answer's crowd, and one who moves is never torn
-  between two directions.
+- The sellers do what's best for them with the answer's crowd. One who moves rolls just one stop,
+  and is never torn between two directions.
 - No other crowd explains the log, and with any one of its takings hidden, another would.
 
 **The comparisons**
@@ -73,7 +91,8 @@ what's proved is that nothing else gets through that check.
 **Playing**
 
 - A turn gets a ✓ just when every way of filling in your marks explains it, and a ✗ just when none
-  does. So true marks never get a ✗, and a full beach that's wrong always gets one.
+  does. So true marks never get a ✗, and a full beach that's wrong always gets one. One row of a
+  turn is judged in the same way, by the sales that it speaks of.
 - You win just when every patch has a number, and those numbers explain the log.
 - Until you win, there's always a hint, and finding it can't panic or go on forever. If a mark is
   wrong, the hint names one that is, which it tells by the answer. Otherwise it narrows a mark and
@@ -82,8 +101,10 @@ what's proved is that nothing else gets through that check.
   never have to guess.
 - The figures that explain a hint are true of its areas, and lead to just the mark that it makes.
   Putting them into sentences is only tested.
-- Marking "at least" or "at most" keeps the other bound, unless the two contradict each other.
-- Saving a puzzle's marks changes no other puzzle's, and never forgets a win. The proof stops at the
+- Marking "at least" or "at most" keeps the other bound, or drops it if the two contradict.
+- A save changes just the patches that the player changed, even if another tab has marked others
+  since. It touches no other puzzle, never forgets a win, and records one just when the saved marks
+  solve the puzzle. Opening a puzzle keeps your place on the other beaches. These proofs stop at the
   value that's handed to the browser's storage.
 
 ## What's only tested
@@ -95,16 +116,18 @@ what's proved is that nothing else gets through that check.
   puzzle afresh, from where the page puts the carts and the patches.
 - The words of a hint. A test reads each sentence back and checks its sums, on generated puzzles and
   marks.
-- The ✓ or ✗ on one row of a turn. The judging is proved, but picking that row's comparisons isn't.
 - That the hint on show is the one for the present marks, with its own comparison outlined. That's
   two `tested claim`s in views/session.stet, which the page's tests check as they play.
-- The keypad, the keyboard, undo and two tabs at once, partly against a plain model. Also that what
-  the first release saved can still be read, and that the page fits a phone's width.
+- The keypad, the keyboard, undo and two tabs at once, partly against a plain model.
+- That Tab and Enter are enough to solve a puzzle, that the beach doesn't cover what has the focus,
+  and that the page fits a phone's width.
+- That what the first release saved can still be read, and that a damaged entry costs only itself.
 
 ## What's checked as it runs
 
 Besides each new puzzle, that's any index, sum or `require` that the compiler couldn't prove safe,
-and the saved marks as they're read. Marks that are damaged, or the wrong size, are passed over.
+and the saved marks as they're read. A puzzle's marks are passed over if they're damaged or the
+wrong size. If the saved text as a whole is broken, the page starts afresh.
 
 ## The code
 
@@ -126,7 +149,7 @@ The rules are in site/src, and have no state. Each builds on those before it.
 Puzzles aren't stored, so a change to the setter changes what each number gives, and so what saved
 marks and shared links refer to. Run slow/every_puzzle.sh after one.
 
-Of Stet's parts, the page uses the look, icons, widgets/shortcuts and extra/undo. It leaves
-extra/data_table, since the log is a set of buttons in a fixed order, with nothing to sort or
-filter. It leaves widgets/tabs, since the beaches are links with addresses, and the shortcuts' help
-sheet, which would list every patch and number.
+Of Stet's parts, the page uses the look, icons, widgets/shortcuts, widgets/tooltips and extra/undo.
+It leaves extra/data_table, since the log is a set of buttons in a fixed order, with nothing to sort
+or filter. It leaves widgets/tabs, since the beaches are links with addresses, and the shortcuts'
+help sheet, which would list every patch and number.
