@@ -1,6 +1,12 @@
 // Hints about a wrong mark.
+import random
 import test_tabs { BrowserTab, css }
 import ../helpers { fill_in, mark, marks, message, open_puzzle, pick_turn, tinted }
+import ../level { Level }
+import ../marks as marking { Note, noted }
+import ../samples { puzzle_of }
+import ../scale { nothing_known }
+import ../words { patch_name }
 
 with test_tabs
 
@@ -66,4 +72,61 @@ test "a mistake that no row shows is named with nothing outlined, until a turn i
   // This is the turn that was already on show.
   pick_turn(tab, 2, 1)
   expect tab.is_visible("Hint") and areas(tab) == ("E", "A")
+}
+
+// Reads the cards in order, as a player would, and picks the first row that has a cross.
+fn pick_first_cross(tab: BrowserTab) -> Bool {
+  pick_turn(tab, 1, 1)
+  while tab.count(css(".clue .clashes")) == 0 {
+    if tab.is_disabled("Next turn") { return false }
+    tab.press("right")
+  }
+
+  tab.click(css(".clue:nth-child(1 of :has(.clashes))"))
+  true
+}
+
+fn card(tab: BrowserTab) -> List<Text> { tab.texts(css(".turn-card hgroup")) + chosen_rows(tab) }
+
+test "whatever the wrong marks, a hint outlines the first cross or nothing, and blames a patch there" {
+  set_time_limit(120s)
+  (level, number) = each((Level.cove, 1), (Level.cove, 2), (Level.dunes, 3))
+  answer = puzzle_of(level, number).answer
+  tab = open_puzzle("/?beach={level.name}&number={number}")
+  var written = nothing_known(answer.size), rng = random.new(number)
+  var with_cross = 0, without_cross = 0
+  for round in 0..30 {
+    if round % 5 == 0 and not tab.is_disabled("Start over") {
+      tab.click("Start over")
+      written = nothing_known(answer.size)
+    }
+
+    (patch, count) = (rng.below(answer.size), rng.between(0, 4))
+    (key, note) = match rng.below(4) {
+      0 => ("At least", Note.at_least(count))
+      1 => ("At most", Note.at_most(count))
+      else => ("Exactly", Note.exactly(count))
+    }
+
+    mark(tab, patch_name(patch), "{key} {count}")
+    written[patch] = noted(written[patch], note)
+    wrong = List.filled_by(answer.size, i => i).filter(i => not written[i].has(answer[i]))
+    if wrong.is_empty() { continue }
+
+    has_cross = pick_first_cross(tab)
+    (crossed, (orange, blue)) = (card(tab), areas(tab))
+    pick_turn(tab, rng.between(1, 3), rng.between(1, 2))
+    tab.click("Hint")
+    names = wrong.map(i => patch_name(i))
+    if has_cross {
+      with_cross += 1
+      expect card(tab) == crossed and areas(tab) == (orange, blue)
+      expect is_blamed(tab, names.filter(name => "{orange}{blue}".contains(name))[0])
+    } else {
+      without_cross += 1
+      expect areas(tab) == ("", "") and chosen_rows(tab).is_empty() and is_blamed(tab, names[0])
+    }
+  }
+
+  expect with_cross > 0 and without_cross > 0
 }
