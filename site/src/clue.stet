@@ -134,29 +134,20 @@ pub proof fn clues_say_it_all(
   }
 }
 
-// The same for one row: a crowd satisfies the clues that are shown there just when its fact is
-// true.
-pub proof fn row_says_its_fact(
-  clues: [Clue],
-  beach: Beach,
-  log: [Turn],
-  row: Clue,
-  crowd: List<Count>,
-) {
-  require clues.has(row), crowd.size == beach.patches.size
-  require every index in 0..log.size { covers(clues, beach, log, index) }
-  require every at in 0..clues.size { is_in_place(clues, beach, log, at) }
-  claim 0 <= row.turn < log.size
-    and row.fact.is_true_of(beach, log[row.turn], crowd)
-      == every clue in clues { not clue.is_like(row) or clue.scale.holds_for(crowd) }
+// Whether the clue's row is true when its patches weigh this much. Takings have to be met exactly.
+pub fn Clue.is_met_by(self, total: Int) -> Bool {
+  if @fact == :takings { total == @scale.least } else { total >= @scale.least }
+}
 
-  prove every at, clue in clues {
-    clue.is_faithful(beach, log)
-      and clue.scale.holds_for(crowd) == is_borne_out(clue, beach, log[clue.turn], crowd)
-  } by {
-    prove is_in_place(clues, beach, log, at)
-    weighs_its_fact(clue, beach, log, crowd)
-  }
+// The same for one row: a crowd's weight meets it just when its fact is true.
+pub proof fn row_says_its_fact(row: Clue, beach: Beach, log: [Turn], crowd: List<Count>) {
+  require row.is_faithful(beach, log), crowd.size == beach.patches.size
+  claim 0 <= row.turn < log.size
+    and row.scale.weights.size == crowd.size
+    and row.fact.is_true_of(beach, log[row.turn], crowd)
+      == row.is_met_by(weighed(row.scale.weights, crowd, crowd.size))
+
+  weighs_its_fact(row, beach, log, crowd)
 }
 
 // Most patches buy from the same cart at either stop, and cancel out. That leaves the strip that's

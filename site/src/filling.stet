@@ -3,7 +3,7 @@
 // It isn't enough to ask each scale by itself. Two may pull a patch in opposite directions, or
 // takings may end in a half when only whole patches are left.
 import ./beach { Count }
-import ./scale { Range, Scale, heaviest, is_within, weighed }
+import ./scale { Range, Scale, Weight, heaviest, is_within, weigh_the_same, weighed }
 
 pub spec fn all_hold(scales: [Scale], crowd: [Count]) -> Bool {
   every scale in scales { scale.holds_for(crowd) }
@@ -31,6 +31,105 @@ pub fn must_hold(scale: Scale, ranges: [Range]) -> Bool {
   }
 
   not can_all_hold([opposite], ranges)
+}
+
+// All that the patches can weigh together, however the ranges are filled in.
+pub fn totals(weights: [Weight], ranges: [Range]) -> Set<Int> {
+  require weights.size == ranges.size
+  claim are_totals(result, weights, ranges, ranges.size)
+
+  var found = Set.of([0])
+  prove is_within(ranges.map(range => range.low), ranges)
+  for patch in 0..ranges.size {
+    invariant are_totals(found, weights, ranges, patch)
+
+    found = add_patch(found, weights, ranges, patch)
+  }
+
+  found
+}
+
+// Whether these are just the weights that the first `count` patches can have.
+spec fn are_totals(found: Set<Int>, weights: [Weight], ranges: [Range], count: Int) -> Bool {
+  require 0 <= count <= ranges.size == weights.size
+
+  is_whole = every crowd: List<Count> {
+    if is_within(crowd, ranges) { found.has(weighed(weights, crowd, count)) }
+  }
+
+  is_whole and every total in found {
+    -8 * count <= total <= 8 * count and can_weigh(weights, ranges, count, total)
+  }
+}
+
+spec fn can_weigh(weights: [Weight], ranges: [Range], count: Int, total: Int) -> Bool {
+  require 0 <= count <= ranges.size == weights.size
+
+  any crowd: List<Count> {
+    is_within(crowd, ranges) and weighed(weights, crowd, count) == total
+  }
+}
+
+fn add_patch(before: Set<Int>, weights: [Weight], ranges: [Range], patch: Int) -> Set<Int> {
+  proved require 0 <= patch < ranges.size == weights.size,
+    are_totals(before, weights, ranges, patch)
+  claim are_totals(result, weights, ranges, patch + 1)
+
+  var after = Set<Int>()
+  for count in ranges[patch].low..ranges[patch].high + 1 {
+    invariant every total in after {
+      -8 * (patch + 1) <= total <= 8 * (patch + 1) and can_weigh(weights, ranges, patch + 1, total)
+    }
+
+    invariant every total in before {
+      every n in ranges[patch].low..count { after.has(total + weights[patch] * n) }
+    }
+
+    spec earlier = after
+    for total in before {
+      invariant every t in earlier { after.has(t) }
+      invariant every t in before { _rest.has(t) or after.has(t + weights[patch] * count) }
+      invariant every t in after {
+        -8 * (patch + 1) <= t <= 8 * (patch + 1) and can_weigh(weights, ranges, patch + 1, t)
+      }
+
+      proof any_count_can_follow(weights, ranges, patch, total, count)
+      after.add(total + weights[patch] * count)
+    }
+  }
+
+  prove every crowd: List<Count> {
+    if is_within(crowd, ranges) { after.has(weighed(weights, crowd, patch + 1)) }
+  } by {
+    prove before.has(weighed(weights, crowd, patch))
+    prove after.has(weighed(weights, crowd, patch) + weights[patch] * crowd[patch])
+  }
+
+  after
+}
+
+proof fn any_count_can_follow(
+  weights: [Weight],
+  ranges: [Range],
+  patch: Int,
+  total: Int,
+  count: Count,
+) {
+  require 0 <= patch < ranges.size == weights.size, ranges[patch].has(count)
+  require can_weigh(weights, ranges, patch, total)
+  claim can_weigh(weights, ranges, patch + 1, total + weights[patch] * count)
+
+  prove every crowd: List<Count> {
+    if is_within(crowd, ranges) and weighed(weights, crowd, patch) == total {
+      can_weigh(weights, ranges, patch + 1, total + weights[patch] * count)
+    }
+  } by {
+    spec other: List<Count> =
+      range_list(0, crowd.size).map(i => if i == patch { count } else { crowd[i] })
+    weigh_the_same(weights, crowd, other, patch)
+    prove is_within(other, ranges)
+      and weighed(weights, other, patch + 1) == total + weights[patch] * count
+  }
 }
 
 // What's left of a search: the first few patches, and how much slack each scale still has for them.

@@ -1,10 +1,10 @@
 // How a clue reads to a player: which patches are in each area, and what their marks make of it.
 import ./beach { Beach, Count, share }
 import ./clue { Clue, clues_say_it_all, is_in_place, row_of, row_says_its_fact, scales_of }
-import ./filling { can_all_hold, must_hold }
-import ./marks { is_full, is_solved }
+import ./filling { can_all_hold, must_hold, totals }
+import ./marks { is_full, is_solved, lows }
 import ./puzzle { Puzzle }
-import ./scale { Range, Scale, Weight, is_within }
+import ./scale { Range, Scale, Weight, is_within, weighed }
 import ./turn { Turn }
 
 part proofs/reading
@@ -170,6 +170,8 @@ fn turn_verdict(puzzle: Puzzle, index: Int, marks: [Range]) -> Verdict {
 // The verdict on a clue's row, which for takings covers both of their bounds.
 pub fn row_verdict(puzzle: Puzzle, row: Clue, marks: [Range]) -> Verdict {
   require marks.size == puzzle.answer.size, puzzle.clues.has(row)
+  claim never panics
+  claim terminates
   claim (result == :fits) == every crowd: List<Count> {
     if is_within(crowd, marks) { is_row_true(puzzle, row, crowd) }
   }
@@ -178,14 +180,23 @@ pub fn row_verdict(puzzle: Puzzle, row: Clue, marks: [Range]) -> Verdict {
     if is_within(crowd, marks) { not is_row_true(puzzle, row, crowd) }
   }
 
-  clues = puzzle.clues.filter(clue => clue.is_like(row))
-  prove every crowd: List<Count> {
-    if is_within(crowd, marks) { are_true_of(clues, crowd) == is_row_true(puzzle, row, crowd) }
-  } by {
-    row_says_its_fact(puzzle.clues, puzzle.beach, puzzle.log, row, crowd)
+  prove every at, clue in puzzle.clues { clue.is_faithful(puzzle.beach, puzzle.log) } by {
+    prove is_in_place(puzzle.clues, puzzle.beach, puzzle.log, at)
   }
 
-  verdict(clues, marks)
+  prove every crowd: List<Count> {
+    if is_within(crowd, marks) {
+      is_row_true(puzzle, row, crowd)
+        == row.is_met_by(weighed(row.scale.weights, crowd, crowd.size))
+    }
+  } by {
+    row_says_its_fact(row, puzzle.beach, puzzle.log, crowd)
+  }
+
+  prove is_within(lows(marks), marks)
+  possible = totals(row.scale.weights, marks)
+  if not possible.any(total => row.is_met_by(total)) { return :clashes }
+  if possible.all(total => row.is_met_by(total)) { :fits } else { :open }
 }
 
 spec fn is_row_true(puzzle: Puzzle, row: Clue, crowd: [Count]) -> Bool {

@@ -55,3 +55,12 @@ pub proof fn narrowing_is_sound(scale: Scale, crowd: [Count], ranges: [Range], s
 
   narrowing_keeps(scale, all_known(crowd), ranges, slack)
 }
+
+// Crowds weigh the same if they only differ in patches that have no weight.
+pub proof fn weigh_the_same(weights: [Weight], one: [Count], other: [Count], count: Int) {
+  require 0 <= count <= one.size == weights.size, other.size == one.size
+  require every i in 0..count { weights[i] == 0 or one[i] == other[i] }
+  claim weighed(weights, one, count) == weighed(weights, other, count)
+
+  if count > 0 { weigh_the_same(weights, one, other, count - 1) }
+}
