@@ -29,7 +29,6 @@ published puzzles.
   380 puzzles, such as Cove 14, would have takings that they don't need.
 - Should the coves be more varied? Five repeat an earlier one exactly, and 531 have the boardwalk
   and the answer of an earlier one.
-- Should a hint about a wrong mark outline a comparison? It only names the patch, from the answer.
 - Is it enough to keep the marks in local storage? A browser that's killed can lose a minute of
   saves, and if two tabs save within a few milliseconds, one change may be lost.
 
@@ -40,6 +39,9 @@ published puzzles.
 - The sellers take turns to roll one stop or stay put, whichever sells the most. They stay put
   unless moving is strictly better.
 - A puzzle has one answer, and gives takings only where the crowd would be undecided without them.
+- If a mark is wrong, a hint goes to the first row that has a ✗, outlines it, and names the first
+  wrong patch in its areas. If no row has one, it names the first wrong patch and outlines nothing,
+  until a turn or a row is picked or a mark is changed. Either way it offers to clear the patch.
 
 The brief left these open, and this is what was decided:
 
@@ -94,9 +96,11 @@ what's proved is that nothing else gets through that check.
   does. So true marks never get a ✗, and a full beach that's wrong always gets one. One row of a
   turn is judged in the same way, by the sales that it speaks of.
 - You win just when every patch has a number, and those numbers explain the log.
-- Until you win, there's always a hint, and finding it can't panic or go on forever. If a mark is
-  wrong, the hint names one that is, which it tells by the answer. Otherwise it narrows a mark and
-  keeps the true number.
+- Until you win, there's always a hint, and finding it can't panic or go on forever.
+- If a mark is wrong, the hint names one that is, which it tells by the answer. Its row is the top ✗
+  of the earliest turn that has a row with one, and its patch is the first wrong one in that row's
+  areas. It has no row just when no row has a ✗, and then its patch is the first wrong one of all.
+- If no mark is wrong, the hint narrows one and keeps the true number.
 - What such a hint rules out follows from your marks and the one comparison that it outlines. So you
   never have to guess.
 - The figures that explain a hint are true of its areas, and lead to just the mark that it makes.
@@ -116,8 +120,9 @@ what's proved is that nothing else gets through that check.
   puzzle afresh, from where the page puts the carts and the patches.
 - The words of a hint. A test reads each sentence back and checks its sums, on generated puzzles and
   marks.
-- That the hint on show is the one for the present marks, with its own comparison outlined. That's
-  two `tested claim`s in views/session.stet, which the page's tests check as they play.
+- That the hint on show is the one for the present marks, with its own comparison outlined, or none
+  if it has none. That's two `tested claim`s in views/session.stet, which the page's tests check as
+  they play. Another test compares hints about wrong marks with the ✗s on the cards.
 - The keypad, the keyboard, undo and two tabs at once, partly against a plain model.
 - That Tab and Enter are enough to solve a puzzle, that the beach doesn't cover what has the focus,
   and that the page fits a phone's width.
@@ -137,11 +142,12 @@ The rules are in site/src, and have no state. Each builds on those before it.
 |-|-|
 | beach.stet, turn.stet, days.stet | Who buys from whom, how a seller moves, and the order of turns |
 | scale.stet, clue.stet | A turn as a comparison, and what one comparison rules out |
-| filling.stet | Whether some marks can satisfy several comparisons at once |
+| filling.stet | Whether some marks can satisfy several comparisons at once, and what one can come to |
 | puzzle.stet | The Puzzle type with its claims, and the check that makes one |
 | level.stet, setter.stet | The beaches, and the search for a puzzle |
-| marks.stet, hint.stet, progress.stet | The player's marks, the next step, and what's saved |
-| reading.stet, argument.stet | The areas and their totals, the ticks, and the figures behind a hint |
+| marks.stet, progress.stet | The player's marks, and what's saved |
+| reading.stet | The areas and their totals, and the ticks |
+| mistake.stet, hint.stet, argument.stet | A wrong mark and its row, the next step, and the figures behind it |
 | words.stet, advice.stet, geometry.stet | The sentences and paths that the views show |
 | proofs/ | Lemmas, which never run |
 | views/ | The page. session.stet has the state of the puzzle in play |

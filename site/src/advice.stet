@@ -2,13 +2,20 @@
 import ./argument { Argument, argument_for }
 import ./clue { Clue, row_of }
 import ./hint { Step }
+import ./mistake { Mistake }
 import ./puzzle { Puzzle }
 import ./reading { area }
 import ./scale { Range }
-import ./words { amount, patch_name }
+import ./words { amount, fact_in_full, patch_name }
 
-pub fn mistake_advice(patch: Int) -> Text {
-  "Have another look at patch {patch_name(patch)}. Your mark there rules out its real number."
+pub fn mistake_advice(puzzle: Puzzle, mistake: Mistake) -> Text {
+  look = "Have another look at patch {patch_name(mistake.patch)}."
+  row = mistake.row
+    else return "{look} Your mark there is wrong, but no single comparison shows the mistake yet."
+
+  clue = puzzle.clues[row]
+  fact = fact_in_full(puzzle.log[clue.turn], clue.fact)
+  "With your marks, the row “{fact}” can't be true. {look}"
 }
 
 // Says where to look, without giving the step away.

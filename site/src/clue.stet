@@ -88,11 +88,19 @@ pub spec fn is_in_place(clues: [Clue], beach: Beach, log: [Turn], at: Int) -> Bo
     }
 }
 
+// Whether an earlier turn's clues all come before a later one's.
+pub spec fn are_in_order(clues: [Clue]) -> Bool {
+  every later in 0..clues.size {
+    every earlier in 0..later { clues[earlier].turn <= clues[later].turn }
+  }
+}
+
 pub fn clues_of(beach: Beach, log: [Turn]) -> List<Clue> {
   require every turn in log { turn.is_on(beach) }
   claim every clue in result { clue.follows_from(beach, log) }
   claim every at in 0..result.size { is_in_place(result, beach, log, at) }
   claim every index in 0..log.size { covers(result, beach, log, index) }
+  claim are_in_order(result)
 
   var clues = List<Clue>()
   for index, turn in log {

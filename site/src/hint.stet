@@ -1,7 +1,8 @@
 // Finds the easiest next step from the player's own marks.
 import ./beach { Count }
-import ./clue { clues_say_it_all, is_in_place, scales_of }
+import ./clue { clues_say_it_all, is_in_place, row_of, scales_of }
 import ./marks { is_solved }
+import ./mistake { Mistake, find_mistake }
 import ./puzzle { Puzzle }
 import ./scale {
   Range, all_known, are_inside, are_spent, heaviest, is_within, narrowing_is_sound, narrowing_keeps,
@@ -10,7 +11,15 @@ import ./scale {
 // The clue at position `clue` narrows the patch to `range`.
 pub data Step { clue: Int, patch: Int, range: Range }
 
-pub type Hint = mistake(patch: Int) | step(Step)
+pub type Hint = mistake(Mistake) | step(Step)
+
+// The position of the row that's outlined while the hint shows.
+pub fn Hint.row(self, puzzle: Puzzle) -> Int? {
+  match self {
+    :mistake(mistake) => mistake.row
+    :step(step) => row_of(puzzle.clues, step.clue)
+  }
+}
 
 pub fn next_hint(puzzle: Puzzle, marks: [Range]) -> Hint? {
   require marks.size == puzzle.answer.size
@@ -19,8 +28,8 @@ pub fn next_hint(puzzle: Puzzle, marks: [Range]) -> Hint? {
 
   // Nobody is ever left without a hint, and no hint is false or tells them what they already know.
   claim (result is none) == is_solved(puzzle, marks)
-  claim if result is some(:mistake(patch)) {
-    0 <= patch < marks.size and not marks[patch].has(puzzle.answer[patch])
+  claim if result is some(:mistake(mistake)) {
+    mistake.is_fair(puzzle, marks) and mistake.is_first(puzzle, marks)
   }
 
   claim if result is some(:step(step)) {
@@ -32,10 +41,7 @@ pub fn next_hint(puzzle: Puzzle, marks: [Range]) -> Hint? {
     is_within(puzzle.answer, marks) and step.follows(puzzle, marks)
   }
 
-  for patch, mark in marks {
-    if not mark.has(puzzle.answer[patch]) { return :mistake(patch) }
-  }
-
+  if find_mistake(puzzle, marks) is some(mistake) { return :mistake(mistake) }
   steps = open_steps(puzzle, marks)
   :step(try steps.min_by(step => effort(puzzle, marks, step)))
 }

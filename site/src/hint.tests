@@ -24,7 +24,7 @@ test "hints alone solve a puzzle on every beach" {
 test "a mistake is pointed out before anything is built on it" {
   var marks = nothing_known(6)
   marks[3] = Range { high: 3 }
-  expect next_hint(puzzle_of(:cove, 1), marks) == :mistake(3)
+  expect next_hint(puzzle_of(:cove, 1), marks) == :mistake(Mistake { patch: 3, row: none })
 }
 
 // This tries every way to fill in the marks against the rule for a turn, and uses no scale.

@@ -199,6 +199,6 @@ pub fn row_verdict(puzzle: Puzzle, row: Clue, marks: [Range]) -> Verdict {
   if possible.all(total => row.is_met_by(total)) { :fits } else { :open }
 }
 
-spec fn is_row_true(puzzle: Puzzle, row: Clue, crowd: [Count]) -> Bool {
+pub spec fn is_row_true(puzzle: Puzzle, row: Clue, crowd: [Count]) -> Bool {
   0 <= row.turn < puzzle.log.size and row.fact.is_true_of(puzzle.beach, puzzle.log[row.turn], crowd)
 }

@@ -7,7 +7,8 @@ import ./session { session }
 pub view Coach(play: session) {
   (message, offer) = match play.hint {
     none => (status(play.puzzle, play.marks), "Hint")
-    some(:mistake(patch)) => (mistake_advice(patch), "Clear {patch_name(patch)}")
+    some(:mistake(mistake)) =>
+      (mistake_advice(play.puzzle, mistake), "Clear {patch_name(mistake.patch)}")
     some(:step(step)) if play.is_hint_explained =>
       (explanation(play.puzzle, play.marks, step), "Mark it")
     some(:step(step)) => (nudge(play.puzzle, step), "Explain")

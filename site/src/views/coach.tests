@@ -37,7 +37,8 @@ test "a hint points out a wrong mark, and offers to clear it" {
   mark(tab, "D", "At most 3")
   mark(tab, "B", "Exactly 2")
   tab.click("Hint")
-  expect message(tab).starts_with("Have another look at patch D.")
+  expect message(tab)
+    == "With your marks, the row “Stop 9 sold at least as much as stop 8 would” can't be true. Have another look at patch D."
   tab.click("Clear D")
   expect marks(tab) == ",2,,,,"
 }

@@ -1,6 +1,6 @@
 // Hints about a wrong mark.
 import random
-import test_tabs { BrowserTab, css }
+import test_tabs { BrowserTab, css, wait }
 import ../helpers { fill_in, mark, marks, message, open_puzzle, pick_turn, tinted }
 import ../level { Level }
 import ../marks as marking { Note, noted }
@@ -72,6 +72,33 @@ test "a mistake that no row shows is named with nothing outlined, until a turn i
   // This is the turn that was already on show.
   pick_turn(tab, 2, 1)
   expect tab.is_visible("Hint") and areas(tab) == ("E", "A")
+}
+
+test "outlines come back when any turn or row is picked, or a mark is changed" {
+  tab = open_puzzle()
+  mark(tab, "D", "Exactly 1")
+  tab.click("Hint")
+  expect tab.count(css(".outline, .half, .phantom, .divide.declined")) == 0
+  tab.click(each(css(".clue"), "Next turn", "Watch every turn", "Exactly 2", "Clear D", "Undo"))
+  expect tab.is_visible("Hint") and tab.count(css(".outline")) == 2 and chosen_rows(tab).size == 1
+}
+
+test "a turn whose rows only clash together has no row to outline" {
+  tab = open_puzzle()
+  mark(tab, "E", "Exactly 1")
+  mark(tab, "F", "Exactly 0")
+  tab.click("Hint")
+  expect tab.count(css(".entry.clashes")) == 1 and areas(tab) == ("", "") and is_blamed(tab, "E")
+}
+
+test "a hint about a wrong mark stops the replay" {
+  tab = open_puzzle()
+  (patch, key, outlines) = each(("E", "Exactly 0", ("E", "A")), ("D", "Exactly 1", ("", "")))
+  mark(tab, patch, key)
+  tab.click("Watch every turn")
+  tab.click("Hint")
+  wait(5s)
+  expect areas(tab) == outlines and is_blamed(tab, patch) and tab.is_visible("Watch every turn")
 }
 
 // Reads the cards in order, as a player would, and picks the first row that has a cross.

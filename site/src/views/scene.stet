@@ -10,42 +10,43 @@ import ./session { session }
 import ./sprites { Cart, Cone, Sea, Sunbather }
 
 pub view Scene(play: session) {
-  (beach, turn, clue) = (play.puzzle.beach, play.turn, play.clue)
+  (beach, turn, outlined) = (play.puzzle.beach, play.turn, play.outlined)
+  declined: Int? = if outlined?.fact is some(:declined(stop)) { stop } else { none }
   (width, height) = (beach.width * square, beach.height * square)
 
   <div class="scene">
     <svg viewBox="-8 -66 {width + 16} {height + 76}" role="group" aria-label="The beach">
       <Sea/>
-      <Boardwalk beach={beach} turn={turn} clue={clue}/>
-      <Divides beach={beach} turn={turn} clue={clue}/>
+      <Boardwalk beach={beach} turn={turn} declined={declined}/>
+      <Divides beach={beach} turn={turn} declined={declined}/>
       for patch, rosas_share in rosas_shares(beach, turn) key patch {
         <Patch
           patch={patch}
           point={beach.patches[patch]}
           mark={play.marks[patch]}
           rosas_share={rosas_share}
-          weight={clue.scale.weights[patch]}
+          weight={if outlined is some(clue) { clue.scale.weights[patch] } else { 0 }}
           is_open={not play.is_won}
           is_chosen={patch == play.patch and not play.is_won}
           on.choose={play.choose_patch(patch)}
         />
       }
-      <Outlines beach={beach} clue={clue}/>
-      if clue.fact is :declined(stop) { <Phantom beach={beach} turn={turn} stop={stop}/> }
-      <Carts beach={beach} turn={turn} key={clue.turn}/>
+      if outlined is some(clue) { <Outlines beach={beach} clue={clue}/> }
+      if declined is some(stop) { <Phantom beach={beach} turn={turn} stop={stop}/> }
+      <Carts beach={beach} turn={turn} key={play.clue.turn}/>
       if play.is_won { <Treats beach={beach} crowd={play.puzzle.answer}/> }
     </svg>
   </div>
 }
 
 // Where the carts' customers divide, and where they would have. The areas lie between these lines.
-view Divides(beach: Beach, turn: Turn, clue: Clue) {
+view Divides(beach: Beach, turn: Turn, declined: Int?) {
   rival = beach.stops[turn.rival]
 
   // An inner svg cuts the lines off at the beach's edges.
   <svg width={beach.width * square} height={beach.height * square} aria-hidden="true">
     <path class="divide" d={divide_path(beach.stops[turn.to], rival)}/>
-    if clue.fact is :declined(stop) {
+    if declined is some(stop) {
       <path class="divide declined" d={divide_path(beach.stops[stop], rival)}/>
     }
   </svg>
@@ -78,7 +79,7 @@ fn rosas_shares(beach: Beach, turn: Turn) -> List<Int> {
 }
 
 // A cart carries the number of its stop, in place of the one that's painted there.
-view Boardwalk(beach: Beach, turn: Turn, clue: Clue) {
+view Boardwalk(beach: Beach, turn: Turn, declined: Int?) {
   path = boardwalk_path(beach)
 
   <g aria-hidden="true">
@@ -87,7 +88,7 @@ view Boardwalk(beach: Beach, turn: Turn, clue: Clue) {
     <path class="boardwalk gaps" d={path}/>
     for stop, point in beach.stops key stop {
       (x, y) = middle(point)
-      is_covered = stop == turn.to or stop == turn.rival or clue.fact == :declined(stop)
+      is_covered = stop == turn.to or stop == turn.rival or stop == declined
       <g class="stop" class.covered={is_covered} transform="translate({x} {y})">
         <circle r="13"/>
         <text y="5">{stop_name(stop)}</text>

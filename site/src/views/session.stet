@@ -1,6 +1,6 @@
 // The state of one puzzle while it's being played.
 import extra/undo { History }
-import ../clue { row_of }
+import ../clue { Clue }
 import ../hint { Hint, next_hint }
 import ../level { PuzzleId }
 import ../marks { Note, is_solved, noted }
@@ -26,17 +26,22 @@ pub helper session(id: PuzzleId, given: Puzzle) {
 
   pub live puzzle = given
 
-  // The clue that's outlined on the beach, and its turn.
+  // The clue that's been picked, and its turn.
   pub live clue = given.clues[@clue_index]
   pub live turn = given.log[@clue.turn]
+
+  // The beach outlines that clue, except beside a hint that has no row to show.
+  live is_bare = @hint is some(hint) and hint.row(given) is none
+  pub live outlined: Clue? = if @is_bare { none } else { @clue }
+
   pub live is_blank = @marks == nothing_known(given.answer.size)
   pub live is_won = is_solved(given, @marks)
   pub live can_undo = @history.can_undo()
   pub live can_redo = @history.can_redo()
 
-  // The hint that's showing is the one for the marks as they are now, and its clue is outlined.
+  // The hint that's showing is the one for the marks as they are now, and only its row is outlined.
   tested claim @hint is none or @hint == next_hint(given, @marks)
-  tested claim if @hint is some(:step(step)) { @clue_index == row_of(given.clues, step.clue) }
+  tested claim if @hint is some(hint) { @outlined == hint.row(given).map(row => given.clues[row]) }
 
   task follow_other_tabs {
     restart on saved.outside_changes
@@ -57,7 +62,7 @@ pub helper session(id: PuzzleId, given: Puzzle) {
   }
 
   pub fn show_clue(index: Int) {
-    if index != @clue_index { @hint = none }
+    if @outlined != given.clues[index] { @hint = none }
     @clue_index = index
     @is_replaying = false
   }
@@ -79,7 +84,7 @@ pub helper session(id: PuzzleId, given: Puzzle) {
   pub fn help() {
     match @hint {
       none => show_hint()
-      some(:mistake(wrong)) => set_mark(wrong, Range {})
+      some(:mistake(mistake)) => set_mark(mistake.patch, Range {})
       some(:step(step)) if @is_hint_explained => set_mark(step.patch, step.range)
       some(:step(_)) => @is_hint_explained = true
     }
@@ -107,14 +112,13 @@ pub helper session(id: PuzzleId, given: Puzzle) {
 
   fn show_hint() {
     found = next_hint(given, @marks) else return
-    match found {
-      :mistake(wrong) => @patch = wrong
-      :step(step) => {
-        @patch = step.patch
-        show_clue(row_of(given.clues, step.clue))
-      }
+    @patch = match found {
+      :mistake(mistake) => mistake.patch
+      :step(step) => step.patch
     }
 
+    if found.row(given) is some(row) { @clue_index = row }
+    @is_replaying = false
     @hint = found
     @is_hint_explained = false
   }

@@ -56,7 +56,8 @@ fn play(tab: BrowserTab, puzzle: Puzzle, move: Move, before: [Range]) -> List<Ra
       tab.click(css(".coach .primary"))
       match next_hint(puzzle, before) {
         some(:step(step)) if offer == "Mark it" => after[step.patch] = step.range
-        some(:mistake(patch)) if offer == "Clear {patch_name(patch)}" => after[patch] = Range {}
+        some(:mistake(mistake))
+          if offer == "Clear {patch_name(mistake.patch)}" => after[mistake.patch] = Range {}
         else => expect offer == "Hint" or offer == "Explain"
       }
     }

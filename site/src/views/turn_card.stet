@@ -55,7 +55,7 @@ pub view TurnCard(play: session) {
 view ClueRow(play: session, index: Int, clue: Clue) {
   turn = play.puzzle.log[clue.turn]
 
-  <button class="plain clue" aria-pressed={play.clue == clue} on.click={play.show_clue(index)}>
+  <button class="plain clue" aria-pressed={play.outlined == clue} on.click={play.show_clue(index)}>
     <span class="fact">
       {fact_in_full(turn, clue.fact)} <Tick verdict={row_verdict(play.puzzle, clue, play.marks)}/>
     </span>
