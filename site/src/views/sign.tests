@@ -1,6 +1,10 @@
 // Typing + or -, and then a number.
+import random
 import test_tabs { BrowserTab, css, wait }
 import ../helpers { marks, open_puzzle, press_all }
+import ../marks as marking { noted }
+import ../scale { Range, nothing_known }
+import ../words { mark_in_brief, patch_name }
 
 with test_tabs
 
@@ -48,4 +52,55 @@ test "a number that's held down after a sign stays a bound" {
   tab.key_repeat("2")
   tab.key_up("2")
   expect marks(tab) == "2–4,,,,,"
+}
+
+// Presses the key, and keeps it down while it repeats this many times.
+fn hold(tab: BrowserTab, key: Str, repeats: Int) {
+  tab.key_down(key)
+  for _ in 0..repeats { tab.key_repeat(key) }
+  tab.key_up(key)
+}
+
+// The model has no clock, so any mark that depends on a pause or on a key's repeats differs from
+// it.
+test "typed marks agree with a plain model, however slowly the keys are pressed" {
+  set_time_limit(120s)
+  tab = open_puzzle()
+  var rng = random.new(each(1, 2, 3)), written = nothing_known(6), patch = 0, sign = ""
+  for _ in 0..120 {
+    wait([0s, 100ms, 2s, 1m][rng.below(4)])
+    (count, repeats) = (rng.between(0, 4), rng.below(3))
+    before = replace(edit sign, "")
+    match rng.below(12) {
+      0 | 1 | 2 | 3 => {
+        sign = ["+", "-"][rng.below(2)]
+        hold(tab, sign, repeats)
+      }
+      4 | 5 | 6 => {
+        hold(tab, "{count}", repeats)
+        written[patch] = noted(written[patch], match before {
+          "+" => :at_least(count)
+          "-" => :at_most(count)
+          else => :exactly(count)
+        })
+      }
+      7 => {
+        hold(tab, ["shift", "control", "alt", "meta"][rng.below(4)], repeats)
+        sign = before
+      }
+      8 => tab.press(["escape", "z", "7", "right", "f2", "control+2"][rng.below(6)])
+      9 => tab.click(css(["h1", ".clue:first-of-type", ".rules h2"][rng.below(3)]))
+      10 => {
+        tab.press("backspace")
+        written[patch] = Range {}
+      }
+      else => {
+        patch = rng.below(3)
+        name = patch_name(patch)
+        if rng.chance(0.5) { tab.click("Patch {name}") } else { tab.press(name.lower_ascii()) }
+      }
+    }
+
+    expect marks(tab) == written.map(mark => mark_in_brief(mark)).join(",")
+  }
 }
