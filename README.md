@@ -42,6 +42,9 @@ published puzzles.
 - If a mark is wrong, a hint goes to the first row that has a ✗, outlines it, and names the first
   wrong patch in its areas. If no row has one, it names the first wrong patch and outlines nothing,
   until a turn or a row is picked or a mark is changed. Either way it offers to clear the patch.
+- A typed + or − waits for its number, however long that takes, and the keypad shows it. The other
+  sign replaces it, and Escape drops it. Any other key or click drops it and does its usual job,
+  except for a modifier such as Shift by itself.
 
 The brief left these open, and this is what was decided:
 
@@ -58,8 +61,7 @@ The brief left these open, and this is what was decided:
 - Any turn's areas can be outlined without asking for a hint. A hint's job is to find one that helps.
 - A turn gets a ✓ once the marks are sure to explain it, and a ✗ if they can't. Each of its rows is
   judged by itself, so a turn can have a ✗ when no one row does.
-- On the keyboard, the number has to follow + or − within a second and a half, or it counts as
-  "exactly". Enter goes from a patch to the keypad, which has no such limit.
+- Enter goes from a patch to the keypad. A number that's held down is written once.
 
 ## What's proved
 
@@ -123,7 +125,8 @@ what's proved is that nothing else gets through that check.
 - That the hint on show is the one for the present marks, with its own comparison outlined, or none
   if it has none. That's two `tested claim`s in views/session.stet, which the page's tests check as
   they play. Another test compares hints about wrong marks with the ✗s on the cards.
-- The keypad, the keyboard, undo and two tabs at once, partly against a plain model.
+- The keypad, the keyboard, undo and two tabs at once, partly against plain models. The one for
+  typing has no clock, and the test pauses and holds keys at random.
 - That Tab and Enter are enough to solve a puzzle, that the beach doesn't cover what has the focus,
   and that the page fits a phone's width.
 - That what the first release saved can still be read, and that a damaged entry costs only itself.
@@ -158,4 +161,5 @@ marks and shared links refer to. Run slow/every_puzzle.sh after one.
 Of Stet's parts, the page uses the look, icons, widgets/shortcuts, widgets/tooltips and extra/undo.
 It leaves extra/data_table, since the log is a set of buttons in a fixed order, with nothing to sort
 or filter. It leaves widgets/tabs, since the beaches are links with addresses, and the shortcuts'
-help sheet, which would list every patch and number.
+help sheet, which would list every patch and number. It also leaves the shortcuts' sequences of two
+keys, which wait only a second and a half for the second.

@@ -1,11 +1,10 @@
 // One puzzle, with all that's needed to play it.
-import widgets/shortcuts { Listener }
 import ../level { PuzzleId }
 import ../puzzle { Puzzle }
 import ./coach { Coach }
 import ./finish { Finish }
 import ./keypad { Keypad }
-import ./keys { commands, obey }
+import ./keys { keyboard }
 import ./logbook { Logbook }
 import ./rules { Rules }
 import ./scene { Scene }
@@ -14,24 +13,17 @@ import ./turn_card { TurnCard }
 
 pub view Board(id: PuzzleId, puzzle: Puzzle) {
   live play = session(id, puzzle)
-  live keys = commands(puzzle.answer.size, @play.is_won)
-  var listener = Listener()
+  live keys = keyboard(@play)
 
   // A new puzzle takes the focus from the link that led to it, so that the keys work at once.
-  <main
-    id="board"
-    class="board"
-    tabindex="-1"
-    autofocus
-    on.keydown={if @listener.press(event, @keys) is some(command) { obey(@play, command) }}
-  >
+  <main id="board" class="board" tabindex="-1" autofocus on.keydown={@keys.press(event)}>
     <div class="on-the-sand">
       <Scene play={@play}/>
       if @play.is_won {
         <div class="controls won"><Finish id={id} play={@play}/></div>
       } else {
         <div class="controls">
-          <Keypad play={@play}/>
+          <Keypad play={@play} sign={@keys.sign}/>
           <Coach play={@play}/>
         </div>
       }

@@ -5,13 +5,13 @@ import ../scale { Range }
 import ../words { mark_in_full, patch_name }
 import ./session { session }
 
-table Row  | title: Str {
-  exactly  | "Exactly"
-  at_least | "At least"
-  at_most  | "At most"
+pub table Row | title: Str {
+  exactly     | "Exactly"
+  at_least    | "At least"
+  at_most     | "At most"
 }
 
-fn Row.note(self, count: Count) -> Note {
+pub fn Row.note(self, count: Count) -> Note {
   match self {
     :exactly => :exactly(count)
     :at_least => :at_least(count)
@@ -28,18 +28,25 @@ fn Row.is_lit(self, count: Count, mark: Range) -> Bool {
   }
 }
 
-pub view Keypad(play: session) {
+// `sign` is the row that's waiting for a number to be typed.
+pub view Keypad(play: session, sign: Row?) {
   mark = play.marks[play.patch]
 
   <section id="keypad" class="keypad" aria-label="Keypad" tabindex="-1">
     <header>
-      <h2>"Patch {patch_name(play.patch)} " <small>{mark_in_full(mark)}</small></h2>
+      <h2>
+        "Patch {patch_name(play.patch)} "
+        if sign is none { <small>{mark_in_full(mark)}</small> }
+        <small class="sign" role="status">
+          if sign is some(row) { "{row.title}…" }
+        </small>
+      </h2>
       <button class="ghost small" disabled={mark == Range {}} on.click={play.write(:blank)}>
         "Clear"
       </button>
     </header>
     for row in Row.all {
-      <div class="keys {row.name}">
+      <div class="keys {row.name}" class.awaited={row == sign}>
         <span aria-hidden="true">{row.title}</span>
         for count in 0..=most_in_patch {
           <button

@@ -1,14 +1,71 @@
 // Playing from the keyboard.
-import widgets/shortcuts { Command, KeyCaps }
-import ../beach { most_in_patch }
-import ../marks { Note }
+import widgets/shortcuts { Command, KeyCaps, Listener }
+import ../beach { Count, most_in_patch }
 import ../words { patch_name }
+import ./keypad { Row }
 import ./session { session }
 
-pub type Action = choose(patch: Int) | write(Note) | step(turns: Int) | help | undo | redo
+type Action =
+  | choose(patch: Int)
+  | sign(Row)
+  | number(Count)
+  | clear
+  | step(turns: Int)
+  | help
+  | undo
+  | redo
+
+const modifiers: List<Text> = [
+  "Shift", "Control", "Alt", "AltGraph", "Meta", "Super", "Hyper", "Fn", "FnLock", "CapsLock",
+  "NumLock", "ScrollLock", "Symbol", "SymbolLock",
+]
+
+pub helper keyboard(play: session) {
+  var listener = Listener()
+  live keys = commands(play.marks.size, play.is_won)
+
+  // The row of the keypad that + or - has chosen for the next number. It's kept here, because the
+  // listener would only wait a moment for the second key of a shortcut.
+  pub var sign: Row? = none
+
+  // A disabled button gets no click, and a screen reader's click may come with no pointer. Escape
+  // doesn't reach `press` while a tooltip is showing.
+  task drop_sign {
+    run while @sign is not none
+
+    await race(
+      () => await Window.wait_for(["pointerdown", "click"]),
+      () => await Window.wait_for_key("Escape"),
+    )
+    @sign = none
+  }
+
+  pub fn press(key: KeyEvent) {
+    if modifiers.has(key.key) { return }
+    row = @sign.take() else :exactly
+    command = @listener.press(key, @keys) else return
+    match command {
+      :choose(patch) => {
+        play.choose_patch(patch)
+        follow_cursor(play)
+      }
+      :sign(chosen) => @sign = chosen
+      // A repeat would come without the sign, and turn a bound into an exact number.
+      :number(count) => if not key.repeat { play.write(row.note(count)) }
+      :clear => play.write(:blank)
+      :step(turns) => play.show_turn(play.clue.turn + turns)
+      :help => {
+        play.help()
+        follow_cursor(play)
+      }
+      :undo => play.undo()
+      :redo => play.redo()
+    }
+  }
+}
 
 // A solved beach can still be looked through, but a stray key can't spoil it.
-pub fn commands(patch_count: Int, is_won: Bool) -> List<Command<Action>> {
+fn commands(patch_count: Int, is_won: Bool) -> List<Command<Action>> {
   var all: List<Command<Action>> = [
     Command { id: :step(-1), label: "Previous turn", keys: "left" },
     Command { id: :step(1), label: "Next turn", keys: "right" },
@@ -18,16 +75,17 @@ pub fn commands(patch_count: Int, is_won: Bool) -> List<Command<Action>> {
   if is_won { return all }
 
   all.push(Command { id: :help, label: "Hint", keys: "?" })
-  all.push(Command { id: :write(:blank), label: "Clear", keys: "backspace" })
-  all.push(Command { id: :write(:blank), label: "Clear", keys: "delete" })
-  for count in 0..=most_in_patch {
-    all.push(Command { id: :write(:exactly(count)), label: "Exactly", keys: "{count}" })
-    all.push(Command { id: :write(:at_most(count)), label: "At most", keys: "- {count}" })
+  all.push(Command { id: :clear, label: "Clear", keys: "backspace" })
+  all.push(Command { id: :clear, label: "Clear", keys: "delete" })
+  all.push(Command { id: :sign(:at_most), label: "At most", keys: "-" })
 
-    // Many keyboards need Shift for a plus, and the listener counts that as another shortcut.
-    for plus in ["plus", "shift+plus"] {
-      all.push(Command { id: :write(:at_least(count)), label: "At least", keys: "{plus} {count}" })
-    }
+  // Many keyboards need Shift for a plus, and the listener counts that as another shortcut.
+  for plus in ["plus", "shift+plus"] {
+    all.push(Command { id: :sign(:at_least), label: "At least", keys: "{plus}" })
+  }
+
+  for count in 0..=most_in_patch {
+    all.push(Command { id: :number(count), label: "Number", keys: "{count}" })
   }
 
   for patch in 0..patch_count {
@@ -35,23 +93,6 @@ pub fn commands(patch_count: Int, is_won: Bool) -> List<Command<Action>> {
   }
 
   all
-}
-
-pub fn obey(play: session, command: Action) {
-  match command {
-    :choose(patch) => {
-      play.choose_patch(patch)
-      follow_cursor(play)
-    }
-    :write(note) => play.write(note)
-    :step(turns) => play.show_turn(play.clue.turn + turns)
-    :help => {
-      play.help()
-      follow_cursor(play)
-    }
-    :undo => play.undo()
-    :redo => play.redo()
-  }
 }
 
 // The cursor is all that shows which patch has the focus, so the two stay together.
@@ -67,6 +108,7 @@ pub view KeyGuide() {
     <div><dt>"Exactly 2"</dt><dd><KeyCaps keys="2"/></dd></div>
     <div><dt>"At least 2"</dt><dd><KeyCaps keys="plus 2"/></dd></div>
     <div><dt>"At most 2"</dt><dd><KeyCaps keys="- 2"/></dd></div>
+    <div><dt>"Drop a + or − that's waiting"</dt><dd><KeyCaps keys="escape"/></dd></div>
     <div><dt>"Clear the patch"</dt><dd><KeyCaps keys="backspace"/></dd></div>
     <div>
       <dt>"Previous or next turn"</dt><dd><KeyCaps keys="left"/>" "<KeyCaps keys="right"/></dd>

@@ -1,6 +1,6 @@
 // Typing + or -, and then a number.
 import random
-import test_tabs { BrowserTab, css, wait }
+import test_tabs { BrowserTab, css, role, wait }
 import ../helpers { marks, open_puzzle, press_all }
 import ../marks as marking { noted }
 import ../scale { Range, nothing_known }
@@ -43,6 +43,30 @@ test "a click drops a sign, and does its usual job" {
   tab.click("Patch C")
   tab.press("1")
   expect marks(tab) == ",,1,,,"
+}
+
+test "Escape drops a sign while a tooltip is showing" {
+  tab = open_puzzle()
+  press_all(tab, "a +")
+  tab.hover("Next turn")
+  wait(1s)
+  expect tab.texts(role(:tooltip)) == ["Next turn"] and waiting(tab).1 == "At least"
+  press_all(tab, "escape 3")
+  expect marks(tab) == "3,,,,," and not tab.is_visible(role(:tooltip))
+}
+
+test "a click on a disabled button drops a sign, and the keypad doesn't move" {
+  set_time_limit(120s)
+  tab = open_puzzle()
+  tab.resize(each(340, 1280), 800)
+  place = tab.bounding_box(css(".keypad"))
+  tab.press("+")
+  expect tab.bounding_box(css(".keypad")) == place
+  expect tab.is_disabled("Clear")
+  tab.point_at(css(".keypad header"), place.width - 20.0, 10.0)
+  tab.pointer_down()
+  tab.pointer_up()
+  expect waiting(tab) == ("", "")
 }
 
 test "a number that's held down after a sign stays a bound" {
@@ -102,5 +126,10 @@ test "typed marks agree with a plain model, however slowly the keys are pressed"
     }
 
     expect marks(tab) == written.map(mark => mark_in_brief(mark)).join(",")
+    expect waiting(tab).1 == match sign {
+      "+" => "At least"
+      "-" => "At most"
+      else => ""
+    }
   }
 }
