@@ -1,4 +1,5 @@
 // The moment of winning, when other things take the keypad's place under the pointer.
+import random
 import test_tabs { BrowserTab, css, wait }
 import ../helpers { marks, open_puzzle, press_all }
 
@@ -34,4 +35,54 @@ test "a double click that wins doesn't go on to the next puzzle" {
   wait(150ms)
   click_here(tab)
   expect tab.address() == "/?beach=cove&number=1" and tab.is_visible(css(".finish"))
+}
+
+// Clicks or taps whatever is at this point of the window.
+fn press_at(tab: BrowserTab, x: F64, y: F64, is_tap: Bool) {
+  page = tab.bounding_box(css("html"))
+  if is_tap {
+    tab.finger_down(css("html"), x - page.x, y - page.y)
+    tab.finger_up()
+  } else {
+    tab.point_at(css("html"), x - page.x, y - page.y)
+    click_here(tab)
+  }
+}
+
+// Each has the keys that leave the first cove one click from a win, and the button to click.
+const last_clicks = [
+  ("b 2 c 1 d 4 e 3 f 3 a", "Exactly 0"),
+  ("b 2 c 1 d 4 e 3 f 3 a", "At most 0"),
+  ("a 0 c 1 d 4 e 3 f 3 b - 2", "At least 2"),
+  ("a 0 b 2 c 1 d 4 f 3 e + 3", "At most 3"),
+  ("a 0 b 2 c 1 e 3 f 3 d", "At least 4"),
+  ("a 0 b 2 c 1 d 4 e 3 f + 3 ? ?", "Mark it"),
+  ("a 0 b 2 c 1 d 4 e 3 f 3 control+z", "Redo"),
+  // A solved beach has just been started over.
+  ("", "Undo"),
+]
+
+test "whichever button wins, at any width, a second click or tap there changes nothing" {
+  set_time_limit(120s)
+  (width, is_tap) = each((340, true), (390, false), (600, true), (950, false), (1280, false))
+  tab = open_puzzle()
+  tab.resize(width, 800)
+  var rng = random.new(width)
+  for (keys, button) in last_clicks {
+    press_all(tab, keys)
+    tab.hover(button)
+    box = tab.bounding_box(button)
+    x = box.x + 4.0 + rng.float() * (box.width - 8.0)
+    y = box.y + 4.0 + rng.float() * (box.height - 8.0)
+    press_at(tab, x, y, is_tap)
+    expect tab.is_visible(css(".finish"))
+    won = tab.screen()
+
+    // A hand doesn't come down on quite the same pixel.
+    wait(Duration.from_ms(rng.between(50, 450)))
+    press_at(tab, x + rng.float() * 12.0 - 6.0, y + rng.float() * 12.0 - 6.0, is_tap)
+    expect tab.screen() == won and tab.is_focused(css(".finish"))
+    wait(1s)
+    tab.click("Start over")
+  }
 }
