@@ -45,6 +45,7 @@ published puzzles.
 - A typed + or − waits for its number, however long that takes, and the keypad shows it. The other
   sign replaces it, and Escape drops it. Any other key or click drops it and does its usual job,
   except for a modifier such as Shift by itself.
+- For half a second after a winning click or tap, another on the same spot does nothing.
 
 The brief left these open, and this is what was decided:
 
@@ -61,6 +62,7 @@ The brief left these open, and this is what was decided:
 - Any turn's areas can be outlined without asking for a hint. A hint's job is to find one that helps.
 - A turn gets a ✓ once the marks are sure to explain it, and a ✗ if they can't. Each of its rows is
   judged by itself, so a turn can have a ✗ when no one row does.
+- The "same spot" as a winning click is anywhere within 32 pixels of it.
 - Enter goes from a patch to the keypad. A number that's held down is written once.
 
 ## What's proved
@@ -129,6 +131,7 @@ what's proved is that nothing else gets through that check.
   typing has no clock, and the test pauses and holds keys at random.
 - That Tab and Enter are enough to solve a puzzle, that the beach doesn't cover what has the focus,
   and that the page fits a phone's width.
+- That a second click or tap after a win does nothing, for eight winning buttons at five widths.
 - That what the first release saved can still be read, and that a damaged entry costs only itself.
 
 ## What's checked as it runs

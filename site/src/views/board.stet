@@ -9,11 +9,18 @@ import ./logbook { Logbook }
 import ./rules { Rules }
 import ./scene { Scene }
 import ./session { session }
+import ./shield { Shield, shield }
 import ./turn_card { TurnCard }
 
 pub view Board(id: PuzzleId, puzzle: Puzzle) {
   live play = session(id, puzzle)
   live keys = keyboard(@play)
+  live guard = shield()
+
+  // A click reaches this after its button has acted, and only from a beach that wasn't solved.
+  fn guard_win(click: PointerEvent) {
+    if @play.is_won { @guard.cover(click.client_x, click.client_y) }
+  }
 
   // A new puzzle takes the focus from the link that led to it, so that the keys work at once.
   <main id="board" class="board" tabindex="-1" autofocus on.keydown={@keys.press(event)}>
@@ -22,7 +29,7 @@ pub view Board(id: PuzzleId, puzzle: Puzzle) {
       if @play.is_won {
         <div class="controls won"><Finish id={id} play={@play}/></div>
       } else {
-        <div class="controls">
+        <div class="controls" role="presentation" on.click={guard_win(event)}>
           <Keypad play={@play} sign={@keys.sign}/>
           <Coach play={@play}/>
         </div>
@@ -33,5 +40,6 @@ pub view Board(id: PuzzleId, puzzle: Puzzle) {
       <TurnCard play={@play}/>
       <Rules/>
     </div>
+    <Shield guard={@guard}/>
   </main>
 }

@@ -86,3 +86,21 @@ test "whichever button wins, at any width, a second click or tap there changes n
     tab.click("Start over")
   }
 }
+
+test "only the winning spot is covered, and only for half a second" {
+  set_time_limit(120s)
+  tab = open_puzzle()
+  press_all(tab, "b 2 c 1 d 4 e 3 f 3 a")
+  tab.point_at("At most 0", 4.0, 4.0)
+  click_here(tab)
+  tab.click("Next turn")
+  expect tab.is_visible("Milo rolled from 8 to 7")
+  start_over = tab.bounding_box("Start over")
+  (x, y) = (start_over.x + start_over.width / 2.0, start_over.y + start_over.height / 2.0)
+  wait(400ms)
+  press_at(tab, x, y, false)
+  expect marks(tab) == "0,2,1,4,3,3"
+  wait(110ms)
+  press_at(tab, x, y, false)
+  expect marks(tab) == ",,,,,"
+}
