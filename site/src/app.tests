@@ -43,6 +43,56 @@ test "an address that makes no sense still gives a puzzle" {
   expect tab.is_visible("No. 1") and tab.is_visible("Rosa rolled from 1 to 2")
 }
 
+const notice = "There's no puzzle with that number."
+
+test "a link to a number that has no puzzle opens the one where the player left off" {
+  set_time_limit(120s)
+  tab = open_puzzle("/?beach=bay&number=40")
+  tab.visit("/?beach=bay&number={each("1000", "0", "2.5", "abc", "")}")
+  wait_for_beach(tab)
+  expect tab.is_visible("No. 40") and tab.address() == "/?beach=bay&number=40"
+  expect tab.is_visible(notice)
+  tab.click("Next puzzle")
+  wait_for_beach(tab)
+  expect tab.is_visible("No. 41") and not tab.is_visible(notice)
+}
+
+test "in a fresh browser, such a link opens the beach's first puzzle" {
+  tab = open_puzzle("/?beach=bay&number=1000")
+  expect tab.is_visible("No. 1") and tab.address() == "/?beach=bay&number=1"
+  expect tab.is_visible(notice)
+}
+
+test "a corrected link keeps each beach's place, and adds no step for Back" {
+  tab = open_puzzle("/?beach=cove&number=7")
+  tab.visit("/?beach=dunes&number=2")
+  tab.visit("/?beach=cove&number=-3")
+  wait_for_beach(tab)
+  expect tab.address() == "/?beach=cove&number=7"
+  expect tab.attribute("Dunes", "href") == "?beach=dunes&number=2"
+  tab.back()
+  expect tab.address() == "/?beach=dunes&number=2" and not tab.is_visible(notice)
+}
+
+test "the notice stays through play, and doesn't come back with its puzzle" {
+  tab = open_puzzle("/?beach=cove&number=1000")
+  mark(tab, "B", "Exactly 2")
+  tab.click("Cove")
+  expect tab.is_visible(notice)
+  tab.click("Next puzzle")
+  tab.back()
+  wait_for_beach(tab)
+  expect tab.is_visible("No. 1") and not tab.is_visible(notice)
+}
+
+test "an address with no number opens No. 1, and one with no known beach opens the latest" {
+  tab = open_puzzle("/?beach=cove&number=7")
+  (address, shown) = each(("/?beach=cove", "No. 1"), ("/?beach=moon&number=0", "No. 7"))
+  tab.visit(address)
+  wait_for_beach(tab)
+  expect tab.is_visible(shown) and not tab.is_visible(notice)
+}
+
 test "only the right crowd wins, and the win is remembered" {
   tab = open_puzzle()
   fill_in(tab, [1, 2, 1, 4, 3, 3])
