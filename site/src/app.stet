@@ -2,7 +2,7 @@ import router
 import site
 import worker
 import widgets/tooltips { Tooltips }
-import ./level { Level, Number, PuzzleId }
+import ./level { Level, PuzzleId }
 import ./puzzle { Puzzle }
 import ./setter { set_puzzle }
 import ./views/board { Board }
@@ -12,10 +12,8 @@ import ./views/saved
 const config = site.Config { base: "./" }
 
 // The address names the puzzle, as in ?beach=dunes&number=12, so that it can be shared.
-live named: PuzzleId? = Level.from_name(router.query("beach") else "").map(level => {
-  number = (router.query("number") else "").to_int() else 1
-  PuzzleId { level, number: Number.of(number) else 1 }
-})
+live level = Level.from_name(router.query("beach") else "")
+live named = @level?.puzzle_named(router.query("number"))
 
 // Without a name, the player goes back to where they left off.
 task follow_address {

@@ -17,6 +17,16 @@ pub data PuzzleId { level: Level, number: Number }
 pub PuzzleId is Json
 pub Level is Json
 
+// The puzzle that an address names, given its beach and the text of its number, if it has one.
+pub fn Level.puzzle_named(self, number: Str?) -> PuzzleId? {
+  // No puzzle is opened, and saved as the player's place, but the one that was asked for.
+  spec asked = if number is some(text) { text.to_int() } else { some(1) }
+  claim (result is not none) == (asked is some(whole) and 1 <= whole <= 999)
+  claim if result is some(id) { id.level == self and asked == some(Int(id.number)) }
+
+  PuzzleId { level: self, number: Number.of((number else "").to_int() else 1) else 1 }
+}
+
 // The puzzle this many places on, going round from the last number to the first.
 pub fn PuzzleId.step(self, places: Int) -> PuzzleId {
   PuzzleId { level: @level, number: (@number - 1 + places).floor_mod(last_number) + 1 }
