@@ -46,6 +46,10 @@ published puzzles.
   sign replaces it, and Escape drops it. Any other key or click drops it and does its usual job,
   except for a modifier such as Shift by itself.
 - For half a second after a winning click or tap, another on the same spot does nothing.
+- If an address names a beach, with a number that isn't a whole number from 1 to 999, it opens the
+  puzzle where you left off on that beach, or No. 1. The address is corrected, with no step for Back,
+  and a notice shows until you open another puzzle. With no number it opens No. 1, and with no known
+  beach it opens your latest puzzle.
 
 The brief left these open, and this is what was decided:
 
@@ -63,6 +67,8 @@ The brief left these open, and this is what was decided:
 - A turn gets a ✓ once the marks are sure to explain it, and a ✗ if they can't. Each of its rows is
   judged by itself, so a turn can have a ✗ when no one row does.
 - The "same spot" as a winning click is anywhere within 32 pixels of it.
+- An empty `number=`, or one such as `2.0`, counts as a bad number. A reload ends the notice, since
+  the address has been corrected by then.
 - Enter goes from a patch to the keypad. A number that's held down is written once.
 
 ## What's proved
@@ -114,6 +120,8 @@ what's proved is that nothing else gets through that check.
   since. It touches no other puzzle, never forgets a win, and records one just when the saved marks
   solve the puzzle. Opening a puzzle keeps your place on the other beaches. These proofs stop at the
   value that's handed to the browser's storage.
+- A beach and a number name a puzzle just when the number is from 1 to 999, and then it's that one.
+  What the page does with any other number is only tested.
 
 ## What's only tested
 

@@ -22,6 +22,7 @@ html, body { background: var(--paper) }
 
 .masthead, main { max-width: 78rem; margin-inline: auto; padding: 1rem 1.25rem; outline: none }
 .masthead { display: flex; flex-wrap: wrap; gap: .75rem 1.5rem; align-items: center; justify-content: space-between; padding-bottom: 0 }
+.masthead .alert { flex-basis: 100%; margin: 0; padding-block: .2rem }
 h1, .day h2 { font-family: var(--font-heading) }
 h1 { font-size: 1.9rem; font-style: italic; line-height: 1.1 }
 .waiting { display: grid; place-content: center; min-height: 60dvh; color: var(--muted-foreground) }

@@ -15,12 +15,20 @@ const config = site.Config { base: "./" }
 live level = Level.from_name(router.query("beach") else "")
 live named = @level?.puzzle_named(router.query("number"))
 
-// Without a name, the player goes back to where they left off.
+// The puzzle that was opened in place of a number that has none, until another is opened.
+var stand_in: PuzzleId? = none
+
+// Without a name, the player goes back to where they left off, on the address's beach if any.
 task follow_address {
-  restart on @named
+  restart on @level, @named
 
   if @named is some(id) {
     saved.note_opened(id)
+    if @stand_in != id { @stand_in = none }
+  } else if @level is some(level) {
+    id = saved.progress.latest_on(level)
+    @stand_in = id
+    router.replace(address_of(id))
   } else {
     router.replace(address_of(saved.progress.latest()))
   }
@@ -33,6 +41,9 @@ view Page() {
       <p>"Two sellers always went where sales were best. How many sunbathers are in each patch?"</p>
     </hgroup>
     if @named is some(id) { <Picker id={id}/> }
+    if @stand_in is not none {
+      <p class="alert warning" role="alert">"There's no puzzle with that number."</p>
+    }
   </header>
   if @named is some(id) { <Loader id={id} key={id}/> }
   <Tooltips/>

@@ -58,7 +58,8 @@ test "a link to a number that has no puzzle opens the one where the player left 
 }
 
 test "in a fresh browser, such a link opens the beach's first puzzle" {
-  tab = open_puzzle("/?beach=bay&number=1000")
+  number = each("1000", "9007199254740993", "99999999999999999999")
+  tab = open_puzzle("/?beach=bay&number={number}")
   expect tab.is_visible("No. 1") and tab.address() == "/?beach=bay&number=1"
   expect tab.is_visible(notice)
 }

@@ -24,7 +24,8 @@ pub fn Level.puzzle_named(self, number: Str?) -> PuzzleId? {
   claim (result is not none) == (asked is some(whole) and 1 <= whole <= 999)
   claim if result is some(id) { id.level == self and asked == some(Int(id.number)) }
 
-  PuzzleId { level: self, number: Number.of((number else "").to_int() else 1) else 1 }
+  written = number else return PuzzleId { level: self, number: 1 }
+  PuzzleId { level: self, number: try Number.of(try written.to_int()) }
 }
 
 // The puzzle this many places on, going round from the last number to the first.
