@@ -17,28 +17,17 @@ It's written in Stet, whose pages are experimental. It has only been tried in Ch
     slow/every_puzzle.sh   # sets all 3,996 puzzles, and checks that none has changed
     stet release           # writes the site to site/dist, which works from any folder
 
-## Open questions
-
-The brief doesn't settle these. A different answer to any of the first three would change some
-published puzzles.
-
-- Should a day be allowed to start just where the carts were left? It does in 29 puzzles, such as
-  Cove 12. Nor does the page say that the carts are moved overnight.
-- May a player count on a seller never being torn between two directions? The page doesn't say so,
-  and a crowd that would cause such a tie still counts as a second answer. If it didn't, at least
-  380 puzzles, such as Cove 14, would have takings that they don't need.
-- Should the coves be more varied? Five repeat an earlier one exactly, and 531 have the boardwalk
-  and the answer of an earlier one.
-- Is it enough to keep the marks in local storage? A browser that's killed can lose a minute of
-  saves, and if two tabs save within a few milliseconds, one change may be lost.
-
 ## The rules
 
 - A patch holds 0 to 4 sunbathers, who buy from the nearer cart. If the carts are equally far, each
   gets half. Sales are counted in whole halves, so nothing is rounded.
 - The sellers take turns to roll one stop or stay put, whichever sells the most. They stay put
   unless moving is strictly better.
+- The carts may be moved overnight, and where they start says nothing about the crowd. A day may
+  start just where they were left, as in Cove 12.
 - A puzzle has one answer, and gives takings only where the crowd would be undecided without them.
+  A player can't count on a seller never being torn between two directions, so a crowd that would
+  cause such a tie still counts as a second answer.
 - If a mark is wrong, a hint goes to the first row that has a ✗, outlines it, and names the first
   wrong patch in its areas. If no row has one, it names the first wrong patch and outlines nothing,
   until a turn or a row is picked or a mark is changed. Either way it offers to clear the patch.
@@ -57,8 +46,7 @@ The brief left these open, and this is what was decided:
 - The boardwalk winds through the sand, since along a straight one the moves say very little.
 - The carts may share a stop, where they split the whole beach, and so may pass each other.
 - The crowd is the same every day, and the carts start each day somewhere new: no earlier turn began
-  with its seller where Rosa is, and the other cart where Milo is. Now and then that's just where
-  they were left the night before, as in Cove 12.
+  with its seller where Rosa is, and the other cart where Milo is.
 - Rosa goes first. A day lasts four turns, or until both have stayed put.
 - If both directions beat staying and tie with each other, the rules don't say where a seller goes.
   The setter never uses such a day.
@@ -70,6 +58,13 @@ The brief left these open, and this is what was decided:
 - An empty `number=`, or one such as `2.0`, counts as a bad number. A reload ends the notice, since
   the address has been corrected by then.
 - Enter goes from a patch to the keypad. A number that's held down is written once.
+
+## Limits
+
+- The coves repeat. Five are exactly an earlier one, and 531 have the boardwalk and the answer of an
+  earlier one. They stay as they are, so that every number goes on giving the same puzzle.
+- Marks and wins are kept only in the browser's local storage. A browser that's killed can lose a
+  minute of saves, and if two tabs save within a few milliseconds, one change may be lost.
 
 ## What's proved
 

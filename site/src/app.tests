@@ -17,6 +17,12 @@ test "the first cove opens on a simple move, with its two areas outlined" {
   expect tab.attribute(css(".divide.declined"), "d") == "M-700 900L900 -700"
 }
 
+test "the rules say that a day's start is no clue" {
+  expect open_puzzle().is_visible(
+    "The carts may be moved overnight, and where they start says nothing about the crowd."
+  )
+}
+
 test "the address picks the beach" {
   expect open_puzzle("/?beach=dunes&number=2").count(css(".patch")) == 9
 }

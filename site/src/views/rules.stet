@@ -19,6 +19,9 @@ pub view Rules() {
         "won or kept, and " <b class="blue">"blue"</b> " is what it gave up for that."
       </li>
       <li>
+        "The carts may be moved overnight, and where they start says nothing about the crowd."
+      </li>
+      <li>
         "Only one crowd fits the log, and you never have to guess. Mark what a patch holds "
         <b>"at least"</b> " or " <b>"at most"</b> ", and one comparison will lead to the next."
       </li>
