@@ -40,11 +40,7 @@ pub fn totals(weights: [Weight], ranges: [Range]) -> Set<Int> {
 
   var found = Set.of([0])
   prove is_within(ranges.map(range => range.low), ranges)
-  for patch in 0..ranges.size {
-    invariant are_totals(found, weights, ranges, patch)
-
-    found = add_patch(found, weights, ranges, patch)
-  }
+  for patch in 0..ranges.size { found = add_patch(found, weights, ranges, patch) }
 
   found
 }
@@ -70,6 +66,7 @@ spec fn can_weigh(weights: [Weight], ranges: [Range], count: Int, total: Int) ->
   }
 }
 
+// Takes the totals of the patches before this one, and adds each number that it could hold.
 fn add_patch(before: Set<Int>, weights: [Weight], ranges: [Range], patch: Int) -> Set<Int> {
   proved require 0 <= patch < ranges.size == weights.size,
     are_totals(before, weights, ranges, patch)
@@ -77,10 +74,6 @@ fn add_patch(before: Set<Int>, weights: [Weight], ranges: [Range], patch: Int) -
 
   var after = Set<Int>()
   for count in ranges[patch].low..ranges[patch].high + 1 {
-    invariant every total in after {
-      -8 * (patch + 1) <= total <= 8 * (patch + 1) and can_weigh(weights, ranges, patch + 1, total)
-    }
-
     invariant every total in before {
       every n in ranges[patch].low..count { after.has(total + weights[patch] * n) }
     }
@@ -108,6 +101,7 @@ fn add_patch(before: Set<Int>, weights: [Weight], ranges: [Range], patch: Int) -
   after
 }
 
+// What the earlier patches weigh puts no limit on the next one.
 proof fn any_count_can_follow(
   weights: [Weight],
   ranges: [Range],

@@ -18,6 +18,7 @@ pub fn find_mistake(puzzle: Puzzle, marks: [Range]) -> Mistake? {
   is_wrong = List.filled_by(marks.size, i => not marks[i].has(puzzle.answer[i]))
   first = try is_wrong.find(true)
   for row, clue in puzzle.clues {
+    // The loop never gets past a ✗, since each one weighs a wrong mark.
     invariant every earlier in 0..row { not is_crossed(puzzle, puzzle.clues[earlier], marks) }
 
     if row_verdict(puzzle, clue, marks) != :clashes { continue }
@@ -77,11 +78,8 @@ proof fn a_cross_weighs_a_wrong_mark(puzzle: Puzzle, row: Int, marks: [Range]) {
 
   spec crowd: List<Count> = range_list(0, marks.size)
     .map(i => if marks[i].has(answer[i]) { answer[i] } else { marks[i].low })
-  prove is_in_place(puzzle.clues, puzzle.beach, puzzle.log, row)
   row_says_its_fact(clue, puzzle.beach, puzzle.log, answer)
   row_says_its_fact(clue, puzzle.beach, puzzle.log, crowd)
-  prove is_row_true(puzzle, clue, answer)
-  prove is_within(crowd, marks)
   if every i in 0..marks.size { clue.scale.weights[i] == 0 or marks[i].has(answer[i]) } {
     weigh_the_same(clue.scale.weights, answer, crowd, marks.size)
   }

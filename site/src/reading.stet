@@ -180,10 +180,6 @@ pub fn row_verdict(puzzle: Puzzle, row: Clue, marks: [Range]) -> Verdict {
     if is_within(crowd, marks) { not is_row_true(puzzle, row, crowd) }
   }
 
-  prove every at, clue in puzzle.clues { clue.is_faithful(puzzle.beach, puzzle.log) } by {
-    prove is_in_place(puzzle.clues, puzzle.beach, puzzle.log, at)
-  }
-
   prove every crowd: List<Count> {
     if is_within(crowd, marks) {
       is_row_true(puzzle, row, crowd)
