@@ -1,6 +1,6 @@
 // The state of one puzzle while it's being played.
 import extra/undo { History }
-import ../clue { Clue }
+import ../clue { Clue, row_of }
 import ../hint { Hint, next_hint }
 import ../level { PuzzleId }
 import ../marks { Note, is_solved, noted }
@@ -41,7 +41,12 @@ pub helper session(id: PuzzleId, given: Puzzle) {
 
   // The hint that's showing is the one for the marks as they are now, and only its row is outlined.
   tested claim @hint is none or @hint == next_hint(given, @marks)
-  tested claim if @hint is some(hint) { @outlined == hint.row(given).map(row => given.clues[row]) }
+
+  tested claim match @hint {
+    some(:step(step)) => @outlined == given.clues[row_of(given.clues, step.clue)]
+    some(:mistake(mistake)) => @outlined == mistake.row.map(row => given.clues[row])
+    none => @outlined == @clue
+  }
 
   task follow_other_tabs {
     restart on saved.outside_changes
