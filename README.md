@@ -6,8 +6,10 @@ sunbathers lie in each patch of sand.
 
 Pick a turn in the log, and the beach outlines the two areas that the seller weighed. Then pick a
 patch, and mark what it holds: exactly, at least or at most. **Hint** outlines a comparison that
-helps, then explains it, and then marks the patch. There are four beaches with 999 puzzles each.
-The address names the puzzle, so it can be shared, and your marks are kept in the browser.
+helps, then explains it, and then marks the patch. A list shows every comparison that weighs the
+picked patch, and **Show leads** flags those that have something to tell you. There are four beaches
+with 999 puzzles each. The address names the puzzle, so it can be shared, and your marks are kept in
+the browser.
 
 It's written in Stet, whose pages are experimental. It has only been tried in Chromium.
 
@@ -31,6 +33,20 @@ It's written in Stet, whose pages are experimental. It has only been tried in Ch
 - If a mark is wrong, a hint goes to the first row that has a ✗, outlines it, and names the first
   wrong patch in its areas. If no row has one, it names the first wrong patch and outlines nothing,
   until a turn or a row is picked or a mark is changed. Either way it offers to clear the patch.
+- Until the beach is solved, a list has each row that weighs the picked patch. Rows with a ✗ come
+  first, then leads if they're shown, then the rest with no ✓. Those with a ✓ come last, and are
+  folded away until you ask, and again when another patch is picked. Within a group, the row with the
+  fewest patches that lack an exact number comes first, then the earlier turn, then the higher row.
+- Picking an entry is the same as picking its row on the card, and the outlined row's entry shows as
+  picked. Shift+→ and Shift+← pick the next and previous entry on show, and stop at the ends. If none
+  on show is picked, they pick the first and the last.
+- A row is a *lead* if it has no ✗ and, by itself, rules out the lowest or highest number that your
+  marks allow for some patch. Wrong marks are taken as they stand. With "Show leads" on, a lead has a
+  badge in the list and on its card, and so does its turn in the log. With it off, nothing shows
+  them. It starts off, is remembered for all puzzles and tabs, and touches no mark, hint or Undo.
+- At 390 and at 1280 by 800 pixels, the beach stays in sight while the list is used. Picking an entry
+  leaves it where it is on the screen, and a longer list never moves the keypad. On a phone, the list
+  comes before the log.
 - A typed + or − waits for its number, however long that takes, and the keypad shows it. The other
   sign replaces it, and Escape drops it. Any other key or click drops it and does its usual job,
   except for a modifier such as Shift by itself.
