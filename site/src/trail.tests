@@ -1,0 +1,55 @@
+import ./level { Level, Number }
+import ./reading { area }
+import ./samples { puzzle_of }
+import ./scale { nothing_known }
+
+// This goes through the cards as a player would, once for each group and each count, and sorts
+// nothing.
+fn trail_by_hand(puzzle: Puzzle, marks: [Range], patch: Int, shows_leads: Bool) -> List<Int> {
+  var found = List<(Int, Text, Int)>()
+  for turn in 0..puzzle.log.size {
+    var facts_seen = List<Clue>()
+    for row, clue in puzzle.clues {
+      if clue.turn != turn or facts_seen.any(seen => seen.fact == clue.fact) { continue }
+      facts_seen.push(clue)
+      terms = area(clue.scale, :orange) + area(clue.scale, :blue)
+      if not terms.any(term => term.patch == patch) { continue }
+      is_shown_lead = shows_leads and is_lead(puzzle, clue, marks)
+      group = if is_shown_lead { "lead" } else { row_verdict(puzzle, clue, marks).name }
+      found.push((row, group, terms.count(term => marks[term.patch].doubt() > 0)))
+    }
+  }
+
+  var rows = List<Int>()
+  for group in ["clashes", "lead", "open", "fits"] {
+    for count in 0..=marks.size {
+      rows.append(found.filter(it => it.1 == group and it.2 == count).map(it => it.0))
+    }
+  }
+
+  rows
+}
+
+fn expect_right_trails(puzzle: Puzzle, marks: [Range], shows_leads: Bool) {
+  for patch in 0..marks.size {
+    expect trail(puzzle, marks, patch, shows_leads).map(mention => mention.row)
+      == trail_by_hand(puzzle, marks, patch, shows_leads)
+  }
+}
+
+test "a trail has the rows that a player would find on the cards, in order" (
+  number: Number,
+  marks: [Range; 6],
+  shows_leads: Bool,
+) {
+  expect_right_trails(puzzle_of(:cove, number), marks, shows_leads)
+}
+
+test "the larger beaches' trails are right too" {
+  puzzle = puzzle_of(each(Level.dunes, Level.bay, Level.strand), 1)
+  var marks = nothing_known(puzzle.answer.size)
+  for patch in 0..marks.size {
+    expect_right_trails(puzzle, marks, patch % 2 == 0)
+    marks[patch] = Range.exactly(if patch == 5 { 0 } else { puzzle.answer[patch] })
+  }
+}
