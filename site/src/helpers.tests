@@ -50,3 +50,24 @@ pub fn marks(tab: BrowserTab) -> Text {
 }
 
 pub fn message(tab: BrowserTab) -> Text { tab.texts(css(".message")).join("") }
+
+// "Day 2, turn 4" is written as "2.4".
+fn in_brief(place: Str) -> Text { place.replace("Day ", "").replace(", turn ", ".") }
+
+// The places of the list's entries, with spaces between them. `only` is more of a CSS selector.
+pub fn places(tab: BrowserTab, only: Str = "") -> Text {
+  tab.texts(css(".mention{only} .place")).map(place => in_brief(place)).join(" ")
+}
+
+// The list's entries, as in "2.1, E > ½A".
+pub fn entries(tab: BrowserTab) -> List<Text> {
+  sums = tab.texts(css(".mention .area > span"))
+  signs = tab.texts(css(".mention .versus"))
+  shown = places(tab).words().list().map(place => "{place}")
+  List.filled_by(shown.size, i => "{shown[i]}, {sums[2 * i]} {signs[i]} {sums[2 * i + 1]}")
+}
+
+// Entries are counted from 1.
+pub fn entry(number: Int) -> Text { css(".mention:nth-child({number} of .mention)") }
+
+pub fn picked_entry(tab: BrowserTab) -> Text { places(tab, "[aria-pressed=true]") }

@@ -1,5 +1,5 @@
 // The names and sentences that the page uses for things.
-import ./clue { Fact }
+import ./clue { Clue, Fact }
 import ./puzzle { Puzzle }
 import ./reading { Term, turn_verdicts }
 import ./scale { Range }
@@ -27,7 +27,22 @@ pub fn amounts(span: (Int, Int)) -> Text {
 // Writes an area as a sum, as in "A + ½C".
 pub fn sum_of(terms: [Term]) -> Text {
   if terms.is_empty() { return "nobody" }
-  terms.map(term => (if term.halves == 1 { "½" } else { "" }) + patch_name(term.patch)).join(" + ")
+  terms.map(term => term_in_brief(term)).join(" + ")
+}
+
+pub fn term_in_brief(term: Term) -> Text {
+  (if term.halves == 1 { "½" } else { "" }) + patch_name(term.patch)
+}
+
+// The sign between a row's two sides.
+pub fn relation_of(row: Clue) -> Str {
+  if row.fact == :takings { "=" } else if row.scale.least > 0 { ">" } else { "≥" }
+}
+
+// Where a turn is in the log, as in "Day 2, turn 4".
+pub fn place_in_log(log: [Turn], index: Int) -> Text {
+  day = log[index].day
+  "Day {day + 1}, turn {log[..index].count(turn => turn.day == day) + 1}"
 }
 
 pub fn move_in_brief(turn: Turn) -> Text {

@@ -9,7 +9,7 @@
 @media (max-width: 60rem) {
   .board { display: flex; flex-direction: column; gap: .7rem; align-items: stretch }
   .on-the-sand, .on-paper { display: contents }
-  .controls { order: 1 }
+  .controls, .board :global(.patch-list) { order: 1 }
   .board :global(.logbook), .board :global(.rules) { order: 2 }
 }
 

@@ -6,6 +6,7 @@ import ./finish { Finish }
 import ./keypad { Keypad }
 import ./keys { keyboard }
 import ./logbook { Logbook }
+import ./patch_list { PatchList }
 import ./rules { Rules }
 import ./scene { Scene }
 import ./session { session }
@@ -36,6 +37,7 @@ pub view Board(id: PuzzleId, puzzle: Puzzle) {
       }
     </div>
     <div class="on-paper">
+      if not @play.is_won { <PatchList play={@play}/> }
       <Logbook play={@play}/>
       <TurnCard play={@play}/>
       <Rules/>

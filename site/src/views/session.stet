@@ -7,6 +7,7 @@ import ../marks { Note, is_solved, noted }
 import ../puzzle { Puzzle }
 import ../reading { clearest }
 import ../scale { Range, nothing_known }
+import ../trail { trail }
 import ./saved
 
 const replay_pause = 1.8s
@@ -18,6 +19,10 @@ pub helper session(id: PuzzleId, given: Puzzle) {
 
   // The patch that the keypad writes in.
   pub var patch = 0
+
+  // The rows that weigh that patch. Those with a ✓ are only on show while they're unfolded.
+  pub live mentions = trail(given, @marks, @patch, false)
+  pub var is_unfolded = false
 
   // A hint is about the marks and the outlines, so it goes when either of them changes.
   pub var hint: Hint? = none
@@ -81,7 +86,12 @@ pub helper session(id: PuzzleId, given: Puzzle) {
     if @is_replaying { @is_replaying = false } else { start_replay() }
   }
 
-  pub fn choose_patch(chosen: Int) { @patch = chosen }
+  pub fn choose_patch(chosen: Int) {
+    if chosen != @patch { @is_unfolded = false }
+    @patch = chosen
+  }
+
+  pub fn toggle_fold() { @is_unfolded = not @is_unfolded }
 
   pub fn write(note: Note) { set_mark(@patch, noted(@marks[@patch], note)) }
 
@@ -117,10 +127,10 @@ pub helper session(id: PuzzleId, given: Puzzle) {
 
   fn show_hint() {
     found = next_hint(given, @marks) else return
-    @patch = match found {
+    choose_patch(match found {
       :mistake(mistake) => mistake.patch
       :step(step) => step.patch
-    }
+    })
 
     if found.row(given) is some(row) { @clue_index = row }
     @is_replaying = false

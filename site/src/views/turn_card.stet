@@ -2,7 +2,9 @@
 import icons { Icon }
 import ../clue { Clue, row_of }
 import ../reading { Side, area, row_verdict, span }
-import ../words { amount, amounts, fact_in_full, ice_creams, move_in_full, stop_name, sum_of }
+import ../words {
+  amount, amounts, fact_in_full, ice_creams, move_in_full, relation_of, stop_name, sum_of,
+}
 import ./session { session }
 import ./tick { Tick }
 
@@ -60,15 +62,12 @@ view ClueRow(play: session, index: Int, clue: Clue) {
       {fact_in_full(turn, clue.fact)} <Tick verdict={row_verdict(play.puzzle, clue, play.marks)}/>
     </span>
     <Pan play={play} clue={clue} side={:orange}/>
+    <span class="relation">" {relation_of(clue)} "</span>
     if clue.fact == :takings {
-      <span class="relation">" = "</span>
       <span class="pan sold">
         <b>{amount(clue.scale.least)}</b><small>" {ice_creams(clue.scale.least)}"</small>
       </span>
     } else {
-      <span class="relation">
-        if clue.scale.least > 0 { " > " } else { " ≥ " }
-      </span>
       <Pan play={play} clue={clue} side={:blue}/>
     }
   </button>

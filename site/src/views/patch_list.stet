@@ -1,0 +1,81 @@
+// Every row that weighs the picked patch, from whichever turn.
+import ../clue { Clue }
+import ../reading { Side, area, span }
+import ../trail { Mention }
+import ../words {
+  amount, amounts, ice_creams, patch_name, place_in_log, relation_of, sum_of, term_in_brief,
+}
+import ./session { session }
+import ./tick { Tick }
+
+pub view PatchList(play: session) {
+  ticked = play.mentions.filter(mention => mention.verdict == :fits)
+
+  // This takes the focus when the entry that has it leaves.
+  <section class="patch-list" aria-labelledby="patch-list-title" tabindex="-1">
+    <header>
+      <h2 id="patch-list-title">"What weighs {patch_name(play.patch)}"</h2>
+    </header>
+    // The key starts each patch's list from the top.
+    <div class="mentions" key={play.patch}>
+      for mention in play.mentions {
+        if mention.verdict != :fits { <Entry play={play} mention={mention}/> }
+      }
+      if not ticked.is_empty() {
+        <button
+          class="ghost small fold"
+          aria-expanded={play.is_unfolded}
+          on.click={play.toggle_fold()}
+        >
+          "{if play.is_unfolded { "Hide" } else { "Show" }} {ticked.size} with a ✓"
+        </button>
+      }
+      if play.is_unfolded {
+        for mention in ticked { <Entry play={play} mention={mention}/> }
+      }
+    </div>
+  </section>
+}
+
+view Entry(play: session, mention: Mention) {
+  clue = play.puzzle.clues[mention.row]
+
+  <button
+    class="plain mention"
+    aria-pressed={play.outlined == clue}
+    on.click={play.show_clue(mention.row)}
+  >
+    <span class="place">
+      "{place_in_log(play.puzzle.log, clue.turn)} " <Tick verdict={mention.verdict}/>
+    </span>
+    <Area play={play} clue={clue} side={:orange}/>
+    <span class="versus">" {relation_of(clue)} "</span>
+    if clue.fact == :takings {
+      <span class="area sold">
+        <span>{amount(clue.scale.least)}</span><small>" {ice_creams(clue.scale.least)}"</small>
+      </span>
+    } else {
+      <Area play={play} clue={clue} side={:blue}/>
+    }
+  </button>
+}
+
+// One side of a row as its card gives it, with the picked patch standing out.
+view Area(play: session, clue: Clue, side: Side) {
+  terms = area(clue.scale, side)
+
+  <span class="area {side.name}">
+    <span>
+      if terms.is_empty() { {sum_of(terms)} }
+      for i, term in terms {
+        if i > 0 { " + " }
+        if term.patch == play.patch {
+          <mark>{term_in_brief(term)}</mark>
+        } else {
+          {term_in_brief(term)}
+        }
+      }
+    </span>
+    <small>" {amounts(span(clue.scale, side, play.marks))}"</small>
+  </span>
+}

@@ -1,0 +1,114 @@
+import test_tabs { BrowserTab, css, wait }
+import ../helpers {
+  entries, entry, fill_in, first_answer, mark, marks, open_puzzle, pick_turn, picked_entry, places,
+  press_all, tinted,
+}
+
+with test_tabs
+
+fn title(tab: BrowserTab) -> Text { tab.texts(css(".patch-list h2")).join("") }
+
+test "the list has the rows that weigh the picked patch, and folds those with a tick" {
+  tab = open_puzzle()
+  tab.click("Patch E")
+  unticked: List<Text> = [
+    "2.1, E > ½A",
+    "2.2, ½E > A + ½B",
+    "2.4, ½C + D > E",
+    "2.3, ½B + C + D > ½E",
+    "2.2, ½B + C + D + ½E + F = 10½",
+    "2.4, ½D + ½F ≥ ½A + ½B + ½E",
+    "1.1, ½D + ½F ≥ ½A + ½B + ½C + ½E",
+  ]
+  expect title(tab) == "What weighs E" and entries(tab) == unticked
+  expect tab.texts(css(".mention mark")) == ["E", "½E", "E", "½E", "½E", "½E", "½E"]
+  tab.click("Show 1 with a ✓")
+  expect entries(tab) == unticked + ["1.2, ½A + ½B + ½C + ½E + ½F ≥ nobody"]
+  expect places(tab, ":has(.fits)") == "1.2"
+  tab.click("Hide 1 with a ✓")
+  expect entries(tab) == unticked
+
+  tab.click("Show 1 with a ✓")
+  tab.click("Patch F")
+  expect title(tab) == "What weighs F" and entries(tab).size == 5
+  expect tab.is_visible("Show 2 with a ✓")
+}
+
+test "only another patch folds the ticked rows, whatever picks it" {
+  tab = open_puzzle()
+  tab.click("Patch F")
+  tab.click("Show 2 with a ✓")
+  tab.click("Patch F")
+  pick_turn(tab, 3, 1)
+  press_all(tab, "- 3 control+z")
+  expect tab.is_visible("Hide 2 with a ✓")
+  press_all(tab, each("a", "?", "f tab shift+tab shift+tab"))
+  expect tab.attribute(css(".fold"), "aria-expanded") == "false"
+  tab.click("Patch F")
+  expect tab.is_visible("Show 2 with a ✓")
+}
+
+test "picking an entry picks its row, and keeps the patch" {
+  tab = open_puzzle()
+  tab.click("Patch E")
+  tab.click("Watch every turn")
+  tab.click(entry(3))
+  wait(5s)
+  expect tab.is_visible("Milo rolled from 4 to 5") and picked_entry(tab) == "2.4"
+  expect (tinted(tab, "orange"), tinted(tab, "blue")) == ("CD", "E")
+  expect tab.attribute("Patch E", "aria-pressed") == "true"
+  pick_turn(tab, 3, 1)
+  expect picked_entry(tab) == ""
+}
+
+test "a hint's entry keeps the hint, and the keys go on working when that entry leaves" {
+  tab = open_puzzle()
+  tab.click("Hint")
+  expect title(tab) == "What weighs E" and picked_entry(tab) == "2.1"
+  tab.click(entry(1))
+  expect tab.is_visible("Explain") and tab.is_focused(entry(1))
+  tab.press("3")
+  expect marks(tab) == ",,,,3," and entries(tab)[0] == "2.2, ½E > A + ½B"
+  expect tab.is_visible("Show 2 with a ✓")
+  tab.press("f")
+  expect title(tab) == "What weighs F"
+}
+
+test "each entry has the sides, totals and tick of its row on the card" {
+  set_time_limit(120s)
+  tab = open_puzzle()
+  press_all(tab, "a 0 b 1 c - 2 d + 3 e 0")
+  tab.click(css(".fold"))
+  expect places(tab, ":has(.clashes)") == "2.1 2.2" and places(tab, ":has(.fits)") != ""
+  for number in 1..=8 {
+    tab.click(entry(number))
+    (listed, row) = (".mention[aria-pressed=true]", ".clue[aria-pressed=true]")
+    expect tab.is_focused(css(listed))
+    expect tab.texts(css("{listed} :is(.area, .versus)"))
+      == tab.texts(css("{row} :is(.pan, .relation)"))
+    for tick in [".fits", ".clashes"] {
+      expect tab.count(css("{listed} {tick}")) == tab.count(css("{row} {tick}"))
+    }
+  }
+}
+
+test "the list follows Undo, Redo, Start over and another tab" {
+  (tab, other) = (open_puzzle(), open_puzzle())
+  (blank, marked) = ("2.1 2.2 2.4 2.3 2.2 2.4 1.1", "2.2 2.4 2.3 2.2 2.4 1.1")
+  press_all(tab, "e 3")
+  for (button, left) in [("Undo", blank), ("Redo", marked), ("Start over", blank)] {
+    tab.click(button)
+    expect places(tab) == left
+  }
+
+  mark(other, "E", "Exactly 3")
+  expect places(tab) == marked
+}
+
+test "a solved beach has no list, until it's started over" {
+  tab = open_puzzle()
+  fill_in(tab, first_answer)
+  expect not tab.is_visible(css(".patch-list"))
+  tab.click("Start over")
+  expect title(tab) == "What weighs F"
+}
