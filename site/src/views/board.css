@@ -16,5 +16,5 @@
 /* The beach sticks to the top here, so whatever takes the focus has to stop below it. */
 @media (max-width: 60rem) and (min-height: 36rem) {
   .board { --scene-height: 38svh }
-  .board :global(:is(section, button, a, summary)) { scroll-margin-top: calc(var(--scene-height) + 1rem) }
+  .board :global(:is(section, button, input, a, summary)) { scroll-margin-top: calc(var(--scene-height) + 1rem) }
 }

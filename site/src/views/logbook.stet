@@ -3,7 +3,7 @@ import ../reading { Verdict, turn_verdicts }
 import ../turn { Turn }
 import ../words { amount, move_in_brief, move_in_full }
 import ./session { session }
-import ./tick { Tick }
+import ./tick { LeadBadge, Tick }
 
 pub view Logbook(play: session) {
   live verdicts = turn_verdicts(play.puzzle, play.marks)
@@ -34,6 +34,9 @@ view Entry(play: session, index: Int, turn: Turn, verdict: Verdict) {
     <small>"{turn.seller.title} "</small>
     <b>{move_in_brief(turn)}</b>
     if turn.takings is some(takings) { <span class="takings">" sold {amount(takings)}"</span> }
-    <span class="corner"><Tick verdict={verdict}/></span>
+    <span class="corner">
+      if play.badged.any(clue => clue.turn == index) { <LeadBadge/> }
+      <Tick verdict={verdict}/>
+    </span>
   </button>
 }

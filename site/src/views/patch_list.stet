@@ -5,8 +5,9 @@ import ../trail { Mention }
 import ../words {
   amount, amounts, ice_creams, patch_name, place_in_log, relation_of, sum_of, term_in_brief,
 }
+import ./saved
 import ./session { session }
-import ./tick { Tick }
+import ./tick { LeadBadge, Tick }
 
 pub view PatchList(play: session) {
   ticked = play.mentions.filter(mention => mention.verdict == :fits)
@@ -15,6 +16,10 @@ pub view PatchList(play: session) {
   <section class="patch-list" aria-labelledby="patch-list-title" tabindex="-1">
     <header>
       <h2 id="patch-list-title">"What weighs {patch_name(play.patch)}"</h2>
+      <label>
+        <input type="checkbox" role="switch" checked={saved.shows_leads} on.change={saved.set_shows_leads(checked)}/>
+        "Show leads"
+      </label>
     </header>
     // The key starts each patch's list from the top.
     <div class="mentions" key={play.patch}>
@@ -47,6 +52,7 @@ view Entry(play: session, mention: Mention) {
   >
     <span class="place">
       "{place_in_log(play.puzzle.log, clue.turn)} " <Tick verdict={mention.verdict}/>
+      if mention.has_badge { <LeadBadge/> }
     </span>
     <Area play={play} clue={clue} side={:orange}/>
     <span class="versus">" {relation_of(clue)} "</span>

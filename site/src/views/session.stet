@@ -2,6 +2,7 @@
 import extra/undo { History }
 import ../clue { Clue, row_of }
 import ../hint { Hint, next_hint }
+import ../lead { is_lead }
 import ../level { PuzzleId }
 import ../marks { Note, is_solved, noted }
 import ../puzzle { Puzzle }
@@ -21,7 +22,7 @@ pub helper session(id: PuzzleId, given: Puzzle) {
   pub var patch = 0
 
   // The rows that weigh that patch. Those with a ✓ are only on show while they're unfolded.
-  pub live mentions = trail(given, @marks, @patch, false)
+  pub live mentions = trail(given, @marks, @patch, saved.shows_leads)
   pub var is_unfolded = false
 
   // A hint is about the marks and the outlines, so it goes when either of them changes.
@@ -38,6 +39,10 @@ pub helper session(id: PuzzleId, given: Puzzle) {
   // The beach outlines that clue, except beside a hint that has no row to show.
   live is_bare = @hint is some(hint) and hint.row(given) is none
   pub live outlined: Clue? = if @is_bare { none } else { @clue }
+
+  // The clues whose rows have a badge.
+  pub live badged: List<Clue> =
+    if saved.shows_leads { given.clues.filter(clue => is_lead(given, clue, @marks)) } else { [] }
 
   pub live is_blank = @marks == nothing_known(given.answer.size)
   pub live is_won = is_solved(given, @marks)

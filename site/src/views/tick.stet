@@ -1,4 +1,4 @@
-// A small sign of whether the player's marks agree with a turn.
+// The small signs of what the player's marks make of a turn or a row.
 import icons { Icon }
 import ../reading { Verdict }
 
@@ -10,4 +10,8 @@ pub view Tick(verdict: Verdict) {
     </span>
     :open => {}
   }
+}
+
+pub view LeadBadge() {
+  <span class="lead" role="img" aria-label="lead"><Icon name={icons.search}/></span>
 }

@@ -6,7 +6,7 @@ import ../words {
   amount, amounts, fact_in_full, ice_creams, move_in_full, relation_of, stop_name, sum_of,
 }
 import ./session { session }
-import ./tick { Tick }
+import ./tick { LeadBadge, Tick }
 
 pub view TurnCard(play: session) {
   live replay_label = if play.is_replaying { "Stop watching" } else { "Watch every turn" }
@@ -60,6 +60,7 @@ view ClueRow(play: session, index: Int, clue: Clue) {
   <button class="plain clue" aria-pressed={play.outlined == clue} on.click={play.show_clue(index)}>
     <span class="fact">
       {fact_in_full(turn, clue.fact)} <Tick verdict={row_verdict(play.puzzle, clue, play.marks)}/>
+      if play.badged.has(clue) { <LeadBadge/> }
     </span>
     <Pan play={play} clue={clue} side={:orange}/>
     <span class="relation">" {relation_of(clue)} "</span>
