@@ -1,4 +1,5 @@
 // Playing from the keyboard.
+import widgets/list_keys { Move }
 import widgets/shortcuts { Command, KeyCaps, Listener }
 import ../beach { Count, most_in_patch }
 import ../words { patch_name }
@@ -11,6 +12,7 @@ type Action =
   | number(Count)
   | clear
   | step(turns: Int)
+  | entry(Move)
   | help
   | undo
   | redo
@@ -54,6 +56,10 @@ pub helper keyboard(play: session) {
       :number(count) => if not key.repeat { play.write(row.note(count)) }
       :clear => play.write(:blank)
       :step(turns) => play.show_turn(play.clue.turn + turns)
+      :entry(move) => if play.listed_row(move) is some(listed) {
+        play.show_clue(listed)
+        Window.focus("mention-{listed}")
+      }
       :help => {
         play.help()
         follow_cursor(play)
@@ -74,6 +80,8 @@ fn commands(patch_count: Int, is_won: Bool) -> List<Command<Action>> {
   ]
   if is_won { return all }
 
+  all.push(Command { id: :entry(:previous), label: "Previous entry", keys: "shift+left" })
+  all.push(Command { id: :entry(:next), label: "Next entry", keys: "shift+right" })
   all.push(Command { id: :help, label: "Hint", keys: "?" })
   all.push(Command { id: :clear, label: "Clear", keys: "backspace" })
   all.push(Command { id: :clear, label: "Clear", keys: "delete" })
@@ -112,6 +120,10 @@ pub view KeyGuide() {
     <div><dt>"Clear the patch"</dt><dd><KeyCaps keys="backspace"/></dd></div>
     <div>
       <dt>"Previous or next turn"</dt><dd><KeyCaps keys="left"/>" "<KeyCaps keys="right"/></dd>
+    </div>
+    <div>
+      <dt>"Previous or next entry in the list"</dt>
+      <dd><KeyCaps keys="shift+left"/>" "<KeyCaps keys="shift+right"/></dd>
     </div>
     <div><dt>"Hint"</dt><dd><KeyCaps keys="?"/></dd></div>
     <div><dt>"Undo"</dt><dd><KeyCaps keys="mod+z"/></dd></div>

@@ -17,7 +17,12 @@ pub view PatchList(play: session) {
     <header>
       <h2 id="patch-list-title">"What weighs {patch_name(play.patch)}"</h2>
       <label>
-        <input type="checkbox" role="switch" checked={saved.shows_leads} on.change={saved.set_shows_leads(checked)}/>
+        <input
+          type="checkbox"
+          role="switch"
+          checked={saved.shows_leads}
+          on.change={saved.set_shows_leads(checked)}
+        />
         "Show leads"
       </label>
     </header>
@@ -46,6 +51,7 @@ view Entry(play: session, mention: Mention) {
   clue = play.puzzle.clues[mention.row]
 
   <button
+    id="mention-{mention.row}"
     class="plain mention"
     aria-pressed={play.outlined == clue}
     on.click={play.show_clue(mention.row)}

@@ -112,3 +112,53 @@ test "a solved beach has no list, until it's started over" {
   tab.click("Start over")
   expect title(tab) == "What weighs F"
 }
+
+// Presses each key, and gives the entries that were picked.
+fn picked_by(tab: BrowserTab, keys: Str) -> Text {
+  var picked = List<Text>()
+  for key in keys.words() {
+    tab.press("shift+{key}")
+    picked.push(picked_entry(tab))
+  }
+
+  picked.join(" ")
+}
+
+test "Shift and an arrow go through the entries on show, and stop at the ends" {
+  tab = open_puzzle()
+  tab.click("Patch E")
+  tab.click(entry(3))
+  expect picked_by(tab, "right left left") == "2.3 2.4 2.2"
+  expect tab.texts(css(".clue[aria-pressed=true] .fact")) == ["Stop 4 sold more than staying at 3"]
+  expect tab.is_focused(entry(2)) and title(tab) == "What weighs E"
+  expect picked_by(tab, "left left") == "2.1 2.1"
+  pick_turn(tab, 3, 1)
+  expect picked_by(tab, "left right") == "1.1 1.1"
+  tab.click("Show 1 with a ✓")
+  expect picked_by(tab, "right right") == "1.2 1.2"
+
+  // The picked entry is folded away, so none on show is picked.
+  tab.click("Hide 1 with a ✓")
+  expect picked_by(tab, "right") == "2.1"
+}
+
+test "beside a hint that outlines nothing, Shift and an arrow start from an end" {
+  tab = open_puzzle()
+  press_all(tab, "d 1 shift+right shift+right ?")
+  (key, end) = each(("right", ".mention:first-child"), ("left", ".mention:has(+ .fold)"))
+  tab.press("shift+{key}")
+  expect tab.attribute(css(end), "aria-pressed") == "true" and tab.is_visible("Hint")
+}
+
+test "Shift and an arrow work after the focused entry has left, and do nothing with none on show" {
+  tab = open_puzzle()
+  press_all(tab, "e shift+left")
+  expect picked_entry(tab) == "2.1" and tab.is_focused(entry(1))
+  tab.press("3")
+  expect picked_by(tab, "right") == "2.2"
+  press_all(tab, "b 2 c 1 d 4 f + 3 a 0")
+  before = tab.screen()
+  expect places(tab) == "" and tab.is_visible(css(".fold"))
+  press_all(tab, "shift+right shift+left")
+  expect tab.screen() == before
+}

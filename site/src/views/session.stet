@@ -1,5 +1,6 @@
 // The state of one puzzle while it's being played.
 import extra/undo { History }
+import widgets/list_keys
 import ../clue { Clue, row_of }
 import ../hint { Hint, next_hint }
 import ../lead { is_lead }
@@ -24,6 +25,8 @@ pub helper session(id: PuzzleId, given: Puzzle) {
   // The rows that weigh that patch. Those with a ✓ are only on show while they're unfolded.
   pub live mentions = trail(given, @marks, @patch, saved.shows_leads)
   pub var is_unfolded = false
+  live rows_on_show =
+    @mentions.filter(mention => @is_unfolded or mention.verdict != :fits).map(mention => mention.row)
 
   // A hint is about the marks and the outlines, so it goes when either of them changes.
   pub var hint: Hint? = none
@@ -94,6 +97,13 @@ pub helper session(id: PuzzleId, given: Puzzle) {
   pub fn choose_patch(chosen: Int) {
     if chosen != @patch { @is_unfolded = false }
     @patch = chosen
+  }
+
+  // The row of the entry on show that comes after or before the picked one, or else at an end.
+  pub fn listed_row(move: list_keys.Move) -> Int? {
+    rows = @rows_on_show
+    picked = rows.find_where(row => @outlined == given.clues[row])
+    rows[try list_keys.item_after(move, picked, rows.size, :stop, _ => true)]
   }
 
   pub fn toggle_fold() { @is_unfolded = not @is_unfolded }
