@@ -20,7 +20,7 @@
 
 html, body { background: var(--paper) }
 
-.masthead, main { max-width: 78rem; margin-inline: auto; padding: 1rem 1.25rem; outline: none }
+.masthead, main { max-width: 96rem; margin-inline: auto; padding: 1rem 1.25rem; outline: none }
 .masthead { display: flex; flex-wrap: wrap; gap: .75rem 1.5rem; align-items: center; justify-content: space-between; padding-bottom: 0 }
 .masthead .alert { flex-basis: 100%; margin: 0; padding-block: .2rem }
 h1, .day h2 { font-family: var(--font-heading) }

@@ -4,6 +4,7 @@ import widgets/shortcuts { Command, KeyCaps, Listener }
 import ../beach { Count, most_in_patch }
 import ../words { patch_name }
 import ./keypad { Row }
+import ./patch_list
 import ./session { session }
 
 type Action =
@@ -57,8 +58,7 @@ pub helper keyboard(play: session) {
       :clear => play.write(:blank)
       :step(turns) => play.show_turn(play.clue.turn + turns)
       :entry(move) => if play.listed_row(move) is some(listed) {
-        play.show_clue(listed)
-        Window.focus("mention-{listed}")
+        patch_list.pick_entry(play, listed, moves_focus: true)
       }
       :help => {
         play.help()

@@ -1,4 +1,4 @@
-.logbook { display: grid; gap: .45rem }
+.logbook { container-type: inline-size; display: grid; gap: .45rem }
 .day { display: grid; grid-template-columns: 2.7rem repeat(4, minmax(0, 1fr)); gap: .35rem; align-items: center }
 h2 { font-size: .95rem; font-style: italic; white-space: nowrap }
 
@@ -25,6 +25,8 @@ h2 { font-size: .95rem; font-style: italic; white-space: nowrap }
 .entry.fits:not([aria-pressed=true]) b { color: var(--muted-foreground); font-weight: 400 }
 .entry.clashes { outline: 2px solid var(--clash); outline-offset: -1px }
 .corner { position: absolute; inset: auto .25rem .25rem auto; display: flex }
+.edge { position: absolute; inset: .55rem -.15rem auto auto; display: flex }
+.edge + .corner { bottom: -.25rem }
 
 .takings {
   position: absolute;
@@ -40,6 +42,9 @@ h2 { font-size: .95rem; font-style: italic; white-space: nowrap }
 
 @media (max-width: 36rem) {
   .logbook { margin-top: .3rem }
+}
+
+@container (max-width: 26rem) {
   .day { grid-template-columns: 2.4rem repeat(4, minmax(0, 1fr)); gap: .25rem }
   .entry { padding-inline: .35rem; font-size: .8rem }
   .corner { right: .15rem }

@@ -34,9 +34,7 @@ view Entry(play: session, index: Int, turn: Turn, verdict: Verdict) {
     <small>"{turn.seller.title} "</small>
     <b>{move_in_brief(turn)}</b>
     if turn.takings is some(takings) { <span class="takings">" sold {amount(takings)}"</span> }
-    <span class="corner">
-      if play.badged.any(clue => clue.turn == index) { <LeadBadge/> }
-      <Tick verdict={verdict}/>
-    </span>
+    if play.badged.any(clue => clue.turn == index) { <span class="edge"><LeadBadge/></span> }
+    <span class="corner"><Tick verdict={verdict}/></span>
   </button>
 }

@@ -1,4 +1,5 @@
 // Every row that weighs the picked patch, from whichever turn.
+import browser
 import ../clue { Clue }
 import ../reading { Side, area, span }
 import ../trail { Mention }
@@ -8,6 +9,20 @@ import ../words {
 import ./saved
 import ./session { session }
 import ./tick { LeadBadge, Tick }
+
+// In one column, the card and the hint are above the list, and picking a row changes their heights.
+// The page scrolls by as much, so that the entry stays under the player's finger. A key may pick
+// one that's out of sight, which the focus then brings into view.
+pub action pick_entry(play: session, row: Int, moves_focus: Bool = false) {
+  overlap if running
+
+  entry = document.element("button#mention-{row}")
+  top = entry.get_bounding_client_rect().top
+  play.show_clue(row)
+  await next_draw()
+  window.scroll_by(top: entry.get_bounding_client_rect().top - top, behavior: :instant)
+  if moves_focus { Window.focus("mention-{row}") }
+}
 
 pub view PatchList(play: session) {
   ticked = play.mentions.filter(mention => mention.verdict == :fits)
@@ -54,7 +69,7 @@ view Entry(play: session, mention: Mention) {
     id="mention-{mention.row}"
     class="plain mention"
     aria-pressed={play.outlined == clue}
-    on.click={play.show_clue(mention.row)}
+    on.click={pick_entry(play, mention.row)}
   >
     <span class="place">
       "{place_in_log(play.puzzle.log, clue.turn)} " <Tick verdict={mention.verdict}/>

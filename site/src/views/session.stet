@@ -25,8 +25,10 @@ pub helper session(id: PuzzleId, given: Puzzle) {
   // The rows that weigh that patch. Those with a ✓ are only on show while they're unfolded.
   pub live mentions = trail(given, @marks, @patch, saved.shows_leads)
   pub var is_unfolded = false
-  live rows_on_show =
-    @mentions.filter(mention => @is_unfolded or mention.verdict != :fits).map(mention => mention.row)
+
+  live rows_on_show = @mentions
+    .filter(mention => @is_unfolded or mention.verdict != :fits)
+    .map(mention => mention.row)
 
   // A hint is about the marks and the outlines, so it goes when either of them changes.
   pub var hint: Hint? = none
@@ -44,8 +46,11 @@ pub helper session(id: PuzzleId, given: Puzzle) {
   pub live outlined: Clue? = if @is_bare { none } else { @clue }
 
   // The clues whose rows have a badge.
-  pub live badged: List<Clue> =
-    if saved.shows_leads { given.clues.filter(clue => is_lead(given, clue, @marks)) } else { [] }
+  pub live badged: List<Clue> = if saved.shows_leads {
+    given.clues.filter(clue => is_lead(given, clue, @marks))
+  } else {
+    []
+  }
 
   pub live is_blank = @marks == nothing_known(given.answer.size)
   pub live is_won = is_solved(given, @marks)

@@ -1,0 +1,117 @@
+// Where the list is on the screen, and what stays still while it's used.
+import test_tabs { BoundingBox, BrowserTab, css }
+import ../helpers { entry, open_puzzle, press_all }
+
+with test_tabs
+
+const height = 800
+
+fn open_at(width: Int, beach: Str) -> BrowserTab {
+  tab = open_puzzle("/?beach={beach}&number=1")
+  tab.resize(width, height)
+  tab
+}
+
+// The page only scrolls by whole pixels.
+fn is_near(a: BoundingBox, b: BoundingBox) -> Bool { a.x == b.x and (a.y - b.y).abs() < 1.0 }
+
+fn is_in_window(box: BoundingBox) -> Bool { box.y > -1.0 and box.y + box.height < F64(height + 1) }
+
+fn expect_in_sight_with_beach(tab: BrowserTab, target: Str) {
+  (box, beach) = (tab.bounding_box(target), tab.bounding_box(css(".scene")))
+  expect is_in_window(box) and is_in_window(beach) and not box.overlaps(beach)
+}
+
+test "a picked entry stays where it is, with the beach in sight, whatever its card or the hint" {
+  set_time_limit(120s)
+  tab = open_at(each(390, 1024, 1280), each("cove", "strand"))
+  press_all(tab, "? ?")
+  tab.click(css(".fold"))
+  var card_heights = List<F64>()
+  for number in 1..=tab.count(css(".mention")) {
+    tab.focus(entry(number))
+    before = tab.bounding_box(entry(number))
+    tab.press("enter")
+    expect tab.attribute(entry(number), "aria-pressed") == "true"
+    expect is_near(tab.bounding_box(entry(number)), before)
+    expect_in_sight_with_beach(tab, entry(number))
+    card_heights.push(tab.bounding_box(css(".turn-card")).height)
+  }
+
+  expect card_heights.any(card => card != card_heights[0])
+}
+
+test "on a phone, an entry that only just shows stays under the finger as its card shrinks" {
+  set_time_limit(120s)
+  tab = open_at(390, "cove")
+  press_all(tab, "e right")
+  tab.scroll_by(css(".scene"), 0.0, tab.bounding_box(entry(1)).y - 770.0)
+  (before, card) = (tab.bounding_box(entry(1)), tab.bounding_box(css(".turn-card")))
+  expect not is_in_window(before)
+  page = tab.bounding_box(css("html"))
+  tab.finger_down(css("html"), before.x + 40.0 - page.x, before.y + 10.0 - page.y)
+  tab.finger_up()
+  expect tab.bounding_box(css(".turn-card")).height < card.height - 100.0
+  expect is_near(tab.bounding_box(entry(1)), before)
+}
+
+test "Shift and an arrow leave an entry that's in sight where it is, and bring any other into sight" {
+  set_time_limit(120s)
+  tab = open_at(each(390, 1280), "strand")
+  tab.press("g")
+  tab.click(entry(1))
+  var still = 0
+  for number in 2..=tab.count(css(".mention")) {
+    (before, list) = (tab.bounding_box(entry(number)), tab.bounding_box(css(".mentions")))
+    tab.press("shift+right")
+    expect_in_sight_with_beach(tab, entry(number))
+    if is_in_window(before) and before.y + before.height <= list.y + list.height {
+      expect is_near(tab.bounding_box(entry(number)), before)
+      still += 1
+    }
+  }
+
+  expect 0 < still < tab.count(css(".mention")) - 1
+}
+
+test "a longer or shorter list never moves the keypad" {
+  set_time_limit(120s)
+  tab = open_at(each(390, 1024, 1280), "strand")
+  tab.scroll_by(css(".scene"), 0.0, each(0.0, 340.0))
+  keypad = tab.bounding_box(css(".keypad"))
+  var lengths = Set<Int>()
+  for letter in "A G K N D".words() {
+    tab.click("Patch {letter}")
+    lengths.add(tab.count(css(".mention")))
+    expect tab.bounding_box(css(".keypad")) == keypad
+  }
+
+  expect lengths.size > 2
+}
+
+test "the keypad stays still when the ticked rows unfold, and when the focused entry leaves" {
+  set_time_limit(120s)
+  tab = open_at(each(390, 1280), "cove")
+  tab.press("e")
+  tab.click(entry(1))
+  keypad = tab.bounding_box(css(".keypad"))
+  tab.press("3")
+  expect tab.is_focused(css(".patch-list")) and tab.bounding_box(css(".keypad")) == keypad
+  tab.focus(css(".fold"))
+  scrolled = tab.bounding_box(css(".keypad"))
+  tab.click("Show 2 with a ✓")
+  expect tab.bounding_box(css(".keypad")) == scrolled
+}
+
+test "on a phone the list comes before the log, and at no width does it spill" {
+  set_time_limit(120s)
+  tab = open_at(390, "strand")
+  tab.click("Show leads")
+  tab.press("m")
+  list = tab.bounding_box(css(".patch-list"))
+  expect list.y + list.height <= tab.bounding_box(css(".logbook")).y
+  for width in [340, 390, 961, 1248, 1280] {
+    tab.resize(width, height)
+    expect not tab.overflows_horizontally(css("html, .patch-list, .mentions, .mention"))
+  }
+}
