@@ -23,6 +23,18 @@ test "the rules say that a day's start is no clue" {
   )
 }
 
+test "the rules explain the picture, the list and leads, and the key guide has the list's keys" {
+  tab = open_puzzle()
+  terms = tab.texts(css(".rules li b"))
+  for term in ["½", "pale cart", "solid line", "dashed line", "list", "lead"] {
+    expect terms.has(term)
+  }
+
+  tab.click("Keyboard")
+  expect tab.texts(css(".shortcuts div:has(dt)", showing: "entry"))
+    == ["Previous or next entry in the list Shift ← Shift →"]
+}
+
 test "the address picks the beach" {
   expect open_puzzle("/?beach=dunes&number=2").count(css(".patch")) == 9
 }

@@ -19,6 +19,15 @@ pub view Rules() {
         "won or kept, and " <b class="blue">"blue"</b> " is what it gave up for that."
       </li>
       <li>
+        "A " <b>"½"</b> " on a patch means that only half of its sunbathers count in that area. "
+        "It's no part of your mark."
+      </li>
+      <li>
+        "The " <b>"pale cart"</b> " is at the stop that the seller passed over. The "
+        <b>"solid line"</b> " divides the two carts' customers, and the " <b>"dashed line"</b>
+        " is where they'd divide from the pale cart. Orange has a solid border, and blue a dashed one."
+      </li>
+      <li>
         "The carts may be moved overnight, and where they start says nothing about the crowd."
       </li>
       <li>
@@ -28,6 +37,14 @@ pub view Rules() {
       <li>
         "A letter has the color of the cart that its patch buys from. A turn gets a ✓ once your "
         "marks are sure to explain it, and a ✗ if they can't."
+      </li>
+      <li>
+        "The " <b>"list"</b> " has every comparison that weighs the picked patch. Pick one to see it "
+        "on the beach."
+      </li>
+      <li>
+        "A " <b>"lead"</b> " is a comparison with no ✗ that, by itself, rules out the lowest or highest "
+        "number that your marks allow for some patch. “Show leads” gives each a magnifying glass."
       </li>
     </ul>
     <details>

@@ -13,7 +13,7 @@ text { text-anchor: middle; font-weight: 700 }
 .sand { fill: #fffbeab8; transition: fill .2s }
 .patch.orange .sand { fill: #ffcf9eb0 }
 .patch.blue .sand { fill: #c9e2ffc4 }
-.half { font-size: 19px }
+.half text { fill: #fff; font-size: 19px }
 .patch.orange .half { fill: #a84700 }
 .patch.blue .half { fill: #1b4fae }
 .patch { cursor: pointer; outline: none }

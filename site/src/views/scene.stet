@@ -141,7 +141,6 @@ view Patch(
       d="M-27-39a13 13 0 0 1 0 26Z"
     />
     <text class="letter" x="-27" y="-20">{patch_name(patch)}</text>
-    if weight.abs() == 1 { <text class="half" x="-4" y="-20">"½"</text> }
     <text class="mark" class.exact={mark.doubt() == 0} x="39" y="-19">{mark_in_brief(mark)}</text>
     for place in 0..most_in_patch {
       <g transform="translate({place_x(place)} 19)">
@@ -153,6 +152,12 @@ view Patch(
       </g>
     }
     <circle class="peg" r="2.5"/>
+    // This tag is at the foot of the patch, so that it and the mark don't read as one count.
+    if weight.abs() == 1 {
+      <g class="half">
+        <rect x="15" y="19" width="27" height="23" rx="7"/><text x="28.5" y="37">"½"</text>
+      </g>
+    }
     if is_chosen {
       <rect class="cursor" x="-42" y="-42" width="84" height="84" rx="7"/>
     }

@@ -87,3 +87,13 @@ test "every row of every turn outlines the patches that its choice won and lost"
 
   expect tab.is_disabled("Next turn")
 }
+
+test "a patch's ½ is well apart from its mark" {
+  set_time_limit(120s)
+  tab = open_puzzle()
+  pick_turn(tab, 2, 2)
+  for key in ["b", "-", "3"] { tab.press(key) }
+  expect tab.texts(css("#patch-1 :is(.mark, .half)")) == ["0–3", "½"]
+  (mark, half) = (tab.bounding_box(css("#patch-1 .mark")), tab.bounding_box(css("#patch-1 .half")))
+  expect half.y > mark.y + 2.0 * mark.height
+}
