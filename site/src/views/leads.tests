@@ -137,3 +137,15 @@ test "the switch works when what's saved for it is damaged, or nothing can be sa
   tab.click(switch)
   expect tab.is_checked(switch) and badge_count(tab) > 0
 }
+
+test "on the largest beach, the row of each hint has a badge in the list, the card and the log" {
+  set_time_limit(120s)
+  tab = open_puzzle("/?beach=strand&number=999")
+  tab.click(switch)
+  for _ in 0..5 {
+    tab.press("?")
+    expect tab.count(css(".mention[aria-pressed=true] .lead")) == 1
+    expect tab.count(css(".clue[aria-pressed=true] .lead, .entry[aria-pressed=true] .lead")) == 2
+    press_all(tab, "? ?")
+  }
+}
