@@ -1,17 +1,32 @@
 // Which rows have something to tell a player, with the marks as they stand.
 import ./beach { Count }
-import ./clue { Clue }
+import ./clue { Clue, clues_say_it_all, is_in_place, row_of, row_says_its_fact }
+import ./hint { Step, next_hint }
+import ./marks { is_solved }
 import ./puzzle { Puzzle }
 import ./reading { is_row_true, row_verdict }
-import ./scale { Range, is_within }
+import ./scale { Range, is_within, weigh_the_same }
+
+part proofs/lead
 
 pub fn is_lead(puzzle: Puzzle, row: Clue, marks: [Range]) -> Bool {
   require marks.size == puzzle.answer.size, puzzle.clues.has(row)
   claim result == has_news(puzzle, row, marks)
 
-  if row_verdict(puzzle, row, marks) != :open { return false }
+  // So a badge never shares a row with a ✓ or a ✗.
+  claim if result { row_verdict(puzzle, row, marks) == :open }
+
+  verdict = row_verdict(puzzle, row, marks)
+  if verdict == :clashes { return false }
   for patch, mark in marks {
-    if row.scale.weights[patch] == 0 or mark.doubt() == 0 { continue }
+    invariant every i in 0..patch { not narrows(puzzle, row, marks, i) }
+
+    if verdict == :fits or row.scale.weights[patch] == 0 or mark.doubt() == 0 {
+      proof leaves_alone(puzzle, row, marks, patch, mark.low)
+      proof leaves_alone(puzzle, row, marks, patch, mark.high)
+      continue
+    }
+
     if is_crossed_with(puzzle, row, marks, patch, mark.low) { return true }
     if is_crossed_with(puzzle, row, marks, patch, mark.high) { return true }
   }
@@ -26,10 +41,14 @@ pub spec fn has_news(puzzle: Puzzle, row: Clue, marks: [Range]) -> Bool {
     is_within(crowd, marks) and is_row_true(puzzle, row, crowd)
   }
 
-  can_be_true and any patch, mark in marks {
-    rules_out(puzzle, row, marks, patch, mark.low)
-      or rules_out(puzzle, row, marks, patch, mark.high)
-  }
+  can_be_true and any patch in 0..marks.size { narrows(puzzle, row, marks, patch) }
+}
+
+spec fn narrows(puzzle: Puzzle, row: Clue, marks: [Range], patch: Int) -> Bool {
+  require 0 <= patch < marks.size
+
+  rules_out(puzzle, row, marks, patch, marks[patch].low)
+    or rules_out(puzzle, row, marks, patch, marks[patch].high)
 }
 
 // Whether no way of filling in the marks, with this number in the patch, makes the row true.
@@ -50,4 +69,17 @@ fn is_crossed_with(puzzle: Puzzle, row: Clue, marks: [Range], patch: Int, count:
   var trial: List<Range> = marks
   trial[patch] = Range.exactly(count)
   row_verdict(puzzle, row, trial) == :clashes
+}
+
+// A player whose marks are true is never left without a lead, and Hint always takes them to one.
+pub proof fn a_hint_outlines_a_lead(puzzle: Puzzle, marks: [Range]) {
+  require is_within(puzzle.answer, marks), not is_solved(puzzle, marks)
+  claim next_hint(puzzle, marks) is some(:step(_))
+  claim if next_hint(puzzle, marks) is some(hint) {
+    hint.row(puzzle) is some(row)
+      and 0 <= row < puzzle.clues.size
+      and has_news(puzzle, puzzle.clues[row], marks)
+  }
+
+  if next_hint(puzzle, marks) is some(:step(step)) { a_step_is_news(puzzle, marks, step) }
 }

@@ -8,6 +8,7 @@ import ./scale { Range }
 // `row` is the position of a clue. `in_doubt` counts the patches in its areas that still lack an
 // exact number.
 pub data Mention { key row: Int, verdict: Verdict, has_badge: Bool, in_doubt: Int }
+  where verdict == :open or not has_badge
 
 pub fn trail(puzzle: Puzzle, marks: [Range], patch: Int, shows_leads: Bool) -> List<Mention> {
   require 0 <= patch < marks.size == puzzle.answer.size
@@ -23,6 +24,15 @@ pub fn trail(puzzle: Puzzle, marks: [Range], patch: Int, shows_leads: Bool) -> L
 
   var mentions = List<Mention>()
   for row, clue in puzzle.clues {
+    invariant every mention in mentions {
+      mention.row < row and mention.is_right(puzzle, marks, shows_leads)
+    }
+
+    invariant every other in 0..puzzle.clues.size {
+      mentions.count(mention => mention.row == other)
+        == if other < row and weighs(puzzle.clues, other, patch) { 1 } else { 0 }
+    }
+
     if clue.scale.weights[patch] == 0 or row_of(puzzle.clues, row) != row { continue }
     mentions.push(mention_of(puzzle, marks, row, shows_leads))
   }

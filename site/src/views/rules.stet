@@ -39,11 +39,15 @@ pub view Rules() {
         "marks are sure to explain it, and a ✗ if they can't."
       </li>
       <li>
-        "The " <b>"list"</b> " has every comparison that weighs the picked patch. Pick one to see it "
+        "The "
+        <b>"list"</b>
+        " has every comparison that weighs the picked patch. Pick one to see it "
         "on the beach."
       </li>
       <li>
-        "A " <b>"lead"</b> " is a comparison with no ✗ that, by itself, rules out the lowest or highest "
+        "A "
+        <b>"lead"</b>
+        " is a comparison with no ✗ that, by itself, rules out the lowest or highest "
         "number that your marks allow for some patch. “Show leads” gives each a magnifying glass."
       </li>
     </ul>

@@ -1,0 +1,52 @@
+part of lead
+
+// A row that can be true rules nothing out if it has a ✓, or for a patch that it doesn't weigh, or
+// that has just one number left.
+proof fn leaves_alone(puzzle: Puzzle, row: Clue, marks: [Range], patch: Int, count: Count) {
+  require marks.size == puzzle.answer.size, puzzle.clues.has(row)
+  require 0 <= patch < marks.size, marks[patch].has(count)
+  require row_verdict(puzzle, row, marks) != :clashes
+  require row_verdict(puzzle, row, marks) == :fits
+    or row.scale.weights[patch] == 0
+    or marks[patch].doubt() == 0
+  claim not rules_out(puzzle, row, marks, patch, count)
+
+  prove every crowd: List<Count> {
+    if is_within(crowd, marks) and is_row_true(puzzle, row, crowd) {
+      not rules_out(puzzle, row, marks, patch, count)
+    }
+  } by {
+    spec other: List<Count> =
+      range_list(0, crowd.size).map(i => if i == patch { count } else { crowd[i] })
+    prove is_within(other, marks) and other[patch] == count
+    if row_verdict(puzzle, row, marks) != :fits {
+      row_says_its_fact(row, puzzle.beach, puzzle.log, crowd)
+      row_says_its_fact(row, puzzle.beach, puzzle.log, other)
+      weigh_the_same(row.scale.weights, crowd, other, crowd.size)
+    }
+
+    prove is_row_true(puzzle, row, other)
+  }
+}
+
+// The answer makes a step's row true, and the step takes a number off one end of a mark.
+proof fn a_step_is_news(puzzle: Puzzle, marks: [Range], step: Step) {
+  require is_within(puzzle.answer, marks), step.helps(puzzle, marks), step.follows(puzzle, marks)
+
+  spec (clue, row) = (puzzle.clues[step.clue], puzzle.clues[row_of(puzzle.clues, step.clue)])
+  claim has_news(puzzle, row, marks)
+
+  prove is_in_place(puzzle.clues, puzzle.beach, puzzle.log, step.clue)
+  prove is_in_place(puzzle.clues, puzzle.beach, puzzle.log, row_of(puzzle.clues, step.clue))
+  row_says_its_fact(row, puzzle.beach, puzzle.log, puzzle.answer)
+  prove is_row_true(puzzle, row, puzzle.answer)
+  prove every crowd: List<Count> {
+    if is_within(crowd, marks) and is_row_true(puzzle, row, crowd) {
+      step.range.has(crowd[step.patch])
+    }
+  } by {
+    row_says_its_fact(clue, puzzle.beach, puzzle.log, crowd)
+  }
+
+  prove narrows(puzzle, row, marks, step.patch)
+}
