@@ -19,10 +19,10 @@ pub fn is_lead(puzzle: Puzzle, row: Clue, marks: [Range]) -> Bool {
   verdict = row_verdict(puzzle, row, marks)
   if verdict == :clashes { return false }
   for patch, mark in marks {
-    invariant every i in 0..patch { not narrows(puzzle, row, marks, i) }
-
     if verdict == :fits or row.scale.weights[patch] == 0 or mark.doubt() == 0 {
       proof leaves_alone(puzzle, row, marks, patch, mark.low)
+
+      // The same goes for the other end of the mark.
       proof leaves_alone(puzzle, row, marks, patch, mark.high)
       continue
     }

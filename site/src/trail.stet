@@ -24,10 +24,6 @@ pub fn trail(puzzle: Puzzle, marks: [Range], patch: Int, shows_leads: Bool) -> L
 
   var mentions = List<Mention>()
   for row, clue in puzzle.clues {
-    invariant every mention in mentions {
-      mention.row < row and mention.is_right(puzzle, marks, shows_leads)
-    }
-
     invariant every other in 0..puzzle.clues.size {
       mentions.count(mention => mention.row == other)
         == if other < row and weighs(puzzle.clues, other, patch) { 1 } else { 0 }

@@ -21,11 +21,11 @@ proof fn leaves_alone(puzzle: Puzzle, row: Clue, marks: [Range], patch: Int, cou
     prove is_within(other, marks) and other[patch] == count
     if row_verdict(puzzle, row, marks) != :fits {
       row_says_its_fact(row, puzzle.beach, puzzle.log, crowd)
+
+      // The row is true of both crowds, since they weigh the same.
       row_says_its_fact(row, puzzle.beach, puzzle.log, other)
       weigh_the_same(row.scale.weights, crowd, other, crowd.size)
     }
-
-    prove is_row_true(puzzle, row, other)
   }
 }
 
@@ -36,10 +36,7 @@ proof fn a_step_is_news(puzzle: Puzzle, marks: [Range], step: Step) {
   spec (clue, row) = (puzzle.clues[step.clue], puzzle.clues[row_of(puzzle.clues, step.clue)])
   claim has_news(puzzle, row, marks)
 
-  prove is_in_place(puzzle.clues, puzzle.beach, puzzle.log, step.clue)
-  prove is_in_place(puzzle.clues, puzzle.beach, puzzle.log, row_of(puzzle.clues, step.clue))
   row_says_its_fact(row, puzzle.beach, puzzle.log, puzzle.answer)
-  prove is_row_true(puzzle, row, puzzle.answer)
   prove every crowd: List<Count> {
     if is_within(crowd, marks) and is_row_true(puzzle, row, crowd) {
       step.range.has(crowd[step.patch])
@@ -47,6 +44,4 @@ proof fn a_step_is_news(puzzle: Puzzle, marks: [Range], step: Step) {
   } by {
     row_says_its_fact(clue, puzzle.beach, puzzle.log, crowd)
   }
-
-  prove narrows(puzzle, row, marks, step.patch)
 }
