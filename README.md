@@ -74,6 +74,12 @@ The brief left these open, and this is what was decided:
 - An empty `number=`, or one such as `2.0`, counts as a bad number. A reload ends the notice, since
   the address has been corrected by then.
 - Enter goes from a patch to the keypad. A number that's held down is written once.
+- Shift+→ and Shift+← take the focus to the entry that they pick, and scroll to it if it's out of sight.
+- The unfolded rows come below their button, which then reads "Hide 3 with a ✓". With none to fold,
+  there's no button. Picking the same patch again leaves them unfolded.
+- From 1248 pixels wide, the list has a column of its own. Down to 961 it's above the log, and scrolls
+  in a box of fixed height. Below that it comes after the keypad and the hint.
+- A lead's badge is a magnifying glass on a square. A patch's ½ is a tag at its foot.
 
 ## Limits
 
@@ -81,6 +87,8 @@ The brief left these open, and this is what was decided:
   earlier one. They stay as they are, so that every number goes on giving the same puzzle.
 - Marks and wins are kept only in the browser's local storage. A browser that's killed can lose a
   minute of saves, and if two tabs save within a few milliseconds, one change may be lost.
+- In one column, a picked entry is kept in place by scrolling the page. In a window much taller than
+  a phone's, the page may be too near its top for that, and the entry then moves up with a shorter card.
 
 ## What's proved
 
@@ -134,6 +142,16 @@ what's proved is that nothing else gets through that check.
 - A beach and a number name a puzzle just when the number is from 1 to 999, and then it's that one.
   What the page does with any other number is only tested.
 
+**The list and leads**
+
+- A row is a lead just when some way of filling in your marks makes it true, and none does with the
+  lowest number of some patch, or none with its highest. That's said of the beach, the log and the
+  marks, right or wrong, and the answer has no part in it. A lead never has a ✓ or a ✗.
+- While your marks are true and the beach is unsolved, the hint has a row, and that row is a lead.
+- The list has every row that weighs the patch, once, and no other, in the order that the rules above
+  give. Each has the ✓ or ✗ of its row, and a badge just when it's a lead and leads are shown.
+  Folding the list, and putting the badges on the cards and the log, are only tested.
+
 ## What's only tested
 
 - That the setter finds a puzzle for each number, and always the same one. The tests pin the beach,
@@ -148,6 +166,9 @@ what's proved is that nothing else gets through that check.
   they play. Another test compares hints about wrong marks with the ✗s on the cards.
 - The keypad, the keyboard, undo and two tabs at once, partly against plain models. The one for
   typing has no clock, and the test pauses and holds keys at random.
+- What an entry says, picking one by a click or a key, and the switch, also with two tabs. Leads are
+  also compared with trying every filling on generated coves, and the list with going through the cards.
+- That a picked entry and the keypad stay still, with the beach in sight, at 390, 1024 and 1280 by 800.
 - That Tab and Enter are enough to solve a puzzle, that the beach doesn't cover what has the focus,
   and that the page fits a phone's width.
 - That a second click or tap after a win does nothing, for eight winning buttons at five widths.
@@ -173,6 +194,7 @@ The rules are in site/src, and have no state. Each builds on those before it.
 | marks.stet, progress.stet | The player's marks, and what's saved |
 | reading.stet | The areas and their totals, and the ticks |
 | mistake.stet, hint.stet, argument.stet | A wrong mark and its row, the next step, and the figures behind it |
+| lead.stet, trail.stet | Which rows are leads, and the list of those that weigh a patch |
 | words.stet, advice.stet, geometry.stet | The sentences and paths that the views show |
 | proofs/ | Lemmas, which never run |
 | views/ | The page. session.stet has the state of the puzzle in play |
@@ -180,8 +202,9 @@ The rules are in site/src, and have no state. Each builds on those before it.
 Puzzles aren't stored, so a change to the setter changes what each number gives, and so what saved
 marks and shared links refer to. Run slow/every_puzzle.sh after one.
 
-Of Stet's parts, the page uses the look, icons, widgets/shortcuts, widgets/tooltips and extra/undo.
-It leaves extra/data_table, since the log is a set of buttons in a fixed order, with nothing to sort
-or filter. It leaves widgets/tabs, since the beaches are links with addresses, and the shortcuts'
-help sheet, which would list every patch and number. It also leaves the shortcuts' sequences of two
-keys, which wait only a second and a half for the second.
+Of Stet's parts, the page uses the look, icons, widgets/shortcuts, widgets/list_keys,
+widgets/tooltips and extra/undo. It leaves extra/data_table, since the log and the list are sets of
+buttons in an order that the rules fix, with no columns for a player to sort or filter. It leaves
+widgets/tabs, since the beaches are links with addresses, and the shortcuts' help sheet, which would
+list every patch and number. It also leaves the shortcuts' sequences of two keys, which wait only a
+second and a half for the second.
