@@ -1,6 +1,6 @@
 // Which rows have something to tell a player, with the marks as they stand.
 import ./beach { Count }
-import ./clue { Clue, clues_say_it_all, is_in_place, row_of, row_says_its_fact }
+import ./clue { Clue, row_of, row_says_its_fact }
 import ./hint { Step, next_hint }
 import ./marks { is_solved }
 import ./puzzle { Puzzle }
