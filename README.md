@@ -7,9 +7,9 @@ sunbathers lie in each patch of sand.
 Pick a turn in the log, and the beach outlines the two areas that the seller weighed. Then pick a
 patch, and mark what it holds: exactly, at least or at most. **Hint** outlines a comparison that
 helps, then explains it, and then marks the patch. A list shows every comparison that weighs the
-picked patch, and **Show leads** flags those that have something to tell you. There are four beaches
-with 999 puzzles each. The address names the puzzle, so it can be shared, and your marks are kept in
-the browser.
+picked patch, and **Show leads** flags those that have something to tell you. Pick one of those, and
+Hint helps with it. There are four beaches with 999 puzzles each. The address names the puzzle, so it
+can be shared, and your marks are kept in the browser.
 
 It's written in Stet, whose pages are experimental. It has only been tried in Chromium.
 
@@ -43,7 +43,15 @@ It's written in Stet, whose pages are experimental. It has only been tried in Ch
 - A row is a *lead* if it has no ✗ and, by itself, rules out the lowest or highest number that your
   marks allow for some patch. Wrong marks are taken as they stand. With "Show leads" on, a lead has a
   badge in the list and on its card, and so does its turn in the log. With it off, nothing shows
-  them. It starts off, is remembered for all puzzles and tabs, and touches no mark, hint or Undo.
+  them. It starts off, and is remembered for all puzzles and tabs. Flipping it touches no mark or Undo.
+- If the outlined row has a badge, however it came to be outlined, a hint's step comes from that row,
+  which stays outlined. It's about the picked patch if the row rules out that patch's lowest or highest
+  number, and otherwise about the first such patch by letter, which becomes picked. It moves one end of
+  the mark to the nearest number that the row doesn't rule out, and the lower end if both could move.
+  With no badge on that row, the hint is the easiest step of all, whatever is outlined or picked.
+- A wrong mark comes before a badge. No step is ever built on one, so Hint points it out as above, even
+  from a row with a badge.
+- A hint that's on show stays the same if you pick another patch or flip "Show leads".
 - At 390 and at 1280 by 800 pixels, the beach stays in sight while the list is used. Picking an entry
   leaves it where it is on the screen, and a longer list never moves the keypad. On a phone, the list
   comes before the log.
@@ -80,6 +88,8 @@ The brief left these open, and this is what was decided:
 - From 1248 pixels wide, the list has a column of its own. Down to 961 it's above the log, and scrolls
   in a box of fixed height. Below that it comes after the keypad and the hint.
 - A lead's badge is a magnifying glass on a square. A patch's ½ is a tag at its foot.
+- Takings can rule a number out just because it would leave a half over or missing. Explain then says
+  that the patch has to be odd, or even.
 
 ## Limits
 
