@@ -8,7 +8,7 @@ import ./scale {
   Range, all_known, are_inside, are_spent, heaviest, is_within, narrowing_is_sound, narrowing_keeps,
 }
 
-// The clue at position `clue` narrows the patch to `range`.
+// The row of the clue at position `clue` narrows the patch to `range`.
 pub data Step { clue: Int, patch: Int, range: Range }
 
 pub type Hint = mistake(Mistake) | step(Step)

@@ -44,7 +44,7 @@ pub spec fn has_news(puzzle: Puzzle, row: Clue, marks: [Range]) -> Bool {
   can_be_true and any patch in 0..marks.size { narrows(puzzle, row, marks, patch) }
 }
 
-spec fn narrows(puzzle: Puzzle, row: Clue, marks: [Range], patch: Int) -> Bool {
+pub spec fn narrows(puzzle: Puzzle, row: Clue, marks: [Range], patch: Int) -> Bool {
   require 0 <= patch < marks.size
 
   rules_out(puzzle, row, marks, patch, marks[patch].low)
@@ -52,7 +52,7 @@ spec fn narrows(puzzle: Puzzle, row: Clue, marks: [Range], patch: Int) -> Bool {
 }
 
 // Whether no way of filling in the marks, with this number in the patch, makes the row true.
-spec fn rules_out(puzzle: Puzzle, row: Clue, marks: [Range], patch: Int, count: Int) -> Bool {
+pub spec fn rules_out(puzzle: Puzzle, row: Clue, marks: [Range], patch: Int, count: Int) -> Bool {
   require 0 <= patch < marks.size
 
   every crowd: List<Count> {
@@ -61,7 +61,13 @@ spec fn rules_out(puzzle: Puzzle, row: Clue, marks: [Range], patch: Int, count: 
 }
 
 // Whether the row would get a ✗ if the patch were marked with exactly this number.
-fn is_crossed_with(puzzle: Puzzle, row: Clue, marks: [Range], patch: Int, count: Count) -> Bool {
+pub fn is_crossed_with(
+  puzzle: Puzzle,
+  row: Clue,
+  marks: [Range],
+  patch: Int,
+  count: Count,
+) -> Bool {
   proved require marks.size == puzzle.answer.size, puzzle.clues.has(row)
   proved require 0 <= patch < marks.size, marks[patch].has(count)
   claim result == rules_out(puzzle, row, marks, patch, count)

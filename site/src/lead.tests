@@ -1,19 +1,11 @@
 import ./clue { Fact }
 import ./hint { next_hint }
 import ./level { Level, Number }
-import ./samples { every_filling, marks_around, puzzle_of }
+import ./samples { fillings_that_fit, marks_around, puzzle_of }
 import ./scale { nothing_known }
 
-// This tries every way to fill in the marks against the sellers' sales, and uses no scale.
 fn is_lead_by_trial(puzzle: Puzzle, row: Clue, marks: [Range]) -> Bool {
-  turn = puzzle.log[row.turn]
-  fitting = every_filling(marks).filter(crowd => {
-    sold = puzzle.beach.sales(crowd, turn.to, turn.rival)
-    :declined(stop) = row.fact else return turn.takings == sold
-    missed = puzzle.beach.sales(crowd, stop, turn.rival)
-    if stop == turn.from { sold > missed } else { sold >= missed }
-  })
-
+  fitting = fillings_that_fit(puzzle, row, marks)
   if fitting.is_empty() { return false }
   for patch, mark in marks {
     for end in [mark.low, mark.high] {

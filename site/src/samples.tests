@@ -1,5 +1,6 @@
 // Puzzles and marks that the tests of the rules share.
 import ./beach { Count, most_in_patch }
+import ./clue { Clue }
 import ./level { Level, PuzzleId }
 import ./puzzle { Puzzle }
 import ./scale { Range }
@@ -30,4 +31,15 @@ pub fn every_filling(marks: [Range]) -> List<List<Count>> {
   }
 
   crowds
+}
+
+// Those that make the row true. This tries each against the sellers' sales, and uses no scale.
+pub fn fillings_that_fit(puzzle: Puzzle, row: Clue, marks: [Range]) -> List<List<Count>> {
+  turn = puzzle.log[row.turn]
+  every_filling(marks).filter(crowd => {
+    sold = puzzle.beach.sales(crowd, turn.to, turn.rival)
+    :declined(stop) = row.fact else return turn.takings == sold
+    missed = puzzle.beach.sales(crowd, stop, turn.rival)
+    if stop == turn.from { sold > missed } else { sold >= missed }
+  })
 }
