@@ -44,6 +44,11 @@ pub fn explanation(puzzle: Puzzle, marks: [Range], step: Step) -> Text {
   name = patch_name(step.patch)
 
   var text = demand(row, argument)
+  holds = conclusion(step.range, argument.is_raised)
+  if argument.is_odd_or_even {
+    return "{text} {odd_or_even(name, argument)} So {name} holds {holds}."
+  }
+
   if argument.is_raised and area(row.scale, argument.side).size > 1 {
     text.add(" Without {name}, it comes to at most {amount(argument.rest)}.")
   } else if not argument.is_raised and argument.rest > 0 {
@@ -51,7 +56,7 @@ pub fn explanation(puzzle: Puzzle, marks: [Range], step: Step) -> Text {
   }
 
   text.add(if argument.halves == 1 { " Only half of {name} counts, so" } else { " So" })
-  "{text} {name} holds {conclusion(step.range, argument.is_raised)}."
+  "{text} {name} holds {holds}."
 }
 
 // What the patch's area has to come to.
@@ -75,6 +80,13 @@ fn demand(row: Clue, argument: Argument) -> Text {
   }
 
   "Blue comes to at least {facing}, so orange needs at least {needed}."
+}
+
+// Why takings leave a patch only every other number.
+fn odd_or_even(name: Str, argument: Argument) -> Text {
+  rest = if argument.rest % 2 == 0 { "be a whole number" } else { "end in a half" }
+  kind = if argument.rest % 2 == argument.needed % 2 { "even" } else { "odd" }
+  "Without {name}, it's sure to {rest}. Only half of {name} counts, so {name} has to be {kind}."
 }
 
 fn conclusion(range: Range, is_raised: Bool) -> Text {

@@ -1,5 +1,7 @@
+import ./asking { hint_for }
 import ./beach { Beach, Count }
 import ./hint { next_hint }
+import ./lead { is_lead }
 import ./level { Level, Number }
 import ./samples { marks_around, puzzle_of }
 import ./scale { nothing_known }
@@ -62,6 +64,27 @@ test "takings bound a patch from below, and from above" {
   expect advice([0, -1, -2, -2, -1, -2], 5, known + [(5, Range { low: 3 })]).1
     == "Orange comes to exactly 10½. Without F, it already comes to at least 7½. "
       + "So F holds at most 3, which makes it exactly 3."
+}
+
+// Explains the step that the first cove's takings give for a patch.
+fn explain_takings(patch: Int, known: [(Int, Range)]) -> Text {
+  puzzle = puzzle_of(:cove, 1)
+  takings = puzzle.clues.find_where(clue => clue.fact == :takings) else panic("no takings")
+  var marks = nothing_known(6)
+  for (marked, range) in known { marks[marked] = range }
+  some(:step(step)) = hint_for(puzzle, marks, takings, patch, true) else panic("there's no step")
+  explanation(puzzle, marks, step)
+}
+
+test "takings can leave a patch only the even numbers, or the odd ones" {
+  expect explain_takings(1, [(1, Range { low: 1 }), (4, Range.exactly(3))])
+    == "Orange comes to exactly 10½. Without B, it's sure to end in a half. "
+      + "Only half of B counts, so B has to be even. So B holds at least 2."
+  expect explain_takings(1, [(1, Range { low: 2, high: 3 }), (4, Range.exactly(3))])
+    .ends_with("has to be even. So B holds at most 2, which makes it exactly 2.")
+  expect explain_takings(4, [(1, Range.exactly(2))])
+    == "Orange comes to exactly 10½. Without E, it's sure to be a whole number. "
+      + "Only half of E counts, so E has to be odd. So E holds at least 1."
 }
 
 test "a patch that a seller could have had for nothing is empty" {
@@ -129,8 +152,27 @@ fn expect_sound(puzzle: Puzzle, marks: [Range], step: Step) {
     expect first.starts_with("Anyone in the blue area") and not has_orange and margin == 0
   }
 
-  // If the rest of the area isn't mentioned, the reader counts it as nothing.
   is_raised = last.contains("at least")
+  if sentences.size == 4 {
+    // No other mark can add a half or take one away.
+    for i, gain in gains { expect i == step.patch or gain != 1 or marks[i].doubt() == 0 }
+
+    has_half = (own.0 - mark.low) % 2 == 1
+    is_odd = (figures[0] % 2 == 1) != has_half
+    expect clue.fact == :takings and halves == 1
+    expect sentences[1]
+      == "Without {name}, it's sure to {if has_half { "end in a half" } else { "be a whole number" }}"
+    expect sentences[2]
+      == "Only half of {name} counts, so {name} has to be {if is_odd { "odd" } else { "even" }}"
+    gone = if is_raised { mark.low } else { mark.high }
+    expect (gone % 2 == 1) != is_odd and last.starts_with("So {name} holds")
+    expect step.range
+      == if is_raised { Range { ..mark, low: gone + 1 } } else { Range { ..mark, high: gone - 1 } }
+    expect_conclusion(last, step.range)
+    return
+  }
+
+  // If the rest of the area isn't mentioned, the reader counts it as nothing.
   rest = if is_raised { own.1 - halves * mark.high } else { own.0 - halves * mark.low }
   if sentences.size == 2 {
     expect rest == 0
@@ -151,9 +193,13 @@ fn expect_sound(puzzle: Puzzle, marks: [Range], step: Step) {
   expect last.starts_with(
     if halves == 1 { "Only half of {name} counts, so {name}" } else { "So {name}" }
   )
+  expect_conclusion(last, follows)
+}
+
+fn expect_conclusion(last: Str, follows: Range) {
   expect last.ends_with("nobody.") == (follows.high == 0)
   if follows.high > 0 {
-    bound = if is_raised { follows.low } else { follows.high }
+    bound = if last.contains("at least") { follows.low } else { follows.high }
     expect figures_in(last) == List.filled(if follows.doubt() == 0 { 2 } else { 1 }, bound * 2)
   }
 }
@@ -170,6 +216,29 @@ test "every explanation adds up, on any beach and from any true marks" (
     while next_hint(puzzle, marks) is some(:step(step)) {
       expect_sound(puzzle, marks, step)
       marks[step.patch] = step.range
+    }
+  }
+}
+
+// Marks that are exact in some patches are what leaves another odd or even.
+test "so does the explanation of every lead, with any patch picked" (
+  level: Level,
+  number: Number,
+  margins: [(Count, Count); 14],
+  is_known: [Bool; 14],
+) {
+  set_time_limit(120s)
+  puzzle = puzzle_of(level, number)
+  var marks = marks_around(puzzle.answer, margins)
+  for patch, count in puzzle.answer {
+    if is_known[patch] { marks[patch] = Range.exactly(count) }
+  }
+
+  for clue, row in puzzle.clues {
+    if not is_lead(puzzle, row, marks) { continue }
+    for picked in 0..marks.size {
+      some(:step(step)) = hint_for(puzzle, marks, clue, picked, true) else panic("there's no step")
+      expect_sound(puzzle, marks, step)
     }
   }
 }

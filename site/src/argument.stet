@@ -11,7 +11,18 @@ part proofs/argument
 // If the patch's mark is raised, the other area comes to at least `facing`, so the patch's own
 // needs at least `needed`, and the rest of it comes to at most `rest`. If the mark is lowered, it's
 // the other way round. Takings have no other area, and need exactly `needed`.
-pub data Argument { side: Side, is_raised: Bool, facing: Int, needed: Int, rest: Int, halves: Int }
+//
+// Takings can also rule out a number that's neither too small nor too large. Then `is_odd_or_even`
+// is set: the rest of the area ends in a half just if `rest` does, and the patch has to make up for it.
+pub data Argument {
+  side: Side,
+  is_raised: Bool,
+  facing: Int,
+  needed: Int,
+  rest: Int,
+  halves: Int,
+  is_odd_or_even: Bool,
+}
 
 pub fn argument_for(puzzle: Puzzle, marks: [Range], step: Step) -> Argument {
   spec is_hint = step.is_fullest(puzzle, marks)
@@ -35,7 +46,8 @@ pub fn argument_for(puzzle: Puzzle, marks: [Range], step: Step) -> Argument {
 
   halves = Int(weight).abs()
   rest = if is_raised { own.1 - halves * mark.high } else { own.0 - halves * mark.low }
-  argument = Argument { side, is_raised, facing, needed, rest, halves }
+  is_odd_or_even = if is_raised { rest + halves * mark.low >= needed } else { rest + halves * mark.high <= needed }
+  argument = Argument { side, is_raised, facing, needed, rest, halves, is_odd_or_even }
   prove if is_hint { argument.leads_to(mark, step.range) } by {
     row_matches(puzzle, step.clue)
     spec weights = puzzle.clues[step.clue].scale.weights
