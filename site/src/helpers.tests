@@ -11,6 +11,12 @@ pub fn open_puzzle(address: Str = "/") -> BrowserTab {
   tab
 }
 
+pub fn open_with_leads() -> BrowserTab {
+  tab = open_puzzle()
+  tab.click("Show leads")
+  tab
+}
+
 // Most page tests play the first cove. Its patches are A to F, and its stops 1 to 9:
 //
 //     1 A B 8 9

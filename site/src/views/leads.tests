@@ -1,19 +1,13 @@
 // The "Show leads" switch, and the badges.
 import test_tabs { BrowserTab, css, role }
 import ../helpers {
-  entries, entry, fill_in, mark, marks, open_puzzle, pick_turn, picked_entry, places, press_all,
-  tinted, wait_for_beach,
+  entries, entry, fill_in, mark, marks, open_puzzle, open_with_leads, pick_turn, picked_entry,
+  places, press_all, tinted, wait_for_beach,
 }
 
 with test_tabs
 
 const switch = "Show leads"
-
-fn open_with_leads() -> BrowserTab {
-  tab = open_puzzle()
-  tab.click(switch)
-  tab
-}
 
 fn listed_leads(tab: BrowserTab) -> Text { places(tab, ":has(.lead)") }
 

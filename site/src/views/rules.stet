@@ -48,7 +48,9 @@ pub view Rules() {
         "A "
         <b>"lead"</b>
         " is a comparison with no ✗ that, by itself, rules out the lowest or highest "
-        "number that your marks allow for some patch. “Show leads” gives each a magnifying glass."
+        "number that your marks allow for some patch. “Show leads” gives each a magnifying glass. "
+        "Press Hint while one with a glass is outlined, and it helps with that comparison, unless "
+        "there's a wrong mark to point out first."
       </li>
     </ul>
     <details>

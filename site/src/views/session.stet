@@ -1,6 +1,7 @@
 // The state of one puzzle while it's being played.
 import extra/undo { History }
 import widgets/list_keys
+import ../asking { hint_for }
 import ../clue { Clue, row_of }
 import ../hint { Hint, next_hint }
 import ../lead { is_lead }
@@ -58,7 +59,10 @@ pub helper session(id: PuzzleId, given: Puzzle) {
   pub live can_redo = @history.can_redo()
 
   // The hint that's showing is the one for the marks as they are now, and only its row is outlined.
-  tested claim @hint is none or @hint == next_hint(given, @marks)
+  // A lead's step outlasts the picked patch and the switch, so it's checked against its own patch.
+  tested claim @hint is none
+    or @hint == next_hint(given, @marks)
+    or (@hint is some(:step(step)) and @hint == hint_for(given, @marks, @clue_index, step.patch, true))
 
   tested claim match @hint {
     some(:step(step)) => @outlined == given.clues[row_of(given.clues, step.clue)]
@@ -146,7 +150,7 @@ pub helper session(id: PuzzleId, given: Puzzle) {
   }
 
   fn show_hint() {
-    found = next_hint(given, @marks) else return
+    found = hint_for(given, @marks, @clue_index, @patch, saved.shows_leads) else return
     choose_patch(match found {
       :mistake(mistake) => mistake.patch
       :step(step) => step.patch
