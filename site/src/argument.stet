@@ -13,7 +13,8 @@ part proofs/argument
 // the other way round. Takings have no other area, and need exactly `needed`.
 //
 // Takings can also rule out a number that's neither too small nor too large. Then `is_odd_or_even`
-// is set: the rest of the area ends in a half just if `rest` does, and the patch has to make up for it.
+// is set: the rest of the area ends in a half just if `rest` does, and the patch has to make up for
+// it.
 pub data Argument {
   side: Side,
   is_raised: Bool,
@@ -46,7 +47,12 @@ pub fn argument_for(puzzle: Puzzle, marks: [Range], step: Step) -> Argument {
 
   halves = Int(weight).abs()
   rest = if is_raised { own.1 - halves * mark.high } else { own.0 - halves * mark.low }
-  is_odd_or_even = if is_raised { rest + halves * mark.low >= needed } else { rest + halves * mark.high <= needed }
+  is_odd_or_even = if is_raised {
+    rest + halves * mark.low >= needed
+  } else {
+    rest + halves * mark.high <= needed
+  }
+
   argument = Argument { side, is_raised, facing, needed, rest, halves, is_odd_or_even }
   prove if is_hint { argument.leads_to(mark, step.range) } by {
     row_matches(puzzle, step.clue)

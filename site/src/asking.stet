@@ -1,8 +1,12 @@
 // The hint that a player gets, which depends on the row and the patch that they're looking at.
+import ./beach { Count }
+import ./clue { row_says_its_fact }
 import ./hint { Hint, Step, next_hint }
-import ./lead { is_crossed_with }
+import ./lead { has_news, is_crossed_with, narrows, rules_out }
+import ./marks { is_solved }
 import ./puzzle { Puzzle }
-import ./scale { Range }
+import ./reading { is_row_true }
+import ./scale { Range, is_within }
 
 // `outlined` is the position of a clue, and `picked` is a patch.
 pub fn hint_for(
@@ -13,9 +17,43 @@ pub fn hint_for(
   shows_leads: Bool,
 ) -> Hint? {
   require 0 <= picked < marks.size == puzzle.answer.size, 0 <= outlined < puzzle.clues.size
+  claim never panics
+  claim terminates
+
+  spec row = puzzle.clues[outlined]
+  spec follows_lead =
+    shows_leads and has_news(puzzle, row, marks) and is_within(puzzle.answer, marks)
+
+  // On a badge, the step comes from that row. It's about the picked patch if the row narrows it,
+  // and otherwise about the first that it does.
+  claim if follows_lead {
+    result is some(:step(step))
+      and step.clue == outlined
+      and is_nearest(step, puzzle, marks)
+      and if narrows(puzzle, row, marks, picked) {
+        step.patch == picked
+      } else {
+        every earlier in 0..step.patch { not narrows(puzzle, row, marks, earlier) }
+      }
+  }
+
+  claim if not follows_lead { result == next_hint(puzzle, marks) }
+
+  // Wherever a player looks, they're never left without a hint, and no step is built on a mistake,
+  // loses the true number or takes a guess.
+  claim (result is none) == is_solved(puzzle, marks)
+  claim if result is some(:step(step)) {
+    is_within(puzzle.answer, marks)
+      and step.helps(puzzle, marks)
+      and follows_from_row(step, puzzle, marks)
+  }
 
   // A wrong mark comes first, since a lead that rests on one could rule out the true number.
   usual = next_hint(puzzle, marks)
+  prove if usual is some(:step(step)) { follows_from_row(step, puzzle, marks) } by {
+    if usual is some(:step(step)) { a_clue_follows_from_its_row(step, puzzle, marks) }
+  }
+
   if not shows_leads or usual is not some(:step(_)) { return usual }
   if step_about(puzzle, marks, outlined, picked) is some(step) { return :step(step) }
   for patch in 0..marks.size {
@@ -25,17 +63,77 @@ pub fn hint_for(
   usual
 }
 
+// Whether the step moves one end of the mark to the nearest number that its row doesn't rule out,
+// and the lower end if that can move.
+pub spec fn is_nearest(step: Step, puzzle: Puzzle, marks: [Range]) -> Bool {
+  if not step.helps(puzzle, marks) { return false }
+  (row, mark, range) = (puzzle.clues[step.clue], marks[step.patch], step.range)
+  stops_in_time = if rules_out(puzzle, row, marks, step.patch, mark.low) {
+    range.high == mark.high and not rules_out(puzzle, row, marks, step.patch, range.low)
+  } else {
+    range.low == mark.low and not rules_out(puzzle, row, marks, step.patch, range.high)
+  }
+
+  stops_in_time and every count in 0..5 {
+    if mark.has(count) and not range.has(count) { rules_out(puzzle, row, marks, step.patch, count) }
+  }
+}
+
+// Whether the patch is in the step's range, however the marks are filled in to make its row true.
+spec fn follows_from_row(step: Step, puzzle: Puzzle, marks: [Range]) -> Bool {
+  step.helps(puzzle, marks) and every crowd: List<Count> {
+    if is_within(crowd, marks) and is_row_true(puzzle, puzzle.clues[step.clue], crowd) {
+      step.range.has(crowd[step.patch])
+    }
+  }
+}
+
 // Moves one end of the patch's mark past all that the clue's row rules out there. It stops at the
 // true number, if not before.
 fn step_about(puzzle: Puzzle, marks: [Range], clue: Int, patch: Int) -> Step? {
+  proved require is_within(puzzle.answer, marks)
+  proved require 0 <= clue < puzzle.clues.size, 0 <= patch < marks.size
+  claim (result is none) == not narrows(puzzle, puzzle.clues[clue], marks, patch)
+  claim if result is some(step) {
+    step.clue == clue and step.patch == patch and is_nearest(step, puzzle, marks)
+  }
+
   (row, mark) = (puzzle.clues[clue], marks[patch])
+  proof row_says_its_fact(row, puzzle.beach, puzzle.log, puzzle.answer)
+  prove not rules_out(puzzle, row, marks, patch, puzzle.answer[patch])
   var low = mark.low, high = mark.high
-  while is_crossed_with(puzzle, row, marks, patch, low) { low += 1 }
+  while is_crossed_with(puzzle, row, marks, patch, low) {
+    invariant mark.low <= low <= puzzle.answer[patch]
+    invariant every count in mark.low..low { rules_out(puzzle, row, marks, patch, count) }
+
+    low += 1
+  }
 
   if low == mark.low {
-    while is_crossed_with(puzzle, row, marks, patch, high) { high -= 1 }
+    while is_crossed_with(puzzle, row, marks, patch, high) {
+      invariant puzzle.answer[patch] <= high <= mark.high
+      invariant every count in high + 1..mark.high + 1 {
+        rules_out(puzzle, row, marks, patch, count)
+      }
+
+      high -= 1
+    }
   }
 
   range = Range { low, high }
   if range == mark { none } else { Step { clue, patch, range } }
+}
+
+proof fn a_clue_follows_from_its_row(step: Step, puzzle: Puzzle, marks: [Range]) {
+  require step.helps(puzzle, marks), step.follows(puzzle, marks)
+  claim follows_from_row(step, puzzle, marks)
+
+  spec clue = puzzle.clues[step.clue]
+  prove every crowd: List<Count> {
+    if is_within(crowd, marks) and is_row_true(puzzle, clue, crowd) {
+      step.range.has(crowd[step.patch])
+    }
+  } by {
+    row_says_its_fact(clue, puzzle.beach, puzzle.log, crowd)
+  }
 }

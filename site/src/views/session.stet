@@ -62,7 +62,8 @@ pub helper session(id: PuzzleId, given: Puzzle) {
   // A lead's step outlasts the picked patch and the switch, so it's checked against its own patch.
   tested claim @hint is none
     or @hint == next_hint(given, @marks)
-    or (@hint is some(:step(step)) and @hint == hint_for(given, @marks, @clue_index, step.patch, true))
+    or (@hint is some(:step(step))
+      and @hint == hint_for(given, @marks, @clue_index, step.patch, true))
 
   tested claim match @hint {
     some(:step(step)) => @outlined == given.clues[row_of(given.clues, step.clue)]
