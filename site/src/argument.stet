@@ -1,9 +1,17 @@
 // The figures that explain a hint. They're all in halves.
+import ./asking { is_nearest }
 import ./beach { Count }
-import ./clue { Clue, clues_say_it_all, is_in_place, row_of }
+import ./clue { Clue, clues_say_it_all, is_in_place, row_of, row_says_its_fact }
+import ./filling {
+  ends_are_apart, has_open_half, is_in_reach, leaves_no_gap, lightest, one_range_differs,
+  stays_in_reach,
+}
 import ./hint { Step }
+import ./lead { rules_out }
 import ./puzzle { Puzzle }
-import ./reading { Side, comes_to, emptiest, fullest, halves_on, more_comes_to_more, span }
+import ./reading {
+  Side, comes_to, emptiest, fullest, halves_on, is_row_true, more_comes_to_more, span,
+}
 import ./scale { Range, Weight, heaviest, is_within, weighed }
 
 part proofs/argument
@@ -26,7 +34,7 @@ pub data Argument {
 }
 
 pub fn argument_for(puzzle: Puzzle, marks: [Range], step: Step) -> Argument {
-  spec is_hint = step.is_fullest(puzzle, marks)
+  spec is_hint = step.is_fullest(puzzle, marks) or is_nearest(step, puzzle, marks)
   claim if is_hint { result.leads_to(marks[step.patch], step.range) }
   claim if is_hint {
     every crowd: List<Count> {
@@ -54,7 +62,9 @@ pub fn argument_for(puzzle: Puzzle, marks: [Range], step: Step) -> Argument {
   }
 
   argument = Argument { side, is_raised, facing, needed, rest, halves, is_odd_or_even }
-  prove if is_hint { argument.leads_to(mark, step.range) } by {
+  prove if step.is_fullest(puzzle, marks) {
+    not is_odd_or_even and argument.leads_to(mark, step.range)
+  } by {
     row_matches(puzzle, step.clue)
     spec weights = puzzle.clues[step.clue].scale.weights
     if row.fact == :takings {
@@ -71,6 +81,25 @@ pub fn argument_for(puzzle: Puzzle, marks: [Range], step: Step) -> Argument {
     )
   }
 
+  prove if is_nearest(step, puzzle, marks) {
+    argument.leads_to(mark, step.range)
+      and (row.fact == :takings or is_raised == (weight > 0))
+      and if is_odd_or_even {
+        row.fact == :takings and not has_other_half(row.scale.weights, marks, step.patch)
+      }
+  } by {
+    if is_nearest(step, puzzle, marks) {
+      row_matches(puzzle, step.clue)
+      nearest_by_totals(puzzle, marks, step)
+      heaviest_by_areas(row.scale.weights, row.scale.weights, 1, marks, marks.size)
+      lightest_by_areas(row.scale.weights, marks, marks.size)
+      if row.fact == :takings {
+        nothing_is_blue(row.scale.weights, emptiest(marks), marks.size)
+        nothing_is_blue(row.scale.weights, fullest(marks), marks.size)
+      }
+    }
+  }
+
   prove every crowd: List<Count> {
     if is_hint and is_within(crowd, marks) { argument.is_true_of(puzzle, step, crowd) }
   } by {
@@ -79,6 +108,11 @@ pub fn argument_for(puzzle: Puzzle, marks: [Range], step: Step) -> Argument {
     if row.fact == :takings {
       nothing_is_blue(weights, emptiest(marks), marks.size)
       nothing_is_blue(weights, crowd, marks.size)
+    }
+
+    if is_odd_or_even {
+      rest_keeps_its_half(weights, marks, crowd, step.patch, marks.size)
+      rest_keeps_its_half(weights, marks, fullest(marks), step.patch, marks.size)
     }
 
     more_comes_to_more(weights, :orange, emptiest(marks), crowd, step.patch, marks.size)
@@ -91,8 +125,16 @@ pub fn argument_for(puzzle: Puzzle, marks: [Range], step: Step) -> Argument {
 }
 
 // Whether these figures alone take the patch from the one range to the other. Each number that goes
-// would leave its area short of what's needed, or over it, and no number that stays would.
+// would leave its area short of what's needed, or over it, and no number that stays would. Or else
+// just one end goes, which would leave a half over or missing, and the next number wouldn't.
 spec fn Argument.leads_to(self, before: Range, after: Range) -> Bool {
+  if @is_odd_or_even {
+    gone = if @is_raised { before.low } else { before.high }
+    return @halves == 1
+      and (@rest + gone - @needed) % 2 != 0
+      and every count in 0..5 { after.has(count) == (before.has(count) and count != gone) }
+  }
+
   every count in 0..5 {
     total = @rest + @halves * count
     after.has(count)
@@ -110,6 +152,7 @@ spec fn Argument.is_true_of(self, puzzle: Puzzle, step: Step, crowd: [Count]) ->
   is_explained = puzzle.log[row.turn].is_explained(puzzle.beach, crowd)
   @halves == halves_on(@side, weights[step.patch])
     and (if @is_raised { rest <= @rest } else { rest >= @rest })
+    and (if @is_odd_or_even { row.fact == :takings and (rest - @rest) % 2 == 0 })
     and if row.fact == :takings {
       @side == :orange and if is_explained { own == @needed }
     } else if @side == :orange {

@@ -5,6 +5,8 @@
 import ./beach { Count }
 import ./scale { Range, Scale, Weight, heaviest, is_within, weigh_the_same, weighed }
 
+part proofs/filling
+
 pub spec fn all_hold(scales: [Scale], crowd: [Count]) -> Bool {
   every scale in scales { scale.holds_for(crowd) }
 }
@@ -58,7 +60,7 @@ spec fn are_totals(found: Set<Int>, weights: [Weight], ranges: [Range], count: I
   }
 }
 
-spec fn can_weigh(weights: [Weight], ranges: [Range], count: Int, total: Int) -> Bool {
+pub spec fn can_weigh(weights: [Weight], ranges: [Range], count: Int, total: Int) -> Bool {
   require 0 <= count <= ranges.size == weights.size
 
   any crowd: List<Count> {

@@ -63,3 +63,147 @@ proof fn row_is_true(puzzle: Puzzle, index: Int, crowd: List<Count>) {
   weighs_the_areas(weights, crowd, crowd.size)
   clues_say_it_all(puzzle.clues, puzzle.beach, puzzle.log, row.turn, crowd)
 }
+
+// Whether a patch other than this one counts by halves, and lacks an exact number.
+spec fn has_other_half(weights: [Weight], marks: [Range], patch: Int) -> Bool {
+  require marks.size == weights.size
+
+  any i in 0..marks.size {
+    i != patch and weights[i].abs() == 1 and marks[i].doubt() > 0
+  }
+}
+
+// Whether the row's totals leave no way to make it true, with this number in the patch.
+spec fn is_out_of_reach(row: Clue, marks: [Range], patch: Int, count: Int) -> Bool {
+  require 0 <= patch < marks.size == row.scale.weights.size
+
+  (weights, needed, mark) = (row.scale.weights, row.scale.least, marks[patch])
+  weight = weights[patch]
+  most = heaviest(weights, marks, marks.size)
+    - max(weight * mark.low, weight * mark.high)
+    + weight * count
+  fewest = lightest(weights, marks, marks.size)
+    - min(weight * mark.low, weight * mark.high)
+    + weight * count
+  is_half_out = not has_other_half(weights, marks, patch) and (most - needed) % 2 != 0
+  most < needed or (row.fact == :takings and (fewest > needed or is_half_out))
+}
+
+// So a number is only ever ruled out for being too small, too large, or wrongly odd or even.
+proof fn rules_out_by_totals(puzzle: Puzzle, row: Clue, marks: [Range], patch: Int, count: Count) {
+  require row.is_faithful(puzzle.beach, puzzle.log), marks.size == puzzle.answer.size
+  require 0 <= patch < marks.size == row.scale.weights.size, marks[patch].has(count)
+  claim rules_out(puzzle, row, marks, patch, count) == is_out_of_reach(row, marks, patch, count)
+
+  spec (weights, size) = (row.scale.weights, marks.size)
+  spec trial: List<Range> =
+    range_list(0, size).map(i => if i == patch { Range.exactly(count) } else { marks[i] })
+  one_range_differs(weights, marks, trial, patch, size)
+  prove has_open_half(weights, trial, size) == has_other_half(weights, marks, patch)
+  prove every crowd: List<Count> {
+    if is_within(crowd, marks) and crowd[patch] == count {
+      is_in_reach(weights, trial, size, weighed(weights, crowd, size))
+        and is_row_true(puzzle, row, crowd) == row.is_met_by(weighed(weights, crowd, size))
+    }
+  } by {
+    stays_in_reach(weights, trial, crowd, size)
+    row_says_its_fact(row, puzzle.beach, puzzle.log, crowd)
+  }
+
+  if not is_out_of_reach(row, marks, patch, count) {
+    ends_are_apart(weights, trial, size)
+    leaves_no_gap(
+      weights,
+      trial,
+      size,
+      if row.fact == :takings { row.scale.least } else { heaviest(weights, trial, size) },
+    )
+  }
+}
+
+// A lead's step takes off just the numbers that the row has no room for. If it has room for them
+// all, the row is takings, and the step takes off one number that would leave a half.
+proof fn nearest_by_totals(puzzle: Puzzle, marks: [Range], step: Step) {
+  require is_nearest(step, puzzle, marks)
+
+  spec (row, mark) = (puzzle.clues[row_of(puzzle.clues, step.clue)], marks[step.patch])
+  spec (weights, is_raised) = (row.scale.weights, step.range.low > mark.low)
+  spec weight = weights[step.patch]
+  spec room = if is_raised == (weight > 0) {
+    heaviest(weights, marks, marks.size) - row.scale.least
+  } else {
+    row.scale.least - lightest(weights, marks, marks.size)
+  }
+
+  claim weight != 0 and (row.fact == :takings or is_raised == (weight > 0))
+  claim if weight.abs() * mark.doubt() > room {
+    every count in 0..5 {
+      used = weight.abs() * if is_raised { mark.high - count } else { count - mark.low }
+      step.range.has(count) == (mark.has(count) and used <= room)
+    }
+  } else {
+    row.fact == :takings
+      and weight == 1
+      and not has_other_half(weights, marks, step.patch)
+      and (room - mark.doubt()) % 2 != 0
+      and step.range.doubt() == mark.doubt() - 1
+  }
+
+  prove is_in_place(puzzle.clues, puzzle.beach, puzzle.log, row_of(puzzle.clues, step.clue))
+  row_matches(puzzle, step.clue)
+  prove if row.fact == :takings { weight >= 0 }
+  prove every count in 0..5 {
+    if mark.has(count) {
+      rules_out(puzzle, puzzle.clues[step.clue], marks, step.patch, count)
+        == is_out_of_reach(row, marks, step.patch, count)
+    }
+  } by {
+    rules_out_by_totals(puzzle, row, marks, step.patch, count)
+  }
+
+  rest_ends_are_apart(weights, marks, step.patch)
+}
+
+// The other patches' lightest and heaviest differ by whole sunbathers, unless one has an open half.
+proof fn rest_ends_are_apart(weights: [Weight], marks: [Range], patch: Int) {
+  require 0 <= patch < marks.size == weights.size
+
+  spec own = weights[patch].abs() * marks[patch].doubt()
+  spec gap = heaviest(weights, marks, marks.size) - lightest(weights, marks, marks.size) - own
+  claim if has_other_half(weights, marks, patch) { gap > 0 } else { gap >= 0 and gap % 2 == 0 }
+
+  spec trial: List<Range> =
+    range_list(0, marks.size).map(i => if i == patch { Range.exactly(0) } else { marks[i] })
+  one_range_differs(weights, marks, trial, patch, marks.size)
+  ends_are_apart(weights, trial, marks.size)
+}
+
+// A row is at its lightest when orange is emptiest, and blue is fullest.
+proof fn lightest_by_areas(weights: [Weight], marks: [Range], count: Int) {
+  require 0 <= count <= marks.size == weights.size
+  claim lightest(weights, marks, count)
+    == comes_to(weights, :orange, emptiest(marks), count)
+      - comes_to(weights, :blue, fullest(marks), count)
+
+  if count > 0 { lightest_by_areas(weights, marks, count - 1) }
+}
+
+// With no other half open, the rest of orange ends in a half for every crowd, or for none.
+proof fn rest_keeps_its_half(
+  weights: [Weight],
+  marks: [Range],
+  crowd: [Count],
+  patch: Int,
+  count: Int,
+) {
+  require 0 <= count <= marks.size == weights.size, 0 <= patch < marks.size, is_within(crowd, marks)
+  require not has_other_half(weights, marks, patch), weights[patch] == 1
+
+  spec own = if patch < count { crowd[patch] - marks[patch].low } else { 0 }
+  claim (
+    comes_to(weights, :orange, crowd, count) - comes_to(weights, :orange, emptiest(marks), count)
+      - own
+  ) % 2 == 0
+
+  if count > 0 { rest_keeps_its_half(weights, marks, crowd, patch, count - 1) }
+}
