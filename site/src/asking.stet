@@ -111,6 +111,7 @@ fn step_about(puzzle: Puzzle, marks: [Range], clue: Int, patch: Int) -> Step? {
 
   if low == mark.low {
     while is_crossed_with(puzzle, row, marks, patch, high) {
+      // The true number stops this end too.
       invariant puzzle.answer[patch] <= high <= mark.high
       invariant every count in high + 1..mark.high + 1 {
         rules_out(puzzle, row, marks, patch, count)

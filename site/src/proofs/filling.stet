@@ -51,7 +51,6 @@ pub proof fn leaves_no_gap(weights: [Weight], ranges: [Range], count: Int, total
     spec given_up = if is_stuck { most - 1 } else { most }
     spec number = if weight > 0 { range.high - given_up } else { range.low + given_up }
     ends_are_apart(weights, ranges, last)
-    prove range.has(number)
     leaves_no_gap(weights, ranges, last, total - weight * number)
     any_count_can_follow(weights, ranges, last, total - weight * number, number)
   }
