@@ -142,8 +142,8 @@ what's proved is that nothing else gets through that check.
 - If no mark is wrong, the hint narrows one and keeps the true number.
 - What such a hint rules out follows from your marks and the one comparison that it outlines. So you
   never have to guess.
-- The figures that explain a hint are true of its areas, and lead to just the mark that it makes.
-  Putting them into sentences is only tested.
+- The figures that explain a hint are true of its areas, and lead to just the mark that it makes, also
+  where a patch has to be odd or even. Putting them into sentences is only tested.
 - Marking "at least" or "at most" keeps the other bound, or drops it if the two contradict.
 - A save changes just the patches that the player changed, even if another tab has marked others
   since. It touches no other puzzle, never forgets a win, and records one just when the saved marks
@@ -158,6 +158,11 @@ what's proved is that nothing else gets through that check.
   lowest number of some patch, or none with its highest. That's said of the beach, the log and the
   marks, right or wrong, and the answer has no part in it. A lead never has a ✓ or a ✗.
 - While your marks are true and the beach is unsolved, the hint has a row, and that row is a lead.
+- If leads are shown, the outlined row is one and your marks are true, the hint is a step from that
+  row. It's about the picked patch if the row narrows it, and otherwise about the first that it does.
+  It moves one end to the nearest number that the row doesn't rule out, and the lower if that can move.
+- In every other case, the hint is the one that you'd get with no row or patch in mind. That the page
+  asks with the row, the patch and the switch that it shows is only tested.
 - The list has every row that weighs the patch, once, and no other, in the order that the rules above
   give. Each has the ✓ or ✗ of its row, and a badge just when it's a lead and leads are shown.
   Folding the list, and putting the badges on the cards and the log, are only tested.
@@ -169,15 +174,18 @@ what's proved is that nothing else gets through that check.
   gate doesn't run it. A cove's one answer is also confirmed by trying all 15,625 crowds.
 - That a plan becomes the right beach, and all that's drawn. One test works out every outline of a
   puzzle afresh, from where the page puts the carts and the patches.
-- The words of a hint. A test reads each sentence back and checks its sums, on generated puzzles and
-  marks.
-- That the hint on show is the one for the present marks, with its own comparison outlined, or none
-  if it has none. That's two `tested claim`s in views/session.stet, which the page's tests check as
-  they play. Another test compares hints about wrong marks with the ✗s on the cards.
+- The words of a hint. Tests read each sentence back and check its sums, on generated puzzles and
+  marks, for the usual hint and for every lead.
+- That the hint on show is the usual one for the present marks or a step of the outlined lead, with its
+  own comparison outlined, or none if it has none. That's two `tested claim`s in views/session.stet,
+  which the page's tests check as they play. Another test compares hints about wrong marks with the ✗s
+  on the cards.
+- That a hint stays the same when you pick another patch or flip the switch.
 - The keypad, the keyboard, undo and two tabs at once, partly against plain models. The one for
   typing has no clock, and the test pauses and holds keys at random.
 - What an entry says, picking one by a click or a key, and the switch, also with two tabs. Leads are
-  also compared with trying every filling on generated coves, and the list with going through the cards.
+  also compared with trying every filling on generated coves, as are their steps, and the list with
+  going through the cards.
 - That a picked entry and the keypad stay still, with the beach in sight, at 390, 1024 and 1280 by 800.
 - That Tab and Enter are enough to solve a puzzle, that the beach doesn't cover what has the focus,
   and that the page fits a phone's width.
@@ -203,8 +211,9 @@ The rules are in site/src, and have no state. Each builds on those before it.
 | level.stet, setter.stet | The beaches, and the search for a puzzle |
 | marks.stet, progress.stet | The player's marks, and what's saved |
 | reading.stet | The areas and their totals, and the ticks |
-| mistake.stet, hint.stet, argument.stet | A wrong mark and its row, the next step, and the figures behind it |
+| mistake.stet, hint.stet | A wrong mark and its row, and the easiest next step |
 | lead.stet, trail.stet | Which rows are leads, and the list of those that weigh a patch |
+| asking.stet, argument.stet | The hint for the row and the patch that a player is looking at, and the figures behind a step |
 | words.stet, advice.stet, geometry.stet | The sentences and paths that the views show |
 | proofs/ | Lemmas, which never run |
 | views/ | The page. session.stet has the state of the puzzle in play |
