@@ -42,6 +42,9 @@ pub fn argument_for(puzzle: Puzzle, marks: [Range], step: Step) -> Argument {
     }
   }
 
+  // Only a lead's step ever rests on a half.
+  claim if step.is_fullest(puzzle, marks) { not result.is_odd_or_even }
+
   row = puzzle.clues[row_of(puzzle.clues, step.clue)]
   (mark, weight) = (marks[step.patch], row.scale.weights[step.patch])
   is_raised = step.range.low > mark.low
