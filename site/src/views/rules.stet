@@ -49,8 +49,8 @@ pub view Rules() {
         <b>"lead"</b>
         " is a comparison with no ✗ that, by itself, rules out the lowest or highest "
         "number that your marks allow for some patch. “Show leads” gives each a magnifying glass. "
-        "Press Hint while one with a glass is outlined, and it helps with that comparison, unless "
-        "there's a wrong mark to point out first."
+        "Ask for a hint while one with a glass is outlined, and it helps with that comparison, "
+        "unless there's a wrong mark to point out first."
       </li>
     </ul>
     <details>
