@@ -102,70 +102,73 @@ The brief left these open, and this is what was decided:
 
 ## What's proved
 
-These hold for every input, as long as the call returns. They're about the values that the page is
-given. No proof says what it draws or writes.
+These hold for every input, as long as the call returns. They're about what the rules work out. That
+the page hands them the right marks, row, patch and switch, and then draws, outlines and words their
+answers rightly, is only tested.
 
 **The sellers**
 
 - A patch buys from the nearer cart or splits evenly, and the two carts' sales add up to the crowd.
-- When the setter plays a turn, the seller stays put just when no step sells more, and otherwise
-  goes to the one best stop.
+- A seller stays put just when no step sells more, and only ever moves to the one best stop.
 
 **Every puzzle.** The setter isn't proved to achieve these. Each puzzle is checked as it's made, and
 what's proved is that nothing else gets through that check.
 
-- The days are numbered without gaps. Rosa begins each one somewhere new, the sellers alternate and
-  go on from where the carts were left, and it ends just when the rules above say.
+- The days are numbered without gaps. Rosa begins each one, from a position of the two carts in which
+  no earlier turn began. The sellers then alternate, and the day ends just when the rules above say.
 - The sellers do what's best for them with the answer's crowd. One who moves rolls just one stop,
   and is never torn between two directions.
 - No other crowd explains the log, and with any one of its takings hidden, another would.
 
 **The comparisons**
 
-- Every stop that was declined, and every takings, has its comparison. A crowd satisfies a turn's
-  comparisons just when it explains that turn.
-- A comparison's areas belong to the turn and the stop that it names. Orange is just the patches that
-  buy more from the seller at the chosen stop, and blue is those that would at the declined one. For
-  takings, orange is just the seller's customers.
+- A turn has a comparison, or *row*, for each stop that was declined, and one for any takings. A crowd
+  makes them all true just when it explains that turn.
+- Orange is just the patches that buy more from the seller at the chosen stop, and blue is those that
+  would at the declined one. For takings, orange is just the seller's customers.
 - The totals under an area are what it comes to with every mark at its lowest, and at its highest.
 
-**Playing**
+**Marks and ticks**
 
-- A turn gets a ✓ just when every way of filling in your marks explains it, and a ✗ just when none
-  does. So true marks never get a ✗, and a full beach that's wrong always gets one. One row of a
-  turn is judged in the same way, by the sales that it speaks of.
-- You win just when every patch has a number, and those numbers explain the log.
-- Until you win, there's always a hint, and finding it can't panic or go on forever.
-- If a mark is wrong, the hint names one that is, which it tells by the answer. Its row is the top ✗
-  of the earliest turn that has a row with one, and its patch is the first wrong one in that row's
-  areas. It has no row just when no row has a ✗, and then its patch is the first wrong one of all.
-- If no mark is wrong, the hint narrows one and keeps the true number.
-- What such a hint rules out follows from your marks and the one comparison that it outlines. So you
-  never have to guess.
-- The figures that explain a hint are true of its areas, and lead to just the mark that it makes, also
-  where a patch has to be odd or even. Putting them into sentences is only tested.
 - Marking "at least" or "at most" keeps the other bound, or drops it if the two contradict.
-- A save changes just the patches that the player changed, even if another tab has marked others
-  since. It touches no other puzzle, never forgets a win, and records one just when the saved marks
-  solve the puzzle. Opening a puzzle keeps your place on the other beaches. These proofs stop at the
-  value that's handed to the browser's storage.
-- A beach and a number name a puzzle just when the number is from 1 to 999, and then it's that one.
-  What the page does with any other number is only tested.
+- A turn or a row gets a ✓ just when it's true however your marks are filled in, and a ✗ just when it
+  can't be true. So true marks never get a ✗, and a full beach that's wrong always gets one.
+- You win just when every patch has a number, and those numbers explain the log.
 
 **The list and leads**
 
-- A row is a lead just when some way of filling in your marks makes it true, and none does with the
-  lowest number of some patch, or none with its highest. That's said of the beach, the log and the
-  marks, right or wrong, and the answer has no part in it. A lead never has a ✓ or a ✗.
-- While your marks are true and the beach is unsolved, the hint has a row, and that row is a lead.
-- If leads are shown, the outlined row is one and your marks are true, the hint is a step from that
-  row. It's about the picked patch if the row narrows it, and otherwise about the first that it does.
-  It moves one end to the nearest number that the row doesn't rule out, and the lower if that can move.
-- In every other case, the hint is the one that you'd get with no row or patch in mind. That the page
-  asks with the row, the patch and the switch that it shows is only tested.
+- A row is a lead just when it has no ✗ and, by itself, rules out the lowest or highest number that
+  your marks allow for some patch. The answer has no part in that. A lead never has a ✓.
 - The list has every row that weighs the patch, once, and no other, in the order that the rules above
   give. Each has the ✓ or ✗ of its row, and a badge just when it's a lead and leads are shown.
   Folding the list, and putting the badges on the cards and the log, are only tested.
+
+**Hints**
+
+- Until you win, there's always a hint, and finding it can't panic or go on forever.
+- If a mark is wrong, the hint names one that is, even from a row with a badge. It goes to the first
+  row with a ✗, and the first wrong patch in that row's areas. If no row has a ✗, it names the first
+  wrong patch of all, which it tells by the answer.
+- If no mark is wrong, the hint narrows one and keeps the true number. Its step comes from a lead,
+  and follows from that one row and your marks. So you never have to guess.
+- If no mark is wrong and the outlined row has a badge, the step comes from that row. It's about the
+  picked patch if the row narrows it, and otherwise about the first patch that it does. It moves one
+  end of the mark to the nearest number that the row doesn't rule out, and the lower end if it can.
+- With no badge on that row, the hint is the usual one, whatever is outlined or picked. That it's the
+  easiest step isn't proved, and only a few examples test it.
+- Each figure that Explain gives is true of the areas. What the patch's area needs, and what the rest
+  of that area holds, lead to just the mark that's made, also where a patch has to be odd or even.
+  The step before that, as in "Blue comes to at least 1, so orange needs at least 1½", is only tested.
+
+**Saves and addresses**
+
+- A save changes just the patches that you changed, even if another tab has marked others since. It
+  touches no other puzzle, never forgets a win, and records one just when the saved marks solve the
+  puzzle. Opening a puzzle keeps your place on the other beaches.
+- Writing that to the browser's storage and reading it back are only tested. So work can still be
+  lost, in the ways that Limits gives, or if the saved text is damaged.
+- An address with a beach and a number names a puzzle just when the number is from 1 to 999, and then
+  it's that one. What the page does with any other number is only tested.
 
 ## What's only tested
 
