@@ -1,5 +1,5 @@
 // Steps and questions that the page tests share.
-import test_tabs { BrowserTab, becomes_true, css, open_tab }
+import test_tabs { BrowserTab, becomes_true, css, open_blank_tab, open_tab }
 
 pub fn wait_for_beach(tab: BrowserTab) {
   expect becomes_true(30s, () => tab.is_visible(css(".scene")))
@@ -7,6 +7,19 @@ pub fn wait_for_beach(tab: BrowserTab) {
 
 pub fn open_puzzle(address: Str = "/") -> BrowserTab {
   tab = open_tab(address)
+  wait_for_beach(tab)
+  tab
+}
+
+pub data Device { width: Int, height: Int, has_touch: Bool = false }
+
+pub const phone = Device { width: 390, height: 844, has_touch: true }
+
+pub fn open_on(device: Device, beach: Str, number: Int) -> BrowserTab {
+  tab = open_blank_tab()
+  if device.has_touch { tab.add_touch_screen() }
+  tab.resize(device.width, device.height)
+  tab.visit("/?beach={beach}&number={number}")
   wait_for_beach(tab)
   tab
 }
@@ -42,6 +55,30 @@ pub fn mark(tab: BrowserTab, patch: Str, key: Str) {
 
 pub fn press_all(tab: BrowserTab, keys: Str) {
   for key in keys.words() { tab.press(key) }
+}
+
+// Clicks or taps whatever is at this point of the window.
+pub fn press_at(tab: BrowserTab, x: F64, y: F64, is_tap: Bool) {
+  page = tab.bounding_box(css("html"))
+  if is_tap {
+    tab.finger_down(css("html"), x - page.x, y - page.y)
+    tab.finger_up()
+  } else {
+    tab.point_at(css("html"), x - page.x, y - page.y)
+    tab.pointer_down()
+    tab.pointer_up()
+  }
+}
+
+pub fn middle_of(tab: BrowserTab, target: Str) -> (F64, F64) {
+  box = tab.bounding_box(target)
+  (box.x + box.width / 2.0, box.y + box.height / 2.0)
+}
+
+// A button that stays moves by 2 pixels at most.
+pub fn expect_at(tab: BrowserTab, target: Str, spot: (F64, F64)) {
+  (x, y) = middle_of(tab, target)
+  expect (x - spot.0).abs() <= 2.0 and (y - spot.1).abs() <= 2.0
 }
 
 pub fn fill_in(tab: BrowserTab, crowd: [Int]) {

@@ -1,7 +1,7 @@
 // The moment of winning, when other things take the keypad's place under the pointer.
 import random
 import test_tabs { BrowserTab, css, wait }
-import ../helpers { marks, open_puzzle, press_all }
+import ../helpers { marks, open_puzzle, press_all, press_at }
 
 with test_tabs
 
@@ -35,18 +35,6 @@ test "a double click that wins doesn't go on to the next puzzle" {
   wait(150ms)
   click_here(tab)
   expect tab.address() == "/?beach=cove&number=1" and tab.is_visible(css(".finish"))
-}
-
-// Clicks or taps whatever is at this point of the window.
-fn press_at(tab: BrowserTab, x: F64, y: F64, is_tap: Bool) {
-  page = tab.bounding_box(css("html"))
-  if is_tap {
-    tab.finger_down(css("html"), x - page.x, y - page.y)
-    tab.finger_up()
-  } else {
-    tab.point_at(css("html"), x - page.x, y - page.y)
-    click_here(tab)
-  }
 }
 
 // Each has the keys that leave the first cove one click from a win, and the button to click.
