@@ -1,5 +1,7 @@
 // Steps and questions that the page tests share.
+import random { Rng }
 import test_tabs { BrowserTab, becomes_true, css, open_blank_tab, open_tab }
+import ./level { Level, last_number }
 
 pub fn wait_for_beach(tab: BrowserTab) {
   expect becomes_true(30s, () => tab.is_visible(css(".scene")))
@@ -15,6 +17,19 @@ pub data Device { width: Int, height: Int, has_touch: Bool = false }
 
 pub const phone = Device { width: 390, height: 844, has_touch: true }
 
+// Each layout, in a window that's too short for the beach to stick, in a usual one, and in one
+// that's about as tall as the page.
+pub const devices = [
+  Device { width: 320, height: 568, has_touch: true },
+  phone,
+  Device { width: 900, height: 2000 },
+  Device { width: 1024, height: 500 },
+  Device { width: 961, height: 576, has_touch: true },
+  Device { width: 1024, height: 1366, has_touch: true },
+  Device { width: 1280, height: 800 },
+  Device { width: 1920, height: 1100 },
+]
+
 pub fn open_on(device: Device, beach: Str, number: Int) -> BrowserTab {
   tab = open_blank_tab()
   if device.has_touch { tab.add_touch_screen() }
@@ -22,6 +37,10 @@ pub fn open_on(device: Device, beach: Str, number: Int) -> BrowserTab {
   tab.visit("/?beach={beach}&number={number}")
   wait_for_beach(tab)
   tab
+}
+
+pub fn open_any(device: Device, edit rng: Rng) -> BrowserTab {
+  open_on(device, Level.all[rng.below(Level.all.size)].name, rng.between(1, last_number))
 }
 
 pub fn open_with_leads() -> BrowserTab {
@@ -68,6 +87,12 @@ pub fn press_at(tab: BrowserTab, x: F64, y: F64, is_tap: Bool) {
     tab.pointer_down()
     tab.pointer_up()
   }
+}
+
+// Scrolls this far from the top of the page, or else to its end.
+pub fn scroll_to(tab: BrowserTab, distance: F64) {
+  tab.hover(css("h1"))
+  tab.scroll_by(css("h1"), 0.0, distance + tab.bounding_box(css("html")).y)
 }
 
 pub fn middle_of(tab: BrowserTab, target: Str) -> (F64, F64) {

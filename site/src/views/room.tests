@@ -1,6 +1,6 @@
 // Where the list is on the screen, and what stays still while it's used.
 import test_tabs { BoundingBox, BrowserTab, css }
-import ../helpers { entry, open_puzzle, press_all }
+import ../helpers { Device, entry, expect_at, middle_of, open_on, open_puzzle, press_all, press_at }
 
 with test_tabs
 
@@ -53,6 +53,16 @@ test "on a phone, an entry that only just shows stays under the finger as its ca
   tab.finger_up()
   expect tab.bounding_box(css(".turn-card")).height < card.height - 100.0
   expect is_near(tab.bounding_box(entry(1)), before)
+}
+
+test "on a tablet, an entry stays under the finger as its card shrinks, at the top of the page" {
+  set_time_limit(120s)
+  tab = open_on(Device { width: 820, height: 1400, has_touch: true }, "cove", 1)
+  press_all(tab, "e right")
+  (spot, card) = (middle_of(tab, entry(1)), tab.bounding_box(css(".turn-card")))
+  press_at(tab, spot.0, spot.1, true)
+  expect tab.bounding_box(css(".turn-card")).height < card.height - 100.0
+  expect_at(tab, entry(1), spot)
 }
 
 test "Shift and an arrow leave an entry that's in sight where it is, and bring any other into sight" {

@@ -1,7 +1,9 @@
 // Pressing a button again and again, without moving the finger.
+import random { Rng }
 import test_tabs { BrowserTab, css, wait }
 import ../helpers {
-  Device, expect_at, marks, message, middle_of, open_on, phone, picked_entry, press_all, press_at,
+  Device, devices, open_any, scroll_to, expect_at, marks, message, middle_of, open_on, phone,
+  picked_entry, press_all, press_at,
 }
 
 with test_tabs
@@ -74,4 +76,58 @@ test "on a phone, two taps on one spot point out a wrong mark and clear it" {
   expect picked_entry(tab) == "2.4" and tab.texts(hint()) == ["Clear D"]
   press_again(tab, phone, hint(), spot)
   expect marks(tab) == ",,,,3,"
+}
+
+// Whether the target's middle is in the window, and clear of the beach.
+fn is_in_reach(tab: BrowserTab, device: Device, target: Str) -> Bool {
+  (x, y) = middle_of(tab, target)
+  beach = tab.bounding_box(css(".scene"))
+  0.0 < y < F64(device.height) and (y > beach.y + beach.height or x > beach.x + beach.width)
+}
+
+// Scrolls by this much if the target can be pressed from there, and otherwise to where it can.
+fn scroll_within_reach(tab: BrowserTab, device: Device, target: Str, distance: F64) {
+  scroll_to(tab, distance)
+  if is_in_reach(tab, device, target) { return }
+  scroll_to(tab, 0.0)
+  scroll_to(tab, middle_of(tab, target).1 - F64(device.height) * 0.7)
+}
+
+// Starts from the top of the page, its end and two places between, each with another turn on show.
+// Every press has to change what `effect` reads, so none can have missed.
+fn expect_steady(tab: BrowserTab, device: Device, target: Str, effect: Str, edit rng: Rng) {
+  for distance in [0.0, 9999.0, rng.float() * 200.0, rng.float() * 700.0] {
+    tab.click(css(".day:nth-child(2) .entry:nth-of-type({rng.between(1, 2)})"))
+    press_all(tab, ["b", "a 1", "c + 2", "? ?"][rng.below(4)])
+    scroll_within_reach(tab, device, target, distance)
+    spot = middle_of(tab, target)
+    for _ in 0..7 {
+      if tab.is_disabled(target) { break }
+      before = tab.texts(effect)
+      press_again(tab, device, target, spot)
+      expect tab.texts(effect) != before and is_in_reach(tab, device, target)
+      expect_whole_message(tab)
+    }
+  }
+}
+
+test "Hint stays, on any beach, in any window, however far the page is scrolled" {
+  set_time_limit(120s)
+  device = each(devices)
+  var rng = random.new(device.width + device.height)
+  expect_steady(open_any(device, edit rng), device, hint(), hint(), edit rng)
+}
+
+test "Hint stays when a long message has pushed the beach up, at the end of a short window" {
+  set_time_limit(120s)
+  device = Device { width: 961, height: 576, has_touch: true }
+  tab = open_on(device, "dunes", 364)
+  var was_pushed = false
+  for _ in 0..12 {
+    scroll_to(tab, 9999.0)
+    if tab.bounding_box(css(".scene")).y < 10.0 { was_pushed = true }
+    press_again(tab, device, hint(), middle_of(tab, hint()))
+  }
+
+  expect was_pushed
 }
