@@ -55,6 +55,8 @@ It's written in Stet, whose pages are experimental. It has only been tried in Ch
 - At 390 and at 1280 by 800 pixels, the beach stays in sight while the list is used. Picking an entry
   leaves it where it is on the screen, and a longer list never moves the keypad. On a phone, the list
   comes before the log.
+- Pressing Hint, whatever it reads, leaves it where it is on the screen until the beach is solved, in
+  any window and however far you've scrolled.
 - A typed + or − waits for its number, however long that takes, and the keypad shows it. The other
   sign replaces it, and Escape drops it. Any other key or click drops it and does its usual job,
   except for a modifier such as Shift by itself.
@@ -87,6 +89,8 @@ The brief left these open, and this is what was decided:
   there's no button. Picking the same patch again leaves them unfolded.
 - From 1248 pixels wide, the list has a column of its own. Down to 961 it's above the log, and scrolls
   in a box of fixed height. Below that it comes after the keypad and the hint.
+- Hint is above its message at every width. It and a picked entry are kept in place by scrolling the
+  page. Where the page can't scroll that far, blank room is left under the card or at the page's end.
 - A lead's badge is a magnifying glass on a square. A patch's ½ is a tag at its foot.
 - Takings can rule a number out just because it would leave a half over or missing. Explain then says
   that the patch has to be odd, or even.
@@ -97,8 +101,7 @@ The brief left these open, and this is what was decided:
   earlier one. They stay as they are, so that every number goes on giving the same puzzle.
 - Marks and wins are kept only in the browser's local storage. A browser that's killed can lose a
   minute of saves, and if two tabs save within a few milliseconds, one change may be lost.
-- In one column, a picked entry is kept in place by scrolling the page. In a window much taller than
-  a phone's, the page may be too near its top for that, and the entry then moves up with a shorter card.
+- A hint's message is below its button, so on a phone you may have to scroll to read all of it.
 
 ## What's proved
 

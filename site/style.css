@@ -19,6 +19,8 @@
 }
 
 html, body { background: var(--paper) }
+/* A scrollbar that came and went with the page's length would move everything sideways. */
+html { overflow-y: scroll }
 
 .masthead, main { max-width: 96rem; margin-inline: auto; padding: 1rem 1.25rem; outline: none }
 .masthead { display: flex; flex-wrap: wrap; gap: .75rem 1.5rem; align-items: center; justify-content: space-between; padding-bottom: 0 }

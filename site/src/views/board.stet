@@ -25,7 +25,7 @@ pub view Board(id: PuzzleId, puzzle: Puzzle) {
 
   // A new puzzle takes the focus from the link that led to it, so that the keys work at once.
   <main id="board" class="board" tabindex="-1" autofocus on.keydown={@keys.press(event)}>
-    <div class="on-the-sand">
+    <div id="on-the-sand" class="on-the-sand">
       <Scene play={@play}/>
       if @play.is_won {
         <div class="controls won"><Finish id={id} play={@play}/></div>
@@ -39,7 +39,7 @@ pub view Board(id: PuzzleId, puzzle: Puzzle) {
     <div class="on-paper">
       if not @play.is_won { <PatchList play={@play}/> }
       <Logbook play={@play}/>
-      <TurnCard play={@play}/>
+      <div id="card-place"><TurnCard play={@play}/></div>
       <Rules/>
     </div>
     <Shield guard={@guard}/>

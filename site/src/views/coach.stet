@@ -3,8 +3,14 @@ import icons { Icon }
 import ../advice { explanation, mistake_advice, nudge }
 import ../words { patch_name, status }
 import ./session { session }
+import ./steady
 
 pub view Coach(play: session) {
+  fn help() {
+    steady.hold_still("coach")
+    play.help()
+  }
+
   (message, offer) = match play.hint {
     none => (status(play.puzzle, play.marks), "Hint")
     some(:mistake(mistake)) =>
@@ -14,10 +20,10 @@ pub view Coach(play: session) {
     some(:step(step)) => (nudge(play.puzzle, step), "Explain")
   }
 
-  <section class="coach" class.hinting={play.hint is not none} aria-label="Help">
+  <section id="coach" class="coach" class.hinting={play.hint is not none} aria-label="Help">
     <p class="message" role="status">{message}</p>
     <div class="tools">
-      <button class="primary" on.click={play.help()}><Icon name={icons.lightbulb}/>{offer}</button>
+      <button class="primary" on.click={help()}><Icon name={icons.lightbulb}/>{offer}</button>
       <button
         class="ghost icon"
         aria-label="Undo"

@@ -1,5 +1,4 @@
 // Every row that weighs the picked patch, from whichever turn.
-import browser
 import ../clue { Clue }
 import ../reading { Side, area, span }
 import ../trail { Mention }
@@ -8,19 +7,17 @@ import ../words {
 }
 import ./saved
 import ./session { session }
+import ./steady
 import ./tick { LeadBadge, Tick }
 
 // In one column, the card and the hint are above the list, and picking a row changes their heights.
-// The page scrolls by as much, so that the entry stays under the player's finger. A key may pick
-// one that's out of sight, which the focus then brings into view.
+// A key may pick one that's out of sight, which the focus then brings into view.
 pub action pick_entry(play: session, row: Int, moves_focus: Bool = false) {
   overlap if running
 
-  entry = document.element("button#mention-{row}")
-  top = entry.get_bounding_client_rect().top
+  steady.hold_still("mention-{row}")
   play.show_clue(row)
   await next_draw()
-  window.scroll_by(top: entry.get_bounding_client_rect().top - top, behavior: :instant)
   if moves_focus { Window.focus("mention-{row}") }
 }
 

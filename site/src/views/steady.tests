@@ -121,13 +121,13 @@ test "Hint stays, on any beach, in any window, however far the page is scrolled"
 test "Hint stays when a long message has pushed the beach up, at the end of a short window" {
   set_time_limit(120s)
   device = Device { width: 961, height: 576, has_touch: true }
-  tab = open_on(device, "dunes", 364)
-  var was_pushed = false
-  for _ in 0..12 {
-    scroll_to(tab, 9999.0)
-    if tab.bounding_box(css(".scene")).y < 10.0 { was_pushed = true }
-    press_again(tab, device, hint(), middle_of(tab, hint()))
-  }
-
-  expect was_pushed
+  tab = open_on(device, "cove", 1)
+  tab.click("Show leads")
+  press_all(tab, "e 3 b + 1 right")
+  tab.click(css(".clue", showing: "takings"))
+  press_all(tab, "? ?")
+  scroll_to(tab, 9999.0)
+  expect tab.bounding_box(css(".scene")).y < 10.0
+  spot = middle_of(tab, hint())
+  for _ in 0..6 { press_again(tab, device, hint(), spot) }
 }
