@@ -131,3 +131,21 @@ test "Hint stays when a long message has pushed the beach up, at the end of a sh
   spot = middle_of(tab, hint())
   for _ in 0..6 { press_again(tab, device, hint(), spot) }
 }
+
+test "on a phone, four taps on one spot go four turns on or back, however far the card has scrolled" {
+  set_time_limit(120s)
+  (button, title, day) = each(
+    ("Next turn", "Rosa rolled from 8 to 7", "Day 3"),
+    ("Previous turn", "Rosa stayed at 9", "Day 1"),
+  )
+  tab = open_on(phone, "cove", 1)
+  scroll_to(tab, each(160.0, 0.0, 140.0, 180.0))
+  spot = middle_of(tab, button)
+  for _ in 0..4 {
+    press_again(tab, phone, button, spot)
+    expect is_in_reach(tab, phone, button)
+  }
+
+  expect tab.texts(css(".turn-card h2")) == [title]
+    and tab.has_text(css(".turn-card hgroup p"), day)
+}
