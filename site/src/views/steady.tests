@@ -149,3 +149,13 @@ test "on a phone, four taps on one spot go four turns on or back, however far th
   expect tab.texts(css(".turn-card h2")) == [title]
     and tab.has_text(css(".turn-card hgroup p"), day)
 }
+
+test "the card's arrows stay, on any beach, in any window, however far the page is scrolled" {
+  set_time_limit(120s)
+  device = each(devices)
+  var rng = random.new(device.width * device.height)
+  tab = open_any(device, edit rng)
+  for button in ["Next turn", "Previous turn"] {
+    expect_steady(tab, device, button, css(".turn-card hgroup"), edit rng)
+  }
+}
