@@ -56,7 +56,7 @@ It's written in Stet, whose pages are experimental. It has only been tried in Ch
   leaves it where it is on the screen, and a longer list never moves the keypad. On a phone, the list
   comes before the log.
 - Pressing Hint, whatever it reads, leaves it where it is on the screen until the beach is solved, in
-  any window and however far you've scrolled.
+  any window and however far you've scrolled. So does pressing "Next turn" or "Previous turn".
 - A typed + or − waits for its number, however long that takes, and the keypad shows it. The other
   sign replaces it, and Escape drops it. Any other key or click drops it and does its usual job,
   except for a modifier such as Shift by itself.
@@ -89,8 +89,8 @@ The brief left these open, and this is what was decided:
   there's no button. Picking the same patch again leaves them unfolded.
 - From 1248 pixels wide, the list has a column of its own. Down to 961 it's above the log, and scrolls
   in a box of fixed height. Below that it comes after the keypad and the hint.
-- Hint is above its message at every width. It and a picked entry are kept in place by scrolling the
-  page. Where the page can't scroll that far, blank room is left under the card or at the page's end.
+- Hint is above its message at every width. It, the card's arrows and a picked entry are kept in place
+  by scrolling the page. Where it can't scroll that far, blank room is left under the card or at the end.
 - A lead's badge is a magnifying glass on a square. A patch's ½ is a tag at its foot.
 - Takings can rule a number out just because it would leave a half over or missing. Explain then says
   that the patch has to be odd, or even.

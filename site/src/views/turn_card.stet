@@ -6,14 +6,20 @@ import ../words {
   amount, amounts, fact_in_full, ice_creams, move_in_full, relation_of, stop_name, sum_of,
 }
 import ./session { session }
+import ./steady
 import ./tick { LeadBadge, Tick }
 
 pub view TurnCard(play: session) {
   live replay_label = if play.is_replaying { "Stop watching" } else { "Watch every turn" }
 
+  fn step(turns: Int) {
+    steady.hold_still("turn-card")
+    play.show_turn(play.clue.turn + turns)
+  }
+
   (turn, position) = (play.turn, play.clue.turn)
 
-  <section class="turn-card" aria-label="This turn">
+  <section id="turn-card" class="turn-card" aria-label="This turn">
     <header>
       <hgroup>
         <h2>{move_in_full(turn)}</h2>
@@ -32,7 +38,7 @@ pub view TurnCard(play: session) {
         aria-label="Previous turn"
         data-tip="Previous turn"
         disabled={position == 0}
-        on.click={play.show_turn(position - 1)}
+        on.click={step(-1)}
       >
         <Icon name={icons.chevron_left}/>
       </button>
@@ -41,7 +47,7 @@ pub view TurnCard(play: session) {
         aria-label="Next turn"
         data-tip="Next turn"
         disabled={position == play.puzzle.log.size - 1}
-        on.click={play.show_turn(position + 1)}
+        on.click={step(1)}
       >
         <Icon name={icons.chevron_right}/>
       </button>
