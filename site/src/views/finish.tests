@@ -1,7 +1,9 @@
 // The moment of winning, when other things take the keypad's place under the pointer.
 import random
 import test_tabs { BrowserTab, css, wait }
-import ../helpers { marks, open_puzzle, press_all, press_at }
+import ../helpers {
+  expect_at, first_answer, marks, middle_of, open_on, open_puzzle, phone, press_all, press_at,
+}
 
 with test_tabs
 
@@ -91,4 +93,40 @@ test "only the winning spot is covered, and only for half a second" {
   wait(110ms)
   press_at(tab, x, y, false)
   expect marks(tab) == ",,,,,"
+}
+
+fn win_on_phone() -> BrowserTab {
+  tab = open_on(phone, "cove", 1)
+  for patch, count in first_answer {
+    tab.tap(css("#patch-{patch}"))
+    tab.tap("Exactly {count}")
+  }
+
+  tab
+}
+
+test "on a phone, the buttons of a solved beach stay in sight and still while every turn replays" {
+  set_time_limit(120s)
+  tab = win_on_phone()
+  buttons = ["Another beach day", "Start over", "Stop watching"]
+  spots = buttons.map(button => middle_of(tab, button))
+  expect spots.all(spot => spot.1 < F64(phone.height))
+  var turns = Set<Text>()
+  while tab.is_visible("Stop watching") {
+    for i, button in buttons { expect_at(tab, button, spots[i]) }
+    turns.add(tab.texts(css(".turn-card hgroup"))[0])
+    wait(1s)
+  }
+
+  expect turns.size == 12
+  for i in 0..2 { expect_at(tab, buttons[i], spots[i]) }
+}
+
+test "on a phone, a tap where Another beach day appeared opens it, two seconds later" {
+  set_time_limit(120s)
+  tab = win_on_phone()
+  (x, y) = middle_of(tab, "Another beach day")
+  wait(2s)
+  press_at(tab, x, y, true)
+  expect tab.address() == "/?beach=cove&number=2"
 }
