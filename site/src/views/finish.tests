@@ -1,9 +1,14 @@
-// The moment of winning, when other things take the keypad's place under the pointer.
+// The moment of winning, when other things take the keypad's place under the pointer, and the
+// replay that follows.
 import random
-import test_tabs { BrowserTab, css, wait }
+import test_tabs { BoundingBox, BrowserTab, css, wait }
 import ../helpers {
-  expect_at, first_answer, marks, middle_of, open_on, open_puzzle, phone, press_all, press_at,
+  devices, expect_at, first_answer, marks, middle_of, open_on, open_puzzle, phone, press_all,
+  press_at, scroll_to,
 }
+import ../level { Level, last_number }
+import ../samples { puzzle_of }
+import ../words { patch_name }
 
 with test_tabs
 
@@ -129,4 +134,36 @@ test "on a phone, a tap where Another beach day appeared opens it, two seconds l
   wait(2s)
   press_at(tab, x, y, true)
   expect tab.address() == "/?beach=cove&number=2"
+}
+
+// Where each control is, but for the card's rows, which come and go, and where the page ends.
+fn layout(tab: BrowserTab) -> List<BoundingBox> {
+  tab.bounding_boxes(css("body, a, summary, button:not(.clue)"))
+}
+
+fn expect_still_replay(tab: BrowserTab) {
+  before = layout(tab)
+  expect tab.is_visible("Stop watching")
+  while tab.is_visible("Stop watching") {
+    wait(1.8s)
+    expect layout(tab) == before
+  }
+}
+
+test "after a win nothing moves by itself, on any beach, in any window, however far it's scrolled" {
+  set_time_limit(120s)
+  device = each(devices)
+  var rng = random.new(device.width + device.height)
+  (level, number) = (Level.all[rng.below(Level.all.size)], rng.between(1, last_number))
+  tab = open_on(device, level.name, number)
+  for patch, count in puzzle_of(level, number).answer {
+    press_all(tab, "{patch_name(patch).lower_ascii()} {count}")
+  }
+
+  expect_still_replay(tab)
+  for distance in [rng.float() * 700.0, 9999.0] {
+    tab.click("Watch every turn")
+    scroll_to(tab, distance)
+    expect_still_replay(tab)
+  }
 }

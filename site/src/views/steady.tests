@@ -2,8 +2,8 @@
 import random { Rng }
 import test_tabs { BrowserTab, css, wait }
 import ../helpers {
-  Device, devices, open_any, scroll_to, expect_at, marks, message, middle_of, open_on, phone,
-  picked_entry, press_all, press_at,
+  Device, devices, expect_at, marks, message, middle_of, open_any, open_on, phone, picked_entry,
+  press_all, press_at, scroll_to,
 }
 
 with test_tabs
