@@ -57,6 +57,7 @@ It's written in Stet, whose pages are experimental. It has only been tried in Ch
   comes before the log.
 - Pressing Hint, whatever it reads, leaves it where it is on the screen until the beach is solved, in
   any window and however far you've scrolled. So does pressing "Next turn" or "Previous turn".
+- From a win on, "Another beach day", "Start over" and "Stop watching" never move by themselves.
 - A typed + or − waits for its number, however long that takes, and the keypad shows it. The other
   sign replaces it, and Escape drops it. Any other key or click drops it and does its usual job,
   except for a modifier such as Shift by itself.
@@ -91,6 +92,8 @@ The brief left these open, and this is what was decided:
   in a box of fixed height. Below that it comes after the keypad and the hint.
 - Hint is above its message at every width. It, the card's arrows and a picked entry are kept in place
   by scrolling the page. Where it can't scroll that far, blank room is left under the card or at the end.
+- On a solved beach, the card has the room of the puzzle's tallest, so that the replay moves nothing.
+  In one column, "Another beach day" comes before the card.
 - A lead's badge is a magnifying glass on a square. A patch's ½ is a tag at its foot.
 - Takings can rule a number out just because it would leave a half over or missing. Explain then says
   that the patch has to be odd, or even.
@@ -102,6 +105,8 @@ The brief left these open, and this is what was decided:
 - Marks and wins are kept only in the browser's local storage. A browser that's killed can lose a
   minute of saves, and if two tabs save within a few milliseconds, one change may be lost.
 - A hint's message is below its button, so on a phone you may have to scroll to read all of it.
+- Before a win, "Watch every turn" changes the card's height as it goes. In one column that moves
+  the keypad, or, if the page is scrolled, the card's buttons.
 
 ## What's proved
 

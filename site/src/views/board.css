@@ -4,6 +4,8 @@
 .on-the-sand, .on-paper { display: grid; gap: .8rem }
 .controls { display: grid; grid-template-columns: repeat(auto-fit, minmax(15rem, 1fr)); gap: .8rem 1rem }
 .controls.won { display: block }
+.card-place { display: grid; grid-template-columns: minmax(0, 1fr); align-items: start }
+.card-place > :global(*) { grid-area: 1 / 1 }
 
 /* The beach and the keypad stay in sight while the rest scrolls beside them. */
 @media (width > 60rem) and (min-height: 36rem) {
@@ -22,11 +24,11 @@
   .board :global(.patch-list) { position: sticky; top: 1rem; grid-row: 1 / -1; max-height: max(16rem, 100dvh - 7rem) }
 }
 
-/* In one column, the turn and the keypad come straight after the beach. */
+/* In one column, the turn and the keypad come straight after the beach. News of a win comes before the turn. */
 @media (max-width: 60rem) {
   .board { display: flex; flex-direction: column; gap: .7rem; align-items: stretch }
   .on-the-sand, .on-paper { display: contents }
-  .controls, .board :global(.patch-list) { order: 1 }
+  .controls:not(.won), .board :global(.patch-list) { order: 1 }
   .board :global(.logbook), .board :global(.rules) { order: 2 }
 }
 

@@ -11,7 +11,7 @@ import ./rules { Rules }
 import ./scene { Scene }
 import ./session { session }
 import ./shield { Shield, shield }
-import ./turn_card { TurnCard }
+import ./turn_card { TurnCard, UnseenCards }
 
 pub view Board(id: PuzzleId, puzzle: Puzzle) {
   live play = session(id, puzzle)
@@ -39,7 +39,11 @@ pub view Board(id: PuzzleId, puzzle: Puzzle) {
     <div class="on-paper">
       if not @play.is_won { <PatchList play={@play}/> }
       <Logbook play={@play}/>
-      <div id="card-place"><TurnCard play={@play}/></div>
+      // A win replays the turns unasked, so from then on the card's place has to keep its height.
+      <div id="card-place" class="card-place">
+        <TurnCard play={@play}/>
+        if @play.is_won { <UnseenCards play={@play}/> }
+      </div>
       <Rules/>
     </div>
     <Shield guard={@guard}/>

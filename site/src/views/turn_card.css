@@ -1,4 +1,5 @@
-.turn-card { display: grid; gap: .45rem; padding: .8rem; border: 1px solid var(--line); border-radius: 16px; background: var(--panel) }
+.turn-card, .unseen { display: grid; gap: .45rem; padding: .8rem; border: 1px solid var(--line); border-radius: 16px; background: var(--panel) }
+.unseen { visibility: hidden }
 /* The buttons are at the top, so that a title that wraps doesn't move them. */
 header { display: flex; gap: .4rem; align-items: start; margin-bottom: .15rem }
 hgroup { flex: 1; gap: 0; padding-inline-start: .3rem }
@@ -28,7 +29,7 @@ hgroup p { margin: 0 }
 [aria-pressed=true] .pan { border-color: var(--area); background: color-mix(in srgb, var(--area) 14%, var(--panel)) }
 
 @media (max-width: 36rem) {
-  .turn-card { gap: .35rem; padding: .5rem }
+  .turn-card, .unseen { gap: .35rem; padding: .5rem }
   header { gap: .25rem }
   h2 { font-size: 1.05rem }
   .clue { padding: .25rem .4rem .4rem }

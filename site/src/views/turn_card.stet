@@ -17,14 +17,10 @@ pub view TurnCard(play: session) {
     play.show_turn(play.clue.turn + turns)
   }
 
-  (turn, position) = (play.turn, play.clue.turn)
+  position = play.clue.turn
 
   <section id="turn-card" class="turn-card" aria-label="This turn">
-    <header>
-      <hgroup>
-        <h2>{move_in_full(turn)}</h2>
-        <p>"Day {turn.day + 1}, with {turn.seller.other().title} at {stop_name(turn.rival)}"</p>
-      </hgroup>
+    <Face play={play} position={position}>
       <button
         class="icon"
         aria-label={@replay_label}
@@ -51,13 +47,39 @@ pub view TurnCard(play: session) {
       >
         <Icon name={icons.chevron_right}/>
       </button>
-    </header>
-    for index, clue in play.puzzle.clues key index {
-      if clue.turn == position and row_of(play.puzzle.clues, index) == index {
-        <ClueRow play={play} index={index} clue={clue}/>
-      }
-    }
+    </Face>
   </section>
+}
+
+// The cards of the other turns, which take up room and show nothing. Laid under the one on show,
+// they make its place as tall as the tallest.
+pub view UnseenCards(play: session) {
+  for position in 0..play.puzzle.log.size {
+    if position == play.clue.turn { continue }
+    <div class="unseen">
+      <Face play={play} position={position}>
+        for _ in 0..3 { <span class="button icon"></span> }
+      </Face>
+    </div>
+  }
+}
+
+// The children are the buttons beside the title.
+view Face(play: session, position: Int, children: view()) {
+  turn = play.puzzle.log[position]
+
+  <header>
+    <hgroup>
+      <h2>{move_in_full(turn)}</h2>
+      <p>"Day {turn.day + 1}, with {turn.seller.other().title} at {stop_name(turn.rival)}"</p>
+    </hgroup>
+    children()
+  </header>
+  for index, clue in play.puzzle.clues key index {
+    if clue.turn == position and row_of(play.puzzle.clues, index) == index {
+      <ClueRow play={play} index={index} clue={clue}/>
+    }
+  }
 }
 
 view ClueRow(play: session, index: Int, clue: Clue) {
