@@ -81,8 +81,55 @@ async function checkFirstCove(tab, theme) {
   expect(contrast(c, d) >= 3, `${theme}: D doesn't stand out in the entry`)
 }
 
+// The pixels across the left edge of an element that stand out from the page.
+async function edgeOf(tab, selector) {
+  const [page, edge] = await tab.run(selector => {
+    const { x, y, height } = document.querySelector(selector).getBoundingClientRect()
+    const across = { x: x - 4, y: y + height / 2 - 6, width: 7, height: 12 }
+    return [pixelsIn({ x: 1, y: 1, width: 1, height: 1 })[0], pixelsIn(across)]
+  }, selector)
+  return edge.filter(pixel => contrast(pixel, page) >= 3)
+}
+
+// Picks each entry in turn. Whatever else is lit or chosen on the page has to be readable too.
+async function checkEveryEntry(tab, theme) {
+  for (const target of ['[role=switch]', '#patch-1', '[aria-label="At least 2"]', '#patch-2', '[aria-label="Exactly 1"]']) {
+    await tab.click(target)
+  }
+
+  await tab.takePicture()
+  const others = await readings(tab, '.mention:first-child[aria-pressed=false], .mention:nth-child(2)[aria-pressed=false]')
+  const usual = Math.min(...others.map(line => line.ratio))
+  await tab.click('.fold')
+  const ids = await tab.run(() => [...document.querySelectorAll('.mention')].map(entry => entry.id))
+  expect(others.length > 0 && ids.length > 3, 'the list is too short to check')
+  for (const id of ids) {
+    const unpicked = await tab.run(id => document.getElementById(id).ariaPressed === 'false', id)
+    await tab.run(id => document.getElementById(id).scrollIntoView({ block: 'nearest' }), id)
+    await tab.takePicture()
+    const plainEdge = await edgeOf(tab, `#${id}`)
+    await tab.click(`#${id}`)
+    await tab.takePicture()
+    await expectReadable(tab, theme, 'button[aria-pressed=true], [aria-current]', [])
+    for (const picked of [row, entry]) {
+      for (const { text, ratio } of await readings(tab, picked)) {
+        expect(ratio >= usual - 0.5, `${theme}: "${text}" in ${picked} is fainter than in other rows`)
+      }
+
+      const edge = await edgeOf(tab, picked)
+      expect(!unpicked || edge.length >= 2 * plainEdge.length, `${theme}: ${picked} doesn't look picked`)
+      const [orange, blue] = [`${picked} .orange`, `${picked} .blue`]
+      expect((await edgeOf(tab, orange)).some(([r, , b]) => r > b + 100), `${theme}: ${orange} has no orange border`)
+      if (await tab.run(blue => document.querySelector(blue) !== null, blue)) {
+        expect((await edgeOf(tab, blue)).some(([r, , b]) => b > r + 100), `${theme}: ${blue} has no blue border`)
+      }
+    }
+  }
+}
+
 await inHighContrast(async open => {
   for (const theme of ['light', 'dark']) {
     await checkFirstCove(await open(theme, '?beach=cove&number=1'), theme)
+    await checkEveryEntry(await open(theme, '?beach=dunes&number=2'), theme)
   }
 })
