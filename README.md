@@ -58,6 +58,9 @@ It's written in Stet, whose pages are experimental. It has only been tried in Ch
 - Pressing Hint, whatever it reads, leaves it where it is on the screen until the beach is solved, in
   any window and however far you've scrolled. So does pressing "Next turn" or "Previous turn".
 - From a win on, "Another beach day", "Start over" and "Stop watching" never move by themselves.
+- In high contrast, every word and number in a picked row or entry has a contrast of at least 4.5 to 1.
+  It has the same colors as the others, with a thick ring, and its sides keep their solid orange and
+  dashed blue borders. The beach keeps its own colors, so its lines show.
 - A typed + or − waits for its number, however long that takes, and the keypad shows it. The other
   sign replaces it, and Escape drops it. Any other key or click drops it and does its usual job,
   except for a modifier such as Shift by itself.

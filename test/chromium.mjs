@@ -59,7 +59,7 @@ async function openTab(send, theme, address) {
 
   // Leaves a picture of the window in the page, as `pixelsIn`, which gives a box's [r, g, b]s.
   async function takePicture() {
-    await run(() => {})
+    await run(() => document.getAnimations().forEach(fade => fade.finish()))
     await run(async png => {
       const bitmap = await createImageBitmap(new Blob([Uint8Array.from(atob(png), c => c.charCodeAt(0))]))
       const pen = new OffscreenCanvas(bitmap.width, bitmap.height).getContext('2d', { willReadFrequently: true })

@@ -25,3 +25,11 @@ label { gap: .4rem; margin: 0; font-size: .88rem; white-space: nowrap }
 .area.sold { --area: #f0b800 }
 [aria-pressed=true] .area { border-color: var(--area); background: color-mix(in srgb, var(--area) 14%, var(--panel)) }
 mark { padding: 0 .2rem; border-radius: 4px; background: var(--foreground); color: var(--panel); font-weight: 700 }
+
+/* In high contrast, a picked entry is drawn as a picked row is on the card. */
+@media (forced-colors: active) {
+  .mention[aria-pressed=true] { border-color: Highlight; background: ButtonFace; box-shadow: 0 0 0 3px Highlight; color: ButtonText }
+  [aria-pressed=true] :is(.area, small) { background: none; color: inherit }
+  [aria-pressed=true] mark { background: ButtonText; color: ButtonFace }
+  .place { forced-color-adjust: auto }
+}

@@ -53,3 +53,8 @@ text { text-anchor: middle; font-weight: 700 }
 @media (max-width: 60rem) and (min-height: 36rem) {
   .scene { position: sticky; top: 0; z-index: 1; box-shadow: 0 0 0 .4rem var(--paper) }
 }
+
+/* High contrast leaves a drawing's colors alone, so the sand that they're meant for has to stay too. */
+@media (forced-colors: active) {
+  .scene { --paper: Canvas; forced-color-adjust: none }
+}

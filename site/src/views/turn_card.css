@@ -36,3 +36,11 @@ hgroup p { margin: 0 }
   .pan { padding: 0 .2rem }
   .pan b { font-size: .9rem }
 }
+
+/* In high contrast, a pressed button keeps the page's colors. A picked row takes the theme's, as the
+   others do, and is told by its ring. Only its sides' borders stay orange and blue. */
+@media (forced-colors: active) {
+  .clue[aria-pressed=true] { border-color: Highlight; background: ButtonFace; box-shadow: 0 0 0 3px Highlight; color: ButtonText }
+  [aria-pressed=true] :is(.pan, small) { background: none; color: inherit }
+  .fact { forced-color-adjust: auto }
+}
