@@ -76,6 +76,13 @@ pub fn press_all(tab: BrowserTab, keys: Str) {
   for key in keys.words() { tab.press(key) }
 }
 
+// Presses the key, and keeps it down while it repeats this many times.
+pub fn hold(tab: BrowserTab, key: Str, repeats: Int) {
+  tab.key_down(key)
+  for _ in 0..repeats { tab.key_repeat(key) }
+  tab.key_up(key)
+}
+
 // Clicks or taps whatever is at this point of the window.
 pub fn press_at(tab: BrowserTab, x: F64, y: F64, is_tap: Bool) {
   page = tab.bounding_box(css("html"))

@@ -1,5 +1,5 @@
 import test_tabs { css }
-import ../helpers { mark, marks, open_puzzle, press_all, wait_for_beach }
+import ../helpers { hold, mark, marks, message, open_puzzle, press_all, wait_for_beach }
 
 with test_tabs
 
@@ -70,4 +70,13 @@ test "a stray key doesn't spoil a solved beach" {
   tab = open_puzzle()
   press_all(tab, "a 0 b 2 c 1 d 4 e 3 f 3 1 backspace")
   expect marks(tab) == "0,2,1,4,3,3"
+}
+
+test "a ? that's held down is one press of Hint, and quick presses each count" {
+  tab = open_puzzle()
+  hold(tab, "?", 60)
+  expect message(tab).ends_with("patch E?") and tab.is_visible("Explain")
+  expect marks(tab) == ",,,,," and tab.is_visible("No. 1")
+  press_all(tab, "? ?")
+  expect marks(tab) == ",,,,1–4,"
 }

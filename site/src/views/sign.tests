@@ -1,7 +1,7 @@
 // Typing + or -, and then a number.
 import random
 import test_tabs { BrowserTab, css, role, wait }
-import ../helpers { marks, open_puzzle, press_all }
+import ../helpers { hold, marks, open_puzzle, press_all }
 import ../marks as marking { noted }
 import ../scale { Range, nothing_known }
 import ../words { mark_in_brief, patch_name }
@@ -76,13 +76,6 @@ test "a number that's held down after a sign stays a bound" {
   tab.key_repeat("2")
   tab.key_up("2")
   expect marks(tab) == "2–4,,,,,"
-}
-
-// Presses the key, and keeps it down while it repeats this many times.
-fn hold(tab: BrowserTab, key: Str, repeats: Int) {
-  tab.key_down(key)
-  for _ in 0..repeats { tab.key_repeat(key) }
-  tab.key_up(key)
 }
 
 // The model has no clock, so any mark that depends on a pause or on a key's repeats differs from
