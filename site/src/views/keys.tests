@@ -1,4 +1,5 @@
-import test_tabs { css }
+import random
+import test_tabs { css, open_tab }
 import ../helpers { hold, mark, marks, message, open_puzzle, press_all, wait_for_beach }
 
 with test_tabs
@@ -79,4 +80,34 @@ test "a ? that's held down is one press of Hint, and quick presses each count" {
   expect marks(tab) == ",,,,," and tab.is_visible("No. 1")
   press_all(tab, "? ?")
   expect marks(tab) == ",,,,1–4,"
+}
+
+// Enter and Space press Hint too, while it has the focus.
+test "however long a key that asks for a hint is held, it does what one press does" {
+  set_time_limit(120s)
+  key = each("?", "enter", "space")
+  (held, pressed) = (open_puzzle(), open_tab("/", browser: "another"))
+  wait_for_beach(pressed)
+  var rng = random.new(1)
+  for round in 0..12 {
+    for tab in [held, pressed] {
+      if round == 6 { press_all(tab, "d 0") }
+      tab.focus(css(".coach .primary"))
+    }
+
+    before = held.screen()
+    hold(held, key, rng.between(1, 8))
+    pressed.press(key)
+    expect held.screen() == pressed.screen() and held.screen() != before
+  }
+}
+
+test "the arrows and Undo repeat while they're held" {
+  tab = open_puzzle()
+  hold(tab, "left", 3)
+  expect tab.is_visible("Rosa stayed at 9") and tab.is_disabled("Previous turn")
+  press_all(tab, "a 0 b 2 c 1 d 4")
+  tab.key_down("control")
+  hold(tab, "z", 2)
+  expect marks(tab) == "0,,,,,"
 }
