@@ -64,6 +64,7 @@ It's written in Stet, whose pages are experimental. It has only been tried in Ch
 - A typed + or − waits for its number, however long that takes, and the keypad shows it. The other
   sign replaces it, and Escape drops it. Any other key or click drops it and does its usual job,
   except for a modifier such as Shift by itself.
+- A ? that's held down counts as one press of Hint. Separate presses each count, however quick.
 - For half a second after a winning click or tap, another on the same spot does nothing.
 - If an address names a beach, with a number that isn't a whole number from 1 to 999, it opens the
   puzzle where you left off on that beach, or No. 1. The address is corrected, with no step for Back,

@@ -60,7 +60,8 @@ pub helper keyboard(play: session) {
       :entry(move) => if play.listed_row(move) is some(listed) {
         patch_list.pick_entry(play, listed, moves_focus: true)
       }
-      :help => {
+      // Repeats would play hint after hint, and give the puzzle away.
+      :help => if not key.repeat {
         play.help()
         follow_cursor(play)
       }
