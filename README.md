@@ -15,7 +15,7 @@ It's written in Stet, whose pages are experimental. It has only been tried in Ch
 
     stet run --watch       # serves it at http://127.0.0.1:8080 (needs Node 22.15 or later)
     stet prove             # proves the claims
-    stet test              # runs the tests, a few of them in Chromium
+    stet test --scripts    # runs the tests, many in Chromium, and the check of high contrast
     slow/every_puzzle.sh   # sets all 3,996 puzzles, and checks that none has changed
     stet release           # writes the site to site/dist, which works from any folder
 
@@ -111,6 +111,11 @@ The brief left these open, and this is what was decided:
 - A hint's message is below its button, so on a phone you may have to scroll to read all of it.
 - Before a win, "Watch every turn" changes the card's height as it goes. In one column that moves
   the keypad, or, if the page is scrolled, the card's buttons.
+- The Undo of "Start over" ends when you leave the puzzle.
+- Saved text that's broken is passed over with no notice.
+- On a narrow phone, a ✓ in the log can cover a stop's number.
+- The letter keys need a Latin layout.
+- A screen reader hears only the name of a beach's link.
 
 ## What's proved
 
@@ -202,6 +207,11 @@ what's proved is that nothing else gets through that check.
   also compared with trying every filling on generated coves, as are their steps, and the list with
   going through the cards.
 - That a picked entry and the keypad stay still, with the beach in sight, at 390, 1024 and 1280 by 800.
+- That Hint and the card's arrows stay under a finger, and that nothing moves as a win replays. That's
+  tried in eight windows, from 320 to 1920 pixels wide, on drawn puzzles and from several scrolls.
+- That a held key counts as one press of Hint.
+- High contrast, in Chromium's light and dark themes. test/high_contrast.mjs measures the built site's
+  pixels, since a page test can't turn forced colors on.
 - That Tab and Enter are enough to solve a puzzle, that the beach doesn't cover what has the focus,
   and that the page fits a phone's width.
 - That a second click or tap after a win does nothing, for eight winning buttons at five widths.
@@ -231,7 +241,7 @@ The rules are in site/src, and have no state. Each builds on those before it.
 | asking.stet, argument.stet | The hint for the row and the patch that a player is looking at, and the figures behind a step |
 | words.stet, advice.stet, geometry.stet | The sentences and paths that the views show |
 | proofs/ | Lemmas, which never run |
-| views/ | The page. session.stet has the state of the puzzle in play |
+| views/ | The page. session.stet has the state of the puzzle in play, and steady.stet keeps a pressed button still |
 
 Puzzles aren't stored, so a change to the setter changes what each number gives, and so what saved
 marks and shared links refer to. Run slow/every_puzzle.sh after one.
