@@ -1,5 +1,6 @@
 // Opens the built site in Chromium with forced colors, which a page test has no way to turn on.
 import { spawn } from 'node:child_process'
+import { once } from 'node:events'
 import fs from 'node:fs'
 import http from 'node:http'
 import os from 'node:os'
@@ -8,7 +9,7 @@ import path from 'node:path'
 const types = { '.html': 'text/html', '.js': 'text/javascript', '.svg': 'image/svg+xml' }
 
 function serve(request, response) {
-  const { pathname } = new URL(request.url, process.env.URL)
+  const [pathname] = request.url.split('?')
   const file = path.join(process.env.SITE, pathname === '/' ? 'index.html' : pathname)
   if (!fs.existsSync(file)) return response.writeHead(404).end()
   response.writeHead(200, { 'content-type': types[path.extname(file)] }).end(fs.readFileSync(file))
@@ -30,7 +31,7 @@ function connect(browser) {
   })
 }
 
-async function openTab(send, theme, address) {
+async function openTab(send, theme, url) {
   const { browserContextId } = await send('Target.createBrowserContext')
   const { targetId } = await send('Target.createTarget', { url: 'about:blank', browserContextId })
   const { sessionId } = await send('Target.attachToTarget', { targetId, flatten: true })
@@ -75,14 +76,15 @@ async function openTab(send, theme, address) {
   await command('Emulation.setDeviceMetricsOverride', { width: 1280, height: 800, deviceScaleFactor: 2, mobile: false })
   const media = { 'forced-colors': 'active', 'prefers-color-scheme': theme, 'prefers-reduced-motion': 'reduce' }
   await command('Emulation.setEmulatedMedia', { features: Object.entries(media).map(([name, value]) => ({ name, value })) })
-  await command('Page.navigate', { url: new URL(address, process.env.URL).href })
+  await command('Page.navigate', { url })
   while (!await run(() => document.querySelector('.scene') !== null));
   return { run, click, takePicture }
 }
 
-// Calls `use` with a function that opens an address, in a "light" or a "dark" theme.
+// Calls `use` with a function that opens the page with a query, in a "light" or a "dark" theme.
 export async function inHighContrast(use) {
-  const server = http.createServer(serve).listen(process.env.PORT, '127.0.0.1')
+  const server = http.createServer(serve).listen(0, '127.0.0.1')
+  await once(server, 'listening')
   const profile = fs.mkdtempSync(path.join(os.tmpdir(), 'high-contrast-'))
   const flags = ['--headless', '--remote-debugging-pipe', '--hide-scrollbars', `--user-data-dir=${profile}`]
   if (process.getuid() === 0) flags.push('--no-sandbox')
@@ -91,7 +93,7 @@ export async function inHighContrast(use) {
   const closed = new Promise(resolve => browser.on('close', resolve)).then(() => server.close())
   const send = connect(browser)
   try {
-    await use((theme, address) => openTab(send, theme, address))
+    await use((theme, query) => openTab(send, theme, `http://127.0.0.1:${server.address().port}/${query}`))
   } finally {
     send('Browser.close')
     await closed
