@@ -1,5 +1,7 @@
 import test_tabs { css, role }
-import ./helpers { fill_in, first_answer, mark, marks, open_puzzle, tinted, wait_for_beach }
+import ./helpers {
+  areas, fill_in, first_answer, mark, marks, open_puzzle, turns_of_day, wait_for_beach,
+}
 
 with test_tabs
 
@@ -10,7 +12,7 @@ test "the first cove opens on a simple move, with its two areas outlined" {
   expect tab.is_visible(role(:img, "Rosa at stop 2"))
   expect tab.is_visible(role(:img, "Milo at stop 3"))
   expect tab.attribute(css(".phantom"), "transform") == "translate(50 50)"
-  expect (tinted(tab, "orange"), tinted(tab, "blue")) == ("E", "A")
+  expect areas(tab) == ("E", "A")
   expect tab.attribute(css(".outline.orange"), "d")?.starts_with("M4 204L96 204") == true
   expect tab.attribute(css(".outline.blue"), "d")?.starts_with("M104 4L196 4") == true
   expect tab.attribute(css(".divide:not(.declined)"), "d") == "M100 950L100 -650"
@@ -43,15 +45,14 @@ test "the address picks the beach" {
 test "a shared link goes on opening the same log" {
   set_time_limit(120s)
   tab = open_puzzle("/?beach=strand&number=7")
-  expect [1, 2, 3, 4, 5, 6].map(day => tab.texts(css(".day:nth-child({day}) .entry")).join(", "))
-    == [
-      "Rosa 9 → 10, Milo 15 → 16 sold 8½, Rosa 10 → 9, Milo stays 16",
-      "Rosa 15 → 16, Milo 4 → 5, Rosa stays 16, Milo 5 → 6",
-      "Rosa stays 6, Milo stays 1 sold 7",
-      "Rosa 8 → 7, Milo 9 → 10, Rosa 7 → 6, Milo stays 10",
-      "Rosa stays 12, Milo 4 → 5, Rosa stays 12, Milo 5 → 6",
-      "Rosa 1 → 2, Milo 9 → 8 sold 12, Rosa 2 → 1, Milo 8 → 7",
-    ]
+  expect [1, 2, 3, 4, 5, 6].map(day => turns_of_day(tab, day).join(", ")) == [
+    "Rosa 9 → 10, Milo 15 → 16 sold 8½, Rosa 10 → 9, Milo stays 16",
+    "Rosa 15 → 16, Milo 4 → 5, Rosa stays 16, Milo 5 → 6",
+    "Rosa stays 6, Milo stays 1 sold 7",
+    "Rosa 8 → 7, Milo 9 → 10, Rosa 7 → 6, Milo stays 10",
+    "Rosa stays 12, Milo 4 → 5, Rosa stays 12, Milo 5 → 6",
+    "Rosa 1 → 2, Milo 9 → 8 sold 12, Rosa 2 → 1, Milo 8 → 7",
+  ]
 }
 
 test "an address that makes no sense still gives a puzzle" {

@@ -56,15 +56,32 @@ pub fn open_with_leads() -> BrowserTab {
 //     E 4 5 6 F
 pub const first_answer = [0, 2, 1, 4, 3, 3]
 
-// Days and turns are counted from 1.
-pub fn pick_turn(tab: BrowserTab, day: Int, turn: Int) {
-  tab.click(css(".day:nth-child({day}) .entry:nth-of-type({turn})"))
+// The button that reads "Hint", "Explain", "Mark it" or "Clear D".
+pub fn hint_button() -> Text { css(".coach .primary") }
+
+// Days and turns are counted from 1. `only` is more of a CSS selector.
+pub fn turn_in_log(day: Int, turn: Int, only: Str = "") -> Text {
+  css(".day:nth-child({day}) .entry:nth-of-type({turn}){only}")
+}
+
+pub fn pick_turn(tab: BrowserTab, day: Int, turn: Int) { tab.click(turn_in_log(day, turn)) }
+
+// What the log says of each of a day's turns.
+pub fn turns_of_day(tab: BrowserTab, day: Int) -> List<Text> {
+  tab.texts(css(".day:nth-child({day}) .entry"))
+}
+
+// What the card's picked row says, if it has one.
+pub fn picked_rows(tab: BrowserTab) -> List<Text> {
+  tab.texts(css(".clue[aria-pressed=true] .fact"))
 }
 
 // The letters of the patches that are tinted "orange" or "blue".
 pub fn tinted(tab: BrowserTab, color: Str) -> Text {
   tab.texts(css(".patch.{color} .letter")).join("")
 }
+
+pub fn areas(tab: BrowserTab) -> (Text, Text) { (tinted(tab, "orange"), tinted(tab, "blue")) }
 
 // `key` is a label on the keypad, such as "At least 2".
 pub fn mark(tab: BrowserTab, patch: Str, key: Str) {

@@ -1,5 +1,5 @@
 import ./level { Number }
-import ./samples { every_filling, puzzle_of }
+import ./samples { every_filling, fillings_that_fit, puzzle_of }
 
 // This says that A + ½C outweighs B.
 const sample = Scale { weights: [2, -2, 1, 0], least: 1 }
@@ -24,15 +24,6 @@ test "a clue is open until the marks settle it, and a tie isn't outweighing" {
   expect verdict_for(Range { high: 1 }, Range { low: 3 }, Range {}) == :clashes
 }
 
-// Whether the seller's sales to this crowd are as the row says.
-fn is_true(puzzle: Puzzle, row: Clue, crowd: [Count]) -> Bool {
-  turn = puzzle.log[row.turn]
-  sold = puzzle.beach.sales(crowd, turn.to, turn.rival)
-  :declined(stop) = row.fact else return turn.takings == sold
-  missed = puzzle.beach.sales(crowd, stop, turn.rival)
-  if stop == turn.from { sold > missed } else { sold >= missed }
-}
-
 fn verdict_by_count(fitting: Int, all: Int) -> Verdict {
   if fitting == 0 { :clashes } else if fitting == all { :fits } else { :open }
 }
@@ -46,7 +37,7 @@ fn expect_right_verdicts(puzzle: Puzzle, marks: [Range]) {
   }
 
   for row in puzzle.clues {
-    fitting = crowds.count(crowd => is_true(puzzle, row, crowd))
+    fitting = fillings_that_fit(puzzle, row, marks).size
     expect row_verdict(puzzle, row, marks) == verdict_by_count(fitting, crowds.size)
   }
 }

@@ -1,7 +1,7 @@
 // Asking for a hint while a lead is outlined.
 import test_tabs { BrowserTab, css, wait }
 import ../helpers {
-  mark, marks, message, open_puzzle, open_with_leads, pick_turn, picked_entry, press_all, tinted,
+  areas, mark, marks, message, open_puzzle, open_with_leads, pick_turn, picked_entry, press_all,
 }
 
 with test_tabs
@@ -49,7 +49,7 @@ test "a hint stays on a row with a badge, and its mark is one step for Undo" {
   tab.click("Patch B")
   pick_turn(tab, 1, 3)
   tab.click("Hint")
-  expect (tinted(tab, "orange"), tinted(tab, "blue")) == ("D", "AB")
+  expect areas(tab) == ("D", "AB")
   expect message(tab)
     == "The orange area at least matches the blue one. What does that say about patch B?"
   tab.click("Explain")

@@ -1,5 +1,5 @@
 import test_tabs { css }
-import ../helpers { fill_in, mark, marks, message, open_puzzle, pick_turn, tinted }
+import ../helpers { areas, fill_in, mark, marks, message, open_puzzle, pick_turn, picked_rows }
 
 with test_tabs
 
@@ -7,7 +7,7 @@ test "a hint outlines two areas, then explains them, and only then marks the pat
   tab = open_puzzle()
   pick_turn(tab, 1, 1)
   tab.click("Hint")
-  expect (tinted(tab, "orange"), tinted(tab, "blue")) == ("E", "A")
+  expect areas(tab) == ("E", "A")
   expect message(tab) == "The orange area outweighs the blue one. What does that say about patch E?"
   tab.click("Explain")
   expect message(tab)
@@ -49,8 +49,8 @@ test "a hint from the takings shows their row, and picks the patch for the keypa
   fill_in(tab, [0, 2, 1, 4, 3])
   expect message(tab) == "5 of 6 patches filled in."
   tab.click("Hint")
-  expect tab.texts(css(".clue[aria-pressed=true] .fact")) == ["Milo's takings at 4"]
-  expect (tinted(tab, "orange"), tinted(tab, "blue")) == ("BCDEF", "")
+  expect picked_rows(tab) == ["Milo's takings at 4"]
+  expect areas(tab) == ("BCDEF", "")
   expect tab.texts(css(".keypad h2")) == ["Patch F holds 3 to 4"]
 
   // The last mark wins, which starts a replay from the first turn.

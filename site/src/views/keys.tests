@@ -1,6 +1,8 @@
 import random
 import test_tabs { css, open_tab }
-import ../helpers { hold, mark, marks, message, open_puzzle, press_all, wait_for_beach }
+import ../helpers {
+  hint_button, hold, mark, marks, message, open_puzzle, press_all, wait_for_beach,
+}
 
 with test_tabs
 
@@ -92,7 +94,7 @@ test "however long a key that asks for a hint is held, it does what one press do
   for round in 0..12 {
     for tab in [held, pressed] {
       if round == 6 { press_all(tab, "d 0") }
-      tab.focus(css(".coach .primary"))
+      tab.focus(hint_button())
     }
 
     before = held.screen()

@@ -1,8 +1,8 @@
 // The "Show leads" switch, and the badges.
 import test_tabs { BrowserTab, css, role }
 import ../helpers {
-  entries, entry, fill_in, mark, marks, open_puzzle, open_with_leads, pick_turn, picked_entry,
-  places, press_all, tinted, wait_for_beach,
+  areas, entries, entry, fill_in, mark, marks, open_puzzle, open_with_leads, pick_turn,
+  picked_entry, places, press_all, turn_in_log, wait_for_beach,
 }
 
 with test_tabs
@@ -17,9 +17,7 @@ fn turns_with_badges(tab: BrowserTab) -> Text {
   var found = List<Text>()
   for day in 1..=3 {
     for turn in 1..=4 {
-      if tab.count(css(".day:nth-child({day}) .entry:nth-of-type({turn}) .lead")) > 0 {
-        found.push("{day}.{turn}")
-      }
+      if tab.count(turn_in_log(day, turn, ":has(.lead)")) > 0 { found.push("{day}.{turn}") }
     }
   }
 
@@ -94,7 +92,7 @@ test "wrong marks are taken as they stand, and the switch ends no hint" {
   tab.click(switch)
   expect tab.is_visible("Clear D") and marks(tab) == ",,,1,,"
   tab.click(entry(1))
-  expect tab.is_visible("Hint") and (tinted(tab, "orange"), tinted(tab, "blue")) == ("D", "AB")
+  expect tab.is_visible("Hint") and areas(tab) == ("D", "AB")
 }
 
 test "the last patch's rows are all leads, and a solved beach has no list or badge" {

@@ -1,7 +1,10 @@
 // Hints about a wrong mark.
 import random
 import test_tabs { BrowserTab, css, wait }
-import ../helpers { fill_in, mark, marks, message, open_puzzle, pick_turn, tinted }
+import ../helpers {
+  areas, fill_in, hint_button, mark, marks, message, open_puzzle, pick_turn, picked_rows,
+  turn_in_log,
+}
 import ../level { Level }
 import ../marks as marking { Note, noted }
 import ../samples { puzzle_of }
@@ -10,20 +13,15 @@ import ../words { patch_name }
 
 with test_tabs
 
-// Days and turns are counted from 1.
 fn is_at(tab: BrowserTab, day: Int, turn: Int) -> Bool {
-  tab.attribute(css(".day:nth-child({day}) .entry:nth-of-type({turn})"), "aria-pressed") == "true"
+  tab.attribute(turn_in_log(day, turn), "aria-pressed") == "true"
 }
-
-fn chosen_rows(tab: BrowserTab) -> List<Text> { tab.texts(css(".clue[aria-pressed=true] .fact")) }
-
-fn areas(tab: BrowserTab) -> (Text, Text) { (tinted(tab, "orange"), tinted(tab, "blue")) }
 
 // Whether the hint names this patch, picks it, and offers to clear it.
 fn is_blamed(tab: BrowserTab, patch: Str) -> Bool {
   message(tab).contains("Have another look at patch {patch}.")
     and tab.attribute("Patch {patch}", "aria-pressed") == "true"
-    and tab.texts(css(".coach .primary")) == ["Clear {patch}"]
+    and tab.texts(hint_button()) == ["Clear {patch}"]
 }
 
 test "a hint goes to the first row with a cross, and then to the next" {
@@ -31,7 +29,7 @@ test "a hint goes to the first row with a cross, and then to the next" {
   mark(tab, "E", "Exactly 0")
   mark(tab, "B", "Exactly 0")
   tab.click("Hint")
-  expect is_at(tab, 2, 1) and chosen_rows(tab) == ["Stop 2 sold more than staying at 1"]
+  expect is_at(tab, 2, 1) and picked_rows(tab) == ["Stop 2 sold more than staying at 1"]
   expect areas(tab) == ("E", "A") and is_blamed(tab, "E")
   expect message(tab)
     == "With your marks, the row “Stop 2 sold more than staying at 1” can't be true. Have another look at patch E."
@@ -39,7 +37,7 @@ test "a hint goes to the first row with a cross, and then to the next" {
   tab.click("Clear E")
   expect marks(tab) == ",0,,,,"
   tab.click("Hint")
-  expect is_at(tab, 3, 3) and chosen_rows(tab) == ["Stop 8 sold more than staying at 7"]
+  expect is_at(tab, 3, 3) and picked_rows(tab) == ["Stop 8 sold more than staying at 7"]
   expect areas(tab) == ("B", "C") and is_blamed(tab, "B")
 }
 
@@ -58,7 +56,7 @@ test "a hint goes to takings that the marks fall short of, or overshoot" {
   tab = open_puzzle()
   fill_in(tab, [0, 2, 1, 4, 3, each(2, 4)])
   tab.click("Hint")
-  expect is_at(tab, 2, 2) and chosen_rows(tab) == ["Milo's takings at 4"]
+  expect is_at(tab, 2, 2) and picked_rows(tab) == ["Milo's takings at 4"]
   expect areas(tab) == ("BCDEF", "") and is_blamed(tab, "F")
 }
 
@@ -80,7 +78,7 @@ test "outlines come back when any turn or row is picked, or a mark is changed" {
   tab.click("Hint")
   expect tab.count(css(".outline, .half, .phantom, .divide.declined")) == 0
   tab.click(each(css(".clue"), "Next turn", "Watch every turn", "Exactly 2", "Clear D", "Undo"))
-  expect tab.is_visible("Hint") and tab.count(css(".outline")) == 2 and chosen_rows(tab).size == 1
+  expect tab.is_visible("Hint") and tab.count(css(".outline")) == 2 and picked_rows(tab).size == 1
 }
 
 test "a turn whose rows only clash together has no row to outline" {
@@ -113,7 +111,7 @@ fn pick_first_cross(tab: BrowserTab) -> Bool {
   true
 }
 
-fn card(tab: BrowserTab) -> List<Text> { tab.texts(css(".turn-card hgroup")) + chosen_rows(tab) }
+fn card(tab: BrowserTab) -> List<Text> { tab.texts(css(".turn-card hgroup")) + picked_rows(tab) }
 
 test "whatever the wrong marks, a hint outlines the first cross or nothing, and blames a patch there" {
   set_time_limit(120s)
@@ -151,7 +149,7 @@ test "whatever the wrong marks, a hint outlines the first cross or nothing, and 
       expect is_blamed(tab, names.filter(name => "{orange}{blue}".contains(name))[0])
     } else {
       without_cross += 1
-      expect areas(tab) == ("", "") and chosen_rows(tab).is_empty() and is_blamed(tab, names[0])
+      expect areas(tab) == ("", "") and picked_rows(tab).is_empty() and is_blamed(tab, names[0])
     }
   }
 

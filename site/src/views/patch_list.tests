@@ -1,7 +1,7 @@
 import test_tabs { BrowserTab, css, wait }
 import ../helpers {
-  entries, entry, fill_in, first_answer, mark, marks, open_puzzle, pick_turn, picked_entry, places,
-  press_all, tinted,
+  areas, entries, entry, fill_in, first_answer, mark, marks, open_puzzle, pick_turn, picked_entry,
+  picked_rows, places, press_all,
 }
 
 with test_tabs
@@ -55,7 +55,7 @@ test "picking an entry picks its row, and keeps the patch" {
   tab.click(entry(3))
   wait(5s)
   expect tab.is_visible("Milo rolled from 4 to 5") and picked_entry(tab) == "2.4"
-  expect (tinted(tab, "orange"), tinted(tab, "blue")) == ("CD", "E")
+  expect areas(tab) == ("CD", "E")
   expect tab.attribute("Patch E", "aria-pressed") == "true"
   pick_turn(tab, 3, 1)
   expect picked_entry(tab) == ""
@@ -129,7 +129,7 @@ test "Shift and an arrow go through the entries on show, and stop at the ends" {
   tab.click("Patch E")
   tab.click(entry(3))
   expect picked_by(tab, "right left left") == "2.3 2.4 2.2"
-  expect tab.texts(css(".clue[aria-pressed=true] .fact")) == ["Stop 4 sold more than staying at 3"]
+  expect picked_rows(tab) == ["Stop 4 sold more than staying at 3"]
   expect tab.is_focused(entry(2)) and title(tab) == "What weighs E"
   expect picked_by(tab, "left left") == "2.1 2.1"
   pick_turn(tab, 3, 1)

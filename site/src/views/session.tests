@@ -1,7 +1,7 @@
 import random { Rng }
 import test_tabs { BrowserTab, css }
 import ../beach { Count }
-import ../helpers { mark, marks, open_puzzle, wait_for_beach }
+import ../helpers { hint_button, mark, marks, open_puzzle, wait_for_beach }
 import ../reading { turn_verdicts }
 import ../samples { puzzle_of }
 import ../words { mark_in_brief, patch_name }
@@ -52,8 +52,8 @@ fn play(tab: BrowserTab, puzzle: Puzzle, move: Move, before: [Range]) -> List<Ra
       }
     }
     :hint => {
-      offer = tab.texts(css(".coach .primary"))[0]
-      tab.click(css(".coach .primary"))
+      offer = tab.texts(hint_button())[0]
+      tab.click(hint_button())
       match next_hint(puzzle, before) {
         some(:step(step)) if offer == "Mark it" => after[step.patch] = step.range
         some(:mistake(mistake))

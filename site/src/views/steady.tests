@@ -2,14 +2,11 @@
 import random { Rng }
 import test_tabs { BrowserTab, css, wait }
 import ../helpers {
-  Device, devices, expect_at, marks, message, middle_of, open_any, open_on, phone, picked_entry,
-  press_all, press_at, scroll_to,
+  Device, devices, expect_at, hint_button, marks, message, middle_of, open_any, open_on, phone,
+  pick_turn, picked_entry, press_all, press_at, scroll_to,
 }
 
 with test_tabs
-
-// The button that reads "Hint", "Explain", "Mark it" or "Clear D".
-fn hint() -> Text { css(".coach .primary") }
 
 // Presses the spot, which is where the target was to begin with, and expects it to stay there.
 fn press_again(tab: BrowserTab, device: Device, target: Str, spot: (F64, F64)) {
@@ -26,12 +23,12 @@ fn expect_whole_message(tab: BrowserTab) {
 test "on a phone, three taps on one spot ask, explain and mark, though the card grows" {
   set_time_limit(120s)
   tab = open_on(phone, "cove", 9)
-  spot = middle_of(tab, hint())
+  spot = middle_of(tab, hint_button())
   var said = List<Text>()
   for _ in 0..3 {
     press_at(tab, spot.0 + 20.0, spot.1 + 8.0, true)
     wait(1s)
-    expect_at(tab, hint(), spot)
+    expect_at(tab, hint_button(), spot)
     said.push(message(tab))
   }
 
@@ -44,7 +41,7 @@ test "on a phone, three taps on one spot ask, explain and mark, though the card 
 test "on a phone, Hint stays when the card grows by two rows" {
   set_time_limit(120s)
   tab = open_on(phone, "cove", 16)
-  press_again(tab, phone, hint(), middle_of(tab, hint()))
+  press_again(tab, phone, hint_button(), middle_of(tab, hint_button()))
   expect tab.is_visible("Explain") and tab.count(css(".clue")) == 3
 }
 
@@ -57,11 +54,11 @@ test "presses on one spot solve a cove, with the beach in sight and no message c
     (Device { width: 1024, height: 800 }, 2, 33, "1,0,2,0,1,4"),
   )
   tab = open_on(device, "cove", number)
-  spot = middle_of(tab, hint())
+  spot = middle_of(tab, hint_button())
   for _ in 0..presses {
     expect_whole_message(tab)
     expect tab.bounding_box(css(".scene")).y > -1.0
-    press_again(tab, device, hint(), spot)
+    press_again(tab, device, hint_button(), spot)
   }
 
   expect marks(tab) == answer and tab.is_visible(css(".finish"))
@@ -71,10 +68,10 @@ test "on a phone, two taps on one spot point out a wrong mark and clear it" {
   set_time_limit(120s)
   tab = open_on(phone, "cove", 1)
   press_all(tab, "d 1 e 3")
-  spot = middle_of(tab, hint())
-  press_again(tab, phone, hint(), spot)
-  expect picked_entry(tab) == "2.4" and tab.texts(hint()) == ["Clear D"]
-  press_again(tab, phone, hint(), spot)
+  spot = middle_of(tab, hint_button())
+  press_again(tab, phone, hint_button(), spot)
+  expect picked_entry(tab) == "2.4" and tab.texts(hint_button()) == ["Clear D"]
+  press_again(tab, phone, hint_button(), spot)
   expect marks(tab) == ",,,,3,"
 }
 
@@ -97,7 +94,7 @@ fn scroll_within_reach(tab: BrowserTab, device: Device, target: Str, distance: F
 // Every press has to change what `effect` reads, so none can have missed.
 fn expect_steady(tab: BrowserTab, device: Device, target: Str, effect: Str, edit rng: Rng) {
   for distance in [0.0, 9999.0, rng.float() * 200.0, rng.float() * 700.0] {
-    tab.click(css(".day:nth-child(2) .entry:nth-of-type({rng.between(1, 2)})"))
+    pick_turn(tab, 2, rng.between(1, 2))
     press_all(tab, ["b", "a 1", "c + 2", "? ?"][rng.below(4)])
     scroll_within_reach(tab, device, target, distance)
     spot = middle_of(tab, target)
@@ -115,7 +112,7 @@ test "Hint stays, on any beach, in any window, however far the page is scrolled"
   set_time_limit(120s)
   device = each(devices)
   var rng = random.new(device.width + device.height)
-  expect_steady(open_any(device, edit rng), device, hint(), hint(), edit rng)
+  expect_steady(open_any(device, edit rng), device, hint_button(), hint_button(), edit rng)
 }
 
 test "Hint stays when a long message has pushed the beach up, at the end of a short window" {
@@ -128,8 +125,8 @@ test "Hint stays when a long message has pushed the beach up, at the end of a sh
   press_all(tab, "? ?")
   scroll_to(tab, 9999.0)
   expect tab.bounding_box(css(".scene")).y < 10.0
-  spot = middle_of(tab, hint())
-  for _ in 0..6 { press_again(tab, device, hint(), spot) }
+  spot = middle_of(tab, hint_button())
+  for _ in 0..6 { press_again(tab, device, hint_button(), spot) }
 }
 
 test "on a phone, four taps on one spot go four turns on or back, however far the card has scrolled" {

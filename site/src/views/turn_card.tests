@@ -1,14 +1,12 @@
 import test_tabs { css, wait }
-import ../helpers { open_puzzle, pick_turn, tinted }
+import ../helpers { areas, open_puzzle, pick_turn, turns_of_day }
 
 with test_tabs
 
 test "the log lists every turn, with its takings" {
   tab = open_puzzle()
-  expect tab.texts(css(".day:nth-child(1) .entry"))
-    == ["Rosa stays 9", "Milo 8 → 7", "Rosa stays 9", "Milo stays 7"]
-  expect tab.texts(css(".day:nth-child(2) .entry"))
-    == ["Rosa 1 → 2", "Milo 3 → 4 sold 10½", "Rosa 2 → 3", "Milo 4 → 5"]
+  expect turns_of_day(tab, 1) == ["Rosa stays 9", "Milo 8 → 7", "Rosa stays 9", "Milo stays 7"]
+  expect turns_of_day(tab, 2) == ["Rosa 1 → 2", "Milo 3 → 4 sold 10½", "Rosa 2 → 3", "Milo 4 → 5"]
   expect tab.count(css(".entry")) == 12
 }
 
@@ -27,7 +25,7 @@ test "a turn shows its move, the move that was declined, and its takings" {
     == ["0 to 2", "0 to 6", "0 to 6", "0 to 2", "0 to 16", "ice creams"]
 
   tab.click(css(".clue:nth-of-type(3)"))
-  expect (tinted(tab, "orange"), tinted(tab, "blue")) == ("BCDEF", "")
+  expect areas(tab) == ("BCDEF", "")
   expect tab.texts(css(".patch:has(.half) .letter")) == ["B", "E"]
   expect tab.texts(css(".patch:has(.buys.rosa) .letter")) == ["A", "B", "E"]
   expect tab.texts(css(".patch:has(.buys.milo) .letter")) == ["B", "C", "D", "E", "F"]
