@@ -1,4 +1,5 @@
-// Opens the built site in Chromium with forced colors, which a page test has no way to turn on.
+// Opens the built site in Chromium, for what a page test can't have: forced colors, and scrollbars
+// that take up room.
 import { spawn } from 'node:child_process'
 import { once } from 'node:events'
 import fs from 'node:fs'
@@ -31,7 +32,7 @@ function connect(browser) {
   })
 }
 
-async function openTab(send, theme, url) {
+async function openTab(send, url, { height = 800, contrastTheme }) {
   const { browserContextId } = await send('Target.createBrowserContext')
   const { targetId } = await send('Target.createTarget', { url: 'about:blank', browserContextId })
   const { sessionId } = await send('Target.attachToTarget', { targetId, flatten: true })
@@ -73,27 +74,36 @@ async function openTab(send, theme, url) {
   }
 
   // With two of the screen's pixels to each of the page's, thin letters reach their full color.
-  await command('Emulation.setDeviceMetricsOverride', { width: 1280, height: 800, deviceScaleFactor: 2, mobile: false })
-  const media = { 'forced-colors': 'active', 'prefers-color-scheme': theme, 'prefers-reduced-motion': 'reduce' }
+  await command('Emulation.setDeviceMetricsOverride', { width: 1280, height, deviceScaleFactor: 2, mobile: false })
+  const media = { 'prefers-reduced-motion': 'reduce' }
+  if (contrastTheme) Object.assign(media, { 'forced-colors': 'active', 'prefers-color-scheme': contrastTheme })
   await command('Emulation.setEmulatedMedia', { features: Object.entries(media).map(([name, value]) => ({ name, value })) })
   await command('Page.navigate', { url })
   while (!await run(() => document.querySelector('.scene') !== null));
   return { run, click, takePicture }
 }
 
-// Calls `use` with a function that opens the page with a query, in a "light" or a "dark" theme.
-export async function inHighContrast(use) {
+export function expect(holds, complaint) {
+  if (holds) return
+  console.error(complaint)
+  process.exitCode = 1
+}
+
+// Calls `use` with a function that opens the page with a query, in a window that's 1280 pixels wide.
+// Its options are the window's `height`, and a `contrastTheme` of "light" or "dark".
+export async function inChromium({ hasScrollbars }, use) {
   const server = http.createServer(serve).listen(0, '127.0.0.1')
   await once(server, 'listening')
-  const profile = fs.mkdtempSync(path.join(os.tmpdir(), 'high-contrast-'))
-  const flags = ['--headless', '--remote-debugging-pipe', '--hide-scrollbars', `--user-data-dir=${profile}`]
+  const profile = fs.mkdtempSync(path.join(os.tmpdir(), 'carts-chromium-'))
+  const flags = ['--headless', '--remote-debugging-pipe', `--user-data-dir=${profile}`]
+  if (!hasScrollbars) flags.push('--hide-scrollbars')
   if (process.getuid() === 0) flags.push('--no-sandbox')
   const program = process.env.CHROME_PATH ?? process.env.CHROME ?? 'chromium'
   const browser = spawn(program, flags, { stdio: ['ignore', 'ignore', 'ignore', 'pipe', 'pipe'], timeout: 300_000 })
   const closed = new Promise(resolve => browser.on('close', resolve)).then(() => server.close())
   const send = connect(browser)
   try {
-    await use((theme, query) => openTab(send, theme, `http://127.0.0.1:${server.address().port}/${query}`))
+    await use((query, options) => openTab(send, `http://127.0.0.1:${server.address().port}/${query}`, options))
   } finally {
     send('Browser.close')
     await closed

@@ -1,12 +1,6 @@
 #!/usr/bin/env node
 // What can be read in high contrast. It goes by the pixels on the screen, whatever the styles say.
-import { inHighContrast } from './chromium.mjs'
-
-function expect(holds, complaint) {
-  if (holds) return
-  console.error(complaint)
-  process.exitCode = 1
-}
+import { expect, inChromium } from './chromium.mjs'
 
 // As WCAG defines them.
 function luminance(color) {
@@ -127,9 +121,9 @@ async function checkEveryEntry(tab, theme) {
   }
 }
 
-await inHighContrast(async open => {
+await inChromium({ hasScrollbars: false }, async open => {
   for (const theme of ['light', 'dark']) {
-    await checkFirstCove(await open(theme, '?beach=cove&number=1'), theme)
-    await checkEveryEntry(await open(theme, '?beach=dunes&number=2'), theme)
+    await checkFirstCove(await open('?beach=cove&number=1', { contrastTheme: theme }), theme)
+    await checkEveryEntry(await open('?beach=dunes&number=2', { contrastTheme: theme }), theme)
   }
 })

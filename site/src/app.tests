@@ -135,6 +135,21 @@ test "only the right crowd wins, and the win is remembered" {
   expect tab.is_visible("No. 2") and marks(tab) == ",,,,,"
 }
 
+test "the numbers go round, from the first puzzle to the last and back" {
+  tab = open_puzzle()
+  for (link, number) in [("Previous puzzle", 999), ("Next puzzle", 1), ("Previous puzzle", 999)] {
+    tab.click(link)
+    wait_for_beach(tab)
+    expect tab.is_visible("No. {number}") and tab.address() == "/?beach=cove&number={number}"
+  }
+
+  fill_in(tab, [4, 1, 1, 0, 3, 3])
+  tab.click("Another beach day")
+  wait_for_beach(tab)
+  expect tab.is_visible("No. 1") and tab.is_visible("Rosa rolled from 1 to 2")
+  expect tab.texts(css(".levels a"))[0] == "Cove 1 solved"
+}
+
 test "random play never breaks the page" {
   set_time_limit(120s)
   open_puzzle().run_random_steps(80)

@@ -3,14 +3,47 @@
 import random
 import test_tabs { BoundingBox, BrowserTab, css, wait }
 import ../helpers {
-  devices, expect_at, first_answer, marks, middle_of, open_on, open_puzzle, phone, press_all,
-  press_at, scroll_to,
+  devices, expect_at, fill_in, first_answer, marks, message, middle_of, open_on, open_puzzle, phone,
+  press_all, press_at, scroll_to, wait_for_beach,
 }
 import ../level { Level, last_number }
 import ../samples { puzzle_of }
 import ../words { patch_name }
 
 with test_tabs
+
+fn is_first_cove_won(tab: BrowserTab) -> Bool {
+  tab.is_visible("No. 1 ✓") and tab.is_visible("1 solved")
+}
+
+test "Undo takes back the winning mark and stops the replay, but the win still counts, once" {
+  tab = open_puzzle()
+  press_all(tab, "a 0 b 2 c 1 d 4 e 3 f 3 control+z")
+  expect marks(tab) == "0,2,1,4,3," and message(tab) == "5 of 6 patches filled in."
+  expect tab.is_visible(css(".keypad")) and tab.is_visible(css(".patch-list"))
+  expect is_first_cove_won(tab) and tab.is_visible("Watch every turn")
+  stopped = tab.screen()
+  wait(4s)
+  expect tab.screen() == stopped
+
+  tab.press("control+shift+z")
+  expect marks(tab) == "0,2,1,4,3,3" and tab.is_visible(css(".finish")) and is_first_cove_won(tab)
+  expect tab.is_visible("Rosa stayed at 9") and tab.is_visible("Stop watching")
+  wait(2s)
+  expect tab.is_visible("Milo rolled from 8 to 7")
+}
+
+test "a solved beach that's reloaded doesn't replay, and has nothing to undo" {
+  tab = open_puzzle()
+  fill_in(tab, first_answer)
+  tab.reload()
+  wait_for_beach(tab)
+  wait(4s)
+  expect tab.is_visible(css(".finish")) and tab.is_visible("Watch every turn")
+  expect tab.texts(css(".turn-card h2")) == ["Rosa rolled from 1 to 2"]
+  tab.press("control+z")
+  expect marks(tab) == "0,2,1,4,3,3"
+}
 
 fn click_here(tab: BrowserTab) {
   tab.pointer_down()

@@ -20,6 +20,19 @@ test "marks show as numbers and sunbathers, and feed the totals of the areas" {
   expect marks(tab) == "3,,,,,"
 }
 
+test "a bound that says nothing leaves no mark, and one that leaves a single number is exact" {
+  tab = open_puzzle()
+  lit = css(".keypad [aria-pressed=true]")
+  mark(tab, "A", "At least 0")
+  tab.click("At most 4")
+  expect marks(tab) == ",,,,," and tab.count(lit) == 0
+  expect tab.is_disabled("Clear") and tab.is_disabled("Undo")
+  tab.click("At least 4")
+  expect marks(tab) == "4,,,,," and tab.count(lit) == 1 and tab.name_of(lit) == "Exactly 4"
+  tab.click("At least 0")
+  expect marks(tab) == ",,,,," and tab.is_enabled("Undo")
+}
+
 test "a turn is ticked once it must hold, and crossed once it can't" {
   tab = open_puzzle()
 

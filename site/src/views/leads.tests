@@ -1,8 +1,8 @@
 // The "Show leads" switch, and the badges.
 import test_tabs { BrowserTab, css, role }
 import ../helpers {
-  areas, entries, entry, fill_in, mark, marks, open_puzzle, open_with_leads, pick_turn,
-  picked_entry, places, press_all, turn_in_log, wait_for_beach,
+  areas, entries, entry, fill_in, hint_button, mark, marks, message, open_puzzle, open_with_leads,
+  pick_turn, picked_entry, picked_rows, places, press_all, turn_in_log, wait_for_beach,
 }
 
 with test_tabs
@@ -108,6 +108,27 @@ test "the last patch's rows are all leads, and a solved beach has no list or bad
   tab.click("Exactly 3")
   expect tab.is_visible(css(".finish")) and not tab.is_visible(css(".patch-list"))
   expect badge_count(tab) == 0
+}
+
+test "takings that lower a mark are still one row, with one badge in each place and one hint" {
+  tab = open_puzzle()
+  fill_in(tab, [0, 2, 1, 4, 3])
+  mark(tab, "F", "At least 3")
+  tab.click("Hint")
+  tab.click("Explain")
+  expect message(tab).ends_with("So F holds at most 3, which makes it exactly 3.")
+  tab.click(switch)
+  expect tab.count(css(".clue")) == 3 and tab.count(css(".clue:has(.sold)")) == 1
+  expect badge_count(tab) == 3 and turns_with_badges(tab) == "2.2"
+  for takings in [".clue:has(.sold)", ".mention:has(.sold)"] {
+    expect tab.count(css("{takings} .lead")) == 1
+    tab.click(css(takings))
+    expect tab.texts(hint_button()) == ["Mark it"]
+  }
+
+  pick_turn(tab, 2, 2)
+  expect picked_rows(tab) == ["Stop 4 sold more than staying at 3"]
+  expect tab.texts(hint_button()) == ["Hint"]
 }
 
 test "the keys work while the switch has the focus" {

@@ -92,6 +92,26 @@ test "each entry has the sides, totals and tick of its row on the card" {
   }
 }
 
+test "the picked patch stands out in its entry and not on the card, and the row outlasts it" {
+  tab = open_puzzle()
+  (listed, row) = (".mention[aria-pressed=true]", ".clue[aria-pressed=true]")
+  tab.click("Patch D")
+  tab.click(entry(1))
+  for (patch, term) in [("D", "½D"), ("F", "F")] {
+    tab.click("Patch {patch}")
+    expect picked_entry(tab) == "1.2"
+    for sides in ["{listed} :is(.area > *, .versus)", "{row} :is(.pan > *, .relation)"] {
+      expect tab.texts(css(sides)) == ["½D + F", "0 to 6", ">", "nobody", "0"]
+    }
+
+    expect tab.texts(css("{listed} mark")) == [term] and tab.count(css(".turn-card mark")) == 0
+  }
+
+  fact = picked_rows(tab)
+  tab.click("Patch A")
+  expect fact.size == 1 and picked_rows(tab) == fact and picked_entry(tab) == ""
+}
+
 test "the list follows Undo, Redo, Start over and another tab" {
   (tab, other) = (open_puzzle(), open_puzzle())
   (blank, marked) = ("2.1 2.2 2.4 2.3 2.2 2.4 1.1", "2.2 2.4 2.3 2.2 2.4 1.1")
