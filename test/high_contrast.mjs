@@ -66,7 +66,7 @@ async function checkFirstCove(tab, theme) {
     expect(ratio >= 3, `${theme}: the line at ${x}, ${y} has a contrast of ${ratio.toFixed(1)}`)
   }
 
-  for (const target of ['.day:nth-child(2) .entry:nth-of-type(2)', '.clue:has(.sold)', '#patch-3']) await tab.click(target)
+  for (const target of ['.day:nth-child(2) .turn:nth-of-type(2)', '.clue:has(.sold)', '#patch-3']) await tab.click(target)
   await tab.click(entry)
   await tab.takePicture()
   await expectReadable(tab, theme, row, ['½B + C + D + ½E + F', '10½', 'ice creams'])

@@ -120,7 +120,7 @@ test "only the right crowd wins, and the win is remembered" {
   mark(tab, "A", "Exactly 0")
   expect tab.texts(css(".finish p"))
     == ["These 13 sunbathers explain all 12 turns, and no other crowd does."]
-  expect tab.count(css(".sunbather")) == 13 and tab.count(css(".entry.fits")) == 12
+  expect tab.count(css(".sunbather")) == 13 and tab.count(css(".turn.fits")) == 12
 
   tab.reload()
   wait_for_beach(tab)

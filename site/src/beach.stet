@@ -15,17 +15,17 @@ pub data Beach { width: Int, height: Int, patches: List<Point>, stops: List<Poin
 
 // In a plan, a dot is a patch of sand, and the letters from "a" trace the boardwalk.
 pub fn Beach.from_plan(plan: Str) -> Beach {
-  rows = plan.words().list()
+  lines = plan.words().list()
   var patches = List<Point>(), planks = List<(u8, Point)>()
-  for y, row in rows {
-    for x, square in row.bytes {
+  for y, line in lines {
+    for x, square in line.bytes {
       point = Point { x: u8(x), y: u8(y) }
       if square == '.' { patches.push(point) } else { planks.push((square, point)) }
     }
   }
 
   stops = planks.sorted_by(plank => plank.0).map(plank => plank.1)
-  Beach { width: rows[0].size, height: rows.size, patches, stops }
+  Beach { width: lines[0].size, height: lines.size, patches, stops }
 }
 
 pub fn Beach.has_stop(self, stop: Int) -> Bool { 0 <= stop < @stops.size }

@@ -61,14 +61,14 @@ pub fn hint_button() -> Text { css(".coach .primary") }
 
 // Days and turns are counted from 1. `only` is more of a CSS selector.
 pub fn turn_in_log(day: Int, turn: Int, only: Str = "") -> Text {
-  css(".day:nth-child({day}) .entry:nth-of-type({turn}){only}")
+  css(".day:nth-child({day}) .turn:nth-of-type({turn}){only}")
 }
 
 pub fn pick_turn(tab: BrowserTab, day: Int, turn: Int) { tab.click(turn_in_log(day, turn)) }
 
 // What the log says of each of a day's turns.
 pub fn turns_of_day(tab: BrowserTab, day: Int) -> List<Text> {
-  tab.texts(css(".day:nth-child({day}) .entry"))
+  tab.texts(css(".day:nth-child({day}) .turn"))
 }
 
 // What the card's picked row says, if it has one.

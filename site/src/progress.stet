@@ -16,28 +16,28 @@ pub data Progress {
 
 pub Progress is Json
 
-// A Progress whose entries are still to be read.
-data Entries is Json {
+// A Progress whose items are still to be read.
+data Items is Json {
   marks: Map<Text, RawJson> = Map(),
   solved: List<RawJson> = [],
   opened: List<RawJson> = [],
 }
 
-// All the puzzles share one text, so an entry that's damaged, or from another version of the page,
+// All the puzzles share one text, so an item that's damaged, or from another version of the page,
 // is left out by itself.
 pub fn read_progress(text: Str) -> Progress? {
   if json.try_decode<Progress>(text) is some(whole) { return whole }
-  entries = try json.try_decode<Entries>(text)
+  items = try json.try_decode<Items>(text)
   var marks = Map<Text, List<Range>>()
-  for key, entry in entries.marks {
-    if json.try_decode<List<Range>>(entry.text()) is some(ranges) { marks[key] = ranges }
+  for key, item in items.marks {
+    if json.try_decode<List<Range>>(item.text()) is some(ranges) { marks[key] = ranges }
   }
 
-  Progress { marks, solved: read_ids(entries.solved), opened: read_ids(entries.opened) }
+  Progress { marks, solved: read_ids(items.solved), opened: read_ids(items.opened) }
 }
 
-fn read_ids(entries: [RawJson]) -> List<PuzzleId> {
-  entries.filter_map(entry => json.try_decode<PuzzleId>(entry.text()))
+fn read_ids(items: [RawJson]) -> List<PuzzleId> {
+  items.filter_map(item => json.try_decode<PuzzleId>(item.text()))
 }
 
 fn key_of(id: PuzzleId) -> Text { "{id.level.name} {id.number}" }

@@ -17,7 +17,7 @@ test "what's saved reads back" (visits: List<Visit>) {
   expect read_progress(json.encode(progress)) == progress
 }
 
-test "an entry that can't be read costs nothing but itself" (first: Visit, later: List<Visit>) {
+test "an item that can't be read costs nothing but itself" (first: Visit, later: List<Visit>) {
   progress = progress_after([first] + later)
   (start, name) = each((`"marks":{`, `"reef 1":`), (`"solved":[`, ""), (`"opened":[`, ""))
   junk = each("null", "7", `[{"low":3,"high":1}]`, `{"level":"reef","number":1}`, `{"level":"bay"}`)

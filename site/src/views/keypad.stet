@@ -5,13 +5,14 @@ import ../scale { Range }
 import ../words { mark_in_full, patch_name }
 import ./session { session }
 
-pub table Row | title: Str {
-  exactly     | "Exactly"
-  at_least    | "At least"
-  at_most     | "At most"
+// The keypad has a line of buttons for each kind of mark.
+pub table Line | title: Str {
+  exactly      | "Exactly"
+  at_least     | "At least"
+  at_most      | "At most"
 }
 
-pub fn Row.note(self, count: Count) -> Note {
+pub fn Line.note(self, count: Count) -> Note {
   match self {
     :exactly => :exactly(count)
     :at_least => :at_least(count)
@@ -20,7 +21,7 @@ pub fn Row.note(self, count: Count) -> Note {
 }
 
 // "At least 0" and "at most 4" say nothing, so they're never lit.
-fn Row.is_lit(self, count: Count, mark: Range) -> Bool {
+fn Line.is_lit(self, count: Count, mark: Range) -> Bool {
   match self {
     :exactly => mark == Range.exactly(count)
     :at_least => mark.doubt() > 0 and 0 < count == mark.low
@@ -28,8 +29,8 @@ fn Row.is_lit(self, count: Count, mark: Range) -> Bool {
   }
 }
 
-// `sign` is the row that's waiting for a number to be typed.
-pub view Keypad(play: session, sign: Row?) {
+// `sign` is the line that's waiting for a number to be typed.
+pub view Keypad(play: session, sign: Line?) {
   mark = play.marks[play.patch]
 
   <section id="keypad" class="keypad" aria-label="Keypad" tabindex="-1">
@@ -38,21 +39,21 @@ pub view Keypad(play: session, sign: Row?) {
         "Patch {patch_name(play.patch)} "
         if sign is none { <small>{mark_in_full(mark)}</small> }
         <small class="sign" role="status">
-          if sign is some(row) { "{row.title}…" }
+          if sign is some(line) { "{line.title}…" }
         </small>
       </h2>
       <button class="ghost small" disabled={mark == Range {}} on.click={play.write(:blank)}>
         "Clear"
       </button>
     </header>
-    for row in Row.all {
-      <div class="keys {row.name}" class.awaited={row == sign}>
-        <span aria-hidden="true">{row.title}</span>
+    for line in Line.all {
+      <div class="keys {line.name}" class.awaited={line == sign}>
+        <span aria-hidden="true">{line.title}</span>
         for count in 0..=most_in_patch {
           <button
-            aria-label="{row.title} {count}"
-            aria-pressed={row.is_lit(count, mark)}
-            on.click={play.write(row.note(count))}
+            aria-label="{line.title} {count}"
+            aria-pressed={line.is_lit(count, mark)}
+            on.click={play.write(line.note(count))}
           >
             "{count}"
           </button>

@@ -3,13 +3,13 @@ import widgets/list_keys { Move }
 import widgets/shortcuts { Command, KeyCaps, Listener }
 import ../beach { Count, most_in_patch }
 import ../words { patch_name }
-import ./keypad { Row }
+import ./keypad { Line }
 import ./patch_list
 import ./session { session }
 
 type Action =
   | choose(patch: Int)
-  | sign(Row)
+  | sign(Line)
   | number(Count)
   | clear
   | step(turns: Int)
@@ -27,9 +27,9 @@ pub helper keyboard(play: session) {
   var listener = Listener()
   live keys = commands(play.marks.size, play.is_won)
 
-  // The row of the keypad that + or - has chosen for the next number. It's kept here, because the
+  // The line of the keypad that + or - has chosen for the next number. It's kept here, because the
   // listener would only wait a moment for the second key of a shortcut.
-  pub var sign: Row? = none
+  pub var sign: Line? = none
 
   // A disabled button gets no click, and a screen reader's click may come with no pointer. Escape
   // doesn't reach `press` while a tooltip is showing.
@@ -45,7 +45,7 @@ pub helper keyboard(play: session) {
 
   pub fn press(key: KeyEvent) {
     if modifiers.has(key.key) { return }
-    row = @sign.take() else :exactly
+    line = @sign.take() else :exactly
     command = @listener.press(key, @keys) else return
     match command {
       :choose(patch) => {
@@ -54,7 +54,7 @@ pub helper keyboard(play: session) {
       }
       :sign(chosen) => @sign = chosen
       // A repeat would come without the sign, and turn a bound into an exact number.
-      :number(count) => if not key.repeat { play.write(row.note(count)) }
+      :number(count) => if not key.repeat { play.write(line.note(count)) }
       :clear => play.write(:blank)
       :step(turns) => play.show_turn(play.clue.turn + turns)
       :entry(move) => if play.listed_row(move) is some(listed) {

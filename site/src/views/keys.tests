@@ -26,10 +26,10 @@ test "a plus that's typed with Shift marks a lower bound" {
 
 // Each mark is read back straight away, since a later one could hide what it did.
 test "each of the keypad's buttons has keys that write the same mark" {
-  (row, sign) = each(("Exactly", ""), ("At least", "+"), ("At most", "-"))
+  (line, sign) = each(("Exactly", ""), ("At least", "+"), ("At most", "-"))
   tab = open_puzzle()
   for count in 0..=4 {
-    mark(tab, "A", "{row} {count}")
+    mark(tab, "A", "{line} {count}")
     press_all(tab, "b {sign} {count}")
     expect tab.texts(css("#patch-1 .mark")) == tab.texts(css("#patch-0 .mark"))
     press_all(tab, "backspace a delete")

@@ -158,7 +158,7 @@ test "on the largest beach, the row of each hint has a badge in the list, the ca
   for _ in 0..5 {
     tab.press("?")
     expect tab.count(css(".mention[aria-pressed=true] .lead")) == 1
-    expect tab.count(css(".clue[aria-pressed=true] .lead, .entry[aria-pressed=true] .lead")) == 2
+    expect tab.count(css(".clue[aria-pressed=true] .lead, .turn[aria-pressed=true] .lead")) == 2
     press_all(tab, "? ?")
   }
 }

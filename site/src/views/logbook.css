@@ -2,7 +2,7 @@
 .day { display: grid; grid-template-columns: 2.7rem repeat(4, minmax(0, 1fr)); gap: .35rem; align-items: center }
 h2 { font-size: .95rem; font-style: italic; white-space: nowrap }
 
-.entry {
+.turn {
   position: relative;
   display: grid;
   justify-content: start;
@@ -15,15 +15,15 @@ h2 { font-size: .95rem; font-style: italic; white-space: nowrap }
   text-align: start;
   white-space: nowrap;
 }
-.entry.rosa { --seller: var(--rosa); --seller-text: var(--rosa-text) }
-.entry.milo { --seller: var(--milo); --seller-text: var(--milo-text) }
-.entry small { color: var(--seller-text); font-size: .75rem; font-weight: 700 }
-.entry:hover { border-color: var(--seller) }
-.entry[aria-pressed=true] { border-color: var(--seller); background: var(--seller); color: #fff }
-.entry[aria-pressed=true] small { color: inherit }
-.entry.fits:not([aria-pressed=true]) { background: none }
-.entry.fits:not([aria-pressed=true]) b { color: var(--muted-foreground); font-weight: 400 }
-.entry.clashes { outline: 2px solid var(--clash); outline-offset: -1px }
+.turn.rosa { --seller: var(--rosa); --seller-text: var(--rosa-text) }
+.turn.milo { --seller: var(--milo); --seller-text: var(--milo-text) }
+.turn small { color: var(--seller-text); font-size: .75rem; font-weight: 700 }
+.turn:hover { border-color: var(--seller) }
+.turn[aria-pressed=true] { border-color: var(--seller); background: var(--seller); color: #fff }
+.turn[aria-pressed=true] small { color: inherit }
+.turn.fits:not([aria-pressed=true]) { background: none }
+.turn.fits:not([aria-pressed=true]) b { color: var(--muted-foreground); font-weight: 400 }
+.turn.clashes { outline: 2px solid var(--clash); outline-offset: -1px }
 .corner { position: absolute; inset: auto .25rem .25rem auto; display: flex }
 .edge { position: absolute; inset: .55rem -.15rem auto auto; display: flex }
 .edge + .corner { bottom: -.25rem }
@@ -46,6 +46,6 @@ h2 { font-size: .95rem; font-style: italic; white-space: nowrap }
 
 @container (max-width: 26rem) {
   .day { grid-template-columns: 2.4rem repeat(4, minmax(0, 1fr)); gap: .25rem }
-  .entry { padding-inline: .35rem; font-size: .8rem }
+  .turn { padding-inline: .35rem; font-size: .8rem }
   .corner { right: .15rem }
 }

@@ -16,7 +16,7 @@ pub view Logbook(play: session) {
         <h2>"Day {day + 1}"</h2>
         for index, turn in log key index {
           if turn.day == day {
-            <Entry play={play} index={index} turn={turn} verdict={@verdicts[index]}/>
+            <TurnButton play={play} index={index} turn={turn} verdict={@verdicts[index]}/>
           }
         }
       </div>
@@ -24,9 +24,9 @@ pub view Logbook(play: session) {
   </section>
 }
 
-view Entry(play: session, index: Int, turn: Turn, verdict: Verdict) {
+view TurnButton(play: session, index: Int, turn: Turn, verdict: Verdict) {
   <button
-    class="plain entry {turn.seller.name} {verdict.name}"
+    class="plain turn {turn.seller.name} {verdict.name}"
     title={move_in_full(turn)}
     aria-pressed={play.clue.turn == index}
     on.click={play.show_turn(index)}

@@ -86,7 +86,7 @@ test "a turn whose rows only clash together has no row to outline" {
   mark(tab, "E", "Exactly 1")
   mark(tab, "F", "Exactly 0")
   tab.click("Hint")
-  expect tab.count(css(".entry.clashes")) == 1 and areas(tab) == ("", "") and is_blamed(tab, "E")
+  expect tab.count(css(".turn.clashes")) == 1 and areas(tab) == ("", "") and is_blamed(tab, "E")
 }
 
 test "a hint about a wrong mark stops the replay" {

@@ -60,7 +60,7 @@ test "every row of every turn outlines the patches that its choice won and lost"
   tab = open_puzzle("/?beach=bay&number=2")
   patches = List.filled_by(tab.count(css(".patch")), i => square_of(tab, "#patch-{i}"))
   pick_turn(tab, 1, 1)
-  for _ in 0..tab.count(css(".entry")) {
+  for _ in 0..tab.count(css(".turn")) {
     seller = if tab.texts(css(".turn-card h2"))[0].starts_with("Rosa") { "Rosa" } else { "Milo" }
     carts = ["Rosa", "Milo"].map(name => square_of(tab, "[aria-label^='{name} at stop']"))
     (own, rival) = if seller == "Rosa" { (carts[0], carts[1]) } else { (carts[1], carts[0]) }

@@ -109,8 +109,8 @@ test "two tabs agree with a plain model of the marks, the hints and undo" {
       expect marks(tab) == shared.map(range => mark_in_brief(range)).join(",")
       expect tab.is_disabled("Undo") == models[i].undos.is_empty()
       expect tab.is_disabled("Redo") == models[i].redos.is_empty()
-      expect tab.count(css(".entry .tick.fits")) == verdicts.count(found => found == :fits)
-      expect tab.count(css(".entry .tick.clashes")) == verdicts.count(found => found == :clashes)
+      expect tab.count(css(".turn .tick.fits")) == verdicts.count(found => found == :fits)
+      expect tab.count(css(".turn .tick.clashes")) == verdicts.count(found => found == :clashes)
     }
   }
 }

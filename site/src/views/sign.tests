@@ -8,7 +8,7 @@ import ../words { mark_in_brief, patch_name }
 
 with test_tabs
 
-// What the keypad says is waiting, and the row that it lights.
+// What the keypad says is waiting, and the line that it lights.
 fn waiting(tab: BrowserTab) -> (Text, Text) {
   (tab.texts(css(".keypad [role=status]")).join(""), tab.texts(css(".keys.awaited span")).join(""))
 }

@@ -7,7 +7,7 @@ test "the log lists every turn, with its takings" {
   tab = open_puzzle()
   expect turns_of_day(tab, 1) == ["Rosa stays 9", "Milo 8 → 7", "Rosa stays 9", "Milo stays 7"]
   expect turns_of_day(tab, 2) == ["Rosa 1 → 2", "Milo 3 → 4 sold 10½", "Rosa 2 → 3", "Milo 4 → 5"]
-  expect tab.count(css(".entry")) == 12
+  expect tab.count(css(".turn")) == 12
 }
 
 test "a turn shows its move, the move that was declined, and its takings" {
@@ -68,6 +68,6 @@ test "the replay stays where it's stopped" {
 
 test "takings of one are one ice cream" {
   tab = open_puzzle("/?beach=cove&number=2")
-  tab.click(css(".entry", showing: "sold 1"))
+  tab.click(css(".turn", showing: "sold 1"))
   expect tab.texts(css(".pan.sold")) == ["1 ice cream"]
 }
