@@ -49,7 +49,7 @@ async function expectReadable(tab, theme, selector, texts) {
   return lines
 }
 
-const [row, entry] = ['.clue[aria-pressed=true]', '.mention[aria-pressed=true]']
+const [row, entry] = ['.card-row[aria-pressed=true]', '.entry[aria-pressed=true]']
 
 async function checkFirstCove(tab, theme) {
   await tab.takePicture()
@@ -66,7 +66,7 @@ async function checkFirstCove(tab, theme) {
     expect(ratio >= 3, `${theme}: the line at ${x}, ${y} has a contrast of ${ratio.toFixed(1)}`)
   }
 
-  for (const target of ['.day:nth-child(2) .turn:nth-of-type(2)', '.clue:has(.sold)', '#patch-3']) await tab.click(target)
+  for (const target of ['.day:nth-child(2) .turn:nth-of-type(2)', '.card-row:has(.sold)', '#patch-3']) await tab.click(target)
   await tab.click(entry)
   await tab.takePicture()
   await expectReadable(tab, theme, row, ['½B + C + D + ½E + F', '10½', 'ice creams'])
@@ -92,10 +92,10 @@ async function checkEveryEntry(tab, theme) {
   }
 
   await tab.takePicture()
-  const others = await readings(tab, '.mention:first-child[aria-pressed=false], .mention:nth-child(2)[aria-pressed=false]')
+  const others = await readings(tab, '.entry:first-child[aria-pressed=false], .entry:nth-child(2)[aria-pressed=false]')
   const usual = Math.min(...others.map(line => line.ratio))
   await tab.click('.fold')
-  const ids = await tab.run(() => [...document.querySelectorAll('.mention')].map(entry => entry.id))
+  const ids = await tab.run(() => [...document.querySelectorAll('.entry')].map(entry => entry.id))
   expect(others.length > 0 && ids.length > 3, 'the list is too short to check')
   for (const id of ids) {
     const unpicked = await tab.run(id => document.getElementById(id).ariaPressed === 'false', id)

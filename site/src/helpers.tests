@@ -73,7 +73,7 @@ pub fn turns_of_day(tab: BrowserTab, day: Int) -> List<Text> {
 
 // What the card's picked row says, if it has one.
 pub fn picked_rows(tab: BrowserTab) -> List<Text> {
-  tab.texts(css(".clue[aria-pressed=true] .fact"))
+  tab.texts(css(".card-row[aria-pressed=true] .caption"))
 }
 
 // The letters of the patches that are tinted "orange" or "blue".
@@ -148,18 +148,18 @@ fn in_brief(place: Str) -> Text { place.replace("Day ", "").replace(", turn ", "
 
 // The places of the list's entries, with spaces between them. `only` is more of a CSS selector.
 pub fn places(tab: BrowserTab, only: Str = "") -> Text {
-  tab.texts(css(".mention{only} .place")).map(place => in_brief(place)).join(" ")
+  tab.texts(css(".entry{only} .caption")).map(place => in_brief(place)).join(" ")
 }
 
 // The list's entries, as in "2.1, E > ½A".
 pub fn entries(tab: BrowserTab) -> List<Text> {
-  sums = tab.texts(css(".mention .area > span"))
-  signs = tab.texts(css(".mention .versus"))
+  sums = tab.texts(css(".entry .sum"))
+  signs = tab.texts(css(".entry .relation"))
   shown = places(tab).words().list().map(place => "{place}")
   List.filled_by(shown.size, i => "{shown[i]}, {sums[2 * i]} {signs[i]} {sums[2 * i + 1]}")
 }
 
 // Entries are counted from 1.
-pub fn entry(number: Int) -> Text { css(".mention:nth-child({number} of .mention)") }
+pub fn entry(number: Int) -> Text { css(".entry:nth-child({number} of .entry)") }
 
 pub fn picked_entry(tab: BrowserTab) -> Text { places(tab, "[aria-pressed=true]") }

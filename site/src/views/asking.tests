@@ -11,21 +11,21 @@ const takings = "2.2, ½B + C + D + ½E + F = 10½"
 
 // The outlined row, as in "2.1, E > ½A", or nothing if it doesn't weigh the picked patch.
 fn outlined(tab: BrowserTab) -> Text {
-  sums = tab.texts(css(".mention[aria-pressed=true] :is(.area > span, .versus)"))
+  sums = tab.texts(css(".entry[aria-pressed=true] :is(.sum, .relation)"))
   if sums.is_empty() { "" } else { "{picked_entry(tab)}, {sums.join(" ")}" }
 }
 
-fn has_badge(tab: BrowserTab) -> Bool { tab.count(css(".clue[aria-pressed=true] .lead")) == 1 }
+fn has_badge(tab: BrowserTab) -> Bool { tab.count(css(".card-row[aria-pressed=true] .lead")) == 1 }
 
 // Rows are counted from 1.
 fn pick_row(tab: BrowserTab, day: Int, turn: Int, row: Int) {
   pick_turn(tab, day, turn)
-  tab.click(css(".clue:nth-child({row} of .clue)"))
+  tab.click(css(".card-row:nth-child({row} of .card-row)"))
 }
 
 fn pick_takings(tab: BrowserTab) {
   pick_turn(tab, 2, 2)
-  tab.click(css(".clue:has(.sold)"))
+  tab.click(css(".card-row:has(.sold)"))
 }
 
 // Whether the hint on show asks about this patch, and has picked it.

@@ -171,7 +171,7 @@ test "on a phone, a tap where Another beach day appeared opens it, two seconds l
 
 // Where each control is, but for the card's rows, which come and go, and where the page ends.
 fn layout(tab: BrowserTab) -> List<BoundingBox> {
-  tab.bounding_boxes(css("body, a, summary, button:not(.clue)"))
+  tab.bounding_boxes(css("body, a, summary, button:not(.card-row)"))
 }
 
 fn expect_still_replay(tab: BrowserTab) {

@@ -11,7 +11,7 @@ test "marks show as numbers and sunbathers, and feed the totals of the areas" {
   expect marks(tab) == "3,,,,1–3,"
   expect (tab.count(css("#patch-4 .sunbather")), tab.count(css("#patch-4 .maybe"))) == (1, 2)
   expect (tab.count(css("#patch-0 .sunbather")), tab.count(css("#patch-0 .maybe"))) == (3, 0)
-  expect tab.texts(css(".pan small")) == ["1 to 3", "1½"]
+  expect tab.texts(css(".card-row .area small")) == ["1 to 3", "1½"]
   expect tab.texts(css(".keypad [aria-pressed=true]")) == ["3"]
   tab.click("Patch E")
   expect tab.texts(css(".keypad h2")) == ["Patch E holds 1 to 3"]
@@ -44,7 +44,7 @@ test "a turn is ticked once it must hold, and crossed once it can't" {
   tab.click("Exactly 0")
   expect tab.texts(css(".turn.clashes")) == ["Rosa 1 → 2", "Milo 3 → 4 sold 10½"]
   expect message(tab).starts_with("With these numbers, 2 turns couldn't have happened.")
-  expect tab.count(css(".clue .tick.clashes")) == 1
+  expect tab.count(css(".card-row .tick.clashes")) == 1
 }
 
 test "takings clash with too many customers, as well as with too few" {
@@ -52,9 +52,9 @@ test "takings clash with too many customers, as well as with too few" {
   pick_turn(tab, 2, 2)
   fill_in(tab, [0, 2, 1, 4, 3, 4])
   expect tab.texts(css(".turn.clashes")) == ["Milo 3 → 4 sold 10½"]
-  expect tab.texts(css(".clue:has(.clashes) .fact")) == ["Milo's takings at 4"]
+  expect tab.texts(css(".card-row:has(.clashes) .caption")) == ["Milo's takings at 4"]
   tab.click("Exactly 2")
-  expect tab.texts(css(".clue:has(.clashes) .fact")) == ["Milo's takings at 4"]
+  expect tab.texts(css(".card-row:has(.clashes) .caption")) == ["Milo's takings at 4"]
 }
 
 test "takings that end in a half clash once only whole patches are left" {
@@ -63,7 +63,7 @@ test "takings that end in a half clash once only whole patches are left" {
   mark(tab, "E", "Exactly 4")
   mark(tab, "B", "Exactly 2")
   expect tab.texts(css(".turn.clashes")) == ["Milo 3 → 4 sold 10½"]
-  expect tab.texts(css(".clue:has(.clashes) .fact")) == ["Milo's takings at 4"]
+  expect tab.texts(css(".card-row:has(.clashes) .caption")) == ["Milo's takings at 4"]
   tab.click("Exactly 1")
   expect tab.count(css(".clashes")) == 0
 }
@@ -76,7 +76,7 @@ test "a turn clashes when its rows could each hold, but not together" {
   mark(tab, "E", "Exactly 1")
   mark(tab, "F", "Exactly 0")
   expect tab.texts(css(".turn.clashes")) == ["Milo 3 → 4 sold 10½"]
-  expect tab.count(css(".clue .clashes")) == 0
+  expect tab.count(css(".card-row .clashes")) == 0
   expect message(tab).starts_with("With these numbers, 1 turn couldn't have happened.")
 }
 

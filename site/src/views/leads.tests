@@ -34,7 +34,7 @@ test "the switch puts leads first, and badges them in the list, the log and the 
   expect entries(tab)[..2] == ["1.3, ½D ≥ A + B", "1.2, ½D + F > nobody"]
   expect listed_leads(tab) == "1.3" and turns_with_badges(tab) == "1.3 2.1 2.2 3.1 3.3"
   pick_turn(tab, 2, 2)
-  expect tab.texts(css(".clue:has(.lead) .fact")) == ["Stop 4 sold more than staying at 3"]
+  expect tab.texts(css(".card-row:has(.lead) .caption")) == ["Stop 4 sold more than staying at 3"]
   expect badge_count(tab) == 7
   tab.click(switch)
   expect badge_count(tab) == 0 and entries(tab)[0] == "1.2, ½D + F > nobody"
@@ -62,18 +62,18 @@ test "a row with a cross is no lead, and the switch is no step for Undo" {
   mark(tab, "E", "Exactly 0")
   expect entries(tab)[..3] == ["2.1, E > ½A", "2.2, ½E > A + ½B", "2.2, ½B + C + D + ½E + F = 10½"]
   expect places(tab, ":has(.clashes)") == "2.1 2.2" and listed_leads(tab) == "2.2"
-  expect tab.has_text(css(".mention:has(.lead)"), "10½")
+  expect tab.has_text(css(".entry:has(.lead)"), "10½")
   tab.click("Undo")
   expect marks(tab) == ",,,,," and tab.is_checked(switch)
   expect places(tab) == "2.1 2.2 2.4 2.3 2.2 2.4 1.1" and listed_leads(tab) == "2.1 2.2"
-  expect tab.count(css(".mention:nth-child(2) .lead")) == 1
+  expect tab.count(css(".entry:nth-child(2) .lead")) == 1
 }
 
 test "takings become a lead when their half rules a number out" {
   tab = open_with_leads()
   mark(tab, "E", "Exactly 3")
-  expect tab.count(css(".mention:has(.sold)")) == 1
-  expect tab.count(css(".mention:has(.sold) .lead")) == 0
+  expect tab.count(css(".entry:has(.sold)")) == 1
+  expect tab.count(css(".entry:has(.sold) .lead")) == 0
   mark(tab, "B", "At least 1")
   expect entries(tab)[..4]
     == ["2.2, ½E > A + ½B", "3.3, ½B > ½C", "1.3, ½D ≥ A + B", "2.2, ½B + C + D + ½E + F = 10½"]
@@ -83,7 +83,7 @@ test "takings become a lead when their half rules a number out" {
 test "wrong marks are taken as they stand, and the switch ends no hint" {
   tab = open_with_leads()
   mark(tab, "D", "Exactly 1")
-  expect tab.count(css(".mention .clashes")) == 0 and listed_leads(tab) == "1.3 2.4 2.2"
+  expect tab.count(css(".entry .clashes")) == 0 and listed_leads(tab) == "1.3 2.4 2.2"
   expect entries(tab)[..3]
     == ["1.3, ½D ≥ A + B", "2.4, ½C + D > E", "2.2, ½B + C + D + ½E + F = 10½"]
   tab.click(entry(2))
@@ -118,9 +118,9 @@ test "takings that lower a mark are still one row, with one badge in each place 
   tab.click("Explain")
   expect message(tab).ends_with("So F holds at most 3, which makes it exactly 3.")
   tab.click(switch)
-  expect tab.count(css(".clue")) == 3 and tab.count(css(".clue:has(.sold)")) == 1
+  expect tab.count(css(".card-row")) == 3 and tab.count(css(".card-row:has(.sold)")) == 1
   expect badge_count(tab) == 3 and turns_with_badges(tab) == "2.2"
-  for takings in [".clue:has(.sold)", ".mention:has(.sold)"] {
+  for takings in [".card-row:has(.sold)", ".entry:has(.sold)"] {
     expect tab.count(css("{takings} .lead")) == 1
     tab.click(css(takings))
     expect tab.texts(hint_button()) == ["Mark it"]
@@ -157,8 +157,8 @@ test "on the largest beach, the row of each hint has a badge in the list, the ca
   tab.click(switch)
   for _ in 0..5 {
     tab.press("?")
-    expect tab.count(css(".mention[aria-pressed=true] .lead")) == 1
-    expect tab.count(css(".clue[aria-pressed=true] .lead, .turn[aria-pressed=true] .lead")) == 2
+    expect tab.count(css(".entry[aria-pressed=true] .lead")) == 1
+    expect tab.count(css(".card-row[aria-pressed=true] .lead, .turn[aria-pressed=true] .lead")) == 2
     press_all(tab, "? ?")
   }
 }

@@ -77,7 +77,7 @@ test "outlines come back when any turn or row is picked, or a mark is changed" {
   mark(tab, "D", "Exactly 1")
   tab.click("Hint")
   expect tab.count(css(".outline, .half, .phantom, .divide.declined")) == 0
-  tab.click(each(css(".clue"), "Next turn", "Watch every turn", "Exactly 2", "Clear D", "Undo"))
+  tab.click(each(css(".card-row"), "Next turn", "Watch every turn", "Exactly 2", "Clear D", "Undo"))
   expect tab.is_visible("Hint") and tab.count(css(".outline")) == 2 and picked_rows(tab).size == 1
 }
 
@@ -102,12 +102,12 @@ test "a hint about a wrong mark stops the replay" {
 // Reads the cards in order, as a player would, and picks the first row that has a cross.
 fn pick_first_cross(tab: BrowserTab) -> Bool {
   pick_turn(tab, 1, 1)
-  while tab.count(css(".clue .clashes")) == 0 {
+  while tab.count(css(".card-row .clashes")) == 0 {
     if tab.is_disabled("Next turn") { return false }
     tab.press("right")
   }
 
-  tab.click(css(".clue:nth-child(1 of :has(.clashes))"))
+  tab.click(css(".card-row:nth-child(1 of :has(.clashes))"))
   true
 }
 

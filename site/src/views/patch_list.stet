@@ -1,10 +1,7 @@
 // Every row that weighs the picked patch, from whichever turn.
-import ../clue { Clue }
-import ../reading { Side, area, span }
 import ../trail { Mention }
-import ../words {
-  amount, amounts, ice_creams, patch_name, place_in_log, relation_of, sum_of, term_in_brief,
-}
+import ../words { patch_name, place_in_log }
+import ./row_button { RowButton }
 import ./saved
 import ./session { session }
 import ./steady
@@ -39,7 +36,7 @@ pub view PatchList(play: session) {
       </label>
     </header>
     // The key starts each patch's list from the top.
-    <div class="mentions" key={play.patch}>
+    <div class="entries" key={play.patch}>
       for mention in play.mentions {
         if mention.verdict != :fits { <Entry play={play} mention={mention}/> }
       }
@@ -62,44 +59,14 @@ pub view PatchList(play: session) {
 view Entry(play: session, mention: Mention) {
   clue = play.puzzle.clues[mention.row]
 
-  <button
+  <RowButton
+    play={play}
+    clue={clue}
+    form={:entry}
     id="mention-{mention.row}"
-    class="plain mention"
-    aria-pressed={play.outlined == clue}
     on.click={pick_entry(play, mention.row)}
   >
-    <span class="place">
-      "{place_in_log(play.puzzle.log, clue.turn)} " <Tick verdict={mention.verdict}/>
-      if mention.has_badge { <LeadBadge/> }
-    </span>
-    <Area play={play} clue={clue} side={:orange}/>
-    <span class="versus">" {relation_of(clue)} "</span>
-    if clue.fact == :takings {
-      <span class="area sold">
-        <span>{amount(clue.scale.least)}</span><small>" {ice_creams(clue.scale.least)}"</small>
-      </span>
-    } else {
-      <Area play={play} clue={clue} side={:blue}/>
-    }
-  </button>
-}
-
-// One side of a row as its card gives it, with the picked patch standing out.
-view Area(play: session, clue: Clue, side: Side) {
-  terms = area(clue.scale, side)
-
-  <span class="area {side.name}">
-    <span>
-      if terms.is_empty() { {sum_of(terms)} }
-      for i, term in terms {
-        if i > 0 { " + " }
-        if term.patch == play.patch {
-          <mark>{term_in_brief(term)}</mark>
-        } else {
-          {term_in_brief(term)}
-        }
-      }
-    </span>
-    <small>" {amounts(span(clue.scale, side, play.marks))}"</small>
-  </span>
+    "{place_in_log(play.puzzle.log, clue.turn)} " <Tick verdict={mention.verdict}/>
+    if mention.has_badge { <LeadBadge/> }
+  </RowButton>
 }

@@ -21,7 +21,7 @@ test "the list has the rows that weigh the picked patch, and folds those with a 
     "1.1, ½D + ½F ≥ ½A + ½B + ½C + ½E",
   ]
   expect title(tab) == "What weighs E" and entries(tab) == unticked
-  expect tab.texts(css(".mention mark")) == ["E", "½E", "E", "½E", "½E", "½E", "½E"]
+  expect tab.texts(css(".entry mark")) == ["E", "½E", "E", "½E", "½E", "½E", "½E"]
   tab.click("Show 1 with a ✓")
   expect entries(tab) == unticked + ["1.2, ½A + ½B + ½C + ½E + ½F ≥ nobody"]
   expect places(tab, ":has(.fits)") == "1.2"
@@ -82,10 +82,10 @@ test "each entry has the sides, totals and tick of its row on the card" {
   expect places(tab, ":has(.clashes)") == "2.1 2.2" and places(tab, ":has(.fits)") != ""
   for number in 1..=8 {
     tab.click(entry(number))
-    (listed, row) = (".mention[aria-pressed=true]", ".clue[aria-pressed=true]")
+    (listed, row) = (".entry[aria-pressed=true]", ".card-row[aria-pressed=true]")
     expect tab.is_focused(css(listed))
-    expect tab.texts(css("{listed} :is(.area, .versus)"))
-      == tab.texts(css("{row} :is(.pan, .relation)"))
+    sides = ":is(.area, .relation)"
+    expect tab.texts(css("{listed} {sides}")) == tab.texts(css("{row} {sides}"))
     for tick in [".fits", ".clashes"] {
       expect tab.count(css("{listed} {tick}")) == tab.count(css("{row} {tick}"))
     }
@@ -94,14 +94,15 @@ test "each entry has the sides, totals and tick of its row on the card" {
 
 test "the picked patch stands out in its entry and not on the card, and the row outlasts it" {
   tab = open_puzzle()
-  (listed, row) = (".mention[aria-pressed=true]", ".clue[aria-pressed=true]")
+  (listed, row) = (".entry[aria-pressed=true]", ".card-row[aria-pressed=true]")
   tab.click("Patch D")
   tab.click(entry(1))
   for (patch, term) in [("D", "½D"), ("F", "F")] {
     tab.click("Patch {patch}")
     expect picked_entry(tab) == "1.2"
-    for sides in ["{listed} :is(.area > *, .versus)", "{row} :is(.pan > *, .relation)"] {
-      expect tab.texts(css(sides)) == ["½D + F", "0 to 6", ">", "nobody", "0"]
+    for picked in [listed, row] {
+      expect tab.texts(css("{picked} :is(.area > *, .relation)"))
+        == ["½D + F", "0 to 6", ">", "nobody", "0"]
     }
 
     expect tab.texts(css("{listed} mark")) == [term] and tab.count(css(".turn-card mark")) == 0
@@ -165,7 +166,7 @@ test "Shift and an arrow go through the entries on show, and stop at the ends" {
 test "beside a hint that outlines nothing, Shift and an arrow start from an end" {
   tab = open_puzzle()
   press_all(tab, "d 1 shift+right shift+right ?")
-  (key, end) = each(("right", ".mention:first-child"), ("left", ".mention:has(+ .fold)"))
+  (key, end) = each(("right", ".entry:first-child"), ("left", ".entry:has(+ .fold)"))
   tab.press("shift+{key}")
   expect tab.attribute(css(end), "aria-pressed") == "true" and tab.is_visible("Hint")
 }

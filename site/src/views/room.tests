@@ -28,7 +28,7 @@ test "a picked entry stays where it is, with the beach in sight, whatever its ca
   press_all(tab, "? ?")
   tab.click(css(".fold"))
   var card_heights = List<F64>()
-  for number in 1..=tab.count(css(".mention")) {
+  for number in 1..=tab.count(css(".entry")) {
     tab.focus(entry(number))
     before = tab.bounding_box(entry(number))
     tab.press("enter")
@@ -71,8 +71,8 @@ test "Shift and an arrow leave an entry that's in sight where it is, and bring a
   tab.press("g")
   tab.click(entry(1))
   var still = 0
-  for number in 2..=tab.count(css(".mention")) {
-    (before, list) = (tab.bounding_box(entry(number)), tab.bounding_box(css(".mentions")))
+  for number in 2..=tab.count(css(".entry")) {
+    (before, list) = (tab.bounding_box(entry(number)), tab.bounding_box(css(".entries")))
     tab.press("shift+right")
     expect_in_sight_with_beach(tab, entry(number))
     if is_in_window(before) and before.y + before.height <= list.y + list.height {
@@ -81,7 +81,7 @@ test "Shift and an arrow leave an entry that's in sight where it is, and bring a
     }
   }
 
-  expect 0 < still < tab.count(css(".mention")) - 1
+  expect 0 < still < tab.count(css(".entry")) - 1
 }
 
 test "a longer or shorter list never moves the keypad" {
@@ -92,7 +92,7 @@ test "a longer or shorter list never moves the keypad" {
   var lengths = Set<Int>()
   for letter in "A G K N D".words() {
     tab.click("Patch {letter}")
-    lengths.add(tab.count(css(".mention")))
+    lengths.add(tab.count(css(".entry")))
     expect tab.bounding_box(css(".keypad")) == keypad
   }
 
@@ -122,6 +122,6 @@ test "on a phone the list comes before the log, and at no width does it spill" {
   expect list.y + list.height <= tab.bounding_box(css(".logbook")).y
   for width in [340, 390, 961, 1248, 1280] {
     tab.resize(width, height)
-    expect not tab.overflows_horizontally(css("html, .patch-list, .mentions, .mention"))
+    expect not tab.overflows_horizontally(css("html, .patch-list, .entries, .entry"))
   }
 }

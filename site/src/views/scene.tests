@@ -64,8 +64,8 @@ test "every row of every turn outlines the patches that its choice won and lost"
     seller = if tab.texts(css(".turn-card h2"))[0].starts_with("Rosa") { "Rosa" } else { "Milo" }
     carts = ["Rosa", "Milo"].map(name => square_of(tab, "[aria-label^='{name} at stop']"))
     (own, rival) = if seller == "Rosa" { (carts[0], carts[1]) } else { (carts[1], carts[0]) }
-    for row, fact in tab.texts(css(".fact")) {
-      tab.click(css(".clue:nth-of-type({row + 1})"))
+    for row, fact in tab.texts(css(".card-row .caption")) {
+      tab.click(css(".card-row:nth-of-type({row + 1})"))
       gains = if fact.contains("takings") {
         patches.map(patch => lead(patch, own, rival) + 1)
       } else {

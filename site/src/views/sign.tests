@@ -106,7 +106,7 @@ test "typed marks agree with a plain model, however slowly the keys are pressed"
         sign = before
       }
       8 => tab.press(["escape", "z", "7", "right", "f2", "control+2"][rng.below(6)])
-      9 => tab.click(css(["h1", ".clue:first-of-type", ".rules h2"][rng.below(3)]))
+      9 => tab.click(css(["h1", ".card-row:first-of-type", ".rules h2"][rng.below(3)]))
       10 => {
         tab.press("backspace")
         written[patch] = Range {}

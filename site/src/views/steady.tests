@@ -42,7 +42,7 @@ test "on a phone, Hint stays when the card grows by two rows" {
   set_time_limit(120s)
   tab = open_on(phone, "cove", 16)
   press_again(tab, phone, hint_button(), middle_of(tab, hint_button()))
-  expect tab.is_visible("Explain") and tab.count(css(".clue")) == 3
+  expect tab.is_visible("Explain") and tab.count(css(".card-row")) == 3
 }
 
 test "presses on one spot solve a cove, with the beach in sight and no message cut off" {
@@ -121,7 +121,7 @@ test "Hint stays when a long message has pushed the beach up, at the end of a sh
   tab = open_on(device, "cove", 1)
   tab.click("Show leads")
   press_all(tab, "e 3 b + 1 right")
-  tab.click(css(".clue", showing: "takings"))
+  tab.click(css(".card-row", showing: "takings"))
   press_all(tab, "? ?")
   scroll_to(tab, 9999.0)
   expect tab.bounding_box(css(".scene")).y < 10.0

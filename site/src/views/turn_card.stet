@@ -1,10 +1,9 @@
 // One turn in full, with a row for each thing that it shows.
 import icons { Icon }
 import ../clue { Clue, row_of }
-import ../reading { Side, area, row_verdict, span }
-import ../words {
-  amount, amounts, fact_in_full, ice_creams, move_in_full, relation_of, stop_name, sum_of,
-}
+import ../reading { row_verdict }
+import ../words { fact_in_full, move_in_full, stop_name }
+import ./row_button { RowButton }
 import ./session { session }
 import ./steady
 import ./tick { LeadBadge, Tick }
@@ -77,35 +76,15 @@ view Face(play: session, position: Int, children: view()) {
   </header>
   for index, clue in play.puzzle.clues key index {
     if clue.turn == position and row_of(play.puzzle.clues, index) == index {
-      <ClueRow play={play} index={index} clue={clue}/>
+      <CardRow play={play} index={index} clue={clue}/>
     }
   }
 }
 
-view ClueRow(play: session, index: Int, clue: Clue) {
-  turn = play.puzzle.log[clue.turn]
-
-  <button class="plain clue" aria-pressed={play.outlined == clue} on.click={play.show_clue(index)}>
-    <span class="fact">
-      {fact_in_full(turn, clue.fact)} <Tick verdict={row_verdict(play.puzzle, clue, play.marks)}/>
-      if play.badged.has(clue) { <LeadBadge/> }
-    </span>
-    <Pan play={play} clue={clue} side={:orange}/>
-    <span class="relation">" {relation_of(clue)} "</span>
-    if clue.fact == :takings {
-      <span class="pan sold">
-        <b>{amount(clue.scale.least)}</b><small>" {ice_creams(clue.scale.least)}"</small>
-      </span>
-    } else {
-      <Pan play={play} clue={clue} side={:blue}/>
-    }
-  </button>
-}
-
-// An area, with what it comes to by the player's marks.
-view Pan(play: session, clue: Clue, side: Side) {
-  <span class="pan {side.name}">
-    <b>{sum_of(area(clue.scale, side))}</b>
-    <small>" {amounts(span(clue.scale, side, play.marks))}"</small>
-  </span>
+view CardRow(play: session, index: Int, clue: Clue) {
+  <RowButton play={play} clue={clue} form={:card_row} on.click={play.show_clue(index)}>
+    {fact_in_full(play.puzzle.log[clue.turn], clue.fact)}
+    <Tick verdict={row_verdict(play.puzzle, clue, play.marks)}/>
+    if play.badged.has(clue) { <LeadBadge/> }
+  </RowButton>
 }

@@ -13,18 +13,18 @@ test "the log lists every turn, with its takings" {
 test "a turn shows its move, the move that was declined, and its takings" {
   tab = open_puzzle()
   pick_turn(tab, 2, 2)
-  expect tab.texts(css(".fact")) == [
+  expect tab.texts(css(".card-row .caption")) == [
     "Stop 4 sold more than staying at 3",
     "Stop 4 sold at least as much as stop 2 would",
     "Milo's takings at 4",
   ]
-  expect tab.texts(css(".pan b"))
+  expect tab.texts(css(".card-row .sum"))
     == ["½E", "A + ½B", "½C + ½D + ½F", "½A", "½B + C + D + ½E + F", "10½"]
-  expect tab.texts(css(".relation")) == [">", "≥", "="]
-  expect tab.texts(css(".pan small"))
+  expect tab.texts(css(".card-row .relation")) == [">", "≥", "="]
+  expect tab.texts(css(".card-row .area small"))
     == ["0 to 2", "0 to 6", "0 to 6", "0 to 2", "0 to 16", "ice creams"]
 
-  tab.click(css(".clue:nth-of-type(3)"))
+  tab.click(css(".card-row:nth-of-type(3)"))
   expect areas(tab) == ("BCDEF", "")
   expect tab.texts(css(".patch:has(.half) .letter")) == ["B", "E"]
   expect tab.texts(css(".patch:has(.buys.rosa) .letter")) == ["A", "B", "E"]
@@ -69,5 +69,5 @@ test "the replay stays where it's stopped" {
 test "takings of one are one ice cream" {
   tab = open_puzzle("/?beach=cove&number=2")
   tab.click(css(".turn", showing: "sold 1"))
-  expect tab.texts(css(".pan.sold")) == ["1 ice cream"]
+  expect tab.texts(css(".card-row .area.sold")) == ["1 ice cream"]
 }
