@@ -237,7 +237,7 @@ The rules are in site/src, and have no state. Each builds on those before it.
 | marks.stet, progress.stet | The player's marks, and what's saved |
 | reading.stet | The areas and their totals, and the ticks |
 | mistake.stet, hint.stet | A wrong mark and its row, and the easiest next step |
-| lead.stet, trail.stet | Which rows are leads, and the list of those that weigh a patch |
+| lead.stet, entry.stet | Which rows are leads, and the list of those that weigh a patch |
 | asking.stet, argument.stet | The hint for the row and the patch that a player is looking at, and the figures behind a step |
 | words.stet, advice.stet, geometry.stet | The sentences and paths that the views show |
 | proofs/ | Lemmas, which never run |

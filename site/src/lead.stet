@@ -9,11 +9,24 @@ import ./scale { Range, is_within, weigh_the_same }
 
 part proofs/lead
 
+// The rows that have a badge, which the list, the cards and the log all go by.
+pub fn badged_rows(puzzle: Puzzle, marks: [Range], shows_leads: Bool) -> List<Clue> {
+  require marks.size == puzzle.answer.size
+  claim every row in puzzle.clues {
+    result.has(row) == (shows_leads and has_news(puzzle, row, marks))
+  }
+
+  // A badge never shares a row with a ✓ or a ✗.
+  claim every row in result {
+    puzzle.clues.has(row) and row_verdict(puzzle, row, marks) == :open
+  }
+
+  if shows_leads { puzzle.clues.filter(row => is_lead(puzzle, row, marks)) } else { [] }
+}
+
 pub fn is_lead(puzzle: Puzzle, row: Clue, marks: [Range]) -> Bool {
   require marks.size == puzzle.answer.size, puzzle.clues.has(row)
   claim result == has_news(puzzle, row, marks)
-
-  // So a badge never shares a row with a ✓ or a ✗.
   claim if result { row_verdict(puzzle, row, marks) == :open }
 
   verdict = row_verdict(puzzle, row, marks)

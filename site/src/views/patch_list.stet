@@ -1,5 +1,5 @@
 // Every row that weighs the picked patch, from whichever turn.
-import ../trail { Mention }
+import ../entry { Entry }
 import ../words { patch_name, place_in_log }
 import ./row_button { RowButton }
 import ./saved
@@ -12,14 +12,14 @@ import ./tick { LeadBadge, Tick }
 pub action pick_entry(play: session, row: Int, moves_focus: Bool = false) {
   overlap if running
 
-  steady.hold_still("mention-{row}")
+  steady.hold_still("entry-{row}")
   play.show_clue(row)
   await next_draw()
-  if moves_focus { Window.focus("mention-{row}") }
+  if moves_focus { Window.focus("entry-{row}") }
 }
 
 pub view PatchList(play: session) {
-  ticked = play.mentions.filter(mention => mention.verdict == :fits)
+  ticked = play.entries.filter(entry => entry.verdict == :fits)
 
   // This takes the focus when the entry that has it leaves.
   <section class="patch-list" aria-labelledby="patch-list-title" tabindex="-1">
@@ -37,8 +37,8 @@ pub view PatchList(play: session) {
     </header>
     // The key starts each patch's list from the top.
     <div class="entries" key={play.patch}>
-      for mention in play.mentions {
-        if mention.verdict != :fits { <Entry play={play} mention={mention}/> }
+      for entry in play.entries {
+        if entry.verdict != :fits { <EntryButton play={play} entry={entry}/> }
       }
       if not ticked.is_empty() {
         <button
@@ -50,23 +50,23 @@ pub view PatchList(play: session) {
         </button>
       }
       if play.is_unfolded {
-        for mention in ticked { <Entry play={play} mention={mention}/> }
+        for entry in ticked { <EntryButton play={play} entry={entry}/> }
       }
     </div>
   </section>
 }
 
-view Entry(play: session, mention: Mention) {
-  clue = play.puzzle.clues[mention.row]
+view EntryButton(play: session, entry: Entry) {
+  clue = play.puzzle.clues[entry.row]
 
   <RowButton
     play={play}
     clue={clue}
     form={:entry}
-    id="mention-{mention.row}"
-    on.click={pick_entry(play, mention.row)}
+    id="entry-{entry.row}"
+    on.click={pick_entry(play, entry.row)}
   >
-    "{place_in_log(play.puzzle.log, clue.turn)} " <Tick verdict={mention.verdict}/>
-    if mention.has_badge { <LeadBadge/> }
+    "{place_in_log(play.puzzle.log, clue.turn)} " <Tick verdict={entry.verdict}/>
+    if play.badged.has(clue) { <LeadBadge/> }
   </RowButton>
 }

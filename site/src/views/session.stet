@@ -3,14 +3,14 @@ import extra/undo { History }
 import widgets/list_keys
 import ../asking { hint_for }
 import ../clue { Clue, row_of }
+import ../entry { entries_for }
 import ../hint { Hint, next_hint }
-import ../lead { is_lead }
+import ../lead { badged_rows }
 import ../level { PuzzleId }
 import ../marks { Note, is_solved, noted }
 import ../puzzle { Puzzle }
 import ../reading { clearest }
 import ../scale { Range, nothing_known }
-import ../trail { trail }
 import ./saved
 
 const replay_pause = 1.8s
@@ -23,13 +23,14 @@ pub helper session(id: PuzzleId, given: Puzzle) {
   // The patch that the keypad writes in.
   pub var patch = 0
 
-  // The rows that weigh that patch. Those with a ✓ are only on show while they're unfolded.
-  pub live mentions = trail(given, @marks, @patch, saved.shows_leads)
+  pub live badged = badged_rows(given, @marks, saved.shows_leads)
+
+  // The rows that weigh the picked patch. Those with a ✓ are only on show while they're unfolded.
+  pub live entries = entries_for(given, @marks, @patch, @badged)
   pub var is_unfolded = false
 
-  live rows_on_show = @mentions
-    .filter(mention => @is_unfolded or mention.verdict != :fits)
-    .map(mention => mention.row)
+  live rows_on_show =
+    @entries.filter(entry => @is_unfolded or entry.verdict != :fits).map(entry => entry.row)
 
   // A hint is about the marks and the outlines, so it goes when either of them changes.
   pub var hint: Hint? = none
@@ -45,13 +46,6 @@ pub helper session(id: PuzzleId, given: Puzzle) {
   // The beach outlines that clue, except beside a hint that has no row to show.
   live is_bare = @hint is some(hint) and hint.row(given) is none
   pub live outlined: Clue? = if @is_bare { none } else { @clue }
-
-  // The clues whose rows have a badge.
-  pub live badged: List<Clue> = if saved.shows_leads {
-    given.clues.filter(clue => is_lead(given, clue, @marks))
-  } else {
-    []
-  }
 
   pub live is_blank = @marks == nothing_known(given.answer.size)
   pub live is_won = is_solved(given, @marks)

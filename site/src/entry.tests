@@ -1,3 +1,4 @@
+import ./lead { badged_rows, is_lead }
 import ./level { Level, Number }
 import ./reading { area }
 import ./samples { puzzle_of }
@@ -5,7 +6,7 @@ import ./scale { nothing_known }
 
 // This goes through the cards as a player would, once for each group and each count, and sorts
 // nothing.
-fn trail_by_hand(puzzle: Puzzle, marks: [Range], patch: Int, shows_leads: Bool) -> List<Int> {
+fn list_by_hand(puzzle: Puzzle, marks: [Range], patch: Int, shows_leads: Bool) -> List<Int> {
   var found = List<(Int, Text, Int)>()
   for turn in 0..puzzle.log.size {
     var facts_seen = List<Clue>()
@@ -30,26 +31,27 @@ fn trail_by_hand(puzzle: Puzzle, marks: [Range], patch: Int, shows_leads: Bool) 
   rows
 }
 
-fn expect_right_trails(puzzle: Puzzle, marks: [Range], shows_leads: Bool) {
+fn expect_right_lists(puzzle: Puzzle, marks: [Range], shows_leads: Bool) {
+  badged = badged_rows(puzzle, marks, shows_leads)
   for patch in 0..marks.size {
-    expect trail(puzzle, marks, patch, shows_leads).map(mention => mention.row)
-      == trail_by_hand(puzzle, marks, patch, shows_leads)
+    expect entries_for(puzzle, marks, patch, badged).map(entry => entry.row)
+      == list_by_hand(puzzle, marks, patch, shows_leads)
   }
 }
 
-test "a trail has the rows that a player would find on the cards, in order" (
+test "the list has the rows that a player would find on the cards, in order" (
   number: Number,
   marks: [Range; 6],
   shows_leads: Bool,
 ) {
-  expect_right_trails(puzzle_of(:cove, number), marks, shows_leads)
+  expect_right_lists(puzzle_of(:cove, number), marks, shows_leads)
 }
 
-test "the larger beaches' trails are right too" {
+test "the larger beaches' lists are right too" {
   puzzle = puzzle_of(each(Level.dunes, Level.bay, Level.strand), 1)
   var marks = nothing_known(puzzle.answer.size)
   for patch in 0..marks.size {
-    expect_right_trails(puzzle, marks, patch % 2 == 0)
+    expect_right_lists(puzzle, marks, patch % 2 == 0)
     marks[patch] = Range.exactly(if patch == 5 { 0 } else { puzzle.answer[patch] })
   }
 }
