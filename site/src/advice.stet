@@ -1,6 +1,6 @@
 // Puts a hint into words.
 import ./argument { Argument, argument_for }
-import ./clue { Clue, row_of }
+import ./clue { Clue }
 import ./hint { Step }
 import ./mistake { Mistake }
 import ./puzzle { Puzzle }
@@ -39,7 +39,7 @@ pub fn nudge(puzzle: Puzzle, step: Step) -> Text {
 // Gives the whole argument: what the patch's area must come to, what the rest of that area can
 // supply, and so what's left for the patch.
 pub fn explanation(puzzle: Puzzle, marks: [Range], step: Step) -> Text {
-  row = puzzle.clues[row_of(puzzle.clues, step.clue)]
+  row = puzzle.clues[step.clue]
   argument = argument_for(puzzle, marks, step)
   name = patch_name(step.patch)
 

@@ -1,5 +1,6 @@
 import ./asking { hint_for }
 import ./beach { Beach, Count }
+import ./clue { scales_of }
 import ./hint { next_hint }
 import ./lead { is_lead }
 import ./level { Level, Number }
@@ -7,14 +8,15 @@ import ./samples { marks_around, puzzle_of }
 import ./scale { nothing_known }
 import ./turn { Turn }
 
-// Words the step that a clue of the first cove gives for a patch. The clue is named by its weights.
+// Words the step that a clue of the first cove gives for a patch, by the bound with these weights.
 fn advice(weights: [Int], patch: Int, known: [(Int, Range)]) -> (Text, Text) {
   puzzle = puzzle_of(:cove, 1)
-  clue = puzzle.clues.find_where(clue => clue.scale.weights.map(weight => Int(weight)) == weights)
-    else panic("no such clue")
+  scale = scales_of(puzzle.clues)
+      .first_where(scale => scale.weights.map(weight => Int(weight)) == weights)
+    else panic("no such bound")
+  clue = puzzle.clues.find_where(clue => clue.bounds().has(scale)) else panic("no such clue")
   var marks = nothing_known(6)
   for (marked, range) in known { marks[marked] = range }
-  scale = puzzle.clues[clue].scale
   step = Step {
     clue,
     patch,

@@ -1,7 +1,7 @@
 // The figures that explain a hint. They're all in halves.
 import ./asking { is_nearest }
 import ./beach { Count }
-import ./clue { Clue, clues_say_it_all, is_in_place, row_of, row_says_its_fact }
+import ./clue { Clue, clues_say_it_all, row_says_its_fact }
 import ./filling {
   ends_are_apart, has_open_half, is_in_reach, leaves_no_gap, lightest, one_range_differs,
   stays_in_reach,
@@ -45,7 +45,7 @@ pub fn argument_for(puzzle: Puzzle, marks: [Range], step: Step) -> Argument {
   // Only a lead's step ever rests on a half.
   claim if step.is_fullest(puzzle, marks) { not result.is_odd_or_even }
 
-  row = puzzle.clues[row_of(puzzle.clues, step.clue)]
+  row = puzzle.clues[step.clue]
   (mark, weight) = (marks[step.patch], row.scale.weights[step.patch])
   is_raised = step.range.low > mark.low
   side: Side = if weight > 0 { :orange } else { :blue }
@@ -68,20 +68,13 @@ pub fn argument_for(puzzle: Puzzle, marks: [Range], step: Step) -> Argument {
   prove if step.is_fullest(puzzle, marks) {
     not is_odd_or_even and argument.leads_to(mark, step.range)
   } by {
-    row_matches(puzzle, step.clue)
-    spec weights = puzzle.clues[step.clue].scale.weights
     if row.fact == :takings {
       nothing_is_blue(row.scale.weights, emptiest(marks), marks.size)
       nothing_is_blue(row.scale.weights, fullest(marks), marks.size)
     }
 
-    heaviest_by_areas(
-      weights,
-      row.scale.weights,
-      if weights[step.patch] == weight { 1 } else { -1 },
-      marks,
-      marks.size,
-    )
+    heaviest_by_areas(row.scale.weights, row.scale.weights, 1, marks, marks.size)
+    heaviest_by_areas(row.scale.opposite().weights, row.scale.weights, -1, marks, marks.size)
   }
 
   prove if is_nearest(step, puzzle, marks) {
@@ -92,7 +85,6 @@ pub fn argument_for(puzzle: Puzzle, marks: [Range], step: Step) -> Argument {
       }
   } by {
     if is_nearest(step, puzzle, marks) {
-      row_matches(puzzle, step.clue)
       nearest_by_totals(puzzle, marks, step)
       heaviest_by_areas(row.scale.weights, row.scale.weights, 1, marks, marks.size)
       lightest_by_areas(row.scale.weights, marks, marks.size)
@@ -106,7 +98,7 @@ pub fn argument_for(puzzle: Puzzle, marks: [Range], step: Step) -> Argument {
   prove every crowd: List<Count> {
     if is_hint and is_within(crowd, marks) { argument.is_true_of(puzzle, step, crowd) }
   } by {
-    row_is_true(puzzle, row_of(puzzle.clues, step.clue), crowd)
+    row_is_true(puzzle, step.clue, crowd)
     spec weights = row.scale.weights
     if row.fact == :takings {
       nothing_is_blue(weights, emptiest(marks), marks.size)
@@ -147,7 +139,7 @@ spec fn Argument.leads_to(self, before: Range, after: Range) -> Bool {
 
 // Whether the figures are true of the areas that are outlined, with this crowd in them.
 spec fn Argument.is_true_of(self, puzzle: Puzzle, step: Step, crowd: [Count]) -> Bool {
-  row = puzzle.clues[row_of(puzzle.clues, step.clue)]
+  row = puzzle.clues[step.clue]
   weights = row.scale.weights
   own = comes_to(weights, @side, crowd, crowd.size)
   other = comes_to(weights, if @side == :orange { :blue } else { :orange }, crowd, crowd.size)

@@ -1,11 +1,9 @@
 // The hint that a player gets, which depends on the row and the patch that they're looking at.
-import ./beach { Count }
 import ./clue { row_says_its_fact }
 import ./hint { Hint, Step, next_hint }
 import ./lead { has_news, is_crossed_with, narrows, rules_out }
 import ./marks { is_solved }
 import ./puzzle { Puzzle }
-import ./reading { is_row_true }
 import ./scale { Range, is_within }
 
 // `outlined` is the position of a clue, and `picked` is a patch.
@@ -43,17 +41,11 @@ pub fn hint_for(
   // loses the true number or takes a guess.
   claim (result is none) == is_solved(puzzle, marks)
   claim if result is some(:step(step)) {
-    is_within(puzzle.answer, marks)
-      and step.helps(puzzle, marks)
-      and follows_from_row(step, puzzle, marks)
+    is_within(puzzle.answer, marks) and step.helps(puzzle, marks) and step.follows(puzzle, marks)
   }
 
   // A wrong mark comes first, since a lead that rests on one could rule out the true number.
   usual = next_hint(puzzle, marks)
-  prove if usual is some(:step(step)) { follows_from_row(step, puzzle, marks) } by {
-    if usual is some(:step(step)) { a_clue_follows_from_its_row(step, puzzle, marks) }
-  }
-
   if not shows_leads or usual is not some(:step(_)) { return usual }
   if step_about(puzzle, marks, outlined, picked) is some(step) { return :step(step) }
   for patch in 0..marks.size {
@@ -76,15 +68,6 @@ pub spec fn is_nearest(step: Step, puzzle: Puzzle, marks: [Range]) -> Bool {
 
   stops_in_time and every count in 0..5 {
     if mark.has(count) and not range.has(count) { rules_out(puzzle, row, marks, step.patch, count) }
-  }
-}
-
-// Whether the patch is in the step's range, however the marks are filled in to make its row true.
-spec fn follows_from_row(step: Step, puzzle: Puzzle, marks: [Range]) -> Bool {
-  step.helps(puzzle, marks) and every crowd: List<Count> {
-    if is_within(crowd, marks) and is_row_true(puzzle, puzzle.clues[step.clue], crowd) {
-      step.range.has(crowd[step.patch])
-    }
   }
 }
 
@@ -123,18 +106,4 @@ fn step_about(puzzle: Puzzle, marks: [Range], clue: Int, patch: Int) -> Step? {
 
   range = Range { low, high }
   if range == mark { none } else { Step { clue, patch, range } }
-}
-
-proof fn a_clue_follows_from_its_row(step: Step, puzzle: Puzzle, marks: [Range]) {
-  require step.helps(puzzle, marks), step.follows(puzzle, marks)
-  claim follows_from_row(step, puzzle, marks)
-
-  spec clue = puzzle.clues[step.clue]
-  prove every crowd: List<Count> {
-    if is_within(crowd, marks) and is_row_true(puzzle, clue, crowd) {
-      step.range.has(crowd[step.patch])
-    }
-  } by {
-    row_says_its_fact(clue, puzzle.beach, puzzle.log, crowd)
-  }
 }

@@ -1,5 +1,5 @@
 import ./beach { Count }
-import ./clue { Fact, row_of }
+import ./clue { Fact }
 import ./lead { is_lead }
 import ./level { Level, Number }
 import ./mistake { Mistake }
@@ -68,7 +68,7 @@ test "asking about the last lead each time solves a puzzle on every beach" {
   var marks = nothing_known(puzzle.answer.size)
   while puzzle.clues.find_last_where(row => is_lead(puzzle, row, marks)) is some(clue) {
     some(:step(step)) = hint_for(puzzle, marks, clue, 0, true) else panic("there's no step")
-    expect Hint.step(step).row(puzzle) == row_of(puzzle.clues, clue)
+    expect Hint.step(step).row() == clue
     marks[step.patch] = step.range
   }
 

@@ -1,6 +1,6 @@
 // Turns a log into the comparisons that it implies.
 import ./beach { Beach, Count, share, sold }
-import ./scale { Range, Scale, Weight, all_known, heaviest, known_weight, weighed }
+import ./scale { Scale, Weight, all_known, are_spent, weighed }
 import ./turn { Turn, explains }
 
 part proofs/clue
@@ -18,48 +18,53 @@ pub spec fn Fact.is_true_of(self, beach: Beach, turn: Turn, crowd: [Count]) -> B
   if stop == turn.from { sales > missed } else { sales >= missed }
 }
 
-// `turn` is a position in the log. Takings make two clues, for "no less" and then "no more".
+// `turn` is a position in the log. The scale of takings weighs the seller's customers against them.
 pub data Clue { turn: Int, fact: Fact, scale: Scale }
+
+// Whether the clue is true when its patches weigh this much. Takings have to be met exactly.
+pub fn Clue.is_met_by(self, total: Int) -> Bool {
+  if @fact == :takings { total == @scale.least } else { total >= @scale.least }
+}
+
+pub spec fn Clue.holds_for(self, crowd: [Count]) -> Bool {
+  crowd.size == @scale.weights.size and @is_met_by(weighed(@scale.weights, crowd, crowd.size))
+}
+
+// The scales that the clue comes down to. Takings have two, for "no less" and then "no more".
+pub fn Clue.bounds(self) -> List<Scale> {
+  if @fact == :takings { [@scale, @scale.opposite()] } else { [@scale] }
+}
+
+pub fn scales_of(clues: [Clue]) -> List<Scale> { clues.flat_map(clue => clue.bounds()) }
 
 // Whether every crowd that explains the log satisfies this clue.
 pub spec fn Clue.follows_from(self, beach: Beach, log: [Turn]) -> Bool {
   @scale.weights.size == beach.patches.size and every crowd: List<Count> {
-    if explains(beach, crowd, log) { @scale.is_spent(all_known(crowd)) }
+    if explains(beach, crowd, log) { are_spent(@bounds(), all_known(crowd)) }
   }
 }
 
-// Whether the clue is just what its turn and its fact say. For a declined stop, each patch weighs
-// what the seller sells there from the chosen stop, less what they would from the declined one.
+// Whether the clue is just what its turn and its fact say. Each patch weighs what the seller sells
+// there from the chosen stop, less what they would from any declined one.
 pub spec fn Clue.is_faithful(self, beach: Beach, log: [Turn]) -> Bool {
   opaque
   if not (0 <= @turn < log.size and log[@turn].is_on(beach)) { return false }
   if @scale.weights.size != beach.patches.size { return false }
   turn = log[@turn]
   (chosen, rival) = (beach.stops[turn.to], beach.stops[turn.rival])
-  :declined(stop) =
-    @fact else return @bounds_takings(beach, turn, 1) or @bounds_takings(beach, turn, -1)
-  turn.declined(beach, stop)
-    and @scale.least == (if stop == turn.from { 1 } else { 0 })
-    and every i, patch in beach.patches {
-      @scale.weights[i] == share(patch, chosen, rival) - share(patch, beach.stops[stop], rival)
-    }
+  match @fact {
+    :declined(stop) => turn.declined(beach, stop)
+      and @scale.least == (if stop == turn.from { 1 } else { 0 })
+      and every i, patch in beach.patches {
+        @scale.weights[i] == share(patch, chosen, rival) - share(patch, beach.stops[stop], rival)
+      }
+    :takings => turn.takings == @scale.least
+      and every i, patch in beach.patches { @scale.weights[i] == share(patch, chosen, rival) }
+  }
 }
 
-// Whether the clue weighs the seller's customers against the turn's takings. A sign of 1 bounds
-// them from below, and -1 from above.
-pub spec fn Clue.bounds_takings(self, beach: Beach, turn: Turn, sign: Int) -> Bool {
-  takings = turn.takings else return false
-  @fact == :takings
-    and turn.is_on(beach)
-    and @scale.least == sign * takings
-    and @scale.weights.size == beach.patches.size
-    and every i, patch in beach.patches {
-      @scale.weights[i] == sign * share(patch, beach.stops[turn.to], beach.stops[turn.rival])
-    }
-}
-
-// Whether there's a clue for each stop that was declined on the turn at `index`, and for both
-// bounds of its takings.
+// Whether there's a clue for each stop that was declined on the turn at `index`, and for its
+// takings.
 pub spec fn covers(clues: [Clue], beach: Beach, log: [Turn], index: Int) -> Bool {
   opaque
 
@@ -72,33 +77,26 @@ pub spec fn covers(clues: [Clue], beach: Beach, log: [Turn], index: Int) -> Bool
     }
   }
 
-  has_lower = any clue in clues { clue.turn == index and clue.bounds_takings(beach, turn, 1) }
-  has_upper = any clue in clues { clue.turn == index and clue.bounds_takings(beach, turn, -1) }
-  has_stops and (turn.takings is none or (has_lower and has_upper))
+  has_takings = any clue in clues { clue.turn == index and clue.fact == :takings }
+  has_stops and (turn.takings is none or has_takings)
 }
 
-// Whether the clue at `at` is faithful, and isn't an upper bound that comes before its lower one.
-pub spec fn is_in_place(clues: [Clue], beach: Beach, log: [Turn], at: Int) -> Bool {
-  require 0 <= at < clues.size
-
-  clue = clues[at]
-  clue.is_faithful(beach, log)
-    and if clue.fact == :takings {
-      clue.bounds_takings(beach, log[clue.turn], 1) or (at > 0 and clues[at - 1].is_like(clue))
-    }
-}
-
-// Whether an earlier turn's clues all come before a later one's.
+// Whether an earlier turn's clues all come before a later one's, and no turn has a fact twice.
 pub spec fn are_in_order(clues: [Clue]) -> Bool {
   every later in 0..clues.size {
-    every earlier in 0..later { clues[earlier].turn <= clues[later].turn }
+    every earlier in 0..later {
+      clues[earlier].turn < clues[later].turn
+        or (clues[earlier].turn == clues[later].turn and clues[earlier].fact != clues[later].fact)
+    }
   }
 }
 
 pub fn clues_of(beach: Beach, log: [Turn]) -> List<Clue> {
   require every turn in log { turn.is_on(beach) }
-  claim every clue in result { clue.follows_from(beach, log) }
-  claim every at in 0..result.size { is_in_place(result, beach, log, at) }
+  claim every clue in result {
+    clue.follows_from(beach, log) and clue.is_faithful(beach, log)
+  }
+
   claim every index in 0..log.size { covers(result, beach, log, index) }
   claim are_in_order(result)
 
@@ -108,54 +106,10 @@ pub fn clues_of(beach: Beach, log: [Turn]) -> List<Clue> {
       if turn.declined(beach, stop) { clues.push(comparison(beach, log, index, stop)) }
     }
 
-    if turn.takings is not none {
-      clues.push(takings_bound(beach, log, index, 1))
-      clues.push(takings_bound(beach, log, index, -1))
-    }
+    if turn.takings is not none { clues.push(takings_clue(beach, log, index)) }
   }
 
   clues
-}
-
-// A turn's clues say all that it does, and no more: a crowd satisfies them just when it explains
-// it.
-pub proof fn clues_say_it_all(
-  clues: [Clue],
-  beach: Beach,
-  log: [Turn],
-  index: Int,
-  crowd: List<Count>,
-) {
-  require 0 <= index < log.size, log[index].is_on(beach), crowd.size == beach.patches.size
-  require covers(clues, beach, log, index)
-  require every at in 0..clues.size { is_in_place(clues, beach, log, at) }
-  claim log[index].is_explained(beach, crowd)
-    == every clue in clues { clue.turn != index or clue.scale.holds_for(crowd) }
-
-  prove every at, clue in clues {
-    if clue.turn == index {
-      clue.scale.holds_for(crowd) == is_borne_out(clue, beach, log[index], crowd)
-    }
-  } by {
-    prove is_in_place(clues, beach, log, at)
-    weighs_its_fact(clue, beach, log, crowd)
-  }
-}
-
-// Whether the clue's row is true when its patches weigh this much. Takings have to be met exactly.
-pub fn Clue.is_met_by(self, total: Int) -> Bool {
-  if @fact == :takings { total == @scale.least } else { total >= @scale.least }
-}
-
-// The same for one row: a crowd's weight meets it just when its fact is true.
-pub proof fn row_says_its_fact(row: Clue, beach: Beach, log: [Turn], crowd: List<Count>) {
-  require row.is_faithful(beach, log), crowd.size == beach.patches.size
-  claim 0 <= row.turn < log.size
-    and row.scale.weights.size == crowd.size
-    and row.fact.is_true_of(beach, log[row.turn], crowd)
-      == row.is_met_by(weighed(row.scale.weights, crowd, crowd.size))
-
-  weighs_its_fact(row, beach, log, crowd)
 }
 
 // Most patches buy from the same cart at either stop, and cancel out. That leaves the strip that's
@@ -172,45 +126,58 @@ fn comparison(beach: Beach, log: [Turn], index: Int, stop: Int) -> Clue {
 
   // It takes a strict gain to leave a stop, so a tie counts for staying.
   scale = Scale { weights, least: if stop == turn.from { 1 } else { 0 } }
-  prove every crowd: List<Count> {
-    if explains(beach, crowd, log) { scale.is_spent(all_known(crowd)) }
-  } by {
-    weighs_the_difference(beach, crowd, turn, stop, scale.weights, crowd.size)
-  }
-
-  Clue { turn: index, fact: :declined(stop), scale }
+  clue = Clue { turn: index, fact: :declined(stop), scale }
+  proof a_faithful_clue_follows(clue, beach, log)
+  clue
 }
 
-// A sign of 1 bounds the seller's customers from below, and -1 from above.
-fn takings_bound(beach: Beach, log: [Turn], index: Int, sign: Int) -> Clue {
-  require 0 <= index < log.size, log[index].is_on(beach), sign == 1 or sign == -1
-  claim result.follows_from(beach, log)
-  claim result.turn == index and result.bounds_takings(beach, log[index], sign)
+fn takings_clue(beach: Beach, log: [Turn], index: Int) -> Clue {
+  require 0 <= index < log.size, log[index].is_on(beach)
+  claim result.follows_from(beach, log) and result.is_faithful(beach, log)
+  claim result.turn == index and result.fact == :takings
 
   turn = log[index]
   takings = turn.takings else panic("the turn has no takings")
-  weights: List<Weight> = beach.shares(turn.to, turn.rival).map(share => sign * share)
-  scale = Scale { weights, least: sign * takings }
-  prove every crowd: List<Count> {
-    if explains(beach, crowd, log) { scale.is_spent(all_known(crowd)) }
-  } by {
-    weighs_the_sales(beach, crowd, turn, sign, scale.weights, crowd.size)
-  }
-
-  Clue { turn: index, fact: :takings, scale }
+  weights: List<Weight> = beach.shares(turn.to, turn.rival).map(share => share)
+  clue = Clue { turn: index, fact: :takings, scale: Scale { weights, least: takings } }
+  proof a_faithful_clue_follows(clue, beach, log)
+  clue
 }
 
-pub fn scales_of(clues: [Clue]) -> List<Scale> { clues.map(clue => clue.scale) }
+// A crowd's weight meets a clue just when its fact is true.
+pub proof fn row_says_its_fact(row: Clue, beach: Beach, log: [Turn], crowd: List<Count>) {
+  require row.is_faithful(beach, log), crowd.size == beach.patches.size
+  claim 0 <= row.turn < log.size
+    and row.scale.weights.size == crowd.size
+    and row.fact.is_true_of(beach, log[row.turn], crowd) == row.holds_for(crowd)
 
-// Whether the two are about the same fact of the same turn.
-pub fn Clue.is_like(self, other: Clue) -> Bool { @turn == other.turn and @fact == other.fact }
+  spec (turn, weights) = (log[row.turn], row.scale.weights)
+  match row.fact {
+    :declined(stop) => weighs_the_difference(beach, crowd, turn, stop, weights, crowd.size)
+    :takings => weighs_the_sales(beach, crowd, turn, weights, crowd.size)
+  }
+}
 
-// The two clues for takings are shown as one. This gives the position of the one that's shown.
-pub fn row_of(clues: [Clue], index: Int) -> Int {
-  require 0 <= index < clues.size
-  claim 0 <= result <= index
-  claim clues[result].turn == clues[index].turn and clues[result].fact == clues[index].fact
-  claim every i in 0..result { not clues[i].is_like(clues[index]) }
+// A turn's clues say all that it does, and no more: a crowd satisfies them just when it explains
+// it.
+pub proof fn clues_say_it_all(
+  clues: [Clue],
+  beach: Beach,
+  log: [Turn],
+  index: Int,
+  crowd: List<Count>,
+) {
+  require 0 <= index < log.size, log[index].is_on(beach), crowd.size == beach.patches.size
+  require covers(clues, beach, log, index)
+  require every clue in clues { clue.is_faithful(beach, log) }
+  claim log[index].is_explained(beach, crowd)
+    == every clue in clues { clue.turn != index or clue.holds_for(crowd) }
 
-  clues[..index].find_where(clue => clue.is_like(clues[index])) else index
+  prove every clue in clues {
+    if clue.turn == index {
+      clue.holds_for(crowd) == clue.fact.is_true_of(beach, log[index], crowd)
+    }
+  } by {
+    row_says_its_fact(clue, beach, log, crowd)
+  }
 }

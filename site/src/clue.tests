@@ -17,9 +17,11 @@ test "staying put only has to match a move, and there's one move at the boardwal
   expect summary(turn) == [(:declined(1), [0, 1, -1, 0], 0)]
 }
 
-test "takings bound the seller's customers from both sides" {
+test "takings are one clue, and bound the seller's customers from both sides" {
   turn = Turn { day: 0, seller: :rosa, from: 0, to: 0, rival: 4, takings: 7 }
-  expect summary(turn)[1..] == [(:takings, [2, 1, 1, 0], 7), (:takings, [-2, -1, -1, 0], -7)]
+  expect summary(turn)[1..] == [(:takings, [2, 1, 1, 0], 7)]
+  expect clues_of(bend, [turn])[1].bounds()
+    == [Scale { weights: [2, 1, 1, 0], least: 7 }, Scale { weights: [-2, -1, -1, 0], least: -7 }]
 }
 
 type Stop = Int where 0 <= it < 5
@@ -34,6 +36,6 @@ test "a crowd satisfies a turn's clues just when it explains the turn" (
   takings: Takings?,
 ) {
   turn = Turn { day: 0, seller: :milo, from, to: (from + step).clamp(0, 4), rival, takings }
-  fits = clues_of(bend, [turn]).all(clue => clue.scale.slack(all_known(crowd)) >= 0)
+  fits = scales_of(clues_of(bend, [turn])).all(scale => scale.slack(all_known(crowd)) >= 0)
   expect fits == turn.is_explained(bend, crowd)
 }

@@ -1,5 +1,5 @@
 // The list's entries: the rows that weigh a patch, with the most useful first.
-import ./clue { Clue, row_of }
+import ./clue { Clue }
 import ./puzzle { Puzzle }
 import ./reading { Verdict, row_verdict }
 import ./scale { Range }
@@ -26,7 +26,7 @@ pub fn entries_for(puzzle: Puzzle, marks: [Range], patch: Int, badged: [Clue]) -
         == if other < row and weighs(puzzle.clues, other, patch) { 1 } else { 0 }
     }
 
-    if clue.scale.weights[patch] == 0 or row_of(puzzle.clues, row) != row { continue }
+    if clue.scale.weights[patch] == 0 { continue }
     entries.push(entry_of(puzzle, marks, row))
   }
 
@@ -54,14 +54,12 @@ fn Entry.group(self, has_badge: Bool) -> (Bool, Bool, Bool) {
   (@verdict != :clashes, not has_badge, @verdict == :fits)
 }
 
-// Whether the clue at this position is a row of its card, and has the patch in one of its areas.
+// Whether the clue at this position has the patch in one of its areas.
 spec fn weighs(clues: [Clue], row: Int, patch: Int) -> Bool {
   require 0 <= row < clues.size
 
   weights = clues[row].scale.weights
-  0 <= patch < weights.size
-    and weights[patch] != 0
-    and every earlier in 0..row { not clues[earlier].is_like(clues[row]) }
+  0 <= patch < weights.size and weights[patch] != 0
 }
 
 // Whether it has its card's ✓ or ✗, and the right count.

@@ -1,6 +1,6 @@
 // Whether some, or all, of the ways to fill in a player's marks satisfy several scales at once.
 //
-// It isn't enough to ask each scale by itself. Two may pull a patch in opposite directions, or
+// It isn't enough to ask each scale by itself. Two may pull a patch in negation directions, or
 // takings may end in a half when only whole patches are left.
 import ./beach { Count }
 import ./scale { Range, Scale, Weight, heaviest, is_within, weigh_the_same, weighed }
@@ -27,12 +27,12 @@ pub fn must_hold(scale: Scale, ranges: [Range]) -> Bool {
     if is_within(crowd, ranges) { scale.holds_for(crowd) }
   }
 
-  opposite = Scale { weights: scale.weights.map(weight => -weight), least: 1 - scale.least }
+  negation = Scale { weights: scale.weights.map(weight => -weight), least: 1 - scale.least }
   prove every crowd: List<Count> {
-    if is_within(crowd, ranges) { all_hold([opposite], crowd) != scale.holds_for(crowd) }
+    if is_within(crowd, ranges) { all_hold([negation], crowd) != scale.holds_for(crowd) }
   }
 
-  not can_all_hold([opposite], ranges)
+  not can_all_hold([negation], ranges)
 }
 
 // All that the patches can weigh together, however the ranges are filled in.

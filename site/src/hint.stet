@@ -1,23 +1,25 @@
 // Finds the easiest next step from the player's own marks.
 import ./beach { Count }
-import ./clue { clues_say_it_all, is_in_place, row_of, scales_of }
+import ./clue { bounds_say_it_all, row_says_its_fact, scales_of }
 import ./marks { is_solved }
 import ./mistake { Mistake, find_mistake }
 import ./puzzle { Puzzle }
+import ./reading { is_row_true }
 import ./scale {
-  Range, all_known, are_inside, are_spent, heaviest, is_within, narrowing_is_sound, narrowing_keeps,
+  Range, Scale, all_known, are_inside, are_spent, heaviest, is_within, narrowing_is_sound,
+  narrowing_keeps,
 }
 
-// The row of the clue at position `clue` narrows the patch to `range`.
+// The clue at position `clue` narrows the patch to `range`.
 pub data Step { clue: Int, patch: Int, range: Range }
 
 pub type Hint = mistake(Mistake) | step(Step)
 
 // The position of the row that's outlined while the hint shows.
-pub fn Hint.row(self, puzzle: Puzzle) -> Int? {
+pub fn Hint.row(self) -> Int? {
   match self {
     :mistake(mistake) => mistake.row
-    :step(step) => row_of(puzzle.clues, step.clue)
+    :step(step) => step.clue
   }
 }
 
@@ -55,11 +57,16 @@ pub spec fn Step.helps(self, puzzle: Puzzle, marks: [Range]) -> Bool {
     and @range.has(puzzle.answer[@patch])
 }
 
-// Whether the step rules out all that its clue does: a number stays just if the clue could hold
-// with it, when every other patch goes the clue's way.
+// Whether the step rules out all that one of its clue's bounds does.
 pub spec fn Step.is_fullest(self, puzzle: Puzzle, marks: [Range]) -> Bool {
-  if not @helps(puzzle, marks) { return false }
-  (scale, mark) = (puzzle.clues[@clue].scale, marks[@patch])
+  @helps(puzzle, marks)
+    and any bound in puzzle.clues[@clue].bounds() { @is_fullest_by(bound, marks) }
+}
+
+// Whether a number stays just if the scale could hold with it, when every other patch goes its way.
+pub spec fn Step.is_fullest_by(self, scale: Scale, marks: [Range]) -> Bool {
+  if not (0 <= @patch < marks.size == scale.weights.size) { return false }
+  mark = marks[@patch]
   weight = scale.weights[@patch]
   others = heaviest(scale.weights, marks, marks.size) - max(weight * mark.low, weight * mark.high)
   every count in 0..5 {
@@ -71,24 +78,9 @@ pub spec fn Step.is_fullest(self, puzzle: Puzzle, marks: [Range]) -> Bool {
 // the patch is in the step's range or the clue is false.
 pub spec fn Step.follows(self, puzzle: Puzzle, marks: [Range]) -> Bool {
   0 <= @clue < puzzle.clues.size and 0 <= @patch < marks.size and every crowd: List<Count> {
-    if is_within(crowd, marks) and puzzle.clues[@clue].scale.holds_for(crowd) {
+    if is_within(crowd, marks) and is_row_true(puzzle, puzzle.clues[@clue], crowd) {
       @range.has(crowd[@patch])
     }
-  }
-}
-
-// The same, from the player's side: someone who has seen only their marks and the one turn that a
-// hint points to can be sure of what it says.
-pub proof fn one_turn_is_enough(puzzle: Puzzle, marks: [Range], crowd: List<Count>) {
-  require marks.size == puzzle.answer.size, is_within(crowd, marks)
-  claim if next_hint(puzzle, marks) is some(:step(step)) {
-    if puzzle.log[puzzle.clues[step.clue].turn].is_explained(puzzle.beach, crowd) {
-      step.range.has(crowd[step.patch])
-    }
-  }
-
-  if next_hint(puzzle, marks) is some(:step(step)) {
-    clues_say_it_all(puzzle.clues, puzzle.beach, puzzle.log, puzzle.clues[step.clue].turn, crowd)
   }
 }
 
@@ -102,21 +94,22 @@ fn open_steps(puzzle: Puzzle, marks: [Range]) -> List<Step> {
   claim if result.is_empty() { are_spent(scales_of(puzzle.clues), marks) }
 
   var steps = List<Step>()
-  for index in 0..puzzle.clues.size { steps.append(steps_from(puzzle, marks, index)) }
+  for index, clue in puzzle.clues {
+    for bound in clue.bounds() { steps.append(steps_from(puzzle, marks, index, bound)) }
+  }
 
   steps
 }
 
-fn steps_from(puzzle: Puzzle, marks: [Range], clue: Int) -> List<Step> {
+fn steps_from(puzzle: Puzzle, marks: [Range], clue: Int, scale: Scale) -> List<Step> {
   proved require are_inside(all_known(puzzle.answer), marks), 0 <= clue < puzzle.clues.size
+  proved require puzzle.clues[clue].bounds().has(scale)
   claim every step in result {
     step.is_fullest(puzzle, marks) and step.follows(puzzle, marks)
   }
 
-  claim if result.is_empty() { puzzle.clues[clue].scale.is_spent(marks) }
+  claim if result.is_empty() { scale.is_spent(marks) }
 
-  scale = puzzle.clues[clue].scale
-  prove is_in_place(puzzle.clues, puzzle.beach, puzzle.log, clue)
   slack = scale.slack(marks)
   proof narrowing_keeps(scale, all_known(puzzle.answer), marks, slack)
   var steps = List<Step>()
@@ -131,8 +124,12 @@ fn steps_from(puzzle: Puzzle, marks: [Range], clue: Int) -> List<Step> {
 
     range = mark.narrowed(scale.weights[patch], slack)
     prove every crowd: List<Count> {
-      if is_within(crowd, marks) and scale.holds_for(crowd) { range.has(crowd[patch]) }
+      if is_within(crowd, marks) and is_row_true(puzzle, puzzle.clues[clue], crowd) {
+        range.has(crowd[patch])
+      }
     } by {
+      row_says_its_fact(puzzle.clues[clue], puzzle.beach, puzzle.log, crowd)
+      bounds_say_it_all(puzzle.clues[clue], crowd)
       narrowing_is_sound(scale, crowd, marks, slack)
     }
 

@@ -2,19 +2,24 @@ import ./level { Level, Number }
 import ./samples { every_filling, marks_around, puzzle_of }
 import ./scale { nothing_known }
 
+fn leaves_just(bound: Scale, marks: [Range], step: Step) -> Bool {
+  for count in marks[step.patch].low..=marks[step.patch].high {
+    var trial: List<Range> = marks
+    trial[step.patch] = Range.exactly(count)
+    if step.range.has(count) != (bound.slack(trial) >= 0) { return false }
+  }
+
+  true
+}
+
 test "hints alone solve a puzzle on every beach" {
   puzzle = puzzle_of(each(Level.cove, Level.dunes, Level.bay, Level.strand), 1)
   var marks = nothing_known(puzzle.answer.size)
   while next_hint(puzzle, marks) is some(hint) {
     :step(step) = hint else panic("a hint led to a mistake")
 
-    // The clue that the hint names is enough to rule out each number that goes.
-    for count in marks[step.patch].low..=marks[step.patch].high {
-      var trial = copy marks
-      trial[step.patch] = Range.exactly(count)
-      expect step.range.has(count) == (puzzle.clues[step.clue].scale.slack(trial) >= 0)
-    }
-
+    // One bound of the clue that the hint names rules out just the numbers that go.
+    expect puzzle.clues[step.clue].bounds().any(bound => leaves_just(bound, marks, step))
     marks[step.patch] = step.range
   }
 

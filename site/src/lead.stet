@@ -1,6 +1,6 @@
 // Which rows have something to tell a player, with the marks as they stand.
 import ./beach { Count }
-import ./clue { Clue, row_of, row_says_its_fact }
+import ./clue { Clue, row_says_its_fact }
 import ./hint { Step, next_hint }
 import ./marks { is_solved }
 import ./puzzle { Puzzle }
@@ -95,7 +95,7 @@ pub proof fn a_hint_outlines_a_lead(puzzle: Puzzle, marks: [Range]) {
   require is_within(puzzle.answer, marks), not is_solved(puzzle, marks)
   claim next_hint(puzzle, marks) is some(:step(_))
   claim if next_hint(puzzle, marks) is some(hint) {
-    hint.row(puzzle) is some(row)
+    hint.row() is some(row)
       and 0 <= row < puzzle.clues.size
       and has_news(puzzle, puzzle.clues[row], marks)
   }

@@ -41,7 +41,7 @@ fn expect_hints_to_be_leads(puzzle: Puzzle, start: [Range]) {
   var marks: List<Range> = start
   while next_hint(puzzle, marks) is some(hint) {
     :step(step) = hint else panic("a true mark was called a mistake")
-    expect is_lead(puzzle, puzzle.clues[hint.row(puzzle) else panic("no row")], marks)
+    expect is_lead(puzzle, puzzle.clues[hint.row() else panic("no row")], marks)
     marks[step.patch] = step.range
   }
 

@@ -1,6 +1,6 @@
 // Finds a wrong mark, and the row of the log that shows it to be wrong.
 import ./beach { Count }
-import ./clue { Clue, clues_say_it_all, is_in_place, row_says_its_fact }
+import ./clue { Clue, row_says_its_fact }
 import ./puzzle { Puzzle }
 import ./reading { is_row_true, row_verdict }
 import ./scale { Range, is_within, weigh_the_same }

@@ -1,6 +1,6 @@
 // A puzzle, and the check that's the only way to make one.
 import ./beach { Beach, Count }
-import ./clue { Clue, are_in_order, clues_of, covers, is_in_place, scales_of }
+import ./clue { Clue, are_in_order, clues_of, covers, scales_of }
 import ./days { begins_rightly, ends_rightly, is_whole_days }
 import ./scale { Range, Scale, all_known, are_inside, are_spent, deduce, nothing_known }
 import ./turn { Turn, best_stop, explains }
@@ -34,7 +34,7 @@ pub type Puzzle {
     turn.takings is none or has_rival(@beach, hide_takings(@log, i), @answer)
   }
   // Each clue is just what its turn says, and no declined stop or takings is left without one.
-  claim every i in 0..@clues.size { is_in_place(@clues, @beach, @log, i) }
+  claim every clue in @clues { clue.is_faithful(@beach, @log) }
   claim every i in 0..@log.size { covers(@clues, @beach, @log, i) }
   claim are_in_order(@clues)
   // The clues are true, and one of them has something to say until the whole crowd is known.

@@ -1,10 +1,10 @@
 // How a clue reads to a player: which patches are in each area, and what their marks make of it.
 import ./beach { Beach, Count, share }
-import ./clue { Clue, clues_say_it_all, is_in_place, row_of, row_says_its_fact, scales_of }
+import ./clue { Clue, clues_say_it_all, row_says_its_fact, scales_of }
 import ./filling { can_all_hold, must_hold, totals }
 import ./marks { is_full, is_solved, lows }
 import ./puzzle { Puzzle }
-import ./scale { Range, Scale, Weight, is_within, weighed }
+import ./scale { Range, Scale, Weight, is_within }
 import ./turn { Turn }
 
 part proofs/reading
@@ -48,7 +48,7 @@ pub fn area(scale: Scale, side: Side) -> List<Term> {
 pub proof fn outlines_what_was_weighed(puzzle: Puzzle, clue: Int, patch: Int) {
   require 0 <= clue < puzzle.clues.size, 0 <= patch < puzzle.beach.patches.size
 
-  spec row = puzzle.clues[row_of(puzzle.clues, clue)]
+  spec row = puzzle.clues[clue]
   spec turn = puzzle.log[puzzle.clues[clue].turn]
   spec (point, stops) = (puzzle.beach.patches[patch], puzzle.beach.stops)
   spec chosen = share(point, stops[turn.to], stops[turn.rival])
@@ -60,8 +60,6 @@ pub proof fn outlines_what_was_weighed(puzzle: Puzzle, clue: Int, patch: Int) {
   claim area(row.scale, :orange).any(term => term.patch == patch) == (chosen > declined)
   claim area(row.scale, :blue).any(term => term.patch == patch) == (chosen < declined)
 
-  // The row that's shown is never the upper bound of the takings, whose weights are negative.
-  prove is_in_place(puzzle.clues, puzzle.beach, puzzle.log, row_of(puzzle.clues, clue))
   prove row.scale.weights[patch] == chosen - declined
 }
 
@@ -113,7 +111,7 @@ pub fn verdict(clues: [Clue], marks: [Range]) -> Verdict {
 }
 
 spec fn are_true_of(clues: [Clue], crowd: [Count]) -> Bool {
-  every clue in clues { clue.scale.holds_for(crowd) }
+  every clue in clues { clue.holds_for(crowd) }
 }
 
 // The clue to show first: a move that weighs as few patches as it can, with some on each side.
@@ -167,7 +165,6 @@ fn turn_verdict(puzzle: Puzzle, index: Int, marks: [Range]) -> Verdict {
   verdict(clues, marks)
 }
 
-// The verdict on a clue's row, which for takings covers both of their bounds.
 pub fn row_verdict(puzzle: Puzzle, row: Clue, marks: [Range]) -> Verdict {
   require marks.size == puzzle.answer.size, puzzle.clues.has(row)
   claim never panics
@@ -181,10 +178,7 @@ pub fn row_verdict(puzzle: Puzzle, row: Clue, marks: [Range]) -> Verdict {
   }
 
   prove every crowd: List<Count> {
-    if is_within(crowd, marks) {
-      is_row_true(puzzle, row, crowd)
-        == row.is_met_by(weighed(row.scale.weights, crowd, crowd.size))
-    }
+    if is_within(crowd, marks) { is_row_true(puzzle, row, crowd) == row.holds_for(crowd) }
   } by {
     row_says_its_fact(row, puzzle.beach, puzzle.log, crowd)
   }

@@ -38,6 +38,11 @@ pub spec fn Scale.holds_for(self, crowd: [Count]) -> Bool {
   crowd.size == @weights.size and weighed(@weights, crowd, crowd.size) >= @least
 }
 
+// The scale with its pans swapped, which says that the weights add up to `least` or less.
+pub fn Scale.opposite(self) -> Scale {
+  Scale { weights: @weights.map(weight => -weight), least: -@least }
+}
+
 // What the first `count` patches weigh.
 pub spec fn weighed(weights: [Weight], crowd: [Count], count: Int) -> Int {
   require 0 <= count <= crowd.size == weights.size

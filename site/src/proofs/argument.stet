@@ -31,23 +31,6 @@ proof fn nothing_is_blue(weights: [Weight], crowd: [Count], count: Int) {
   if count > 0 { nothing_is_blue(weights, crowd, count - 1) }
 }
 
-// A clue is the row that's shown for it, or else the upper bound of the takings in that row.
-proof fn row_matches(puzzle: Puzzle, index: Int) {
-  require 0 <= index < puzzle.clues.size
-
-  spec clue = puzzle.clues[index]
-  spec row = puzzle.clues[row_of(puzzle.clues, index)]
-  spec is_same = clue.scale.least == row.scale.least
-    and every i, weight in clue.scale.weights { weight == row.scale.weights[i] }
-  spec is_opposite = clue.scale.least == -row.scale.least
-    and every i, weight in clue.scale.weights { weight == -row.scale.weights[i] }
-  claim is_same or (row.fact == :takings and is_opposite)
-  claim if row.fact == :takings { row.bounds_takings(puzzle.beach, puzzle.log[row.turn], 1) }
-
-  prove is_in_place(puzzle.clues, puzzle.beach, puzzle.log, index)
-  prove is_in_place(puzzle.clues, puzzle.beach, puzzle.log, row_of(puzzle.clues, index))
-}
-
 // If a crowd explains a row's turn, orange leads blue by what the row says.
 proof fn row_is_true(puzzle: Puzzle, index: Int, crowd: List<Count>) {
   require 0 <= index < puzzle.clues.size, crowd.size == puzzle.answer.size
@@ -126,7 +109,7 @@ proof fn rules_out_by_totals(puzzle: Puzzle, row: Clue, marks: [Range], patch: I
 proof fn nearest_by_totals(puzzle: Puzzle, marks: [Range], step: Step) {
   require is_nearest(step, puzzle, marks)
 
-  spec (row, mark) = (puzzle.clues[row_of(puzzle.clues, step.clue)], marks[step.patch])
+  spec (row, mark) = (puzzle.clues[step.clue], marks[step.patch])
   spec (weights, is_raised) = (row.scale.weights, step.range.low > mark.low)
   spec weight = weights[step.patch]
   spec room = if is_raised == (weight > 0) {
@@ -149,8 +132,6 @@ proof fn nearest_by_totals(puzzle: Puzzle, marks: [Range], step: Step) {
       and step.range.doubt() == mark.doubt() - 1
   }
 
-  prove is_in_place(puzzle.clues, puzzle.beach, puzzle.log, row_of(puzzle.clues, step.clue))
-  row_matches(puzzle, step.clue)
   prove if row.fact == :takings { weight >= 0 }
   prove every count in 0..5 {
     if mark.has(count) {

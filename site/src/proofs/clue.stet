@@ -1,5 +1,8 @@
 part of clue
 
+import ../filling { all_hold }
+import ../scale { known_weight }
+
 // A comparison's weight is the sales at the chosen stop, less those at the declined one.
 proof fn weighs_the_difference(
   beach: Beach,
@@ -15,7 +18,7 @@ proof fn weighs_the_difference(
     weight == beach.shares(turn.to, turn.rival)[i] - beach.shares(stop, turn.rival)[i]
   }
 
-  claim heaviest(weights, all_known(crowd), count)
+  claim weighed(weights, crowd, count)
     == sold(beach, crowd, turn.to, turn.rival, count) - sold(beach, crowd, stop, turn.rival, count)
 
   if count > 0 {
@@ -28,50 +31,37 @@ proof fn weighs_the_sales(
   beach: Beach,
   crowd: List<Count>,
   turn: Turn,
-  sign: Int,
   weights: [Weight],
   count: Int,
 ) {
   require 0 <= count <= crowd.size == beach.patches.size, weights.size == crowd.size
-  require turn.is_on(beach), sign == 1 or sign == -1
-  require every i, weight in weights { weight == sign * beach.shares(turn.to, turn.rival)[i] }
-  claim heaviest(weights, all_known(crowd), count)
-    == sign * sold(beach, crowd, turn.to, turn.rival, count)
+  require turn.is_on(beach)
+  require every i, weight in weights { weight == beach.shares(turn.to, turn.rival)[i] }
+  claim weighed(weights, crowd, count) == sold(beach, crowd, turn.to, turn.rival, count)
 
-  if count > 0 {
-    weighs_the_sales(beach, crowd, turn, sign, weights, count - 1)
+  if count > 0 { weighs_the_sales(beach, crowd, turn, weights, count - 1) }
+}
+
+// A clue holds just when its bounds do.
+pub proof fn bounds_say_it_all(clue: Clue, crowd: List<Count>) {
+  require crowd.size == clue.scale.weights.size
+  claim all_hold(clue.bounds(), crowd) == clue.holds_for(crowd)
+  claim are_spent(clue.bounds(), all_known(crowd)) == clue.holds_for(crowd)
+
+  known_weight(clue.scale.weights, crowd, crowd.size)
+  if clue.fact == :takings {
+    known_weight(clue.scale.opposite().weights, crowd, crowd.size)
   }
 }
 
-// Whether the seller's sales to this crowd are as the clue says.
-spec fn is_borne_out(clue: Clue, beach: Beach, turn: Turn, crowd: [Count]) -> Bool {
-  require turn.is_on(beach), crowd.size == beach.patches.size
+proof fn a_faithful_clue_follows(clue: Clue, beach: Beach, log: [Turn]) {
+  require clue.is_faithful(beach, log)
+  claim clue.follows_from(beach, log)
 
-  sales = sold(beach, crowd, turn.to, turn.rival, crowd.size)
-  match clue.fact {
-    :declined(stop) => beach.has_stop(stop)
-      and sales - sold(beach, crowd, stop, turn.rival, crowd.size) >= clue.scale.least
-    :takings => (if clue.bounds_takings(beach, turn, 1) { sales >= clue.scale.least })
-      and (if clue.bounds_takings(beach, turn, -1) { -sales >= clue.scale.least })
-  }
-}
-
-proof fn weighs_its_fact(clue: Clue, beach: Beach, log: [Turn], crowd: List<Count>) {
-  require clue.is_faithful(beach, log), crowd.size == beach.patches.size
-  claim clue.scale.holds_for(crowd) == is_borne_out(clue, beach, log[clue.turn], crowd)
-
-  spec (turn, weights) = (log[clue.turn], clue.scale.weights)
-  known_weight(weights, crowd, crowd.size)
-  if clue.fact is :declined(stop) {
-    weighs_the_difference(beach, crowd, turn, stop, weights, crowd.size)
-  }
-
-  // Each bound of the takings weighs the sales, with its own sign.
-  if clue.bounds_takings(beach, turn, 1) {
-    weighs_the_sales(beach, crowd, turn, 1, weights, crowd.size)
-  }
-
-  if clue.bounds_takings(beach, turn, -1) {
-    weighs_the_sales(beach, crowd, turn, -1, weights, crowd.size)
+  prove every crowd: List<Count> {
+    if explains(beach, crowd, log) { are_spent(clue.bounds(), all_known(crowd)) }
+  } by {
+    row_says_its_fact(clue, beach, log, crowd)
+    bounds_say_it_all(clue, crowd)
   }
 }

@@ -32,16 +32,7 @@ proof fn leaves_alone(puzzle: Puzzle, row: Clue, marks: [Range], patch: Int, cou
 // The answer makes a step's row true, and the step takes a number off one end of a mark.
 proof fn a_step_is_news(puzzle: Puzzle, marks: [Range], step: Step) {
   require is_within(puzzle.answer, marks), step.helps(puzzle, marks), step.follows(puzzle, marks)
+  claim has_news(puzzle, puzzle.clues[step.clue], marks)
 
-  spec (clue, row) = (puzzle.clues[step.clue], puzzle.clues[row_of(puzzle.clues, step.clue)])
-  claim has_news(puzzle, row, marks)
-
-  row_says_its_fact(row, puzzle.beach, puzzle.log, puzzle.answer)
-  prove every crowd: List<Count> {
-    if is_within(crowd, marks) and is_row_true(puzzle, row, crowd) {
-      step.range.has(crowd[step.patch])
-    }
-  } by {
-    row_says_its_fact(clue, puzzle.beach, puzzle.log, crowd)
-  }
+  row_says_its_fact(puzzle.clues[step.clue], puzzle.beach, puzzle.log, puzzle.answer)
 }

@@ -2,7 +2,7 @@
 import extra/undo { History }
 import widgets/list_keys
 import ../asking { hint_for }
-import ../clue { Clue, row_of }
+import ../clue { Clue }
 import ../entry { entries_for }
 import ../hint { Hint, next_hint }
 import ../lead { badged_rows }
@@ -44,7 +44,7 @@ pub helper session(id: PuzzleId, given: Puzzle) {
   pub live turn = given.log[@clue.turn]
 
   // The beach outlines that clue, except beside a hint that has no row to show.
-  live is_bare = @hint is some(hint) and hint.row(given) is none
+  live is_bare = @hint is some(hint) and hint.row() is none
   pub live outlined: Clue? = if @is_bare { none } else { @clue }
 
   pub live is_blank = @marks == nothing_known(given.answer.size)
@@ -60,7 +60,7 @@ pub helper session(id: PuzzleId, given: Puzzle) {
       and @hint == hint_for(given, @marks, @clue_index, step.patch, true))
 
   tested claim match @hint {
-    some(:step(step)) => @outlined == given.clues[row_of(given.clues, step.clue)]
+    some(:step(step)) => @outlined == given.clues[step.clue]
     some(:mistake(mistake)) => @outlined == mistake.row.map(row => given.clues[row])
     none => @outlined == @clue
   }
@@ -151,7 +151,7 @@ pub helper session(id: PuzzleId, given: Puzzle) {
       :step(step) => step.patch
     })
 
-    if found.row(given) is some(row) { @clue_index = row }
+    if found.row() is some(row) { @clue_index = row }
     @is_replaying = false
     @hint = found
     @is_hint_explained = false

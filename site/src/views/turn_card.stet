@@ -1,6 +1,6 @@
 // One turn in full, with a row for each thing that it shows.
 import icons { Icon }
-import ../clue { Clue, row_of }
+import ../clue { Clue }
 import ../reading { row_verdict }
 import ../words { fact_in_full, move_in_full, stop_name }
 import ./row_button { RowButton }
@@ -75,7 +75,7 @@ view Face(play: session, position: Int, children: view()) {
     children()
   </header>
   for index, clue in play.puzzle.clues key index {
-    if clue.turn == position and row_of(play.puzzle.clues, index) == index {
+    if clue.turn == position {
       <CardRow play={play} index={index} clue={clue}/>
     }
   }
