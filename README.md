@@ -230,7 +230,7 @@ The rules are in site/src, and have no state. Each builds on those before it.
 | File | What it has |
 |-|-|
 | beach.stet, turn.stet, days.stet | Who buys from whom, how a seller moves, and the order of turns |
-| scale.stet, clue.stet | A turn as a comparison, and what one comparison rules out |
+| scale.stet, row.stet | A turn as a comparison, and what one comparison rules out |
 | filling.stet | Whether some marks can satisfy several comparisons at once, and what one can come to |
 | puzzle.stet | The Puzzle type with its claims, and the check that makes one |
 | level.stet, setter.stet | The beaches, and the search for a puzzle |

@@ -1,10 +1,10 @@
 // Puts a hint into words.
 import ./argument { Argument, argument_for }
-import ./clue { Clue }
 import ./hint { Step }
 import ./mistake { Mistake }
 import ./puzzle { Puzzle }
 import ./reading { area }
+import ./row { Row }
 import ./scale { Range }
 import ./words { amount, fact_in_full, patch_name }
 
@@ -13,21 +13,20 @@ pub fn mistake_advice(puzzle: Puzzle, mistake: Mistake) -> Text {
   row = mistake.row
     else return "{look} Your mark there is wrong, but no single comparison shows the mistake yet."
 
-  clue = puzzle.clues[row]
-  fact = fact_in_full(puzzle.log[clue.turn], clue.fact)
+  fact = fact_in_full(puzzle.log[row.turn], row.fact)
   "With your marks, the row “{fact}” can't be true. {look}"
 }
 
 // Says where to look, without giving the step away.
-pub fn nudge(puzzle: Puzzle, step: Step) -> Text {
-  clue = puzzle.clues[step.clue]
-  look = if clue.fact == :takings {
+pub fn nudge(step: Step) -> Text {
+  row = step.row
+  look = if row.fact == :takings {
     "These takings count everyone in the orange area."
-  } else if area(clue.scale, :blue).is_empty() {
+  } else if area(row.scale, :blue).is_empty() {
     "This move won the orange area, and lost nobody."
-  } else if area(clue.scale, :orange).is_empty() {
+  } else if area(row.scale, :orange).is_empty() {
     "The blue area was there for the taking, and nothing would have been lost."
-  } else if clue.scale.least > 0 {
+  } else if row.scale.least > 0 {
     "The orange area outweighs the blue one."
   } else {
     "The orange area at least matches the blue one."
@@ -39,7 +38,7 @@ pub fn nudge(puzzle: Puzzle, step: Step) -> Text {
 // Gives the whole argument: what the patch's area must come to, what the rest of that area can
 // supply, and so what's left for the patch.
 pub fn explanation(puzzle: Puzzle, marks: [Range], step: Step) -> Text {
-  row = puzzle.clues[step.clue]
+  row = step.row
   argument = argument_for(puzzle, marks, step)
   name = patch_name(step.patch)
 
@@ -60,7 +59,7 @@ pub fn explanation(puzzle: Puzzle, marks: [Range], step: Step) -> Text {
 }
 
 // What the patch's area has to come to.
-fn demand(row: Clue, argument: Argument) -> Text {
+fn demand(row: Row, argument: Argument) -> Text {
   (facing, needed) = (amount(argument.facing), amount(argument.needed))
   if row.fact == :takings { return "Orange comes to exactly {needed}." }
   if area(row.scale, :blue).is_empty() {

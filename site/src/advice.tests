@@ -1,29 +1,25 @@
 import ./asking { hint_for }
 import ./beach { Beach, Count }
-import ./clue { scales_of }
 import ./hint { next_hint }
 import ./lead { is_lead }
 import ./level { Level, Number }
+import ./row { scales_of }
 import ./samples { marks_around, puzzle_of }
 import ./scale { nothing_known }
 import ./turn { Turn }
 
-// Words the step that a clue of the first cove gives for a patch, by the bound with these weights.
+// Words the step that a row of the first cove gives for a patch, by the bound with these weights.
 fn advice(weights: [Int], patch: Int, known: [(Int, Range)]) -> (Text, Text) {
   puzzle = puzzle_of(:cove, 1)
-  scale = scales_of(puzzle.clues)
+  scale = scales_of(puzzle.rows)
       .first_where(scale => scale.weights.map(weight => Int(weight)) == weights)
     else panic("no such bound")
-  clue = puzzle.clues.find_where(clue => clue.bounds().has(scale)) else panic("no such clue")
+  row = puzzle.rows.first_where(row => row.bounds().has(scale)) else panic("no such row")
   var marks = nothing_known(6)
   for (marked, range) in known { marks[marked] = range }
-  step = Step {
-    clue,
-    patch,
-    range: marks[patch].narrowed(scale.weights[patch], scale.slack(marks)),
-  }
+  step = Step { row, patch, range: marks[patch].narrowed(scale.weights[patch], scale.slack(marks)) }
 
-  (nudge(puzzle, step), explanation(puzzle, marks, step))
+  (nudge(step), explanation(puzzle, marks, step))
 }
 
 test "a patch has to outweigh the blue area" {
@@ -71,7 +67,7 @@ test "takings bound a patch from below, and from above" {
 // Explains the step that the first cove's takings give for a patch.
 fn explain_takings(patch: Int, known: [(Int, Range)]) -> Text {
   puzzle = puzzle_of(:cove, 1)
-  takings = puzzle.clues.find_where(clue => clue.fact == :takings) else panic("no takings")
+  takings = puzzle.rows.first_where(row => row.fact == :takings) else panic("no takings")
   var marks = nothing_known(6)
   for (marked, range) in known { marks[marked] = range }
   some(:step(step)) = hint_for(puzzle, marks, takings, patch, true) else panic("there's no step")
@@ -93,8 +89,8 @@ test "a patch that a seller could have had for nothing is empty" {
   stay = Turn { day: 0, seller: :rosa, from: 1, to: 1, rival: 2 }
   reply = Turn { day: 0, seller: :milo, from: 2, to: 2, rival: 1 }
   puzzle = Puzzle.checked(Beach.from_plan("abc."), [stay, reply], [0]) else panic("it was refused")
-  step = Step { clue: 1, patch: 0, range: Range.exactly(0) }
-  expect nudge(puzzle, step).starts_with("The blue area was there for the taking")
+  step = Step { row: puzzle.rows[1], patch: 0, range: Range.exactly(0) }
+  expect nudge(step).starts_with("The blue area was there for the taking")
   expect explanation(puzzle, nothing_known(1), step)
     == "Anyone in the blue area would have been worth going for. "
       + "Only half of A counts, so A holds nobody."
@@ -112,10 +108,10 @@ fn figures_in(sentence: Str) -> List<Int> {
 // Reads an explanation as a doubting player would. Each sentence has to be true of areas that are
 // worked out afresh from the carts, and the last has to follow from the figures before it.
 fn expect_sound(puzzle: Puzzle, marks: [Range], step: Step) {
-  (clue, mark, name) = (puzzle.clues[step.clue], marks[step.patch], patch_name(step.patch))
-  turn = puzzle.log[clue.turn]
+  (row, mark, name) = (step.row, marks[step.patch], patch_name(step.patch))
+  turn = puzzle.log[row.turn]
   var gains = puzzle.beach.shares(turn.to, turn.rival)
-  if clue.fact is :declined(stop) {
+  if row.fact is :declined(stop) {
     for i, lost in puzzle.beach.shares(stop, turn.rival) { gains[i] -= lost }
   }
 
@@ -127,11 +123,11 @@ fn expect_sound(puzzle: Puzzle, marks: [Range], step: Step) {
 
   (own, halves) = (if gains[step.patch] > 0 { orange } else { blue }, gains[step.patch].abs())
   (has_orange, has_blue) = (gains.any(gain => gain > 0), gains.any(gain => gain < 0))
-  margin = if clue.fact == :declined(turn.from) { 1 } else { 0 }
+  margin = if row.fact == :declined(turn.from) { 1 } else { 0 }
 
-  look = nudge(puzzle, step)
+  look = nudge(step)
   expect look.ends_with("about patch {name}?")
-  expect look.contains("takings") == (clue.fact == :takings)
+  expect look.contains("takings") == (row.fact == :takings)
   if look.contains("outweighs") { expect margin == 1 }
   if look.contains("at least matches") { expect margin == 0 }
   if look.contains("lost nobody") { expect not has_blue and margin == 1 }
@@ -141,7 +137,7 @@ fn expect_sound(puzzle: Puzzle, marks: [Range], step: Step) {
   (first, last) = (sentences[0], sentences[sentences.size - 1])
   figures = figures_in(first)
   if first.starts_with("Orange comes to exactly") {
-    expect clue.fact == :takings and turn.takings == figures[0]
+    expect row.fact == :takings and turn.takings == figures[0]
   } else if first.starts_with("Orange comes to at most") {
     expect gains[step.patch] < 0 and figures == [orange.1, orange.1 - margin]
   } else if first.starts_with("Blue comes to at least") {
@@ -161,7 +157,7 @@ fn expect_sound(puzzle: Puzzle, marks: [Range], step: Step) {
 
     has_half = (own.0 - mark.low) % 2 == 1
     is_odd = (figures[0] % 2 == 1) != has_half
-    expect clue.fact == :takings and halves == 1
+    expect row.fact == :takings and halves == 1
     expect sentences[1]
       == "Without {name}, it's sure to {if has_half { "end in a half" } else { "be a whole number" }}"
     expect sentences[2]
@@ -236,10 +232,10 @@ test "so does the explanation of every lead, with any patch picked" (
     if is_known[patch] { marks[patch] = Range.exactly(count) }
   }
 
-  for clue, row in puzzle.clues {
+  for row in puzzle.rows {
     if not is_lead(puzzle, row, marks) { continue }
     for picked in 0..marks.size {
-      some(:step(step)) = hint_for(puzzle, marks, clue, picked, true) else panic("there's no step")
+      some(:step(step)) = hint_for(puzzle, marks, row, picked, true) else panic("there's no step")
       expect_sound(puzzle, marks, step)
     }
   }

@@ -1,7 +1,6 @@
 // The figures that explain a hint. They're all in halves.
 import ./asking { is_nearest }
 import ./beach { Count }
-import ./clue { Clue, clues_say_it_all, row_says_its_fact }
 import ./filling {
   ends_are_apart, has_open_half, is_in_reach, leaves_no_gap, lightest, one_range_differs,
   stays_in_reach,
@@ -12,6 +11,7 @@ import ./puzzle { Puzzle }
 import ./reading {
   Side, comes_to, emptiest, fullest, halves_on, is_row_true, more_comes_to_more, span,
 }
+import ./row { Row, row_says_its_fact, rows_say_it_all }
 import ./scale { Range, Weight, heaviest, is_within, weighed }
 
 part proofs/argument
@@ -45,7 +45,7 @@ pub fn argument_for(puzzle: Puzzle, marks: [Range], step: Step) -> Argument {
   // Only a lead's step ever rests on a half.
   claim if step.is_fullest(puzzle, marks) { not result.is_odd_or_even }
 
-  row = puzzle.clues[step.clue]
+  row = step.row
   (mark, weight) = (marks[step.patch], row.scale.weights[step.patch])
   is_raised = step.range.low > mark.low
   side: Side = if weight > 0 { :orange } else { :blue }
@@ -98,7 +98,7 @@ pub fn argument_for(puzzle: Puzzle, marks: [Range], step: Step) -> Argument {
   prove every crowd: List<Count> {
     if is_hint and is_within(crowd, marks) { argument.is_true_of(puzzle, step, crowd) }
   } by {
-    row_is_true(puzzle, step.clue, crowd)
+    row_is_true(puzzle, row, crowd)
     spec weights = row.scale.weights
     if row.fact == :takings {
       nothing_is_blue(weights, emptiest(marks), marks.size)
@@ -139,7 +139,7 @@ spec fn Argument.leads_to(self, before: Range, after: Range) -> Bool {
 
 // Whether the figures are true of the areas that are outlined, with this crowd in them.
 spec fn Argument.is_true_of(self, puzzle: Puzzle, step: Step, crowd: [Count]) -> Bool {
-  row = puzzle.clues[step.clue]
+  row = step.row
   weights = row.scale.weights
   own = comes_to(weights, @side, crowd, crowd.size)
   other = comes_to(weights, if @side == :orange { :blue } else { :orange }, crowd, crowd.size)

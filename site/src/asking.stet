@@ -1,37 +1,36 @@
 // The hint that a player gets, which depends on the row and the patch that they're looking at.
-import ./clue { row_says_its_fact }
 import ./hint { Hint, Step, next_hint }
 import ./lead { has_news, is_crossed_with, narrows, rules_out }
 import ./marks { is_solved }
 import ./puzzle { Puzzle }
+import ./row { Row, row_says_its_fact }
 import ./scale { Range, is_within }
 
-// `outlined` is the position of a clue, and `picked` is a patch.
+// `picked` is a patch.
 pub fn hint_for(
   puzzle: Puzzle,
   marks: [Range],
-  outlined: Int,
+  outlined: Row,
   picked: Int,
   shows_leads: Bool,
 ) -> Hint? {
-  require 0 <= picked < marks.size == puzzle.answer.size, 0 <= outlined < puzzle.clues.size
+  require 0 <= picked < marks.size == puzzle.answer.size, puzzle.rows.has(outlined)
   claim never panics
   claim terminates
 
-  spec row = puzzle.clues[outlined]
   spec follows_lead =
-    shows_leads and has_news(puzzle, row, marks) and is_within(puzzle.answer, marks)
+    shows_leads and has_news(puzzle, outlined, marks) and is_within(puzzle.answer, marks)
 
   // On a badge, the step comes from that row. It's about the picked patch if the row narrows it,
   // and otherwise about the first that it does.
   claim if follows_lead {
     result is some(:step(step))
-      and step.clue == outlined
+      and step.row == outlined
       and is_nearest(step, puzzle, marks)
-      and if narrows(puzzle, row, marks, picked) {
+      and if narrows(puzzle, outlined, marks, picked) {
         step.patch == picked
       } else {
-        every earlier in 0..step.patch { not narrows(puzzle, row, marks, earlier) }
+        every earlier in 0..step.patch { not narrows(puzzle, outlined, marks, earlier) }
       }
   }
 
@@ -59,7 +58,7 @@ pub fn hint_for(
 // and the lower end if that can move.
 pub spec fn is_nearest(step: Step, puzzle: Puzzle, marks: [Range]) -> Bool {
   if not step.helps(puzzle, marks) { return false }
-  (row, mark, range) = (puzzle.clues[step.clue], marks[step.patch], step.range)
+  (row, mark, range) = (step.row, marks[step.patch], step.range)
   stops_in_time = if rules_out(puzzle, row, marks, step.patch, mark.low) {
     range.high == mark.high and not rules_out(puzzle, row, marks, step.patch, range.low)
   } else {
@@ -71,17 +70,17 @@ pub spec fn is_nearest(step: Step, puzzle: Puzzle, marks: [Range]) -> Bool {
   }
 }
 
-// Moves one end of the patch's mark past all that the clue's row rules out there. It stops at the
+// Moves one end of the patch's mark past all that the row rules out there. It stops at the
 // true number, if not before.
-fn step_about(puzzle: Puzzle, marks: [Range], clue: Int, patch: Int) -> Step? {
+fn step_about(puzzle: Puzzle, marks: [Range], row: Row, patch: Int) -> Step? {
   proved require is_within(puzzle.answer, marks)
-  proved require 0 <= clue < puzzle.clues.size, 0 <= patch < marks.size
-  claim (result is none) == not narrows(puzzle, puzzle.clues[clue], marks, patch)
+  proved require puzzle.rows.has(row), 0 <= patch < marks.size
+  claim (result is none) == not narrows(puzzle, row, marks, patch)
   claim if result is some(step) {
-    step.clue == clue and step.patch == patch and is_nearest(step, puzzle, marks)
+    step.row == row and step.patch == patch and is_nearest(step, puzzle, marks)
   }
 
-  (row, mark) = (puzzle.clues[clue], marks[patch])
+  mark = marks[patch]
   proof row_says_its_fact(row, puzzle.beach, puzzle.log, puzzle.answer)
   prove not rules_out(puzzle, row, marks, patch, puzzle.answer[patch])
   var low = mark.low, high = mark.high
@@ -105,5 +104,5 @@ fn step_about(puzzle: Puzzle, marks: [Range], clue: Int, patch: Int) -> Step? {
   }
 
   range = Range { low, high }
-  if range == mark { none } else { Step { clue, patch, range } }
+  if range == mark { none } else { Step { row, patch, range } }
 }

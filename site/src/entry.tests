@@ -6,22 +6,22 @@ import ./scale { nothing_known }
 
 // This goes through the cards as a player would, once for each group and each count, and sorts
 // nothing.
-fn list_by_hand(puzzle: Puzzle, marks: [Range], patch: Int, shows_leads: Bool) -> List<Int> {
-  var found = List<(Int, Text, Int)>()
+fn list_by_hand(puzzle: Puzzle, marks: [Range], patch: Int, shows_leads: Bool) -> List<Row> {
+  var found = List<(Row, Text, Int)>()
   for turn in 0..puzzle.log.size {
-    var facts_seen = List<Clue>()
-    for row, clue in puzzle.clues {
-      if clue.turn != turn or facts_seen.any(seen => seen.fact == clue.fact) { continue }
-      facts_seen.push(clue)
-      terms = area(clue.scale, :orange) + area(clue.scale, :blue)
+    var facts_seen = List<Row>()
+    for row in puzzle.rows {
+      if row.turn != turn or facts_seen.any(seen => seen.fact == row.fact) { continue }
+      facts_seen.push(row)
+      terms = area(row.scale, :orange) + area(row.scale, :blue)
       if not terms.any(term => term.patch == patch) { continue }
-      is_shown_lead = shows_leads and is_lead(puzzle, clue, marks)
-      group = if is_shown_lead { "lead" } else { row_verdict(puzzle, clue, marks).name }
+      is_shown_lead = shows_leads and is_lead(puzzle, row, marks)
+      group = if is_shown_lead { "lead" } else { row_verdict(puzzle, row, marks).name }
       found.push((row, group, terms.count(term => marks[term.patch].doubt() > 0)))
     }
   }
 
-  var rows = List<Int>()
+  var rows = List<Row>()
   for group in ["clashes", "lead", "open", "fits"] {
     for count in 0..=marks.size {
       rows.append(found.filter(it => it.1 == group and it.2 == count).map(it => it.0))

@@ -1,25 +1,24 @@
 // Finds the easiest next step from the player's own marks.
 import ./beach { Count }
-import ./clue { bounds_say_it_all, row_says_its_fact, scales_of }
 import ./marks { is_solved }
 import ./mistake { Mistake, find_mistake }
 import ./puzzle { Puzzle }
 import ./reading { is_row_true }
+import ./row { Row, bounds_say_it_all, row_says_its_fact }
 import ./scale {
-  Range, Scale, all_known, are_inside, are_spent, heaviest, is_within, narrowing_is_sound,
-  narrowing_keeps,
+  Range, Scale, all_known, are_inside, heaviest, is_within, narrowing_is_sound, narrowing_keeps,
 }
 
-// The clue at position `clue` narrows the patch to `range`.
-pub data Step { clue: Int, patch: Int, range: Range }
+// The row narrows the patch to `range`.
+pub data Step { row: Row, patch: Int, range: Range }
 
 pub type Hint = mistake(Mistake) | step(Step)
 
-// The position of the row that's outlined while the hint shows.
-pub fn Hint.row(self) -> Int? {
+// The row that's outlined while the hint shows.
+pub fn Hint.row(self) -> Row? {
   match self {
     :mistake(mistake) => mistake.row
-    :step(step) => step.clue
+    :step(step) => step.row
   }
 }
 
@@ -50,17 +49,16 @@ pub fn next_hint(puzzle: Puzzle, marks: [Range]) -> Hint? {
 
 // Whether the step rules something out, and keeps the true number.
 pub spec fn Step.helps(self, puzzle: Puzzle, marks: [Range]) -> Bool {
-  0 <= @clue < puzzle.clues.size
+  puzzle.rows.has(@row)
     and 0 <= @patch < marks.size == puzzle.answer.size
     and @range.is_inside(marks[@patch])
     and @range != marks[@patch]
     and @range.has(puzzle.answer[@patch])
 }
 
-// Whether the step rules out all that one of its clue's bounds does.
+// Whether the step rules out all that one of its row's bounds does.
 pub spec fn Step.is_fullest(self, puzzle: Puzzle, marks: [Range]) -> Bool {
-  @helps(puzzle, marks)
-    and any bound in puzzle.clues[@clue].bounds() { @is_fullest_by(bound, marks) }
+  @helps(puzzle, marks) and any bound in @row.bounds() { @is_fullest_by(bound, marks) }
 }
 
 // Whether a number stays just if the scale could hold with it, when every other patch goes its way.
@@ -74,36 +72,40 @@ pub spec fn Step.is_fullest_by(self, scale: Scale, marks: [Range]) -> Bool {
   }
 }
 
-// Whether the marks and the step's own clue are enough to make it: however the marks are filled in,
-// the patch is in the step's range or the clue is false.
+// Whether the marks and the step's own row are enough to make it: however the marks are filled in,
+// the patch is in the step's range or the row is false.
 pub spec fn Step.follows(self, puzzle: Puzzle, marks: [Range]) -> Bool {
-  0 <= @clue < puzzle.clues.size and 0 <= @patch < marks.size and every crowd: List<Count> {
-    if is_within(crowd, marks) and is_row_true(puzzle, puzzle.clues[@clue], crowd) {
-      @range.has(crowd[@patch])
-    }
+  puzzle.rows.has(@row) and 0 <= @patch < marks.size and every crowd: List<Count> {
+    if is_within(crowd, marks) and is_row_true(puzzle, @row, crowd) { @range.has(crowd[@patch]) }
   }
 }
 
-// All that a single clue can add to marks that have no mistakes.
+// All that a single row can add to marks that have no mistakes.
 fn open_steps(puzzle: Puzzle, marks: [Range]) -> List<Step> {
   proved require are_inside(all_known(puzzle.answer), marks)
   claim every step in result {
     step.is_fullest(puzzle, marks) and step.follows(puzzle, marks)
   }
 
-  claim if result.is_empty() { are_spent(scales_of(puzzle.clues), marks) }
+  claim if result.is_empty() {
+    every row in puzzle.rows { row.is_spent(marks) }
+  }
 
   var steps = List<Step>()
-  for index, clue in puzzle.clues {
-    for bound in clue.bounds() { steps.append(steps_from(puzzle, marks, index, bound)) }
+  for position, row in puzzle.rows {
+    invariant if steps.is_empty() {
+      every i in 0..position { puzzle.rows[i].is_spent(marks) }
+    }
+
+    for bound in row.bounds() { steps.append(steps_from(puzzle, marks, row, bound)) }
   }
 
   steps
 }
 
-fn steps_from(puzzle: Puzzle, marks: [Range], clue: Int, scale: Scale) -> List<Step> {
-  proved require are_inside(all_known(puzzle.answer), marks), 0 <= clue < puzzle.clues.size
-  proved require puzzle.clues[clue].bounds().has(scale)
+fn steps_from(puzzle: Puzzle, marks: [Range], row: Row, scale: Scale) -> List<Step> {
+  proved require are_inside(all_known(puzzle.answer), marks), puzzle.rows.has(row)
+  proved require row.bounds().has(scale)
   claim every step in result {
     step.is_fullest(puzzle, marks) and step.follows(puzzle, marks)
   }
@@ -124,28 +126,26 @@ fn steps_from(puzzle: Puzzle, marks: [Range], clue: Int, scale: Scale) -> List<S
 
     range = mark.narrowed(scale.weights[patch], slack)
     prove every crowd: List<Count> {
-      if is_within(crowd, marks) and is_row_true(puzzle, puzzle.clues[clue], crowd) {
-        range.has(crowd[patch])
-      }
+      if is_within(crowd, marks) and is_row_true(puzzle, row, crowd) { range.has(crowd[patch]) }
     } by {
-      row_says_its_fact(puzzle.clues[clue], puzzle.beach, puzzle.log, crowd)
-      bounds_say_it_all(puzzle.clues[clue], crowd)
+      row_says_its_fact(row, puzzle.beach, puzzle.log, crowd)
+      bounds_say_it_all(row, crowd)
       narrowing_is_sound(scale, crowd, marks, slack)
     }
 
-    if range != mark { steps.push(Step { clue, patch, range }) }
+    if range != mark { steps.push(Step { row, patch, range }) }
   }
 
   steps
 }
 
-// A step is easier if its clue has fewer patches in doubt. Of those, the one that rules out the
+// A step is easier if its row has fewer patches in doubt. Of those, the one that rules out the
 // most comes first.
 fn effort(puzzle: Puzzle, marks: [Range], step: Step) -> (Int, Int, Int) {
   proved require step.helps(puzzle, marks)
 
   var involved = 0, in_doubt = 0
-  for patch, weight in puzzle.clues[step.clue].scale.weights {
+  for patch, weight in step.row.scale.weights {
     if weight == 0 { continue }
     involved += 1
     if marks[patch].doubt() > 0 { in_doubt += 1 }

@@ -18,8 +18,8 @@ test "hints alone solve a puzzle on every beach" {
   while next_hint(puzzle, marks) is some(hint) {
     :step(step) = hint else panic("a hint led to a mistake")
 
-    // One bound of the clue that the hint names rules out just the numbers that go.
-    expect puzzle.clues[step.clue].bounds().any(bound => leaves_just(bound, marks, step))
+    // One bound of the row that the hint names rules out just the numbers that go.
+    expect step.row.bounds().any(bound => leaves_just(bound, marks, step))
     marks[step.patch] = step.range
   }
 
@@ -41,7 +41,7 @@ test "from a player's own marks, each hint follows from its one turn, and they l
   var marks = marks_around(puzzle.answer, margins)
   while next_hint(puzzle, marks) is some(hint) {
     :step(step) = hint else panic("a true mark was called a mistake")
-    turn = puzzle.log[puzzle.clues[step.clue].turn]
+    turn = puzzle.log[step.row.turn]
     for crowd in every_filling(marks) {
       expect step.range.has(crowd[step.patch]) or not turn.is_explained(puzzle.beach, crowd)
     }

@@ -1,31 +1,31 @@
 // Which rows have something to tell a player, with the marks as they stand.
 import ./beach { Count }
-import ./clue { Clue, row_says_its_fact }
 import ./hint { Step, next_hint }
 import ./marks { is_solved }
 import ./puzzle { Puzzle }
 import ./reading { is_row_true, row_verdict }
+import ./row { Row, row_says_its_fact }
 import ./scale { Range, is_within, weigh_the_same }
 
 part proofs/lead
 
 // The rows that have a badge, which the list, the cards and the log all go by.
-pub fn badged_rows(puzzle: Puzzle, marks: [Range], shows_leads: Bool) -> List<Clue> {
+pub fn badged_rows(puzzle: Puzzle, marks: [Range], shows_leads: Bool) -> List<Row> {
   require marks.size == puzzle.answer.size
-  claim every row in puzzle.clues {
+  claim every row in puzzle.rows {
     result.has(row) == (shows_leads and has_news(puzzle, row, marks))
   }
 
   // A badge never shares a row with a ✓ or a ✗.
   claim every row in result {
-    puzzle.clues.has(row) and row_verdict(puzzle, row, marks) == :open
+    puzzle.rows.has(row) and row_verdict(puzzle, row, marks) == :open
   }
 
-  if shows_leads { puzzle.clues.filter(row => is_lead(puzzle, row, marks)) } else { [] }
+  if shows_leads { puzzle.rows.filter(row => is_lead(puzzle, row, marks)) } else { [] }
 }
 
-pub fn is_lead(puzzle: Puzzle, row: Clue, marks: [Range]) -> Bool {
-  require marks.size == puzzle.answer.size, puzzle.clues.has(row)
+pub fn is_lead(puzzle: Puzzle, row: Row, marks: [Range]) -> Bool {
+  require marks.size == puzzle.answer.size, puzzle.rows.has(row)
   claim result == has_news(puzzle, row, marks)
   claim if result { row_verdict(puzzle, row, marks) == :open }
 
@@ -49,7 +49,7 @@ pub fn is_lead(puzzle: Puzzle, row: Clue, marks: [Range]) -> Bool {
 
 // Whether the row has no ✗, and rules out the lowest or highest number that some patch's mark
 // allows. This reads the beach, the log and the marks, and not the answer.
-pub spec fn has_news(puzzle: Puzzle, row: Clue, marks: [Range]) -> Bool {
+pub spec fn has_news(puzzle: Puzzle, row: Row, marks: [Range]) -> Bool {
   can_be_true = any crowd: List<Count> {
     is_within(crowd, marks) and is_row_true(puzzle, row, crowd)
   }
@@ -57,7 +57,7 @@ pub spec fn has_news(puzzle: Puzzle, row: Clue, marks: [Range]) -> Bool {
   can_be_true and any patch in 0..marks.size { narrows(puzzle, row, marks, patch) }
 }
 
-pub spec fn narrows(puzzle: Puzzle, row: Clue, marks: [Range], patch: Int) -> Bool {
+pub spec fn narrows(puzzle: Puzzle, row: Row, marks: [Range], patch: Int) -> Bool {
   require 0 <= patch < marks.size
 
   rules_out(puzzle, row, marks, patch, marks[patch].low)
@@ -65,7 +65,7 @@ pub spec fn narrows(puzzle: Puzzle, row: Clue, marks: [Range], patch: Int) -> Bo
 }
 
 // Whether no way of filling in the marks, with this number in the patch, makes the row true.
-pub spec fn rules_out(puzzle: Puzzle, row: Clue, marks: [Range], patch: Int, count: Int) -> Bool {
+pub spec fn rules_out(puzzle: Puzzle, row: Row, marks: [Range], patch: Int, count: Int) -> Bool {
   require 0 <= patch < marks.size
 
   every crowd: List<Count> {
@@ -74,14 +74,8 @@ pub spec fn rules_out(puzzle: Puzzle, row: Clue, marks: [Range], patch: Int, cou
 }
 
 // Whether the row would get a ✗ if the patch were marked with exactly this number.
-pub fn is_crossed_with(
-  puzzle: Puzzle,
-  row: Clue,
-  marks: [Range],
-  patch: Int,
-  count: Count,
-) -> Bool {
-  proved require marks.size == puzzle.answer.size, puzzle.clues.has(row)
+pub fn is_crossed_with(puzzle: Puzzle, row: Row, marks: [Range], patch: Int, count: Count) -> Bool {
+  proved require marks.size == puzzle.answer.size, puzzle.rows.has(row)
   proved require 0 <= patch < marks.size, marks[patch].has(count)
   claim result == rules_out(puzzle, row, marks, patch, count)
 
@@ -95,9 +89,7 @@ pub proof fn a_hint_outlines_a_lead(puzzle: Puzzle, marks: [Range]) {
   require is_within(puzzle.answer, marks), not is_solved(puzzle, marks)
   claim next_hint(puzzle, marks) is some(:step(_))
   claim if next_hint(puzzle, marks) is some(hint) {
-    hint.row() is some(row)
-      and 0 <= row < puzzle.clues.size
-      and has_news(puzzle, puzzle.clues[row], marks)
+    hint.row() is some(row) and puzzle.rows.has(row) and has_news(puzzle, row, marks)
   }
 
   if next_hint(puzzle, marks) is some(:step(step)) { a_step_is_news(puzzle, marks, step) }

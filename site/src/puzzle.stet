@@ -1,14 +1,14 @@
 // A puzzle, and the check that's the only way to make one.
 import ./beach { Beach, Count }
-import ./clue { Clue, are_in_order, clues_of, covers, scales_of }
 import ./days { begins_rightly, ends_rightly, is_whole_days }
+import ./row { Row, are_in_order, covers, rows_of, scales_of }
 import ./scale { Range, Scale, all_known, are_inside, are_spent, deduce, nothing_known }
 import ./turn { Turn, best_stop, explains }
 
 pub type Puzzle {
   pub readonly beach: Beach,
   pub readonly log: List<Turn>,
-  pub readonly clues: List<Clue>,
+  pub readonly rows: List<Row>,
   pub readonly answer: List<Count>,
 }
   // The sellers take turns through whole days, and do what's best for them with this crowd.
@@ -33,14 +33,14 @@ pub type Puzzle {
   claim every i, turn in @log {
     turn.takings is none or has_rival(@beach, hide_takings(@log, i), @answer)
   }
-  // Each clue is just what its turn says, and no declined stop or takings is left without one.
-  claim every clue in @clues { clue.is_faithful(@beach, @log) }
-  claim every i in 0..@log.size { covers(@clues, @beach, @log, i) }
-  claim are_in_order(@clues)
-  // The clues are true, and one of them has something to say until the whole crowd is known.
-  claim every clue in @clues { clue.follows_from(@beach, @log) }
+  // Each row is just what its turn says, and no declined stop or takings is left without one.
+  claim every row in @rows { row.is_faithful(@beach, @log) }
+  claim every i in 0..@log.size { covers(@rows, @beach, @log, i) }
+  claim are_in_order(@rows) and every i, row in @rows { row.position == i }
+  // The rows are true, and one of them has something to say until the whole crowd is known.
+  claim every row in @rows { row.follows_from(@beach, @log) }
   claim every ranges: List<Range> {
-    if ranges.size == @answer.size and are_spent(scales_of(@clues), ranges) {
+    if ranges.size == @answer.size and (every row in @rows { row.is_spent(ranges) }) {
       are_inside(ranges, all_known(@answer))
     }
   }
@@ -56,15 +56,19 @@ pub fn Puzzle.checked(beach: Beach, log: [Turn], answer: [Count]) -> Puzzle? {
     if best_stop(beach, answer, turn.from, turn.rival) != turn.to { return none }
   }
 
-  clues = clues_of(beach, log)
-  if deduce(scales_of(clues), nothing_known(answer.size)) != all_known(answer) { return none }
+  rows = rows_of(beach, log)
+  if deduce(scales_of(rows), nothing_known(answer.size)) != all_known(answer) { return none }
   for i, turn in log {
     if turn.takings is not none and not finds_rival(beach, hide_takings(log, i), answer) {
       return none
     }
   }
 
-  Puzzle { beach, log, clues, answer }
+  prove every crowd: List<Count> {
+    if explains(beach, crowd, log) { are_spent(scales_of(rows), all_known(crowd)) }
+  }
+
+  Puzzle { beach, log, rows, answer }
 }
 
 pub fn hide_takings(log: [Turn], index: Int) -> List<Turn> {
@@ -84,7 +88,7 @@ pub spec fn has_rival(beach: Beach, log: [Turn], answer: [Count]) -> Bool {
 fn finds_rival(beach: Beach, log: [Turn], answer: [Count]) -> Bool {
   claim if result { has_rival(beach, log, answer) }
 
-  scales = scales_of(clues_of(beach, log))
+  scales = scales_of(rows_of(beach, log))
   rival = find_other(scales, nothing_known(answer.size), answer) else return false
   rival != answer and explains(beach, rival, log)
 }

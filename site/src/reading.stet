@@ -1,9 +1,9 @@
-// How a clue reads to a player: which patches are in each area, and what their marks make of it.
+// How a row reads to a player: which patches are in each area, and what their marks make of it.
 import ./beach { Beach, Count, share }
-import ./clue { Clue, clues_say_it_all, row_says_its_fact, scales_of }
-import ./filling { can_all_hold, must_hold, totals }
+import ./filling { all_hold, can_all_hold, must_hold, totals }
 import ./marks { is_full, is_solved, lows }
 import ./puzzle { Puzzle }
+import ./row { Row, bounds_say_it_all, row_says_its_fact, rows_say_it_all, scales_of }
 import ./scale { Range, Scale, Weight, is_within }
 import ./turn { Turn }
 
@@ -42,17 +42,16 @@ pub fn area(scale: Scale, side: Side) -> List<Term> {
   terms
 }
 
-// What's outlined for any clue, and so for any hint. For a declined stop, orange is just the
+// What's outlined for any row, and so for any hint. For a declined stop, orange is just the
 // patches that buy more from the seller at the chosen stop, and blue is those that would at the
 // declined one. For takings, orange is just the seller's customers, and nothing is blue.
-pub proof fn outlines_what_was_weighed(puzzle: Puzzle, clue: Int, patch: Int) {
-  require 0 <= clue < puzzle.clues.size, 0 <= patch < puzzle.beach.patches.size
+pub proof fn outlines_what_was_weighed(puzzle: Puzzle, row: Row, patch: Int) {
+  require puzzle.rows.has(row), 0 <= patch < puzzle.beach.patches.size
 
-  spec row = puzzle.clues[clue]
-  spec turn = puzzle.log[puzzle.clues[clue].turn]
+  spec turn = puzzle.log[row.turn]
   spec (point, stops) = (puzzle.beach.patches[patch], puzzle.beach.stops)
   spec chosen = share(point, stops[turn.to], stops[turn.rival])
-  spec declined = match puzzle.clues[clue].fact {
+  spec declined = match row.fact {
     :declined(stop) => share(point, stops[stop], stops[turn.rival])
     :takings => 0
   }
@@ -92,36 +91,43 @@ pub fn span(scale: Scale, side: Side, marks: [Range]) -> (Int, Int) {
   (low, high)
 }
 
-// Clues fit if they hold however the marks are filled in, and clash if they can't all hold.
+// Rows fit if they hold however the marks are filled in, and clash if they can't all hold.
 pub type Verdict = clashes | open | fits
 
-pub fn verdict(clues: [Clue], marks: [Range]) -> Verdict {
-  require every clue in clues { clue.scale.weights.size == marks.size }
+pub fn verdict(rows: [Row], marks: [Range]) -> Verdict {
+  require every row in rows { row.scale.weights.size == marks.size }
   claim (result == :fits) == every crowd: List<Count> {
-    if is_within(crowd, marks) { are_true_of(clues, crowd) }
+    if is_within(crowd, marks) { are_true_of(rows, crowd) }
   }
 
   claim (result == :clashes) == every crowd: List<Count> {
-    if is_within(crowd, marks) { not are_true_of(clues, crowd) }
+    if is_within(crowd, marks) { not are_true_of(rows, crowd) }
   }
 
-  scales = scales_of(clues)
+  scales = scales_of(rows)
+  prove every crowd: List<Count> {
+    if is_within(crowd, marks) { all_hold(scales, crowd) == are_true_of(rows, crowd) }
+  } by {
+    prove every row in rows { all_hold(row.bounds(), crowd) == row.holds_for(crowd) } by {
+      bounds_say_it_all(row, crowd)
+    }
+  }
+
   if not can_all_hold(scales, marks) { return :clashes }
   if scales.all(scale => must_hold(scale, marks)) { :fits } else { :open }
 }
 
-spec fn are_true_of(clues: [Clue], crowd: [Count]) -> Bool {
-  every clue in clues { clue.holds_for(crowd) }
+spec fn are_true_of(rows: [Row], crowd: [Count]) -> Bool {
+  every row in rows { row.holds_for(crowd) }
 }
 
-// The clue to show first: a move that weighs as few patches as it can, with some on each side.
-pub fn clearest(clues: [Clue]) -> Int {
-  positions = List.filled_by(clues.size, index => index)
-  positions.min_by(index => {
-    scale = clues[index].scale
+// The row to show first: a move that weighs as few patches as it can, with some on each side.
+pub fn clearest(rows: [Row]) -> Row {
+  rows.min_by(row => {
+    scale = row.scale
     (orange, blue) = (area(scale, :orange).size, area(scale, :blue).size)
     (orange == 0 or blue == 0, scale.least != 1, orange + blue)
-  }) else panic("there are no clues")
+  }) else panic("there are no rows")
 }
 
 pub fn turn_verdicts(puzzle: Puzzle, marks: [Range]) -> List<Verdict> {
@@ -153,20 +159,20 @@ fn turn_verdict(puzzle: Puzzle, index: Int, marks: [Range]) -> Verdict {
   proved require marks.size == puzzle.answer.size, 0 <= index < puzzle.log.size
   claim is_right_verdict(result, puzzle.beach, puzzle.log[index], marks)
 
-  clues = puzzle.clues.filter(clue => clue.turn == index)
+  rows = puzzle.rows.filter(row => row.turn == index)
   prove every crowd: List<Count> {
     if is_within(crowd, marks) {
-      are_true_of(clues, crowd) == puzzle.log[index].is_explained(puzzle.beach, crowd)
+      are_true_of(rows, crowd) == puzzle.log[index].is_explained(puzzle.beach, crowd)
     }
   } by {
-    clues_say_it_all(puzzle.clues, puzzle.beach, puzzle.log, index, crowd)
+    rows_say_it_all(puzzle.rows, puzzle.beach, puzzle.log, index, crowd)
   }
 
-  verdict(clues, marks)
+  verdict(rows, marks)
 }
 
-pub fn row_verdict(puzzle: Puzzle, row: Clue, marks: [Range]) -> Verdict {
-  require marks.size == puzzle.answer.size, puzzle.clues.has(row)
+pub fn row_verdict(puzzle: Puzzle, row: Row, marks: [Range]) -> Verdict {
+  require marks.size == puzzle.answer.size, puzzle.rows.has(row)
   claim never panics
   claim terminates
   claim (result == :fits) == every crowd: List<Count> {
@@ -189,6 +195,6 @@ pub fn row_verdict(puzzle: Puzzle, row: Clue, marks: [Range]) -> Verdict {
   if possible.all(total => row.is_met_by(total)) { :fits } else { :open }
 }
 
-pub spec fn is_row_true(puzzle: Puzzle, row: Clue, crowd: [Count]) -> Bool {
+pub spec fn is_row_true(puzzle: Puzzle, row: Row, crowd: [Count]) -> Bool {
   0 <= row.turn < puzzle.log.size and row.fact.is_true_of(puzzle.beach, puzzle.log[row.turn], crowd)
 }

@@ -5,7 +5,7 @@ import ./samples { every_filling, fillings_that_fit, puzzle_of }
 const sample = Scale { weights: [2, -2, 1, 0], least: 1 }
 
 fn verdict_for(a: Range, b: Range, c: Range) -> Verdict {
-  verdict([Clue { turn: 0, fact: :declined(0), scale: sample }], [a, b, c, Range {}])
+  verdict([Row { position: 0, turn: 0, fact: :declined(0), scale: sample }], [a, b, c, Range {}])
 }
 
 test "a scale's patches are sorted into two areas" {
@@ -18,7 +18,7 @@ test "an area's span follows the marks" {
   expect span(sample, :orange, marks) == (5, 8)
 }
 
-test "a clue is open until the marks settle it, and a tie isn't outweighing" {
+test "a row is open until the marks settle it, and a tie isn't outweighing" {
   expect verdict_for(Range { low: 2 }, Range { high: 2 }, Range {}) == :open
   expect verdict_for(Range { low: 2 }, Range { high: 2 }, Range { low: 1 }) == :fits
   expect verdict_for(Range { high: 1 }, Range { low: 3 }, Range {}) == :clashes
@@ -36,7 +36,7 @@ fn expect_right_verdicts(puzzle: Puzzle, marks: [Range]) {
     expect found == verdict_by_count(fitting, crowds.size)
   }
 
-  for row in puzzle.clues {
+  for row in puzzle.rows {
     fitting = fillings_that_fit(puzzle, row, marks).size
     expect row_verdict(puzzle, row, marks) == verdict_by_count(fitting, crowds.size)
   }

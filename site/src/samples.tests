@@ -1,8 +1,8 @@
 // Puzzles and marks that the tests of the rules share.
 import ./beach { Count, most_in_patch }
-import ./clue { Clue }
 import ./level { Level, PuzzleId }
 import ./puzzle { Puzzle }
+import ./row { Row }
 import ./scale { Range }
 import ./setter { set_puzzle }
 
@@ -34,7 +34,7 @@ pub fn every_filling(marks: [Range]) -> List<List<Count>> {
 }
 
 // Those that make the row true. This tries each against the sellers' sales, and uses no scale.
-pub fn fillings_that_fit(puzzle: Puzzle, row: Clue, marks: [Range]) -> List<List<Count>> {
+pub fn fillings_that_fit(puzzle: Puzzle, row: Row, marks: [Range]) -> List<List<Count>> {
   turn = puzzle.log[row.turn]
   every_filling(marks).filter(crowd => {
     sold = puzzle.beach.sales(crowd, turn.to, turn.rival)

@@ -31,8 +31,9 @@ pub spec fn is_within(crowd: [Count], ranges: [Range]) -> Bool {
 pub type Weight = Int where -2 <= it <= 2
 
 // One area weighed against another. It says that the sunbathers' weights, patch by patch, add up to
-// `least` or more.
-pub data Scale { weights: List<Weight>, least: Int }
+// `least` or more. The one Int that has no negative is left out, so that every scale has an
+// opposite.
+pub data Scale { weights: List<Weight>, least: Int } where least > Int.min_value()
 
 pub spec fn Scale.holds_for(self, crowd: [Count]) -> Bool {
   crowd.size == @weights.size and weighed(@weights, crowd, crowd.size) >= @least

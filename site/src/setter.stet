@@ -4,9 +4,9 @@
 // crowd and the carts' starting places until the moves nearly fix it, and only then adds takings.
 import random { Rng }
 import ./beach { Beach, Count, most_in_patch }
-import ./clue { clues_of, scales_of }
 import ./level { PuzzleId }
 import ./puzzle { Puzzle, hide_takings }
+import ./row { rows_of, scales_of }
 import ./scale { deduce, nothing_known }
 import ./turn { Morning, Turn, play_day }
 
@@ -91,7 +91,7 @@ fn improve(take draft: Draft, beach: Beach, edit rng: Rng) -> Draft {
 
 // How many wrong numbers the log fails to rule out, over all the patches.
 fn doubt(beach: Beach, log: [Turn]) -> Int {
-  ranges = deduce(scales_of(clues_of(beach, log)), nothing_known(beach.patches.size))
+  ranges = deduce(scales_of(rows_of(beach, log)), nothing_known(beach.patches.size))
   ranges.sum(range => range.doubt())
 }
 

@@ -1,7 +1,7 @@
 // The names and sentences that the page uses for things.
-import ./clue { Clue, Fact }
 import ./puzzle { Puzzle }
 import ./reading { Term, turn_verdicts }
+import ./row { Fact, Row }
 import ./scale { Range }
 import ./turn { Turn }
 
@@ -35,7 +35,7 @@ pub fn term_in_brief(term: Term) -> Text {
 }
 
 // The sign between a row's two sides.
-pub fn relation_of(row: Clue) -> Str {
+pub fn relation_of(row: Row) -> Str {
   if row.fact == :takings { "=" } else if row.scale.least > 0 { ">" } else { "≥" }
 }
 

@@ -9,19 +9,19 @@ proof fn weighs_the_areas(weights: [Weight], crowd: [Count], count: Int) {
   if count > 0 { weighs_the_areas(weights, crowd, count - 1) }
 }
 
-// A clue is at its heaviest when the area that favors it is fullest, and the other is emptiest.
-// With a sign of -1, the clue is the opposite of the row that's shown.
-proof fn heaviest_by_areas(clue: [Weight], row: [Weight], sign: Int, marks: [Range], count: Int) {
-  require 0 <= count <= marks.size == row.size, clue.size == row.size, sign == 1 or sign == -1
-  require every i, weight in clue { weight == sign * row[i] }
-  claim heaviest(clue, marks, count)
+// A bound is at its heaviest when the area that favors it is fullest, and the other is emptiest.
+// With a sign of -1, the bound is the opposite of its row's scale.
+proof fn heaviest_by_areas(bound: [Weight], row: [Weight], sign: Int, marks: [Range], count: Int) {
+  require 0 <= count <= marks.size == row.size, bound.size == row.size, sign == 1 or sign == -1
+  require every i, weight in bound { weight == sign * row[i] }
+  claim heaviest(bound, marks, count)
     == if sign == 1 {
       comes_to(row, :orange, fullest(marks), count) - comes_to(row, :blue, emptiest(marks), count)
     } else {
       comes_to(row, :blue, fullest(marks), count) - comes_to(row, :orange, emptiest(marks), count)
     }
 
-  if count > 0 { heaviest_by_areas(clue, row, sign, marks, count - 1) }
+  if count > 0 { heaviest_by_areas(bound, row, sign, marks, count - 1) }
 }
 
 proof fn nothing_is_blue(weights: [Weight], crowd: [Count], count: Int) {
@@ -32,10 +32,9 @@ proof fn nothing_is_blue(weights: [Weight], crowd: [Count], count: Int) {
 }
 
 // If a crowd explains a row's turn, orange leads blue by what the row says.
-proof fn row_is_true(puzzle: Puzzle, index: Int, crowd: List<Count>) {
-  require 0 <= index < puzzle.clues.size, crowd.size == puzzle.answer.size
+proof fn row_is_true(puzzle: Puzzle, row: Row, crowd: List<Count>) {
+  require puzzle.rows.has(row), crowd.size == puzzle.answer.size
 
-  spec row = puzzle.clues[index]
   spec weights = row.scale.weights
   spec lead =
     comes_to(weights, :orange, crowd, crowd.size) - comes_to(weights, :blue, crowd, crowd.size)
@@ -44,7 +43,7 @@ proof fn row_is_true(puzzle: Puzzle, index: Int, crowd: List<Count>) {
   }
 
   weighs_the_areas(weights, crowd, crowd.size)
-  clues_say_it_all(puzzle.clues, puzzle.beach, puzzle.log, row.turn, crowd)
+  rows_say_it_all(puzzle.rows, puzzle.beach, puzzle.log, row.turn, crowd)
 }
 
 // Whether a patch other than this one counts by halves, and lacks an exact number.
@@ -57,7 +56,7 @@ spec fn has_other_half(weights: [Weight], marks: [Range], patch: Int) -> Bool {
 }
 
 // Whether the row's totals leave no way to make it true, with this number in the patch.
-spec fn is_out_of_reach(row: Clue, marks: [Range], patch: Int, count: Int) -> Bool {
+spec fn is_out_of_reach(row: Row, marks: [Range], patch: Int, count: Int) -> Bool {
   require 0 <= patch < marks.size == row.scale.weights.size
 
   (weights, needed, mark) = (row.scale.weights, row.scale.least, marks[patch])
@@ -73,7 +72,7 @@ spec fn is_out_of_reach(row: Clue, marks: [Range], patch: Int, count: Int) -> Bo
 }
 
 // So a number is only ever ruled out for being too small, too large, or wrongly odd or even.
-proof fn rules_out_by_totals(puzzle: Puzzle, row: Clue, marks: [Range], patch: Int, count: Count) {
+proof fn rules_out_by_totals(puzzle: Puzzle, row: Row, marks: [Range], patch: Int, count: Count) {
   require row.is_faithful(puzzle.beach, puzzle.log), marks.size == puzzle.answer.size
   require 0 <= patch < marks.size == row.scale.weights.size, marks[patch].has(count)
   claim rules_out(puzzle, row, marks, patch, count) == is_out_of_reach(row, marks, patch, count)
@@ -86,7 +85,7 @@ proof fn rules_out_by_totals(puzzle: Puzzle, row: Clue, marks: [Range], patch: I
   prove every crowd: List<Count> {
     if is_within(crowd, marks) and crowd[patch] == count {
       is_in_reach(weights, trial, size, weighed(weights, crowd, size))
-        and is_row_true(puzzle, row, crowd) == row.is_met_by(weighed(weights, crowd, size))
+        and is_row_true(puzzle, row, crowd) == row.holds_for(crowd)
     }
   } by {
     stays_in_reach(weights, trial, crowd, size)
@@ -109,7 +108,7 @@ proof fn rules_out_by_totals(puzzle: Puzzle, row: Clue, marks: [Range], patch: I
 proof fn nearest_by_totals(puzzle: Puzzle, marks: [Range], step: Step) {
   require is_nearest(step, puzzle, marks)
 
-  spec (row, mark) = (puzzle.clues[step.clue], marks[step.patch])
+  spec (row, mark) = (step.row, marks[step.patch])
   spec (weights, is_raised) = (row.scale.weights, step.range.low > mark.low)
   spec weight = weights[step.patch]
   spec room = if is_raised == (weight > 0) {
@@ -135,7 +134,7 @@ proof fn nearest_by_totals(puzzle: Puzzle, marks: [Range], step: Step) {
   prove if row.fact == :takings { weight >= 0 }
   prove every count in 0..5 {
     if mark.has(count) {
-      rules_out(puzzle, puzzle.clues[step.clue], marks, step.patch, count)
+      rules_out(puzzle, step.row, marks, step.patch, count)
         == is_out_of_reach(row, marks, step.patch, count)
     }
   } by {

@@ -2,8 +2,8 @@ part of lead
 
 // A row that can be true rules nothing out if it has a ✓, or for a patch that it doesn't weigh, or
 // that has just one number left.
-proof fn leaves_alone(puzzle: Puzzle, row: Clue, marks: [Range], patch: Int, count: Count) {
-  require marks.size == puzzle.answer.size, puzzle.clues.has(row)
+proof fn leaves_alone(puzzle: Puzzle, row: Row, marks: [Range], patch: Int, count: Count) {
+  require marks.size == puzzle.answer.size, puzzle.rows.has(row)
   require 0 <= patch < marks.size, marks[patch].has(count)
   require row_verdict(puzzle, row, marks) != :clashes
   require row_verdict(puzzle, row, marks) == :fits
@@ -32,7 +32,7 @@ proof fn leaves_alone(puzzle: Puzzle, row: Clue, marks: [Range], patch: Int, cou
 // The answer makes a step's row true, and the step takes a number off one end of a mark.
 proof fn a_step_is_news(puzzle: Puzzle, marks: [Range], step: Step) {
   require is_within(puzzle.answer, marks), step.helps(puzzle, marks), step.follows(puzzle, marks)
-  claim has_news(puzzle, puzzle.clues[step.clue], marks)
+  claim has_news(puzzle, step.row, marks)
 
-  row_says_its_fact(puzzle.clues[step.clue], puzzle.beach, puzzle.log, puzzle.answer)
+  row_says_its_fact(step.row, puzzle.beach, puzzle.log, puzzle.answer)
 }

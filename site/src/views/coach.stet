@@ -17,7 +17,7 @@ pub view Coach(play: session) {
       (mistake_advice(play.puzzle, mistake), "Clear {patch_name(mistake.patch)}")
     some(:step(step)) if play.is_hint_explained =>
       (explanation(play.puzzle, play.marks, step), "Mark it")
-    some(:step(step)) => (nudge(play.puzzle, step), "Explain")
+    some(:step(step)) => (nudge(step), "Explain")
   }
 
   <section id="coach" class="coach" class.hinting={play.hint is not none} aria-label="Help">

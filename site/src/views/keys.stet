@@ -56,7 +56,7 @@ pub helper keyboard(play: session) {
       // A repeat would come without the sign, and turn a bound into an exact number.
       :number(count) => if not key.repeat { play.write(line.note(count)) }
       :clear => play.write(:blank)
-      :step(turns) => play.show_turn(play.clue.turn + turns)
+      :step(turns) => play.show_turn(play.row.turn + turns)
       :entry(move) => if play.listed_row(move) is some(listed) {
         patch_list.pick_entry(play, listed, moves_focus: true)
       }

@@ -28,13 +28,13 @@ view TurnButton(play: session, index: Int, turn: Turn, verdict: Verdict) {
   <button
     class="plain turn {turn.seller.name} {verdict.name}"
     title={move_in_full(turn)}
-    aria-pressed={play.clue.turn == index}
+    aria-pressed={play.row.turn == index}
     on.click={play.show_turn(index)}
   >
     <small>"{turn.seller.title} "</small>
     <b>{move_in_brief(turn)}</b>
     if turn.takings is some(takings) { <span class="takings">" sold {amount(takings)}"</span> }
-    if play.badged.any(clue => clue.turn == index) { <span class="edge"><LeadBadge/></span> }
+    if play.badged.any(row => row.turn == index) { <span class="edge"><LeadBadge/></span> }
     <span class="corner"><Tick verdict={verdict}/></span>
   </button>
 }

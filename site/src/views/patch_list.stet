@@ -1,5 +1,6 @@
 // Every row that weighs the picked patch, from whichever turn.
 import ../entry { Entry }
+import ../row { Row }
 import ../words { patch_name, place_in_log }
 import ./row_button { RowButton }
 import ./saved
@@ -9,13 +10,13 @@ import ./tick { LeadBadge, Tick }
 
 // In one column, the card and the hint are above the list, and picking a row changes their heights.
 // A key may pick one that's out of sight, which the focus then brings into view.
-pub action pick_entry(play: session, row: Int, moves_focus: Bool = false) {
+pub action pick_entry(play: session, row: Row, moves_focus: Bool = false) {
   overlap if running
 
-  steady.hold_still("entry-{row}")
-  play.show_clue(row)
+  steady.hold_still("entry-{row.position}")
+  play.show_row(row)
   await next_draw()
-  if moves_focus { Window.focus("entry-{row}") }
+  if moves_focus { Window.focus("entry-{row.position}") }
 }
 
 pub view PatchList(play: session) {
@@ -37,7 +38,7 @@ pub view PatchList(play: session) {
     </header>
     // The key starts each patch's list from the top.
     <div class="entries" key={play.patch}>
-      for entry in play.entries {
+      for entry in play.entries key entry.row.position {
         if entry.verdict != :fits { <EntryButton play={play} entry={entry}/> }
       }
       if not ticked.is_empty() {
@@ -50,23 +51,23 @@ pub view PatchList(play: session) {
         </button>
       }
       if play.is_unfolded {
-        for entry in ticked { <EntryButton play={play} entry={entry}/> }
+        for entry in ticked key entry.row.position { <EntryButton play={play} entry={entry}/> }
       }
     </div>
   </section>
 }
 
 view EntryButton(play: session, entry: Entry) {
-  clue = play.puzzle.clues[entry.row]
+  row = entry.row
 
   <RowButton
     play={play}
-    clue={clue}
+    row={row}
     form={:entry}
-    id="entry-{entry.row}"
-    on.click={pick_entry(play, entry.row)}
+    id="entry-{row.position}"
+    on.click={pick_entry(play, row)}
   >
-    "{place_in_log(play.puzzle.log, clue.turn)} " <Tick verdict={entry.verdict}/>
-    if play.badged.has(clue) { <LeadBadge/> }
+    "{place_in_log(play.puzzle.log, row.turn)} " <Tick verdict={entry.verdict}/>
+    if play.badged.has(row) { <LeadBadge/> }
   </RowButton>
 }

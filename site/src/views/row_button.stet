@@ -1,6 +1,6 @@
 // A row as it's drawn: its two sides, with the sign between them.
-import ../clue { Clue }
 import ../reading { Side, area, span }
+import ../row { Row }
 import ../words { amount, amounts, ice_creams, relation_of, sum_of, term_in_brief }
 import ./session { session }
 
@@ -12,27 +12,27 @@ pub table Form | class: Literal {
 }
 
 // The children are the caption, which goes above the sides.
-pub view RowButton(play: session, clue: Clue, form: Form, children: view(), ...button) {
+pub view RowButton(play: session, row: Row, form: Form, children: view(), ...button) {
   featured: Int? = if form == :entry { play.patch } else { none }
 
-  <button class="plain row-button {form.class}" aria-pressed={play.outlined == clue} ...>
+  <button class="plain row-button {form.class}" aria-pressed={play.outlined == row} ...>
     <span class="caption">children()</span>
-    <Area play={play} clue={clue} side={:orange} featured={featured}/>
-    <span class="relation">" {relation_of(clue)} "</span>
-    if clue.fact == :takings {
+    <Area play={play} row={row} side={:orange} featured={featured}/>
+    <span class="relation">" {relation_of(row)} "</span>
+    if row.fact == :takings {
       <span class="area sold">
-        <span class="sum">{amount(clue.scale.least)}</span>
-        <small>" {ice_creams(clue.scale.least)}"</small>
+        <span class="sum">{amount(row.scale.least)}</span>
+        <small>" {ice_creams(row.scale.least)}"</small>
       </span>
     } else {
-      <Area play={play} clue={clue} side={:blue} featured={featured}/>
+      <Area play={play} row={row} side={:blue} featured={featured}/>
     }
   </button>
 }
 
 // One side of a row, with what it comes to by the player's marks. `featured` is a patch.
-view Area(play: session, clue: Clue, side: Side, featured: Int?) {
-  terms = area(clue.scale, side)
+view Area(play: session, row: Row, side: Side, featured: Int?) {
+  terms = area(row.scale, side)
 
   <span class="area {side.name}">
     <span class="sum">
@@ -49,6 +49,6 @@ view Area(play: session, clue: Clue, side: Side, featured: Int?) {
         {sum_of(terms)}
       }
     </span>
-    <small>" {amounts(span(clue.scale, side, play.marks))}"</small>
+    <small>" {amounts(span(row.scale, side, play.marks))}"</small>
   </span>
 }

@@ -1,8 +1,8 @@
 // The picture of the beach, at the end of one turn.
 import ../beach { Beach, Count, Point, most_in_patch }
-import ../clue { Clue }
 import ../geometry { boardwalk_path, divide_path, middle, outline_path, square }
 import ../reading { Side, area }
+import ../row { Row }
 import ../scale { Range }
 import ../turn { Seller, Turn }
 import ../words { mark_in_brief, mark_in_full, patch_name, stop_name }
@@ -25,15 +25,15 @@ pub view Scene(play: session) {
           point={beach.patches[patch]}
           mark={play.marks[patch]}
           rosas_share={rosas_share}
-          weight={if outlined is some(clue) { clue.scale.weights[patch] } else { 0 }}
+          weight={if outlined is some(row) { row.scale.weights[patch] } else { 0 }}
           is_open={not play.is_won}
           is_chosen={patch == play.patch and not play.is_won}
           on.choose={play.choose_patch(patch)}
         />
       }
-      if outlined is some(clue) { <Outlines beach={beach} clue={clue}/> }
+      if outlined is some(row) { <Outlines beach={beach} row={row}/> }
       if declined is some(stop) { <Phantom beach={beach} turn={turn} stop={stop}/> }
-      <Carts beach={beach} turn={turn} key={play.clue.turn}/>
+      <Carts beach={beach} turn={turn} key={play.row.turn}/>
       if play.is_won { <Treats beach={beach} crowd={play.puzzle.answer}/> }
     </svg>
   </div>
@@ -52,9 +52,9 @@ view Divides(beach: Beach, turn: Turn, declined: Int?) {
   </svg>
 }
 
-view Outlines(beach: Beach, clue: Clue) {
+view Outlines(beach: Beach, row: Row) {
   for side in Side.all {
-    points = area(clue.scale, side).map(term => beach.patches[term.patch])
+    points = area(row.scale, side).map(term => beach.patches[term.patch])
     <path class="overlay outline {side.name}" d={outline_path(points)}/>
   }
 }

@@ -2,7 +2,6 @@
 import extra/undo { History }
 import widgets/list_keys
 import ../asking { hint_for }
-import ../clue { Clue }
 import ../entry { entries_for }
 import ../hint { Hint, next_hint }
 import ../lead { badged_rows }
@@ -10,13 +9,13 @@ import ../level { PuzzleId }
 import ../marks { Note, is_solved, noted }
 import ../puzzle { Puzzle }
 import ../reading { clearest }
+import ../row { Row }
 import ../scale { Range, nothing_known }
 import ./saved
 
 const replay_pause = 1.8s
 
 pub helper session(id: PuzzleId, given: Puzzle) {
-  var clue_index = clearest(given.clues)
   var history = History<List<Range>>.new()
   pub var marks = saved.progress.marks_for(id, given.answer.size)
 
@@ -39,13 +38,13 @@ pub helper session(id: PuzzleId, given: Puzzle) {
 
   pub live puzzle = given
 
-  // The clue that's been picked, and its turn.
-  pub live clue = given.clues[@clue_index]
-  pub live turn = given.log[@clue.turn]
+  // The row that's been picked, and its turn.
+  pub var row = clearest(given.rows)
+  pub live turn = given.log[@row.turn]
 
-  // The beach outlines that clue, except beside a hint that has no row to show.
+  // The beach outlines that row, except beside a hint that has no row to show.
   live is_bare = @hint is some(hint) and hint.row() is none
-  pub live outlined: Clue? = if @is_bare { none } else { @clue }
+  pub live outlined: Row? = if @is_bare { none } else { @row }
 
   pub live is_blank = @marks == nothing_known(given.answer.size)
   pub live is_won = is_solved(given, @marks)
@@ -56,13 +55,12 @@ pub helper session(id: PuzzleId, given: Puzzle) {
   // A lead's step outlasts the picked patch and the switch, so it's checked against its own patch.
   tested claim @hint is none
     or @hint == next_hint(given, @marks)
-    or (@hint is some(:step(step))
-      and @hint == hint_for(given, @marks, @clue_index, step.patch, true))
+    or (@hint is some(:step(step)) and @hint == hint_for(given, @marks, @row, step.patch, true))
 
   tested claim match @hint {
-    some(:step(step)) => @outlined == given.clues[step.clue]
-    some(:mistake(mistake)) => @outlined == mistake.row.map(row => given.clues[row])
-    none => @outlined == @clue
+    some(:step(step)) => @outlined == step.row
+    some(:mistake(mistake)) => @outlined == mistake.row
+    none => @outlined == @row
   }
 
   task follow_other_tabs {
@@ -76,22 +74,22 @@ pub helper session(id: PuzzleId, given: Puzzle) {
 
     loop {
       await sleep(replay_pause)
-      next = first_clue_of(@clue.turn + 1) else break
-      @clue_index = next
+      next = first_row_of(@row.turn + 1) else break
+      @row = next
     }
 
     @is_replaying = false
   }
 
-  pub fn show_clue(index: Int) {
-    if @outlined != given.clues[index] { @hint = none }
-    @clue_index = index
+  pub fn show_row(picked: Row) {
+    if @outlined != picked { @hint = none }
+    @row = picked
     @is_replaying = false
   }
 
   // Does nothing past either end of the log.
   pub fn show_turn(turn: Int) {
-    if first_clue_of(turn) is some(index) { show_clue(index) }
+    if first_row_of(turn) is some(first) { show_row(first) }
   }
 
   pub fn toggle_replay() {
@@ -104,9 +102,9 @@ pub helper session(id: PuzzleId, given: Puzzle) {
   }
 
   // The row of the entry on show that comes after or before the picked one, or else at an end.
-  pub fn listed_row(move: list_keys.Move) -> Int? {
+  pub fn listed_row(move: list_keys.Move) -> Row? {
     rows = @rows_on_show
-    picked = rows.find_where(row => @outlined == given.clues[row])
+    picked = rows.find_where(shown => @outlined == shown)
     rows[try list_keys.item_after(move, picked, rows.size, :stop, _ => true)]
   }
 
@@ -114,7 +112,7 @@ pub helper session(id: PuzzleId, given: Puzzle) {
 
   pub fn write(note: Note) { set_mark(@patch, noted(@marks[@patch], note)) }
 
-  // Each call helps a little more: it points to a clue, then explains it, and then marks the patch.
+  // Each call helps a little more: it points to a row, then explains it, and then marks the patch.
   pub fn help() {
     match @hint {
       none => show_hint()
@@ -136,22 +134,22 @@ pub helper session(id: PuzzleId, given: Puzzle) {
     if @history.redo(edit next) { store(next) }
   }
 
-  fn first_clue_of(turn: Int) -> Int? { given.clues.find_where(clue => clue.turn == turn) }
+  fn first_row_of(turn: Int) -> Row? { given.rows.first_where(other => other.turn == turn) }
 
   fn start_replay() {
-    @clue_index = 0
+    @row = given.rows[0]
     @hint = none
     @is_replaying = true
   }
 
   fn show_hint() {
-    found = hint_for(given, @marks, @clue_index, @patch, saved.shows_leads) else return
+    found = hint_for(given, @marks, @row, @patch, saved.shows_leads) else return
     choose_patch(match found {
       :mistake(mistake) => mistake.patch
       :step(step) => step.patch
     })
 
-    if found.row() is some(row) { @clue_index = row }
+    if found.row() is some(hinted) { @row = hinted }
     @is_replaying = false
     @hint = found
     @is_hint_explained = false

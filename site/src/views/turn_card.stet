@@ -1,7 +1,7 @@
 // One turn in full, with a row for each thing that it shows.
 import icons { Icon }
-import ../clue { Clue }
 import ../reading { row_verdict }
+import ../row { Row }
 import ../words { fact_in_full, move_in_full, stop_name }
 import ./row_button { RowButton }
 import ./session { session }
@@ -13,10 +13,10 @@ pub view TurnCard(play: session) {
 
   fn step(turns: Int) {
     steady.hold_still("turn-card")
-    play.show_turn(play.clue.turn + turns)
+    play.show_turn(play.row.turn + turns)
   }
 
-  position = play.clue.turn
+  position = play.row.turn
 
   <section id="turn-card" class="turn-card" aria-label="This turn">
     <Face play={play} position={position}>
@@ -54,7 +54,7 @@ pub view TurnCard(play: session) {
 // they make its place as tall as the tallest.
 pub view UnseenCards(play: session) {
   for position in 0..play.puzzle.log.size {
-    if position == play.clue.turn { continue }
+    if position == play.row.turn { continue }
     <div class="unseen">
       <Face play={play} position={position}>
         for _ in 0..3 { <span class="button icon"></span> }
@@ -74,17 +74,17 @@ view Face(play: session, position: Int, children: view()) {
     </hgroup>
     children()
   </header>
-  for index, clue in play.puzzle.clues key index {
-    if clue.turn == position {
-      <CardRow play={play} index={index} clue={clue}/>
+  for row in play.puzzle.rows {
+    if row.turn == position {
+      <CardRow play={play} row={row}/>
     }
   }
 }
 
-view CardRow(play: session, index: Int, clue: Clue) {
-  <RowButton play={play} clue={clue} form={:card_row} on.click={play.show_clue(index)}>
-    {fact_in_full(play.puzzle.log[clue.turn], clue.fact)}
-    <Tick verdict={row_verdict(play.puzzle, clue, play.marks)}/>
-    if play.badged.has(clue) { <LeadBadge/> }
+view CardRow(play: session, row: Row) {
+  <RowButton play={play} row={row} form={:card_row} on.click={play.show_row(row)}>
+    {fact_in_full(play.puzzle.log[row.turn], row.fact)}
+    <Tick verdict={row_verdict(play.puzzle, row, play.marks)}/>
+    if play.badged.has(row) { <LeadBadge/> }
   </RowButton>
 }

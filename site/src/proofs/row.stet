@@ -1,4 +1,4 @@
-part of clue
+part of row
 
 import ../filling { all_hold }
 import ../scale { known_weight }
@@ -42,26 +42,26 @@ proof fn weighs_the_sales(
   if count > 0 { weighs_the_sales(beach, crowd, turn, weights, count - 1) }
 }
 
-// A clue holds just when its bounds do.
-pub proof fn bounds_say_it_all(clue: Clue, crowd: List<Count>) {
-  require crowd.size == clue.scale.weights.size
-  claim all_hold(clue.bounds(), crowd) == clue.holds_for(crowd)
-  claim are_spent(clue.bounds(), all_known(crowd)) == clue.holds_for(crowd)
+// A row holds just when its bounds do.
+pub proof fn bounds_say_it_all(row: Row, crowd: List<Count>) {
+  require crowd.size == row.scale.weights.size
+  claim all_hold(row.bounds(), crowd) == row.holds_for(crowd)
+  claim row.is_spent(all_known(crowd)) == row.holds_for(crowd)
 
-  known_weight(clue.scale.weights, crowd, crowd.size)
-  if clue.fact == :takings {
-    known_weight(clue.scale.opposite().weights, crowd, crowd.size)
+  known_weight(row.scale.weights, crowd, crowd.size)
+  if row.fact == :takings {
+    known_weight(row.scale.opposite().weights, crowd, crowd.size)
   }
 }
 
-proof fn a_faithful_clue_follows(clue: Clue, beach: Beach, log: [Turn]) {
-  require clue.is_faithful(beach, log)
-  claim clue.follows_from(beach, log)
+proof fn a_faithful_row_follows(row: Row, beach: Beach, log: [Turn]) {
+  require row.is_faithful(beach, log)
+  claim row.follows_from(beach, log)
 
   prove every crowd: List<Count> {
-    if explains(beach, crowd, log) { are_spent(clue.bounds(), all_known(crowd)) }
+    if explains(beach, crowd, log) { row.is_spent(all_known(crowd)) }
   } by {
-    row_says_its_fact(clue, beach, log, crowd)
-    bounds_say_it_all(clue, crowd)
+    row_says_its_fact(row, beach, log, crowd)
+    bounds_say_it_all(row, crowd)
   }
 }

@@ -1,9 +1,9 @@
-// Turns a log into the comparisons that it implies.
+// Turns a log into the comparisons that it implies. Each is a row on its turn's card.
 import ./beach { Beach, Count, share, sold }
-import ./scale { Scale, Weight, all_known, are_spent, weighed }
+import ./scale { Range, Scale, Weight, all_known, are_spent, weighed }
 import ./turn { Turn, explains }
 
-part proofs/clue
+part proofs/row
 
 // One thing that a turn shows: that the seller passed over a stop, or how much was sold.
 pub type Fact = declined(stop: Int) | takings
@@ -18,35 +18,41 @@ pub spec fn Fact.is_true_of(self, beach: Beach, turn: Turn, crowd: [Count]) -> B
   if stop == turn.from { sales > missed } else { sales >= missed }
 }
 
-// `turn` is a position in the log. The scale of takings weighs the seller's customers against them.
-pub data Clue { turn: Int, fact: Fact, scale: Scale }
+// `position` counts the rows before this one in the whole log, and `turn` counts the turns. For
+// takings, the scale weighs the seller's customers against them.
+pub data Row { key position: Int, turn: Int, fact: Fact, scale: Scale }
 
-// Whether the clue is true when its patches weigh this much. Takings have to be met exactly.
-pub fn Clue.is_met_by(self, total: Int) -> Bool {
+// Whether the row is true when its patches weigh this much. Takings have to be met exactly.
+pub fn Row.is_met_by(self, total: Int) -> Bool {
   if @fact == :takings { total == @scale.least } else { total >= @scale.least }
 }
 
-pub spec fn Clue.holds_for(self, crowd: [Count]) -> Bool {
-  crowd.size == @scale.weights.size and @is_met_by(weighed(@scale.weights, crowd, crowd.size))
+pub spec fn Row.holds_for(self, crowd: [Count]) -> Bool {
+  if crowd.size != @scale.weights.size { return false }
+  total = weighed(@scale.weights, crowd, crowd.size)
+  total >= @scale.least and (@fact != :takings or total == @scale.least)
 }
 
-// The scales that the clue comes down to. Takings have two, for "no less" and then "no more".
-pub fn Clue.bounds(self) -> List<Scale> {
+// The scales that the row comes down to. Takings have two, for "no less" and then "no more".
+pub fn Row.bounds(self) -> List<Scale> {
   if @fact == :takings { [@scale, @scale.opposite()] } else { [@scale] }
 }
 
-pub fn scales_of(clues: [Clue]) -> List<Scale> { clues.flat_map(clue => clue.bounds()) }
+pub fn scales_of(rows: [Row]) -> List<Scale> { rows.flat_map(row => row.bounds()) }
 
-// Whether every crowd that explains the log satisfies this clue.
-pub spec fn Clue.follows_from(self, beach: Beach, log: [Turn]) -> Bool {
+// Whether the ranges agree with the row, and it has nothing more to say about them.
+pub spec fn Row.is_spent(self, ranges: [Range]) -> Bool { are_spent(@bounds(), ranges) }
+
+// Whether every crowd that explains the log satisfies this row.
+pub spec fn Row.follows_from(self, beach: Beach, log: [Turn]) -> Bool {
   @scale.weights.size == beach.patches.size and every crowd: List<Count> {
-    if explains(beach, crowd, log) { are_spent(@bounds(), all_known(crowd)) }
+    if explains(beach, crowd, log) { @is_spent(all_known(crowd)) }
   }
 }
 
-// Whether the clue is just what its turn and its fact say. Each patch weighs what the seller sells
+// Whether the row is just what its turn and its fact say. Each patch weighs what the seller sells
 // there from the chosen stop, less what they would from any declined one.
-pub spec fn Clue.is_faithful(self, beach: Beach, log: [Turn]) -> Bool {
+pub spec fn Row.is_faithful(self, beach: Beach, log: [Turn]) -> Bool {
   opaque
   if not (0 <= @turn < log.size and log[@turn].is_on(beach)) { return false }
   if @scale.weights.size != beach.patches.size { return false }
@@ -63,9 +69,9 @@ pub spec fn Clue.is_faithful(self, beach: Beach, log: [Turn]) -> Bool {
   }
 }
 
-// Whether there's a clue for each stop that was declined on the turn at `index`, and for its
+// Whether there's a row for each stop that was declined on the turn at `index`, and for its
 // takings.
-pub spec fn covers(clues: [Clue], beach: Beach, log: [Turn], index: Int) -> Bool {
+pub spec fn covers(rows: [Row], beach: Beach, log: [Turn], index: Int) -> Bool {
   opaque
 
   require 0 <= index < log.size
@@ -73,51 +79,49 @@ pub spec fn covers(clues: [Clue], beach: Beach, log: [Turn], index: Int) -> Bool
   turn = log[index]
   has_stops = every stop in 0..beach.stops.size {
     if turn.declined(beach, stop) {
-      any clue in clues { clue.turn == index and clue.fact == :declined(stop) }
+      any row in rows { row.turn == index and row.fact == :declined(stop) }
     }
   }
 
-  has_takings = any clue in clues { clue.turn == index and clue.fact == :takings }
+  has_takings = any row in rows { row.turn == index and row.fact == :takings }
   has_stops and (turn.takings is none or has_takings)
 }
 
-// Whether an earlier turn's clues all come before a later one's, and no turn has a fact twice.
-pub spec fn are_in_order(clues: [Clue]) -> Bool {
-  every later in 0..clues.size {
+// Whether an earlier turn's rows all come before a later one's, and no turn has a fact twice.
+pub spec fn are_in_order(rows: [Row]) -> Bool {
+  every later in 0..rows.size {
     every earlier in 0..later {
-      clues[earlier].turn < clues[later].turn
-        or (clues[earlier].turn == clues[later].turn and clues[earlier].fact != clues[later].fact)
+      rows[earlier].turn < rows[later].turn
+        or (rows[earlier].turn == rows[later].turn and rows[earlier].fact != rows[later].fact)
     }
   }
 }
 
-pub fn clues_of(beach: Beach, log: [Turn]) -> List<Clue> {
+pub fn rows_of(beach: Beach, log: [Turn]) -> List<Row> {
   require every turn in log { turn.is_on(beach) }
-  claim every clue in result {
-    clue.follows_from(beach, log) and clue.is_faithful(beach, log)
-  }
+  claim every row in result { row.follows_from(beach, log) and row.is_faithful(beach, log) }
 
   claim every index in 0..log.size { covers(result, beach, log, index) }
-  claim are_in_order(result)
+  claim are_in_order(result) and every i, row in result { row.position == i }
 
-  var clues = List<Clue>()
+  var rows = List<Row>()
   for index, turn in log {
     for stop in [turn.from, turn.from - 1, turn.from + 1] {
-      if turn.declined(beach, stop) { clues.push(comparison(beach, log, index, stop)) }
+      if turn.declined(beach, stop) { rows.push(declined_row(beach, log, index, stop, rows.size)) }
     }
 
-    if turn.takings is not none { clues.push(takings_clue(beach, log, index)) }
+    if turn.takings is not none { rows.push(takings_row(beach, log, index, rows.size)) }
   }
 
-  clues
+  rows
 }
 
 // Most patches buy from the same cart at either stop, and cancel out. That leaves the strip that's
 // won by the seller's choice, to weigh against the strip that's lost by it.
-fn comparison(beach: Beach, log: [Turn], index: Int, stop: Int) -> Clue {
+fn declined_row(beach: Beach, log: [Turn], index: Int, stop: Int, position: Int) -> Row {
   require 0 <= index < log.size, log[index].is_on(beach), log[index].declined(beach, stop)
   claim result.follows_from(beach, log) and result.is_faithful(beach, log)
-  claim result.turn == index and result.fact == :declined(stop)
+  claim result.position == position and result.turn == index and result.fact == :declined(stop)
 
   turn = log[index]
   chosen = beach.shares(turn.to, turn.rival)
@@ -126,26 +130,26 @@ fn comparison(beach: Beach, log: [Turn], index: Int, stop: Int) -> Clue {
 
   // It takes a strict gain to leave a stop, so a tie counts for staying.
   scale = Scale { weights, least: if stop == turn.from { 1 } else { 0 } }
-  clue = Clue { turn: index, fact: :declined(stop), scale }
-  proof a_faithful_clue_follows(clue, beach, log)
-  clue
+  row = Row { position, turn: index, fact: :declined(stop), scale }
+  proof a_faithful_row_follows(row, beach, log)
+  row
 }
 
-fn takings_clue(beach: Beach, log: [Turn], index: Int) -> Clue {
+fn takings_row(beach: Beach, log: [Turn], index: Int, position: Int) -> Row {
   require 0 <= index < log.size, log[index].is_on(beach)
   claim result.follows_from(beach, log) and result.is_faithful(beach, log)
-  claim result.turn == index and result.fact == :takings
+  claim result.position == position and result.turn == index and result.fact == :takings
 
   turn = log[index]
   takings = turn.takings else panic("the turn has no takings")
   weights: List<Weight> = beach.shares(turn.to, turn.rival).map(share => share)
-  clue = Clue { turn: index, fact: :takings, scale: Scale { weights, least: takings } }
-  proof a_faithful_clue_follows(clue, beach, log)
-  clue
+  row = Row { position, turn: index, fact: :takings, scale: Scale { weights, least: takings } }
+  proof a_faithful_row_follows(row, beach, log)
+  row
 }
 
-// A crowd's weight meets a clue just when its fact is true.
-pub proof fn row_says_its_fact(row: Clue, beach: Beach, log: [Turn], crowd: List<Count>) {
+// A crowd's weight meets a row just when its fact is true.
+pub proof fn row_says_its_fact(row: Row, beach: Beach, log: [Turn], crowd: List<Count>) {
   require row.is_faithful(beach, log), crowd.size == beach.patches.size
   claim 0 <= row.turn < log.size
     and row.scale.weights.size == crowd.size
@@ -158,26 +162,26 @@ pub proof fn row_says_its_fact(row: Clue, beach: Beach, log: [Turn], crowd: List
   }
 }
 
-// A turn's clues say all that it does, and no more: a crowd satisfies them just when it explains
+// A turn's rows say all that it does, and no more: a crowd satisfies them just when it explains
 // it.
-pub proof fn clues_say_it_all(
-  clues: [Clue],
+pub proof fn rows_say_it_all(
+  rows: [Row],
   beach: Beach,
   log: [Turn],
   index: Int,
   crowd: List<Count>,
 ) {
   require 0 <= index < log.size, log[index].is_on(beach), crowd.size == beach.patches.size
-  require covers(clues, beach, log, index)
-  require every clue in clues { clue.is_faithful(beach, log) }
+  require covers(rows, beach, log, index)
+  require every row in rows { row.is_faithful(beach, log) }
   claim log[index].is_explained(beach, crowd)
-    == every clue in clues { clue.turn != index or clue.holds_for(crowd) }
+    == every row in rows { row.turn != index or row.holds_for(crowd) }
 
-  prove every clue in clues {
-    if clue.turn == index {
-      clue.holds_for(crowd) == clue.fact.is_true_of(beach, log[index], crowd)
+  prove every row in rows {
+    if row.turn == index {
+      row.holds_for(crowd) == row.fact.is_true_of(beach, log[index], crowd)
     }
   } by {
-    row_says_its_fact(clue, beach, log, crowd)
+    row_says_its_fact(row, beach, log, crowd)
   }
 }
