@@ -36,7 +36,7 @@ view Area(play: session, row: Row, side: Side, featured: Int?) {
 
   <span class="area {side.name}">
     <span class="sum">
-      if terms.any(term => term.patch == featured) {
+      if featured is not none and not terms.is_empty() {
         for i, term in terms {
           if i > 0 { " + " }
           if term.patch == featured {
