@@ -33,7 +33,7 @@ pub fn entries_for(puzzle: Puzzle, marks: [Range], patch: Int, badged: [Row]) ->
 }
 
 fn entry_of(puzzle: Puzzle, row: Row, marks: [Range]) -> Entry {
-  proved require puzzle.rows.has(row), marks.size == puzzle.answer.size
+  require puzzle.rows.has(row), marks.size == puzzle.answer.size
   claim result.row == row and result.is_right(puzzle, marks)
 
   var in_doubt = 0
