@@ -1,3 +1,6 @@
+/* To keep a pressed button still, slack.stet overrides the min-height of .board and of .card-place, and
+   the top of .on-the-sand. So those two must keep what's in them at their tops, and .on-the-sand has to be
+   what sticks in two columns. */
 .board { display: grid; grid-template-columns: minmax(0, 1fr) clamp(24rem, 38vw, 28rem); gap: 1.25rem; align-items: start }
 /* The margin keeps the title in sight when the board takes the focus. */
 .board { scroll-margin-top: 100vh }

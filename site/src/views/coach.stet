@@ -3,11 +3,11 @@ import icons { Icon }
 import ../advice { explanation, mistake_advice, nudge }
 import ../words { patch_name, status }
 import ./session { session }
-import ./steady
+import ./steady { steadier }
 
-pub view Coach(play: session) {
+pub view Coach(play: session, anchor: steadier) {
   fn help() {
-    steady.hold_still("coach")
+    anchor.hold_still("coach")
     play.help()
   }
 

@@ -6,6 +6,7 @@ import ../words { patch_name }
 import ./keypad { Line }
 import ./patch_list
 import ./session { session }
+import ./steady { steadier }
 
 type Action =
   | choose(patch: Int)
@@ -23,7 +24,7 @@ const modifiers: List<Text> = [
   "NumLock", "ScrollLock", "Symbol", "SymbolLock",
 ]
 
-pub helper keyboard(play: session) {
+pub helper keyboard(play: session, anchor: steadier) {
   var listener = Listener()
   live keys = commands(play.marks.size, play.is_won)
 
@@ -58,7 +59,7 @@ pub helper keyboard(play: session) {
       :clear => play.write(:blank)
       :step(turns) => play.show_turn(play.row.turn + turns)
       :entry(move) => if play.listed_row(move) is some(listed) {
-        patch_list.pick_entry(play, listed, moves_focus: true)
+        patch_list.pick_entry(play, anchor, listed, moves_focus: true)
       }
       // Repeats would play hint after hint, and give the puzzle away.
       :help => if not key.repeat {

@@ -5,21 +5,21 @@ import ../words { patch_name, place_in_log }
 import ./row_button { RowButton }
 import ./saved
 import ./session { session }
-import ./steady
+import ./steady { steadier }
 import ./tick { LeadBadge, Tick }
 
 // In one column, the card and the hint are above the list, and picking a row changes their heights.
 // A key may pick one that's out of sight, which the focus then brings into view.
-pub action pick_entry(play: session, row: Row, moves_focus: Bool = false) {
+pub action pick_entry(play: session, anchor: steadier, row: Row, moves_focus: Bool = false) {
   overlap if running
 
-  steady.hold_still("entry-{row.position}")
+  anchor.hold_still("entry-{row.position}")
   play.show_row(row)
   await next_draw()
   if moves_focus { Window.focus("entry-{row.position}") }
 }
 
-pub view PatchList(play: session) {
+pub view PatchList(play: session, anchor: steadier) {
   ticked = play.entries.filter(entry => entry.verdict == :fits)
 
   // This takes the focus when the entry that has it leaves.
@@ -39,7 +39,9 @@ pub view PatchList(play: session) {
     // The key starts each patch's list from the top.
     <div class="entries" key={play.patch}>
       for entry in play.entries key entry.row.position {
-        if entry.verdict != :fits { <EntryButton play={play} entry={entry}/> }
+        if entry.verdict != :fits {
+          <EntryButton play={play} anchor={anchor} entry={entry}/>
+        }
       }
       if not ticked.is_empty() {
         <button
@@ -51,13 +53,15 @@ pub view PatchList(play: session) {
         </button>
       }
       if play.is_unfolded {
-        for entry in ticked key entry.row.position { <EntryButton play={play} entry={entry}/> }
+        for entry in ticked key entry.row.position {
+          <EntryButton play={play} anchor={anchor} entry={entry}/>
+        }
       }
     </div>
   </section>
 }
 
-view EntryButton(play: session, entry: Entry) {
+view EntryButton(play: session, anchor: steadier, entry: Entry) {
   row = entry.row
 
   <RowButton
@@ -65,7 +69,7 @@ view EntryButton(play: session, entry: Entry) {
     row={row}
     form={:entry}
     id="entry-{row.position}"
-    on.click={pick_entry(play, row)}
+    on.click={pick_entry(play, anchor, row)}
   >
     "{place_in_log(play.puzzle.log, row.turn)} " <Tick verdict={entry.verdict}/>
     if play.badged.has(row) { <LeadBadge/> }

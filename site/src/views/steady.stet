@@ -1,41 +1,41 @@
 // Keeps a pressed button under the player's finger, while what it does resizes things around it.
 import browser
+import ./slack { slack, top_of }
 
-// Call this just before the change, with the id of the button or of a box that it's at the top of.
-// Once the change is drawn, the page scrolls by as far as that has moved. Where scrolling can't do
-// it, the board is given some slack, which lasts until the next call.
-pub action hold_still(id: Text) {
-  overlap if running
+// The page scrolls by whole pixels, so a scroll that's asked for is rounded by up to this much.
+const rounding = 0.5
 
-  held = document.get_element_by_id(id) else panic("what was pressed is on the page")
+// The spot that's aimed at is rounded too, so a scroll that worked may leave a button this far out.
+const stray = 2.0 * rounding
 
-  // The page scrolls by whole pixels. Aiming at one keeps many small errors from adding up.
-  spot = top_of(held).round()
-  await next_draw()
+pub helper steadier(spare: slack) {
+  // Call this just before the change, with the id of the button or of a box that it's at the top
+  // of. Any slack that it takes lasts until the next call.
+  pub action hold_still(id: Text) {
+    overlap if running
 
-  board = document.element("main#board")
-  (card, sand) = (document.element("div#card-place"), document.element("div#on-the-sand"))
-  board.style.min_height = ""
-  card.style.min_height = ""
-  sand.style.top = ""
+    held = document.get_element_by_id(id) else panic("what was pressed is on the page")
 
-  // A win takes Hint away.
-  if not held.is_connected { return }
+    // Aiming at a whole pixel keeps many small errors from adding up.
+    spot = top_of(held).round()
+    await next_draw()
+    spare.drop()
 
-  // The page can't scroll above its top, so a card that has shrunk keeps some of its room.
-  scroll = top_of(held) - spot + window.scroll_y
-  if scroll < -0.5 {
-    card.style.min_height = "{card.get_bounding_client_rect().height - scroll}px"
+    // A win takes Hint away.
+    if held.is_connected { bring_back(held, spot) }
   }
 
-  // Nor can it scroll past its end, so the board goes on to the foot of the window.
-  board.style.min_height = "calc(100dvh + {scroll - top_of(board) - window.scroll_y}px)"
-  window.scroll_by(top: top_of(held) - spot, behavior: :instant)
+  // Scrolls by as far as the element has moved, and takes slack where scrolling can't do it.
+  fn bring_back(held: browser.Element, spot: F64) {
+    scroll = top_of(held) - spot + window.scroll_y
 
-  // In two columns, Hint is stuck to the window along with the beach, so they stick higher up.
-  excess = top_of(held) - spot
-  if excess > 1.0 { sand.style.top = "{top_of(sand) - excess}px" }
+    // The page can't scroll above its top, so a card that has shrunk keeps some of its room.
+    if scroll < -rounding { spare.pad_card(-scroll) }
+    spare.allow_scroll(scroll)
+    window.scroll_by(top: top_of(held) - spot, behavior: :instant)
+
+    // In two columns, Hint is stuck to the window along with the beach, so no scroll moves it.
+    excess = top_of(held) - spot
+    if excess > stray { spare.lift_beach(excess) }
+  }
 }
-
-// In pixels, from the top of the window.
-fn top_of(element: browser.Element) -> F64 { element.get_bounding_client_rect().top }

@@ -5,14 +5,14 @@ import ../row { Row }
 import ../words { fact_in_full, move_in_full, stop_name }
 import ./row_button { RowButton }
 import ./session { session }
-import ./steady
+import ./steady { steadier }
 import ./tick { LeadBadge, Tick }
 
-pub view TurnCard(play: session) {
+pub view TurnCard(play: session, anchor: steadier) {
   live replay_label = if play.is_replaying { "Stop watching" } else { "Watch every turn" }
 
   fn step(turns: Int) {
-    steady.hold_still("turn-card")
+    anchor.hold_still("turn-card")
     play.show_turn(play.row.turn + turns)
   }
 
