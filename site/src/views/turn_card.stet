@@ -8,46 +8,49 @@ import ./session { session }
 import ./steady { steadier }
 import ./tick { LeadBadge, Tick }
 
-pub view TurnCard(play: session, anchor: steadier) {
-  live replay_label = if play.is_replaying { "Stop watching" } else { "Watch every turn" }
+// The buttons beside a card's title.
+type Control = replay | previous | next
 
+pub view TurnCard(play: session, anchor: steadier) {
+  <section id="turn-card" class="turn-card" aria-label="This turn">
+    <Face play={play} position={play.row.turn}>
+      for control in Control.all {
+        <ControlButton play={play} anchor={anchor} control={control}/>
+      }
+    </Face>
+  </section>
+}
+
+view ControlButton(play: session, anchor: steadier, control: Control) {
   fn step(turns: Int) {
     anchor.hold_still("turn-card")
     play.show_turn(play.row.turn + turns)
   }
 
-  position = play.row.turn
+  fn press() {
+    match control {
+      :replay => play.toggle_replay()
+      :previous => step(-1)
+      :next => step(1)
+    }
+  }
 
-  <section id="turn-card" class="turn-card" aria-label="This turn">
-    <Face play={play} position={position}>
-      <button
-        class="icon"
-        aria-label={@replay_label}
-        data-tip={@replay_label}
-        on.click={play.toggle_replay()}
-      >
-        <Icon name={if play.is_replaying { icons.circle_stop } else { icons.play }}/>
-      </button>
-      <button
-        class="icon"
-        aria-label="Previous turn"
-        data-tip="Previous turn"
-        disabled={position == 0}
-        on.click={step(-1)}
-      >
-        <Icon name={icons.chevron_left}/>
-      </button>
-      <button
-        class="icon"
-        aria-label="Next turn"
-        data-tip="Next turn"
-        disabled={position == play.puzzle.log.size - 1}
-        on.click={step(1)}
-      >
-        <Icon name={icons.chevron_right}/>
-      </button>
-    </Face>
-  </section>
+  (label, icon, is_disabled) = match control {
+    :replay if play.is_replaying => ("Stop watching", icons.circle_stop, false)
+    :replay => ("Watch every turn", icons.play, false)
+    :previous => ("Previous turn", icons.chevron_left, play.row.turn == 0)
+    :next => ("Next turn", icons.chevron_right, play.row.turn == play.puzzle.log.size - 1)
+  }
+
+  <button
+    class="icon"
+    aria-label={label}
+    data-tip={label}
+    disabled={is_disabled}
+    on.click={press()}
+  >
+    <Icon name={icon}/>
+  </button>
 }
 
 // The cards of the other turns, which take up room and show nothing. Laid under the one on show,
@@ -57,7 +60,7 @@ pub view UnseenCards(play: session) {
     if position == play.row.turn { continue }
     <div class="unseen">
       <Face play={play} position={position}>
-        for _ in 0..3 { <span class="button icon"></span> }
+        for _ in Control.all { <span class="button icon"></span> }
       </Face>
     </div>
   }
