@@ -1,6 +1,7 @@
 import test_tabs { css, role }
 import ./helpers {
-  areas, fill_in, first_answer, mark, marks, open_puzzle, turns_of_day, wait_for_beach,
+  Device, areas, fill_in, first_answer, mark, marks, open_on, open_puzzle, turns_of_day,
+  wait_for_beach,
 }
 
 with test_tabs
@@ -157,8 +158,7 @@ test "random play never breaks the page" {
 
 test "the largest beach opens with the title in sight, and fits a small phone" {
   set_time_limit(120s)
-  tab = open_puzzle("/?beach=strand&number=1")
+  tab = open_on(each(Device { width: 1280 }, Device { width: 340, height: 700 }), "strand", 1)
   expect tab.bounding_box(css("h1")).y >= 0.0
-  tab.resize(340, 700)
   expect not tab.overflows_horizontally(css("html"))
 }

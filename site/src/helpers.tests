@@ -1,6 +1,6 @@
 // Steps and questions that the page tests share.
 import random { Rng }
-import test_tabs { BrowserTab, becomes_true, css, open_blank_tab, open_tab }
+import test_tabs { BoundingBox, BrowserTab, becomes_true, css, open_blank_tab, open_tab }
 import ./level { Level, last_number }
 
 pub fn wait_for_beach(tab: BrowserTab) {
@@ -13,7 +13,7 @@ pub fn open_puzzle(address: Str = "/") -> BrowserTab {
   tab
 }
 
-pub data Device { width: Int, height: Int, has_touch: Bool = false }
+pub data Device { width: Int, height: Int = 800, has_touch: Bool = false }
 
 pub const phone = Device { width: 390, height: 844, has_touch: true }
 
@@ -30,6 +30,7 @@ pub const devices = [
   Device { width: 1920, height: 1100 },
 ]
 
+// For a test that needs a window other than the usual one, of 1280 by 800.
 pub fn open_on(device: Device, beach: Str, number: Int) -> BrowserTab {
   tab = open_blank_tab()
   if device.has_touch { tab.add_touch_screen() }
@@ -101,7 +102,8 @@ pub fn hold(tab: BrowserTab, key: Str, repeats: Int) {
 }
 
 // Clicks or taps whatever is at this point of the window.
-pub fn press_at(tab: BrowserTab, x: F64, y: F64, is_tap: Bool) {
+pub fn press_at(tab: BrowserTab, spot: (F64, F64), is_tap: Bool = false) {
+  (x, y) = spot
   page = tab.bounding_box(css("html"))
   if is_tap {
     tab.finger_down(css("html"), x - page.x, y - page.y)
@@ -119,15 +121,26 @@ pub fn scroll_to(tab: BrowserTab, distance: F64) {
   tab.scroll_by(css("h1"), 0.0, distance + tab.bounding_box(css("html")).y)
 }
 
-pub fn middle_of(tab: BrowserTab, target: Str) -> (F64, F64) {
-  box = tab.bounding_box(target)
+pub fn middle(box: BoundingBox) -> (F64, F64) {
   (box.x + box.width / 2.0, box.y + box.height / 2.0)
 }
 
-// A button that stays moves by 2 pixels at most.
-pub fn expect_at(tab: BrowserTab, target: Str, spot: (F64, F64)) {
-  (x, y) = middle_of(tab, target)
-  expect (x - spot.0).abs() <= 2.0 and (y - spot.1).abs() <= 2.0
+pub fn middle_of(tab: BrowserTab, target: Str) -> (F64, F64) { middle(tab.bounding_box(target)) }
+
+// The point this far into the target from its top left corner. Nothing may be covering it.
+pub fn spot_in(tab: BrowserTab, target: Str, x: F64, y: F64) -> (F64, F64) {
+  tab.point_at(target, x, y)
+  box = tab.bounding_box(target)
+  (box.x + x, box.y + y)
+}
+
+// The middle of a button that stays moves by 2 pixels at most. With `is_strict`, its corner can
+// only move by the part of a pixel that the page can't scroll.
+pub fn expect_at(tab: BrowserTab, target: Str, place: BoundingBox, is_strict: Bool = false) {
+  box = tab.bounding_box(target)
+  (now, before) = (middle(box), middle(place))
+  expect (now.0 - before.0).abs() <= 2.0 and (now.1 - before.1).abs() <= 2.0
+  if is_strict { expect box.x == place.x and (box.y - place.y).abs() < 1.0 }
 }
 
 pub fn fill_in(tab: BrowserTab, crowd: [Int]) {

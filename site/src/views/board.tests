@@ -1,7 +1,7 @@
 // Getting around the board with Tab, and seeing where the focus is.
 import random
 import test_tabs { BrowserTab, css, role, wait }
-import ../helpers { fill_in, first_answer, marks, open_puzzle, press_all }
+import ../helpers { Device, fill_in, first_answer, marks, open_on, open_puzzle, press_all }
 import ../words { patch_name }
 
 with test_tabs
@@ -87,8 +87,7 @@ test "each control that's only a picture shows its name when Tab reaches it" {
 
 test "in a narrow window, the beach doesn't cover the Hint button when it has the focus" {
   set_time_limit(120s)
-  tab = open_puzzle("/?beach=strand&number=7")
-  tab.resize(600, 700)
+  tab = open_on(Device { width: 600, height: 700 }, "strand", 7)
   tab.focus(css("summary"))
   move_focus(tab, "shift+tab", "Hint")
   expect not tab.bounding_box("Hint").overlaps(tab.bounding_box(css(".scene")))
@@ -96,9 +95,8 @@ test "in a narrow window, the beach doesn't cover the Hint button when it has th
 
 test "the beach never covers a control that Shift+Tab reaches" {
   set_time_limit(120s)
-  tab = open_puzzle()
   (width, height) = each((340, 580), (950, 600))
-  tab.resize(width, height)
+  tab = open_on(Device { width, height }, "cove", 1)
   tab.focus(css("summary"))
   tab.press("shift+tab")
   while not tab.is_focused("Patch F") {

@@ -3,8 +3,8 @@
 import random
 import test_tabs { BoundingBox, BrowserTab, css, wait }
 import ../helpers {
-  devices, expect_at, fill_in, first_answer, marks, message, middle_of, open_on, open_puzzle, phone,
-  press_all, press_at, scroll_to, wait_for_beach,
+  Device, devices, expect_at, fill_in, first_answer, marks, message, middle, middle_of, open_on,
+  open_puzzle, phone, press_all, press_at, scroll_to, spot_in, wait_for_beach,
 }
 import ../level { Level, last_number }
 import ../samples { puzzle_of }
@@ -45,20 +45,14 @@ test "a solved beach that's reloaded doesn't replay, and has nothing to undo" {
   expect marks(tab) == "0,2,1,4,3,3"
 }
 
-fn click_here(tab: BrowserTab) {
-  tab.pointer_down()
-  tab.pointer_up()
-}
-
 test "a double click that wins leaves the beach solved, and a second later Start over works" {
   set_time_limit(120s)
-  tab = open_puzzle()
-  tab.resize(each(390, 1280), 800)
+  tab = open_on(Device { width: each(390, 1280) }, "cove", 1)
   press_all(tab, "b 2 c 1 d 4 e 3 f 3 a")
-  tab.point_at("At most 0", 4.0, 4.0)
-  click_here(tab)
+  spot = spot_in(tab, "At most 0", 4.0, 4.0)
+  press_at(tab, spot)
   wait(150ms)
-  click_here(tab)
+  press_at(tab, spot)
   expect marks(tab) == "0,2,1,4,3,3" and tab.address() == "/?beach=cove&number=1"
   wait(1s)
   tab.click("Start over")
@@ -68,12 +62,11 @@ test "a double click that wins leaves the beach solved, and a second later Start
 test "a double click that wins doesn't go on to the next puzzle" {
   set_time_limit(120s)
   tab = open_puzzle()
-  tab.resize(1280, 800)
   press_all(tab, "a 0 c 1 d 4 e 3 f 3 b - 2")
-  tab.point_at("At least 2", 20.0, 20.0)
-  click_here(tab)
+  spot = spot_in(tab, "At least 2", 20.0, 20.0)
+  press_at(tab, spot)
   wait(150ms)
-  click_here(tab)
+  press_at(tab, spot)
   expect tab.address() == "/?beach=cove&number=1" and tab.is_visible(css(".finish"))
 }
 
@@ -93,8 +86,7 @@ const last_clicks = [
 test "whichever button wins, at any width, a second click or tap there changes nothing" {
   set_time_limit(120s)
   (width, is_tap) = each((340, true), (390, false), (600, true), (950, false), (1280, false))
-  tab = open_puzzle()
-  tab.resize(width, 800)
+  tab = open_on(Device { width }, "cove", 1)
   var rng = random.new(width)
   for (keys, button) in last_clicks {
     press_all(tab, keys)
@@ -102,13 +94,13 @@ test "whichever button wins, at any width, a second click or tap there changes n
     box = tab.bounding_box(button)
     x = box.x + 4.0 + rng.float() * (box.width - 8.0)
     y = box.y + 4.0 + rng.float() * (box.height - 8.0)
-    press_at(tab, x, y, is_tap)
+    press_at(tab, (x, y), is_tap: is_tap)
     expect tab.is_visible(css(".finish"))
     won = tab.screen()
 
     // A hand doesn't come down on quite the same pixel.
     wait(Duration.from_ms(rng.between(50, 450)))
-    press_at(tab, x + rng.float() * 12.0 - 6.0, y + rng.float() * 12.0 - 6.0, is_tap)
+    press_at(tab, (x + rng.float() * 12.0 - 6.0, y + rng.float() * 12.0 - 6.0), is_tap: is_tap)
     expect tab.screen() == won and tab.is_focused(css(".finish"))
     wait(1s)
     tab.click("Start over")
@@ -119,17 +111,16 @@ test "only the winning spot is covered, and only for half a second" {
   set_time_limit(120s)
   tab = open_puzzle()
   press_all(tab, "b 2 c 1 d 4 e 3 f 3 a")
-  tab.point_at("At most 0", 4.0, 4.0)
-  click_here(tab)
+  spot = spot_in(tab, "At most 0", 4.0, 4.0)
+  press_at(tab, spot)
   tab.click("Next turn")
   expect tab.is_visible("Milo rolled from 8 to 7")
-  start_over = tab.bounding_box("Start over")
-  (x, y) = (start_over.x + start_over.width / 2.0, start_over.y + start_over.height / 2.0)
+  start_over = middle_of(tab, "Start over")
   wait(400ms)
-  press_at(tab, x, y, false)
+  press_at(tab, start_over)
   expect marks(tab) == "0,2,1,4,3,3"
   wait(110ms)
-  press_at(tab, x, y, false)
+  press_at(tab, start_over)
   expect marks(tab) == ",,,,,"
 }
 
@@ -147,25 +138,25 @@ test "on a phone, the buttons of a solved beach stay in sight and still while ev
   set_time_limit(120s)
   tab = win_on_phone()
   buttons = ["Another beach day", "Start over", "Stop watching"]
-  spots = buttons.map(button => middle_of(tab, button))
-  expect spots.all(spot => spot.1 < F64(phone.height))
+  boxes = buttons.map(button => tab.bounding_box(button))
+  expect boxes.all(box => middle(box).1 < F64(phone.height))
   var turns = Set<Text>()
   while tab.is_visible("Stop watching") {
-    for i, button in buttons { expect_at(tab, button, spots[i]) }
+    for i, button in buttons { expect_at(tab, button, boxes[i]) }
     turns.add(tab.texts(css(".turn-card hgroup"))[0])
     wait(1s)
   }
 
   expect turns.size == 12
-  for i in 0..2 { expect_at(tab, buttons[i], spots[i]) }
+  for i in 0..2 { expect_at(tab, buttons[i], boxes[i]) }
 }
 
 test "on a phone, a tap where Another beach day appeared opens it, two seconds later" {
   set_time_limit(120s)
   tab = win_on_phone()
-  (x, y) = middle_of(tab, "Another beach day")
+  spot = middle_of(tab, "Another beach day")
   wait(2s)
-  press_at(tab, x, y, true)
+  press_at(tab, spot, is_tap: true)
   expect tab.address() == "/?beach=cove&number=2"
 }
 

@@ -1,19 +1,10 @@
 // Where the list is on the screen, and what stays still while it's used.
 import test_tabs { BoundingBox, BrowserTab, css }
-import ../helpers { Device, entry, expect_at, middle_of, open_on, open_puzzle, press_all, press_at }
+import ../helpers { Device, entry, expect_at, middle, open_on, press_all, press_at }
 
 with test_tabs
 
 const height = 800
-
-fn open_at(width: Int, beach: Str) -> BrowserTab {
-  tab = open_puzzle("/?beach={beach}&number=1")
-  tab.resize(width, height)
-  tab
-}
-
-// The page only scrolls by whole pixels.
-fn is_near(a: BoundingBox, b: BoundingBox) -> Bool { a.x == b.x and (a.y - b.y).abs() < 1.0 }
 
 fn is_in_window(box: BoundingBox) -> Bool { box.y > -1.0 and box.y + box.height < F64(height + 1) }
 
@@ -24,7 +15,7 @@ fn expect_in_sight_with_beach(tab: BrowserTab, target: Str) {
 
 test "a picked entry stays where it is, with the beach in sight, whatever its card or the hint" {
   set_time_limit(120s)
-  tab = open_at(each(390, 1024, 1280), each("cove", "strand"))
+  tab = open_on(Device { width: each(390, 1024, 1280), height }, each("cove", "strand"), 1)
   press_all(tab, "? ?")
   tab.click(css(".fold"))
   var card_heights = List<F64>()
@@ -33,7 +24,7 @@ test "a picked entry stays where it is, with the beach in sight, whatever its ca
     before = tab.bounding_box(entry(number))
     tab.press("enter")
     expect tab.attribute(entry(number), "aria-pressed") == "true"
-    expect is_near(tab.bounding_box(entry(number)), before)
+    expect_at(tab, entry(number), before, is_strict: true)
     expect_in_sight_with_beach(tab, entry(number))
     card_heights.push(tab.bounding_box(css(".turn-card")).height)
   }
@@ -43,31 +34,29 @@ test "a picked entry stays where it is, with the beach in sight, whatever its ca
 
 test "on a phone, an entry that only just shows stays under the finger as its card shrinks" {
   set_time_limit(120s)
-  tab = open_at(390, "cove")
+  tab = open_on(Device { width: 390, height }, "cove", 1)
   press_all(tab, "e right")
   tab.scroll_by(css(".scene"), 0.0, tab.bounding_box(entry(1)).y - 770.0)
   (before, card) = (tab.bounding_box(entry(1)), tab.bounding_box(css(".turn-card")))
   expect not is_in_window(before)
-  page = tab.bounding_box(css("html"))
-  tab.finger_down(css("html"), before.x + 40.0 - page.x, before.y + 10.0 - page.y)
-  tab.finger_up()
+  press_at(tab, (before.x + 40.0, before.y + 10.0), is_tap: true)
   expect tab.bounding_box(css(".turn-card")).height < card.height - 100.0
-  expect is_near(tab.bounding_box(entry(1)), before)
+  expect_at(tab, entry(1), before, is_strict: true)
 }
 
 test "on a tablet, an entry stays under the finger as its card shrinks, at the top of the page" {
   set_time_limit(120s)
   tab = open_on(Device { width: 820, height: 1400, has_touch: true }, "cove", 1)
   press_all(tab, "e right")
-  (spot, card) = (middle_of(tab, entry(1)), tab.bounding_box(css(".turn-card")))
-  press_at(tab, spot.0, spot.1, true)
+  (before, card) = (tab.bounding_box(entry(1)), tab.bounding_box(css(".turn-card")))
+  press_at(tab, middle(before), is_tap: true)
   expect tab.bounding_box(css(".turn-card")).height < card.height - 100.0
-  expect_at(tab, entry(1), spot)
+  expect_at(tab, entry(1), before)
 }
 
 test "Shift and an arrow leave an entry that's in sight where it is, and bring any other into sight" {
   set_time_limit(120s)
-  tab = open_at(each(390, 1280), "strand")
+  tab = open_on(Device { width: each(390, 1280), height }, "strand", 1)
   tab.press("g")
   tab.click(entry(1))
   var still = 0
@@ -76,7 +65,7 @@ test "Shift and an arrow leave an entry that's in sight where it is, and bring a
     tab.press("shift+right")
     expect_in_sight_with_beach(tab, entry(number))
     if is_in_window(before) and before.y + before.height <= list.y + list.height {
-      expect is_near(tab.bounding_box(entry(number)), before)
+      expect_at(tab, entry(number), before, is_strict: true)
       still += 1
     }
   }
@@ -86,7 +75,7 @@ test "Shift and an arrow leave an entry that's in sight where it is, and bring a
 
 test "a longer or shorter list never moves the keypad" {
   set_time_limit(120s)
-  tab = open_at(each(390, 1024, 1280), "strand")
+  tab = open_on(Device { width: each(390, 1024, 1280), height }, "strand", 1)
   tab.scroll_by(css(".scene"), 0.0, each(0.0, 340.0))
   keypad = tab.bounding_box(css(".keypad"))
   var lengths = Set<Int>()
@@ -101,7 +90,7 @@ test "a longer or shorter list never moves the keypad" {
 
 test "the keypad stays still when the ticked rows unfold, and when the focused entry leaves" {
   set_time_limit(120s)
-  tab = open_at(each(390, 1280), "cove")
+  tab = open_on(Device { width: each(390, 1280), height }, "cove", 1)
   tab.press("e")
   tab.click(entry(1))
   keypad = tab.bounding_box(css(".keypad"))
@@ -115,7 +104,7 @@ test "the keypad stays still when the ticked rows unfold, and when the focused e
 
 test "on a phone the list comes before the log, and at no width does it spill" {
   set_time_limit(120s)
-  tab = open_at(390, "strand")
+  tab = open_on(Device { width: 390, height }, "strand", 1)
   tab.click("Show leads")
   tab.press("m")
   list = tab.bounding_box(css(".patch-list"))

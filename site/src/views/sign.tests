@@ -1,7 +1,7 @@
 // Typing + or -, and then a number.
 import random
 import test_tabs { BrowserTab, css, role, wait }
-import ../helpers { hold, marks, open_puzzle, press_all }
+import ../helpers { Device, hold, marks, open_on, open_puzzle, press_all, press_at, spot_in }
 import ../marks as marking { noted }
 import ../scale { Range, nothing_known }
 import ../words { mark_in_brief, patch_name }
@@ -57,15 +57,12 @@ test "Escape drops a sign while a tooltip is showing" {
 
 test "a click on a disabled button drops a sign, and the keypad doesn't move" {
   set_time_limit(120s)
-  tab = open_puzzle()
-  tab.resize(each(340, 1280), 800)
+  tab = open_on(Device { width: each(340, 1280) }, "cove", 1)
   place = tab.bounding_box(css(".keypad"))
   tab.press("+")
   expect tab.bounding_box(css(".keypad")) == place
   expect tab.is_disabled("Clear")
-  tab.point_at(css(".keypad header"), place.width - 20.0, 10.0)
-  tab.pointer_down()
-  tab.pointer_up()
+  press_at(tab, spot_in(tab, css(".keypad header"), place.width - 20.0, 10.0))
   expect waiting(tab) == ("", "")
 }
 

@@ -1,17 +1,17 @@
 // Pressing a button again and again, without moving the finger.
 import random { Rng }
-import test_tabs { BrowserTab, css, wait }
+import test_tabs { BoundingBox, BrowserTab, css, wait }
 import ../helpers {
-  Device, devices, expect_at, hint_button, marks, message, middle_of, open_any, open_on, phone,
-  pick_turn, picked_entry, press_all, press_at, scroll_to,
+  Device, devices, expect_at, hint_button, marks, message, middle, middle_of, open_any, open_on,
+  phone, pick_turn, picked_entry, press_all, press_at, scroll_to,
 }
 
 with test_tabs
 
-// Presses the spot, which is where the target was to begin with, and expects it to stay there.
-fn press_again(tab: BrowserTab, device: Device, target: Str, spot: (F64, F64)) {
-  press_at(tab, spot.0, spot.1, device.has_touch)
-  if tab.is_visible(target) { expect_at(tab, target, spot) }
+// Presses the middle of the place where the target was to begin with, and expects it to stay there.
+fn press_again(tab: BrowserTab, device: Device, target: Str, place: BoundingBox) {
+  press_at(tab, middle(place), is_tap: device.has_touch)
+  if tab.is_visible(target) { expect_at(tab, target, place) }
 }
 
 fn expect_whole_message(tab: BrowserTab) {
@@ -23,12 +23,13 @@ fn expect_whole_message(tab: BrowserTab) {
 test "on a phone, three taps on one spot ask, explain and mark, though the card grows" {
   set_time_limit(120s)
   tab = open_on(phone, "cove", 9)
-  spot = middle_of(tab, hint_button())
+  place = tab.bounding_box(hint_button())
+  (x, y) = middle(place)
   var said = List<Text>()
   for _ in 0..3 {
-    press_at(tab, spot.0 + 20.0, spot.1 + 8.0, true)
+    press_at(tab, (x + 20.0, y + 8.0), is_tap: true)
     wait(1s)
-    expect_at(tab, hint_button(), spot)
+    expect_at(tab, hint_button(), place)
     said.push(message(tab))
   }
 
@@ -41,7 +42,7 @@ test "on a phone, three taps on one spot ask, explain and mark, though the card 
 test "on a phone, Hint stays when the card grows by two rows" {
   set_time_limit(120s)
   tab = open_on(phone, "cove", 16)
-  press_again(tab, phone, hint_button(), middle_of(tab, hint_button()))
+  press_again(tab, phone, hint_button(), tab.bounding_box(hint_button()))
   expect tab.is_visible("Explain") and tab.count(css(".card-row")) == 3
 }
 
@@ -54,11 +55,11 @@ test "presses on one spot solve a cove, with the beach in sight and no message c
     (Device { width: 1024, height: 800 }, 2, 33, "1,0,2,0,1,4"),
   )
   tab = open_on(device, "cove", number)
-  spot = middle_of(tab, hint_button())
+  place = tab.bounding_box(hint_button())
   for _ in 0..presses {
     expect_whole_message(tab)
     expect tab.bounding_box(css(".scene")).y > -1.0
-    press_again(tab, device, hint_button(), spot)
+    press_again(tab, device, hint_button(), place)
   }
 
   expect marks(tab) == answer and tab.is_visible(css(".finish"))
@@ -68,10 +69,10 @@ test "on a phone, two taps on one spot point out a wrong mark and clear it" {
   set_time_limit(120s)
   tab = open_on(phone, "cove", 1)
   press_all(tab, "d 1 e 3")
-  spot = middle_of(tab, hint_button())
-  press_again(tab, phone, hint_button(), spot)
+  place = tab.bounding_box(hint_button())
+  press_again(tab, phone, hint_button(), place)
   expect picked_entry(tab) == "2.4" and tab.texts(hint_button()) == ["Clear D"]
-  press_again(tab, phone, hint_button(), spot)
+  press_again(tab, phone, hint_button(), place)
   expect marks(tab) == ",,,,3,"
 }
 
@@ -97,11 +98,11 @@ fn expect_steady(tab: BrowserTab, device: Device, target: Str, effect: Str, edit
     pick_turn(tab, 2, rng.between(1, 2))
     press_all(tab, ["b", "a 1", "c + 2", "? ?"][rng.below(4)])
     scroll_within_reach(tab, device, target, distance)
-    spot = middle_of(tab, target)
+    place = tab.bounding_box(target)
     for _ in 0..7 {
       if tab.is_disabled(target) { break }
       before = tab.texts(effect)
-      press_again(tab, device, target, spot)
+      press_again(tab, device, target, place)
       expect tab.texts(effect) != before and is_in_reach(tab, device, target)
       expect_whole_message(tab)
     }
@@ -125,8 +126,8 @@ test "Hint stays when a long message has pushed the beach up, at the end of a sh
   press_all(tab, "? ?")
   scroll_to(tab, 9999.0)
   expect tab.bounding_box(css(".scene")).y < 10.0
-  spot = middle_of(tab, hint_button())
-  for _ in 0..6 { press_again(tab, device, hint_button(), spot) }
+  place = tab.bounding_box(hint_button())
+  for _ in 0..6 { press_again(tab, device, hint_button(), place) }
 }
 
 test "on a phone, four taps on one spot go four turns on or back, however far the card has scrolled" {
@@ -137,9 +138,9 @@ test "on a phone, four taps on one spot go four turns on or back, however far th
   )
   tab = open_on(phone, "cove", 1)
   scroll_to(tab, each(160.0, 0.0, 140.0, 180.0))
-  spot = middle_of(tab, button)
+  place = tab.bounding_box(button)
   for _ in 0..4 {
-    press_again(tab, phone, button, spot)
+    press_again(tab, phone, button, place)
     expect is_in_reach(tab, phone, button)
   }
 
