@@ -1,14 +1,11 @@
-// The moment of winning, when other things take the keypad's place under the pointer, and the
-// replay that follows.
+// The moment of winning, when other things take the keypad's place under the pointer, and what
+// comes of a win.
 import random
-import test_tabs { BoundingBox, BrowserTab, css, wait }
+import test_tabs { BrowserTab, css, wait }
 import ../helpers {
-  Device, devices, expect_at, fill_in, first_answer, marks, message, middle, middle_of, open_on,
-  open_puzzle, phone, press_all, press_at, scroll_to, spot_in, wait_for_beach,
+  Device, fill_in, first_answer, marks, message, middle_of, open_on, open_puzzle, press_all,
+  press_at, spot_in, wait_for_beach,
 }
-import ../level { Level, last_number }
-import ../samples { puzzle_of }
-import ../words { patch_name }
 
 with test_tabs
 
@@ -122,72 +119,4 @@ test "only the winning spot is covered, and only for half a second" {
   wait(110ms)
   press_at(tab, start_over)
   expect marks(tab) == ",,,,,"
-}
-
-fn win_on_phone() -> BrowserTab {
-  tab = open_on(phone, "cove", 1)
-  for patch, count in first_answer {
-    tab.tap(css("#patch-{patch}"))
-    tab.tap("Exactly {count}")
-  }
-
-  tab
-}
-
-test "on a phone, the buttons of a solved beach stay in sight and still while every turn replays" {
-  set_time_limit(120s)
-  tab = win_on_phone()
-  buttons = ["Another beach day", "Start over", "Stop watching"]
-  boxes = buttons.map(button => tab.bounding_box(button))
-  expect boxes.all(box => middle(box).1 < F64(phone.height))
-  var turns = Set<Text>()
-  while tab.is_visible("Stop watching") {
-    for i, button in buttons { expect_at(tab, button, boxes[i]) }
-    turns.add(tab.texts(css(".turn-card hgroup"))[0])
-    wait(1s)
-  }
-
-  expect turns.size == 12
-  for i in 0..2 { expect_at(tab, buttons[i], boxes[i]) }
-}
-
-test "on a phone, a tap where Another beach day appeared opens it, two seconds later" {
-  set_time_limit(120s)
-  tab = win_on_phone()
-  spot = middle_of(tab, "Another beach day")
-  wait(2s)
-  press_at(tab, spot, is_tap: true)
-  expect tab.address() == "/?beach=cove&number=2"
-}
-
-// Where each control is, but for the card's rows, which come and go, and where the page ends.
-fn layout(tab: BrowserTab) -> List<BoundingBox> {
-  tab.bounding_boxes(css("body, a, summary, button:not(.card-row)"))
-}
-
-fn expect_still_replay(tab: BrowserTab) {
-  before = layout(tab)
-  expect tab.is_visible("Stop watching")
-  while tab.is_visible("Stop watching") {
-    wait(1.8s)
-    expect layout(tab) == before
-  }
-}
-
-test "after a win nothing moves by itself, on any beach, in any window, however far it's scrolled" {
-  set_time_limit(120s)
-  device = each(devices)
-  var rng = random.new(device.width + device.height)
-  (level, number) = (Level.all[rng.below(Level.all.size)], rng.between(1, last_number))
-  tab = open_on(device, level.name, number)
-  for patch, count in puzzle_of(level, number).answer {
-    press_all(tab, "{patch_name(patch).lower_ascii()} {count}")
-  }
-
-  expect_still_replay(tab)
-  for distance in [rng.float() * 700.0, 9999.0] {
-    tab.click("Watch every turn")
-    scroll_to(tab, distance)
-    expect_still_replay(tab)
-  }
 }

@@ -1,7 +1,7 @@
 import test_tabs { BrowserTab, css, wait }
 import ../helpers {
-  areas, entries, entry, fill_in, first_answer, mark, marks, open_puzzle, pick_turn, picked_entry,
-  picked_rows, places, press_all,
+  Device, areas, entries, entry, fill_in, first_answer, mark, marks, open_on, open_puzzle,
+  pick_turn, picked_entry, picked_rows, places, press_all,
 }
 
 with test_tabs
@@ -182,4 +182,17 @@ test "Shift and an arrow work after the focused entry has left, and do nothing w
   expect places(tab) == "" and tab.is_visible(css(".fold"))
   press_all(tab, "shift+right shift+left")
   expect tab.screen() == before
+}
+
+test "on a phone the list comes before the log, and it never spills as the window is resized" {
+  set_time_limit(120s)
+  tab = open_on(Device { width: 390 }, "strand", 1)
+  tab.click("Show leads")
+  tab.press("m")
+  list = tab.bounding_box(css(".patch-list"))
+  expect list.y + list.height <= tab.bounding_box(css(".logbook")).y
+  for width in [340, 390, 961, 1248, 1280] {
+    tab.resize(width, 800)
+    expect not tab.overflows_horizontally(css("html, .patch-list, .entries, .entry"))
+  }
 }

@@ -8,6 +8,22 @@ import ../words { mark_in_brief, patch_name }
 
 with test_tabs
 
+test "undo takes back a mark or a fresh start, and a mark that's made twice is one step" {
+  tab = open_puzzle()
+  expect tab.is_disabled("Undo") and tab.is_disabled("Start over")
+  mark(tab, "B", "Exactly 2")
+  mark(tab, "C", "At most 1")
+  tab.click("At most 1")
+  tab.click("Start over")
+  expect marks(tab) == ",,,,,"
+  tab.click("Undo")
+  expect marks(tab) == ",2,0–1,,,"
+  tab.click("Undo")
+  expect marks(tab) == ",2,,,,"
+  tab.click("Redo")
+  expect marks(tab) == ",2,0–1,,,"
+}
+
 type Move =
   | exactly(Int, Count)
   | at_least(Int, Count)

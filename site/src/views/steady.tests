@@ -1,12 +1,18 @@
-// Pressing a button again and again, without moving the finger.
+// What stays still on the screen: Hint, the card's arrows, a picked entry, the keypad, and all of a
+// solved beach.
 import random { Rng }
 import test_tabs { BoundingBox, BrowserTab, css, wait }
 import ../helpers {
-  Device, devices, expect_at, hint_button, marks, message, middle, middle_of, open_any, open_on,
-  phone, pick_turn, picked_entry, press_all, press_at, scroll_to,
+  Device, devices, entry, expect_at, first_answer, hint_button, marks, message, middle, middle_of,
+  open_any, open_on, phone, pick_turn, picked_entry, press_all, press_at, scroll_to,
 }
+import ../level { Level, last_number }
+import ../samples { puzzle_of }
+import ../words { patch_name }
 
 with test_tabs
+
+// Hint and the arrows are pressed again and again, without moving the finger.
 
 // Presses the middle of the place where the target was to begin with, and expects it to stay there.
 fn press_again(tab: BrowserTab, device: Device, target: Str, place: BoundingBox) {
@@ -155,5 +161,174 @@ test "the card's arrows stay, on any beach, in any window, however far the page 
   tab = open_any(device, edit rng)
   for button in ["Next turn", "Previous turn"] {
     expect_steady(tab, device, button, css(".turn-card hgroup"), edit rng)
+  }
+}
+
+// While the list is used.
+
+// For a window of the usual height, which is 800 pixels.
+fn is_in_window(box: BoundingBox) -> Bool { box.y > -1.0 and box.y + box.height < 801.0 }
+
+fn expect_in_sight_with_beach(tab: BrowserTab, target: Str) {
+  (box, beach) = (tab.bounding_box(target), tab.bounding_box(css(".scene")))
+  expect is_in_window(box) and is_in_window(beach) and not box.overlaps(beach)
+}
+
+test "a picked entry stays where it is, with the beach in sight, whatever its card or the hint" {
+  set_time_limit(120s)
+  tab = open_on(Device { width: each(390, 1024, 1280) }, each("cove", "strand"), 1)
+  press_all(tab, "? ?")
+  tab.click(css(".fold"))
+  var card_heights = List<F64>()
+  for number in 1..=tab.count(css(".entry")) {
+    tab.focus(entry(number))
+    before = tab.bounding_box(entry(number))
+    tab.press("enter")
+    expect tab.attribute(entry(number), "aria-pressed") == "true"
+    expect_at(tab, entry(number), before, is_strict: true)
+    expect_in_sight_with_beach(tab, entry(number))
+    card_heights.push(tab.bounding_box(css(".turn-card")).height)
+  }
+
+  expect card_heights.any(card => card != card_heights[0])
+}
+
+test "on a phone, an entry that only just shows stays under the finger as its card shrinks" {
+  set_time_limit(120s)
+  tab = open_on(Device { width: 390 }, "cove", 1)
+  press_all(tab, "e right")
+  tab.scroll_by(css(".scene"), 0.0, tab.bounding_box(entry(1)).y - 770.0)
+  (before, card) = (tab.bounding_box(entry(1)), tab.bounding_box(css(".turn-card")))
+  expect not is_in_window(before)
+  press_at(tab, (before.x + 40.0, before.y + 10.0), is_tap: true)
+  expect tab.bounding_box(css(".turn-card")).height < card.height - 100.0
+  expect_at(tab, entry(1), before, is_strict: true)
+}
+
+test "on a tablet, an entry stays under the finger as its card shrinks, at the top of the page" {
+  set_time_limit(120s)
+  tab = open_on(Device { width: 820, height: 1400, has_touch: true }, "cove", 1)
+  press_all(tab, "e right")
+  (before, card) = (tab.bounding_box(entry(1)), tab.bounding_box(css(".turn-card")))
+  press_at(tab, middle(before), is_tap: true)
+  expect tab.bounding_box(css(".turn-card")).height < card.height - 100.0
+  expect_at(tab, entry(1), before)
+}
+
+test "Shift and an arrow leave an entry that's in sight where it is, and bring any other into sight" {
+  set_time_limit(120s)
+  tab = open_on(Device { width: each(390, 1280) }, "strand", 1)
+  tab.press("g")
+  tab.click(entry(1))
+  var still = 0
+  for number in 2..=tab.count(css(".entry")) {
+    (before, list) = (tab.bounding_box(entry(number)), tab.bounding_box(css(".entries")))
+    tab.press("shift+right")
+    expect_in_sight_with_beach(tab, entry(number))
+    if is_in_window(before) and before.y + before.height <= list.y + list.height {
+      expect_at(tab, entry(number), before, is_strict: true)
+      still += 1
+    }
+  }
+
+  expect 0 < still < tab.count(css(".entry")) - 1
+}
+
+test "a longer or shorter list never moves the keypad" {
+  set_time_limit(120s)
+  tab = open_on(Device { width: each(390, 1024, 1280) }, "strand", 1)
+  tab.scroll_by(css(".scene"), 0.0, each(0.0, 340.0))
+  keypad = tab.bounding_box(css(".keypad"))
+  var lengths = Set<Int>()
+  for letter in "A G K N D".words() {
+    tab.click("Patch {letter}")
+    lengths.add(tab.count(css(".entry")))
+    expect tab.bounding_box(css(".keypad")) == keypad
+  }
+
+  expect lengths.size > 2
+}
+
+test "the keypad stays still when the ticked rows unfold, and when the focused entry leaves" {
+  set_time_limit(120s)
+  tab = open_on(Device { width: each(390, 1280) }, "cove", 1)
+  tab.press("e")
+  tab.click(entry(1))
+  keypad = tab.bounding_box(css(".keypad"))
+  tab.press("3")
+  expect tab.is_focused(css(".patch-list")) and tab.bounding_box(css(".keypad")) == keypad
+  tab.focus(css(".fold"))
+  scrolled = tab.bounding_box(css(".keypad"))
+  tab.click("Show 2 with a ✓")
+  expect tab.bounding_box(css(".keypad")) == scrolled
+}
+
+// After a win.
+
+fn win_on_phone() -> BrowserTab {
+  tab = open_on(phone, "cove", 1)
+  for patch, count in first_answer {
+    tab.tap(css("#patch-{patch}"))
+    tab.tap("Exactly {count}")
+  }
+
+  tab
+}
+
+test "on a phone, the buttons of a solved beach stay in sight and still while every turn replays" {
+  set_time_limit(120s)
+  tab = win_on_phone()
+  buttons = ["Another beach day", "Start over", "Stop watching"]
+  boxes = buttons.map(button => tab.bounding_box(button))
+  expect boxes.all(box => middle(box).1 < F64(phone.height))
+  var turns = Set<Text>()
+  while tab.is_visible("Stop watching") {
+    for i, button in buttons { expect_at(tab, button, boxes[i]) }
+    turns.add(tab.texts(css(".turn-card hgroup"))[0])
+    wait(1s)
+  }
+
+  expect turns.size == 12
+  for i in 0..2 { expect_at(tab, buttons[i], boxes[i]) }
+}
+
+test "on a phone, a tap where Another beach day appeared opens it, two seconds later" {
+  set_time_limit(120s)
+  tab = win_on_phone()
+  spot = middle_of(tab, "Another beach day")
+  wait(2s)
+  press_at(tab, spot, is_tap: true)
+  expect tab.address() == "/?beach=cove&number=2"
+}
+
+// Where each control is, but for the card's rows, which come and go, and where the page ends.
+fn layout(tab: BrowserTab) -> List<BoundingBox> {
+  tab.bounding_boxes(css("body, a, summary, button:not(.card-row)"))
+}
+
+fn expect_still_replay(tab: BrowserTab) {
+  before = layout(tab)
+  expect tab.is_visible("Stop watching")
+  while tab.is_visible("Stop watching") {
+    wait(1.8s)
+    expect layout(tab) == before
+  }
+}
+
+test "after a win nothing moves by itself, on any beach, in any window, however far it's scrolled" {
+  set_time_limit(120s)
+  device = each(devices)
+  var rng = random.new(device.width + device.height)
+  (level, number) = (Level.all[rng.below(Level.all.size)], rng.between(1, last_number))
+  tab = open_on(device, level.name, number)
+  for patch, count in puzzle_of(level, number).answer {
+    press_all(tab, "{patch_name(patch).lower_ascii()} {count}")
+  }
+
+  expect_still_replay(tab)
+  for distance in [rng.float() * 700.0, 9999.0] {
+    tab.click("Watch every turn")
+    scroll_to(tab, distance)
+    expect_still_replay(tab)
   }
 }
