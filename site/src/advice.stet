@@ -38,24 +38,25 @@ pub fn nudge(step: Step) -> Text {
 // Gives the whole argument: what the patch's area must come to, what the rest of that area can
 // supply, and so what's left for the patch.
 pub fn explanation(puzzle: Puzzle, marks: [Range], step: Step) -> Text {
-  row = step.row
   argument = argument_for(puzzle, marks, step)
   name = patch_name(step.patch)
+  so = if argument.halves == 1 { "Only half of {name} counts, so" } else { "So" }
 
-  var text = demand(row, argument)
-  holds = conclusion(step.range, argument.is_raised)
-  if argument.is_odd_or_even {
-    return "{text} {odd_or_even(name, argument)} So {name} holds {holds}."
+  // The rest of the area isn't mentioned if there's none, or if it only comes to at least 0.
+  is_alone = area(step.row.scale, argument.side).size <= 1
+  why = match argument.reason {
+    :too_few(_) if is_alone => so
+    :too_few(rest) => "Without {name}, it comes to at most {amount(rest)}. {so}"
+    :too_many(0) => so
+    :too_many(rest) => "Without {name}, it already comes to at least {amount(rest)}. {so}"
+    :odd_or_even(rest_has_half) => {
+      rest = if rest_has_half { "end in a half" } else { "be a whole number" }
+      kind = if rest_has_half == (argument.needed % 2 == 1) { "even" } else { "odd" }
+      "Without {name}, it's sure to {rest}. {so} {name} has to be {kind}. So"
+    }
   }
 
-  if argument.is_raised and area(row.scale, argument.side).size > 1 {
-    text.add(" Without {name}, it comes to at most {amount(argument.rest)}.")
-  } else if not argument.is_raised and argument.rest > 0 {
-    text.add(" Without {name}, it already comes to at least {amount(argument.rest)}.")
-  }
-
-  text.add(if argument.halves == 1 { " Only half of {name} counts, so" } else { " So" })
-  "{text} {name} holds {holds}."
+  "{demand(step.row, argument)} {why} {name} holds {conclusion(step.range, argument.is_raised)}."
 }
 
 // What the patch's area has to come to.
@@ -79,13 +80,6 @@ fn demand(row: Row, argument: Argument) -> Text {
   }
 
   "Blue comes to at least {facing}, so orange needs at least {needed}."
-}
-
-// Why takings leave a patch only every other number.
-fn odd_or_even(name: Str, argument: Argument) -> Text {
-  rest = if argument.rest % 2 == 0 { "be a whole number" } else { "end in a half" }
-  kind = if argument.rest % 2 == argument.needed % 2 { "even" } else { "odd" }
-  "Without {name}, it's sure to {rest}. Only half of {name} counts, so {name} has to be {kind}."
 }
 
 fn conclusion(range: Range, is_raised: Bool) -> Text {

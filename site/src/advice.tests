@@ -105,13 +105,22 @@ fn figures_in(sentence: Str) -> List<Int> {
   })
 }
 
-// Reads an explanation as a doubting player would. Each sentence has to be true of areas that are
-// worked out afresh from the carts, and the last has to follow from the figures before it.
-fn expect_sound(puzzle: Puzzle, marks: [Range], step: Step) {
-  (row, mark, name) = (step.row, marks[step.patch], patch_name(step.patch))
-  turn = puzzle.log[row.turn]
+// A step's row as a doubting player would work it out afresh, from the carts. `gains` are the
+// halves that each patch's sunbathers add to orange, or to blue if they're negative. `orange`,
+// `blue` and the patch's `own` area come to between two amounts, and orange has to win by the
+// `margin`.
+type Working {
+  gains: List<Int>,
+  orange: (Int, Int),
+  blue: (Int, Int),
+  own: (Int, Int),
+  margin: Int,
+}
+
+fn work_out(puzzle: Puzzle, marks: [Range], step: Step) -> Working {
+  turn = puzzle.log[step.row.turn]
   var gains = puzzle.beach.shares(turn.to, turn.rival)
-  if row.fact is :declined(stop) {
+  if step.row.fact is :declined(stop) {
     for i, lost in puzzle.beach.shares(stop, turn.rival) { gains[i] -= lost }
   }
 
@@ -121,77 +130,120 @@ fn expect_sound(puzzle: Puzzle, marks: [Range], step: Step) {
     total = (total.0 + gain.abs() * marks[i].low, total.1 + gain.abs() * marks[i].high)
   }
 
-  (own, halves) = (if gains[step.patch] > 0 { orange } else { blue }, gains[step.patch].abs())
-  (has_orange, has_blue) = (gains.any(gain => gain > 0), gains.any(gain => gain < 0))
-  margin = if row.fact == :declined(turn.from) { 1 } else { 0 }
-
-  look = nudge(step)
-  expect look.ends_with("about patch {name}?")
-  expect look.contains("takings") == (row.fact == :takings)
-  if look.contains("outweighs") { expect margin == 1 }
-  if look.contains("at least matches") { expect margin == 0 }
-  if look.contains("lost nobody") { expect not has_blue and margin == 1 }
-  if look.contains("nothing would have been lost") { expect not has_orange }
-
-  sentences = explanation(puzzle, marks, step).split_text(". ").list()
-  (first, last) = (sentences[0], sentences[sentences.size - 1])
-  figures = figures_in(first)
-  if first.starts_with("Orange comes to exactly") {
-    expect row.fact == :takings and turn.takings == figures[0]
-  } else if first.starts_with("Orange comes to at most") {
-    expect gains[step.patch] < 0 and figures == [orange.1, orange.1 - margin]
-  } else if first.starts_with("Blue comes to at least") {
-    expect gains[step.patch] > 0 and figures == [blue.0, blue.0 + margin]
-  } else if first.starts_with("Even if blue is empty") {
-    expect gains[step.patch] > 0 and blue.0 == 0 and margin == 1 and figures == [1]
-  } else if first.starts_with("The move gained something") {
-    expect not has_blue and margin == 1 and figures == [1]
-  } else {
-    expect first.starts_with("Anyone in the blue area") and not has_orange and margin == 0
+  own = if gains[step.patch] > 0 { orange } else { blue }
+  Working {
+    gains,
+    orange,
+    blue,
+    own,
+    margin: if step.row.fact == :declined(turn.from) { 1 } else { 0 },
   }
+}
+
+fn Working.has_orange(self) -> Bool { @gains.any(gain => gain > 0) }
+
+fn Working.has_blue(self) -> Bool { @gains.any(gain => gain < 0) }
+
+// Each sentence has to be true of the areas, and the last has to follow from the figures before it.
+fn expect_sound(puzzle: Puzzle, marks: [Range], step: Step) {
+  working = work_out(puzzle, marks, step)
+  expect_sound_nudge(working, step)
+
+  text = explanation(puzzle, marks, step)
+  sentences = text.split_text(". ").list()
+  expect_sound_demand(working, puzzle.log[step.row.turn], step, sentences[0])
+  if text.contains("has to be") {
+    expect_odd_or_even(working, marks, step, sentences)
+  } else {
+    expect_too_few_or_many(working, marks[step.patch], step, sentences)
+  }
+
+  expect_conclusion(sentences[sentences.size - 1], step.range)
+}
+
+fn expect_sound_nudge(working: Working, step: Step) {
+  look = nudge(step)
+  expect look.ends_with("about patch {patch_name(step.patch)}?")
+  expect look.contains("takings") == (step.row.fact == :takings)
+  if look.contains("outweighs") { expect working.margin == 1 }
+  if look.contains("at least matches") { expect working.margin == 0 }
+  if look.contains("lost nobody") { expect not working.has_blue() and working.margin == 1 }
+  if look.contains("nothing would have been lost") { expect not working.has_orange() }
+}
+
+fn expect_sound_demand(working: Working, turn: Turn, step: Step, sentence: Str) {
+  (orange, blue, margin) = (working.orange, working.blue, working.margin)
+  (gain, figures) = (working.gains[step.patch], figures_in(sentence))
+  if sentence.starts_with("Orange comes to exactly") {
+    expect step.row.fact == :takings and turn.takings == figures[0]
+  } else if sentence.starts_with("Orange comes to at most") {
+    expect gain < 0 and figures == [orange.1, orange.1 - margin]
+  } else if sentence.starts_with("Blue comes to at least") {
+    expect gain > 0 and figures == [blue.0, blue.0 + margin]
+  } else if sentence.starts_with("Even if blue is empty") {
+    expect gain > 0 and blue.0 == 0 and margin == 1 and figures == [1]
+  } else if sentence.starts_with("The move gained something") {
+    expect not working.has_blue() and margin == 1 and figures == [1]
+  } else {
+    expect sentence.starts_with("Anyone in the blue area")
+      and not working.has_orange()
+      and margin == 0
+  }
+}
+
+fn expect_odd_or_even(working: Working, marks: [Range], step: Step, sentences: [Str]) {
+  [needs, rest, kind, last] = sentences else panic("odd or even takes four sentences")
+  (mark, name) = (marks[step.patch], patch_name(step.patch))
+  expect step.row.fact == :takings and working.gains[step.patch].abs() == 1
+
+  // No other mark can add a half or take one away.
+  for i, gain in working.gains { expect i == step.patch or gain != 1 or marks[i].doubt() == 0 }
+
+  has_half = (working.own.0 - mark.low) % 2 == 1
+  is_odd = (figures_in(needs)[0] % 2 == 1) != has_half
+  expect rest
+    == "Without {name}, it's sure to {if has_half { "end in a half" } else { "be a whole number" }}"
+  expect kind
+    == "Only half of {name} counts, so {name} has to be {if is_odd { "odd" } else { "even" }}"
 
   is_raised = last.contains("at least")
-  if sentences.size == 4 {
-    // No other mark can add a half or take one away.
-    for i, gain in gains { expect i == step.patch or gain != 1 or marks[i].doubt() == 0 }
+  gone = if is_raised { mark.low } else { mark.high }
+  expect (gone % 2 == 1) != is_odd and last.starts_with("So {name} holds")
+  expect step.range
+    == if is_raised { Range { ..mark, low: gone + 1 } } else { Range { ..mark, high: gone - 1 } }
+}
 
-    has_half = (own.0 - mark.low) % 2 == 1
-    is_odd = (figures[0] % 2 == 1) != has_half
-    expect row.fact == :takings and halves == 1
-    expect sentences[1]
-      == "Without {name}, it's sure to {if has_half { "end in a half" } else { "be a whole number" }}"
-    expect sentences[2]
-      == "Only half of {name} counts, so {name} has to be {if is_odd { "odd" } else { "even" }}"
-    gone = if is_raised { mark.low } else { mark.high }
-    expect (gone % 2 == 1) != is_odd and last.starts_with("So {name} holds")
-    expect step.range
-      == if is_raised { Range { ..mark, low: gone + 1 } } else { Range { ..mark, high: gone - 1 } }
-    expect_conclusion(last, step.range)
-    return
-  }
-
-  // If the rest of the area isn't mentioned, the reader counts it as nothing.
-  rest = if is_raised { own.1 - halves * mark.high } else { own.0 - halves * mark.low }
-  if sentences.size == 2 {
-    expect rest == 0
+fn expect_too_few_or_many(working: Working, mark: Range, step: Step, sentences: [Str]) {
+  (name, halves) = (patch_name(step.patch), working.gains[step.patch].abs())
+  last = sentences[sentences.size - 1]
+  is_raised = last.contains("at least")
+  rest = if is_raised {
+    working.own.1 - halves * mark.high
   } else {
-    bound = if is_raised { "it comes to at most" } else { "it already comes to at least" }
-    expect sentences[1].starts_with("Without {name}, {bound}")
-      and figures_in(sentences[1]) == [rest]
+    working.own.0 - halves * mark.low
   }
 
-  left = (figures.last() else 0) - rest
-  follows = if is_raised {
-    Range { low: left.ceil_div(halves), high: mark.high }
-  } else {
-    Range { low: mark.low, high: left.floor_div(halves) }
+  match sentences {
+    // If the rest of the area isn't mentioned, the reader counts it as nothing.
+    [_, _] => expect rest == 0
+    [_, about_rest, _] => {
+      bound = if is_raised { "it comes to at most" } else { "it already comes to at least" }
+      expect about_rest.starts_with("Without {name}, {bound}") and figures_in(about_rest) == [rest]
+    }
+    else => panic("this takes two or three sentences")
   }
 
-  expect step.range == follows
+  left = (figures_in(sentences[0]).last() else 0) - rest
+  expect step.range
+    == if is_raised {
+      Range { low: left.ceil_div(halves), high: mark.high }
+    } else {
+      Range { low: mark.low, high: left.floor_div(halves) }
+    }
+
   expect last.starts_with(
     if halves == 1 { "Only half of {name} counts, so {name}" } else { "So {name}" }
   )
-  expect_conclusion(last, follows)
 }
 
 fn expect_conclusion(last: Str, follows: Range) {

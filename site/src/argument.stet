@@ -1,37 +1,31 @@
 // The figures that explain a hint. They're all in halves.
 import ./asking { is_nearest }
 import ./beach { Count }
-import ./filling {
-  ends_are_apart, has_open_half, is_in_reach, leaves_no_gap, lightest, one_range_differs,
-  stays_in_reach,
-}
 import ./hint { Step }
-import ./lead { rules_out }
 import ./puzzle { Puzzle }
-import ./reading {
-  Side, comes_to, emptiest, fullest, halves_on, is_row_true, more_comes_to_more, span,
-}
-import ./row { Row, row_says_its_fact, rows_say_it_all }
-import ./scale { Range, Weight, heaviest, is_within, weighed }
+import ./reading { Side, comes_to, halves_on, span }
+import ./scale { Range, is_within }
 
 part proofs/argument
 
-// If the patch's mark is raised, the other area comes to at least `facing`, so the patch's own
-// needs at least `needed`, and the rest of it comes to at most `rest`. If the mark is lowered, it's
-// the other way round. Takings have no other area, and need exactly `needed`.
-//
-// Takings can also rule out a number that's neither too small nor too large. Then `is_odd_or_even`
-// is set: the rest of the area ends in a half just if `rest` does, and the patch has to make up for
-// it.
+// The patch is on this `side`, where each of its sunbathers counts for `halves`. On the orange
+// side, blue comes to at least `facing`, so orange needs at least `needed`. On the blue side, both
+// of those are "at most". Takings have no blue area, and need exactly `needed`.
 pub data Argument {
   side: Side,
-  is_raised: Bool,
+  halves: Int,
   facing: Int,
   needed: Int,
-  rest: Int,
-  halves: Int,
-  is_odd_or_even: Bool,
+  is_raised: Bool,
+  reason: Reason,
 }
+
+// Why some numbers go, given what's known of the rest of the patch's area. Only takings can rule
+// out one that's neither too few nor too many, since it would leave a half over or missing.
+pub type Reason =
+  | too_few(rest_at_most: Int)
+  | too_many(rest_at_least: Int)
+  | odd_or_even(rest_has_half: Bool)
 
 pub fn argument_for(puzzle: Puzzle, marks: [Range], step: Step) -> Argument {
   spec is_hint = step.is_fullest(puzzle, marks) or is_nearest(step, puzzle, marks)
@@ -43,77 +37,41 @@ pub fn argument_for(puzzle: Puzzle, marks: [Range], step: Step) -> Argument {
   }
 
   // Only a lead's step ever rests on a half.
-  claim if step.is_fullest(puzzle, marks) { not result.is_odd_or_even }
+  claim if step.is_fullest(puzzle, marks) { result.reason is not :odd_or_even(_) }
 
-  row = step.row
-  (mark, weight) = (marks[step.patch], row.scale.weights[step.patch])
-  is_raised = step.range.low > mark.low
+  proof if is_hint {
+    a_step_by_totals(puzzle, marks, step)
+    ends_by_areas(puzzle, step.row, marks)
+  }
+
+  scale = step.row.scale
+  (mark, weight) = (marks[step.patch], scale.weights[step.patch])
   side: Side = if weight > 0 { :orange } else { :blue }
-  (orange, blue) = (span(row.scale, :orange, marks), span(row.scale, :blue, marks))
+  (orange, blue) = (span(scale, :orange, marks), span(scale, :blue, marks))
   (own, facing, needed) = if side == :orange {
-    (orange, blue.0, blue.0 + row.scale.least)
+    (orange, blue.0, blue.0 + scale.least)
   } else {
-    (blue, orange.1, orange.1 - row.scale.least)
+    (blue, orange.1, orange.1 - scale.least)
   }
 
-  halves = Int(weight).abs()
-  rest = if is_raised { own.1 - halves * mark.high } else { own.0 - halves * mark.low }
-  is_odd_or_even = if is_raised {
-    rest + halves * mark.low >= needed
+  (halves, is_raised) = (Int(weight).abs(), step.range.low > mark.low)
+  reason: Reason = if is_raised {
+    most = own.1 - halves * mark.high
+    if most + halves * mark.low < needed { :too_few(most) } else { :odd_or_even(most % 2 != 0) }
   } else {
-    rest + halves * mark.high <= needed
-  }
-
-  argument = Argument { side, is_raised, facing, needed, rest, halves, is_odd_or_even }
-  prove if step.is_fullest(puzzle, marks) {
-    not is_odd_or_even and argument.leads_to(mark, step.range)
-  } by {
-    if row.fact == :takings {
-      nothing_is_blue(row.scale.weights, emptiest(marks), marks.size)
-      nothing_is_blue(row.scale.weights, fullest(marks), marks.size)
-    }
-
-    heaviest_by_areas(row.scale.weights, row.scale.weights, 1, marks, marks.size)
-    heaviest_by_areas(row.scale.opposite().weights, row.scale.weights, -1, marks, marks.size)
-  }
-
-  prove if is_nearest(step, puzzle, marks) {
-    argument.leads_to(mark, step.range)
-      and (row.fact == :takings or is_raised == (weight > 0))
-      and if is_odd_or_even {
-        row.fact == :takings and not has_other_half(row.scale.weights, marks, step.patch)
-      }
-  } by {
-    if is_nearest(step, puzzle, marks) {
-      nearest_by_totals(puzzle, marks, step)
-      heaviest_by_areas(row.scale.weights, row.scale.weights, 1, marks, marks.size)
-      lightest_by_areas(row.scale.weights, marks, marks.size)
-      if row.fact == :takings {
-        nothing_is_blue(row.scale.weights, emptiest(marks), marks.size)
-        nothing_is_blue(row.scale.weights, fullest(marks), marks.size)
-      }
+    least = own.0 - halves * mark.low
+    if least + halves * mark.high > needed {
+      :too_many(least)
+    } else {
+      :odd_or_even(least % 2 != 0)
     }
   }
 
+  argument = Argument { side, halves, facing, needed, is_raised, reason }
   prove every crowd: List<Count> {
     if is_hint and is_within(crowd, marks) { argument.is_true_of(puzzle, step, crowd) }
   } by {
-    row_is_true(puzzle, row, crowd)
-    spec weights = row.scale.weights
-    if row.fact == :takings {
-      nothing_is_blue(weights, emptiest(marks), marks.size)
-      nothing_is_blue(weights, crowd, marks.size)
-    }
-
-    if is_odd_or_even {
-      rest_keeps_its_half(weights, marks, crowd, step.patch, marks.size)
-      rest_keeps_its_half(weights, marks, fullest(marks), step.patch, marks.size)
-    }
-
-    more_comes_to_more(weights, :orange, emptiest(marks), crowd, step.patch, marks.size)
-    more_comes_to_more(weights, :blue, emptiest(marks), crowd, step.patch, marks.size)
-    more_comes_to_more(weights, :orange, crowd, fullest(marks), step.patch, marks.size)
-    more_comes_to_more(weights, :blue, crowd, fullest(marks), step.patch, marks.size)
+    any_crowd_by_areas(puzzle, marks, step, crowd)
   }
 
   argument
@@ -123,17 +81,19 @@ pub fn argument_for(puzzle: Puzzle, marks: [Range], step: Step) -> Argument {
 // would leave its area short of what's needed, or over it, and no number that stays would. Or else
 // just one end goes, which would leave a half over or missing, and the next number wouldn't.
 spec fn Argument.leads_to(self, before: Range, after: Range) -> Bool {
-  if @is_odd_or_even {
-    gone = if @is_raised { before.low } else { before.high }
-    return @halves == 1
-      and (@rest + gone - @needed) % 2 != 0
-      and every count in 0..5 { after.has(count) == (before.has(count) and count != gone) }
-  }
-
-  every count in 0..5 {
-    total = @rest + @halves * count
-    after.has(count)
-      == (before.has(count) and if @is_raised { total >= @needed } else { total <= @needed })
+  match @reason {
+    :too_few(rest) => @is_raised and every count in 0..5 {
+      after.has(count) == (before.has(count) and rest + @halves * count >= @needed)
+    }
+    :too_many(rest) => not @is_raised and every count in 0..5 {
+      after.has(count) == (before.has(count) and rest + @halves * count <= @needed)
+    }
+    :odd_or_even(rest_has_half) => {
+      gone = if @is_raised { before.low } else { before.high }
+      @halves == 1
+        and ((@needed - gone) % 2 != 0) != rest_has_half
+        and every count in 0..5 { after.has(count) == (before.has(count) and count != gone) }
+    }
   }
 }
 
@@ -144,10 +104,15 @@ spec fn Argument.is_true_of(self, puzzle: Puzzle, step: Step, crowd: [Count]) ->
   own = comes_to(weights, @side, crowd, crowd.size)
   other = comes_to(weights, if @side == :orange { :blue } else { :orange }, crowd, crowd.size)
   rest = own - @halves * crowd[step.patch]
+  is_rest_right = match @reason {
+    :too_few(most) => rest <= most
+    :too_many(least) => rest >= least
+    :odd_or_even(has_half) => row.fact == :takings and (rest % 2 != 0) == has_half
+  }
+
   is_explained = puzzle.log[row.turn].is_explained(puzzle.beach, crowd)
   @halves == halves_on(@side, weights[step.patch])
-    and (if @is_raised { rest <= @rest } else { rest >= @rest })
-    and (if @is_odd_or_even { row.fact == :takings and (rest - @rest) % 2 == 0 })
+    and is_rest_right
     and if row.fact == :takings {
       @side == :orange and if is_explained { own == @needed }
     } else if @side == :orange {

@@ -1,5 +1,137 @@
 part of argument
 
+import ../filling {
+  ends_are_apart, has_open_half, is_in_reach, leaves_no_gap, lightest, one_range_differs,
+  stays_in_reach,
+}
+import ../lead { rules_out }
+import ../reading { emptiest, fullest, is_row_true, more_comes_to_more }
+import ../row { Row, row_says_its_fact, rows_say_it_all }
+import ../scale { Weight, heaviest, weighed }
+
+// A hint's step takes off just the numbers that its row has no room for. If it has room
+// for them all, it's a lead's step on takings, and takes off one number that would leave a half.
+proof fn a_step_by_totals(puzzle: Puzzle, marks: [Range], step: Step) {
+  require step.is_fullest(puzzle, marks) or is_nearest(step, puzzle, marks)
+
+  spec (row, mark) = (step.row, marks[step.patch])
+  spec (weights, is_raised) = (row.scale.weights, step.range.low > mark.low)
+  spec weight = weights[step.patch]
+  spec room = if is_raised == (weight > 0) {
+    heaviest(weights, marks, marks.size) - row.scale.least
+  } else {
+    row.scale.least - lightest(weights, marks, marks.size)
+  }
+
+  claim weight != 0 and (row.fact == :takings or is_raised == (weight > 0))
+  claim if weight.abs() * mark.doubt() > room {
+    every count in 0..5 {
+      used = weight.abs() * if is_raised { mark.high - count } else { count - mark.low }
+      step.range.has(count) == (mark.has(count) and used <= room)
+    }
+  } else {
+    not step.is_fullest(puzzle, marks)
+      and row.fact == :takings
+      and weight == 1
+      and not has_other_half(weights, marks, step.patch)
+      and (room - mark.doubt()) % 2 != 0
+      and step.range.doubt() == mark.doubt() - 1
+  }
+
+  prove if row.fact == :takings { weight >= 0 }
+  if step.is_fullest(puzzle, marks) {
+    ends_by_areas(puzzle, row, marks)
+  } else {
+    prove every count in 0..5 {
+      if mark.has(count) {
+        rules_out(puzzle, row, marks, step.patch, count)
+          == is_out_of_reach(row, marks, step.patch, count)
+      }
+    } by {
+      rules_out_by_totals(puzzle, row, marks, step.patch, count)
+    }
+
+    rest_ends_are_apart(weights, marks, step.patch)
+  }
+}
+
+// However the marks are filled in, each area without the patch is between its emptiest and its
+// fullest. If no other half is open, it ends in a half just as they do.
+proof fn any_crowd_by_areas(puzzle: Puzzle, marks: [Range], step: Step, crowd: List<Count>) {
+  require step.helps(puzzle, marks),
+    is_within(crowd, marks),
+    step.row.scale.weights.size == marks.size
+
+  spec (row, weights, size) = (step.row, step.row.scale.weights, marks.size)
+  spec (orange, blue) =
+    (comes_to(weights, :orange, crowd, size), comes_to(weights, :blue, crowd, size))
+  claim if row.fact == :takings { blue == 0 }
+  claim if puzzle.log[row.turn].is_explained(puzzle.beach, crowd) {
+    orange - blue >= row.scale.least and if row.fact == :takings { orange == row.scale.least }
+  }
+
+  claim every side: Side {
+    rest_of(weights, side, emptiest(marks), step.patch)
+      <= rest_of(weights, side, crowd, step.patch)
+      <= rest_of(weights, side, fullest(marks), step.patch)
+  }
+
+  claim if weights[step.patch] == 1 and not has_other_half(weights, marks, step.patch) {
+    (
+      rest_of(weights, :orange, emptiest(marks), step.patch)
+        - rest_of(weights, :orange, crowd, step.patch)
+    ) % 2 == 0
+      and (
+        rest_of(weights, :orange, fullest(marks), step.patch)
+          - rest_of(weights, :orange, crowd, step.patch)
+      ) % 2 == 0
+  }
+
+  row_is_true(puzzle, row, crowd)
+  if row.fact == :takings { nothing_is_blue(weights, crowd, size) }
+  if weights[step.patch] == 1 and not has_other_half(weights, marks, step.patch) {
+    rest_keeps_its_half(weights, marks, crowd, step.patch, size)
+    rest_keeps_its_half(weights, marks, fullest(marks), step.patch, size)
+  }
+
+  more_comes_to_more(weights, :orange, emptiest(marks), crowd, step.patch, size)
+  more_comes_to_more(weights, :blue, emptiest(marks), crowd, step.patch, size)
+  more_comes_to_more(weights, :orange, crowd, fullest(marks), step.patch, size)
+  more_comes_to_more(weights, :blue, crowd, fullest(marks), step.patch, size)
+}
+
+// What an area comes to without one patch.
+spec fn rest_of(weights: [Weight], side: Side, crowd: [Count], patch: Int) -> Int {
+  require 0 <= patch < crowd.size == weights.size
+
+  comes_to(weights, side, crowd, crowd.size) - halves_on(side, weights[patch]) * crowd[patch]
+}
+
+// What a row and its opposite can weigh, in terms of the totals that are shown under its areas.
+proof fn ends_by_areas(puzzle: Puzzle, row: Row, marks: [Range]) {
+  require puzzle.rows.has(row), marks.size == puzzle.answer.size == row.scale.weights.size
+
+  spec (weights, size) = (row.scale.weights, marks.size)
+  spec least_blue = comes_to(weights, :blue, emptiest(marks), size)
+  spec most_blue = comes_to(weights, :blue, fullest(marks), size)
+  claim heaviest(weights, marks, size)
+    == comes_to(weights, :orange, fullest(marks), size) - least_blue
+  claim lightest(weights, marks, size)
+    == comes_to(weights, :orange, emptiest(marks), size) - most_blue
+  claim heaviest(row.scale.opposite().weights, marks, size) == -lightest(weights, marks, size)
+  claim if row.fact == :takings {
+    least_blue == 0 and most_blue == 0 and every weight in weights { weight >= 0 }
+  }
+
+  heaviest_by_areas(weights, weights, 1, marks, size)
+  heaviest_by_areas(row.scale.opposite().weights, weights, -1, marks, size)
+  lightest_by_areas(weights, marks, size)
+  if row.fact == :takings {
+    nothing_is_blue(weights, emptiest(marks), size)
+    nothing_is_blue(weights, fullest(marks), size)
+  }
+}
+
 // A scale weighs its orange area against its blue one.
 proof fn weighs_the_areas(weights: [Weight], crowd: [Count], count: Int) {
   require 0 <= count <= crowd.size == weights.size
@@ -36,10 +168,10 @@ proof fn row_is_true(puzzle: Puzzle, row: Row, crowd: List<Count>) {
   require puzzle.rows.has(row), crowd.size == puzzle.answer.size
 
   spec weights = row.scale.weights
-  spec lead =
+  spec margin =
     comes_to(weights, :orange, crowd, crowd.size) - comes_to(weights, :blue, crowd, crowd.size)
   claim if puzzle.log[row.turn].is_explained(puzzle.beach, crowd) {
-    lead >= row.scale.least and if row.fact == :takings { lead == row.scale.least }
+    margin >= row.scale.least and if row.fact == :takings { margin == row.scale.least }
   }
 
   weighs_the_areas(weights, crowd, crowd.size)
@@ -101,47 +233,6 @@ proof fn rules_out_by_totals(puzzle: Puzzle, row: Row, marks: [Range], patch: In
       if row.fact == :takings { row.scale.least } else { heaviest(weights, trial, size) },
     )
   }
-}
-
-// A lead's step takes off just the numbers that the row has no room for. If it has room for them
-// all, the row is takings, and the step takes off one number that would leave a half.
-proof fn nearest_by_totals(puzzle: Puzzle, marks: [Range], step: Step) {
-  require is_nearest(step, puzzle, marks)
-
-  spec (row, mark) = (step.row, marks[step.patch])
-  spec (weights, is_raised) = (row.scale.weights, step.range.low > mark.low)
-  spec weight = weights[step.patch]
-  spec room = if is_raised == (weight > 0) {
-    heaviest(weights, marks, marks.size) - row.scale.least
-  } else {
-    row.scale.least - lightest(weights, marks, marks.size)
-  }
-
-  claim weight != 0 and (row.fact == :takings or is_raised == (weight > 0))
-  claim if weight.abs() * mark.doubt() > room {
-    every count in 0..5 {
-      used = weight.abs() * if is_raised { mark.high - count } else { count - mark.low }
-      step.range.has(count) == (mark.has(count) and used <= room)
-    }
-  } else {
-    row.fact == :takings
-      and weight == 1
-      and not has_other_half(weights, marks, step.patch)
-      and (room - mark.doubt()) % 2 != 0
-      and step.range.doubt() == mark.doubt() - 1
-  }
-
-  prove if row.fact == :takings { weight >= 0 }
-  prove every count in 0..5 {
-    if mark.has(count) {
-      rules_out(puzzle, step.row, marks, step.patch, count)
-        == is_out_of_reach(row, marks, step.patch, count)
-    }
-  } by {
-    rules_out_by_totals(puzzle, row, marks, step.patch, count)
-  }
-
-  rest_ends_are_apart(weights, marks, step.patch)
 }
 
 // The other patches' lightest and heaviest differ by whole sunbathers, unless one has an open half.
