@@ -1,5 +1,4 @@
 // The figures that explain a hint. They're all in halves.
-import ./asking { is_nearest }
 import ./beach { Count }
 import ./hint { Step }
 import ./puzzle { Puzzle }
@@ -28,7 +27,7 @@ pub type Reason =
   | odd_or_even(rest_has_half: Bool)
 
 pub fn argument_for(puzzle: Puzzle, marks: [Range], step: Step) -> Argument {
-  spec is_hint = step.is_fullest(puzzle, marks) or is_nearest(step, puzzle, marks)
+  spec is_hint = step.is_fullest(puzzle, marks) or step.is_nearest(puzzle, marks)
   claim if is_hint { result.leads_to(marks[step.patch], step.range) }
   claim if is_hint {
     every crowd: List<Count> {

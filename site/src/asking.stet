@@ -26,7 +26,7 @@ pub fn hint_for(
   claim if follows_lead {
     result is some(:step(step))
       and step.row == outlined
-      and is_nearest(step, puzzle, marks)
+      and step.is_nearest(puzzle, marks)
       and if narrows(puzzle, outlined, marks, picked) {
         step.patch == picked
       } else {
@@ -54,30 +54,14 @@ pub fn hint_for(
   usual
 }
 
-// Whether the step moves one end of the mark to the nearest number that its row doesn't rule out,
-// and the lower end if that can move.
-pub spec fn is_nearest(step: Step, puzzle: Puzzle, marks: [Range]) -> Bool {
-  if not step.helps(puzzle, marks) { return false }
-  (row, mark, range) = (step.row, marks[step.patch], step.range)
-  stops_in_time = if rules_out(puzzle, row, marks, step.patch, mark.low) {
-    range.high == mark.high and not rules_out(puzzle, row, marks, step.patch, range.low)
-  } else {
-    range.low == mark.low and not rules_out(puzzle, row, marks, step.patch, range.high)
-  }
-
-  stops_in_time and every count in 0..5 {
-    if mark.has(count) and not range.has(count) { rules_out(puzzle, row, marks, step.patch, count) }
-  }
-}
-
-// Moves one end of the patch's mark past all that the row rules out there. It stops at the
-// true number, if not before.
+// Moves one end of the patch's mark past all that the row rules out there. It stops at the true
+// number, if not before.
 fn step_about(puzzle: Puzzle, marks: [Range], row: Row, patch: Int) -> Step? {
   proved require is_within(puzzle.answer, marks)
   proved require puzzle.rows.has(row), 0 <= patch < marks.size
   claim (result is none) == not narrows(puzzle, row, marks, patch)
   claim if result is some(step) {
-    step.row == row and step.patch == patch and is_nearest(step, puzzle, marks)
+    step.row == row and step.patch == patch and step.is_nearest(puzzle, marks)
   }
 
   mark = marks[patch]

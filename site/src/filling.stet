@@ -1,9 +1,10 @@
-// Whether some, or all, of the ways to fill in a player's marks satisfy several scales at once.
+// Questions about all the ways to fill in a player's marks: whether some satisfy several scales at
+// once, whether all of them satisfy one, and which totals they can give it.
 //
-// It isn't enough to ask each scale by itself. Two may pull a patch in negation directions, or
-// takings may end in a half when only whole patches are left.
+// A scale's slack isn't enough to answer them. Two scales may pull a patch in opposite directions,
+// or takings may end in a half when only whole patches are left.
 import ./beach { Count }
-import ./scale { Range, Scale, Weight, heaviest, is_within, weigh_the_same, weighed }
+import ./scale { Range, Scale, Weight, heaviest, is_within, weighed }
 
 part proofs/filling
 
@@ -101,31 +102,6 @@ fn add_patch(before: Set<Int>, weights: [Weight], ranges: [Range], patch: Int) -
   }
 
   after
-}
-
-// What the earlier patches weigh puts no limit on the next one.
-proof fn any_count_can_follow(
-  weights: [Weight],
-  ranges: [Range],
-  patch: Int,
-  total: Int,
-  count: Count,
-) {
-  require 0 <= patch < ranges.size == weights.size, ranges[patch].has(count)
-  require can_weigh(weights, ranges, patch, total)
-  claim can_weigh(weights, ranges, patch + 1, total + weights[patch] * count)
-
-  prove every crowd: List<Count> {
-    if is_within(crowd, ranges) and weighed(weights, crowd, patch) == total {
-      can_weigh(weights, ranges, patch + 1, total + weights[patch] * count)
-    }
-  } by {
-    spec other: List<Count> =
-      range_list(0, crowd.size).map(i => if i == patch { count } else { crowd[i] })
-    weigh_the_same(weights, crowd, other, patch)
-    prove is_within(other, ranges)
-      and weighed(weights, other, patch + 1) == total + weights[patch] * count
-  }
 }
 
 // What's left of a search: the first few patches, and how much slack each scale still has for them.

@@ -1,5 +1,6 @@
 // Finds the easiest next step from the player's own marks.
 import ./beach { Count }
+import ./lead { has_news, rules_out }
 import ./marks { is_solved }
 import ./mistake { Mistake, find_mistake }
 import ./puzzle { Puzzle }
@@ -72,11 +73,41 @@ pub spec fn Step.is_fullest_by(self, scale: Scale, marks: [Range]) -> Bool {
   }
 }
 
+// Whether the step moves one end of the mark to the nearest number that its row doesn't rule out,
+// and the lower end if that can move.
+pub spec fn Step.is_nearest(self, puzzle: Puzzle, marks: [Range]) -> Bool {
+  if not @helps(puzzle, marks) { return false }
+  (row, mark, range) = (@row, marks[@patch], @range)
+  stops_in_time = if rules_out(puzzle, row, marks, @patch, mark.low) {
+    range.high == mark.high and not rules_out(puzzle, row, marks, @patch, range.low)
+  } else {
+    range.low == mark.low and not rules_out(puzzle, row, marks, @patch, range.high)
+  }
+
+  stops_in_time and every count in 0..5 {
+    if mark.has(count) and not range.has(count) { rules_out(puzzle, row, marks, @patch, count) }
+  }
+}
+
 // Whether the marks and the step's own row are enough to make it: however the marks are filled in,
 // the patch is in the step's range or the row is false.
 pub spec fn Step.follows(self, puzzle: Puzzle, marks: [Range]) -> Bool {
   puzzle.rows.has(@row) and 0 <= @patch < marks.size and every crowd: List<Count> {
     if is_within(crowd, marks) and is_row_true(puzzle, @row, crowd) { @range.has(crowd[@patch]) }
+  }
+}
+
+// A player whose marks are true is never left without a lead, and Hint always takes them to one.
+pub proof fn a_hint_outlines_a_lead(puzzle: Puzzle, marks: [Range]) {
+  require is_within(puzzle.answer, marks), not is_solved(puzzle, marks)
+  claim next_hint(puzzle, marks) is some(:step(_))
+  claim if next_hint(puzzle, marks) is some(hint) {
+    hint.row() is some(row) and puzzle.rows.has(row) and has_news(puzzle, row, marks)
+  }
+
+  // The answer makes the step's row true, so it has no ✗.
+  if next_hint(puzzle, marks) is some(:step(step)) {
+    row_says_its_fact(step.row, puzzle.beach, puzzle.log, puzzle.answer)
   }
 }
 

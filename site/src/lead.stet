@@ -1,11 +1,9 @@
 // Which rows have something to tell a player, with the marks as they stand.
 import ./beach { Count }
-import ./hint { Step, next_hint }
-import ./marks { is_solved }
 import ./puzzle { Puzzle }
 import ./reading { is_row_true, row_verdict }
-import ./row { Row, row_says_its_fact }
-import ./scale { Range, is_within, weigh_the_same }
+import ./row { Row }
+import ./scale { Range, is_within }
 
 part proofs/lead
 
@@ -82,15 +80,4 @@ pub fn is_crossed_with(puzzle: Puzzle, row: Row, marks: [Range], patch: Int, cou
   var trial: List<Range> = marks
   trial[patch] = Range.exactly(count)
   row_verdict(puzzle, row, trial) == :clashes
-}
-
-// A player whose marks are true is never left without a lead, and Hint always takes them to one.
-pub proof fn a_hint_outlines_a_lead(puzzle: Puzzle, marks: [Range]) {
-  require is_within(puzzle.answer, marks), not is_solved(puzzle, marks)
-  claim next_hint(puzzle, marks) is some(:step(_))
-  claim if next_hint(puzzle, marks) is some(hint) {
-    hint.row() is some(row) and puzzle.rows.has(row) and has_news(puzzle, row, marks)
-  }
-
-  if next_hint(puzzle, marks) is some(:step(step)) { a_step_is_news(puzzle, marks, step) }
 }

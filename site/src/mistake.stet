@@ -2,8 +2,10 @@
 import ./beach { Count }
 import ./puzzle { Puzzle }
 import ./reading { is_row_true, row_verdict }
-import ./row { Row, row_says_its_fact }
-import ./scale { Range, is_within, weigh_the_same }
+import ./row { Row }
+import ./scale { Range, is_within }
+
+part proofs/mistake
 
 // The patch's mark is wrong. `row` has a ✗, and is none if no row does.
 pub data Mistake { patch: Int, row: Row? }
@@ -63,23 +65,5 @@ pub spec fn Mistake.is_first(self, puzzle: Puzzle, marks: [Range]) -> Bool {
 spec fn is_crossed(puzzle: Puzzle, row: Row, marks: [Range]) -> Bool {
   every crowd: List<Count> {
     if is_within(crowd, marks) { not is_row_true(puzzle, row, crowd) }
-  }
-}
-
-// If every mark in the areas were true, the answer's numbers there would make the row true.
-proof fn a_cross_weighs_a_wrong_mark(puzzle: Puzzle, row: Row, marks: [Range]) {
-  require puzzle.rows.has(row), marks.size == puzzle.answer.size
-  require is_crossed(puzzle, row, marks)
-
-  spec answer = puzzle.answer
-  claim row.scale.weights.size == marks.size
-    and any i in 0..marks.size { row.scale.weights[i] != 0 and not marks[i].has(answer[i]) }
-
-  spec crowd: List<Count> = range_list(0, marks.size)
-    .map(i => if marks[i].has(answer[i]) { answer[i] } else { marks[i].low })
-  row_says_its_fact(row, puzzle.beach, puzzle.log, answer)
-  row_says_its_fact(row, puzzle.beach, puzzle.log, crowd)
-  if every i in 0..marks.size { row.scale.weights[i] == 0 or marks[i].has(answer[i]) } {
-    weigh_the_same(row.scale.weights, answer, crowd, marks.size)
   }
 }

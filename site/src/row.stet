@@ -148,20 +148,6 @@ fn takings_row(beach: Beach, log: [Turn], index: Int, position: Int) -> Row {
   row
 }
 
-// A crowd's weight meets a row just when its fact is true.
-pub proof fn row_says_its_fact(row: Row, beach: Beach, log: [Turn], crowd: List<Count>) {
-  require row.is_faithful(beach, log), crowd.size == beach.patches.size
-  claim 0 <= row.turn < log.size
-    and row.scale.weights.size == crowd.size
-    and row.fact.is_true_of(beach, log[row.turn], crowd) == row.holds_for(crowd)
-
-  spec (turn, weights) = (log[row.turn], row.scale.weights)
-  match row.fact {
-    :declined(stop) => weighs_the_difference(beach, crowd, turn, stop, weights, crowd.size)
-    :takings => weighs_the_sales(beach, crowd, turn, weights, crowd.size)
-  }
-}
-
 // A turn's rows say all that it does, and no more: a crowd satisfies them just when it explains
 // it.
 pub proof fn rows_say_it_all(

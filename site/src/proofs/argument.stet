@@ -12,7 +12,7 @@ import ../scale { Weight, heaviest, weighed }
 // A hint's step takes off just the numbers that its row has no room for. If it has room
 // for them all, it's a lead's step on takings, and takes off one number that would leave a half.
 proof fn a_step_by_totals(puzzle: Puzzle, marks: [Range], step: Step) {
-  require step.is_fullest(puzzle, marks) or is_nearest(step, puzzle, marks)
+  require step.is_fullest(puzzle, marks) or step.is_nearest(puzzle, marks)
 
   spec (row, mark) = (step.row, marks[step.patch])
   spec (weights, is_raised) = (row.scale.weights, step.range.low > mark.low)

@@ -1,5 +1,32 @@
 part of filling
 
+import ../scale { weigh_the_same }
+
+// What the earlier patches weigh puts no limit on the next one.
+proof fn any_count_can_follow(
+  weights: [Weight],
+  ranges: [Range],
+  patch: Int,
+  total: Int,
+  count: Count,
+) {
+  require 0 <= patch < ranges.size == weights.size, ranges[patch].has(count)
+  require can_weigh(weights, ranges, patch, total)
+  claim can_weigh(weights, ranges, patch + 1, total + weights[patch] * count)
+
+  prove every crowd: List<Count> {
+    if is_within(crowd, ranges) and weighed(weights, crowd, patch) == total {
+      can_weigh(weights, ranges, patch + 1, total + weights[patch] * count)
+    }
+  } by {
+    spec other: List<Count> =
+      range_list(0, crowd.size).map(i => if i == patch { count } else { crowd[i] })
+    weigh_the_same(weights, crowd, other, patch)
+    prove is_within(other, ranges)
+      and weighed(weights, other, patch + 1) == total + weights[patch] * count
+  }
+}
+
 // The least that the first `count` patches can weigh.
 pub spec fn lightest(weights: [Weight], ranges: [Range], count: Int) -> Int {
   require 0 <= count <= ranges.size == weights.size

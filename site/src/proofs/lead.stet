@@ -1,5 +1,8 @@
 part of lead
 
+import ../row { row_says_its_fact }
+import ../scale { weigh_the_same }
+
 // A row that can be true rules nothing out if it has a ✓, or for a patch that it doesn't weigh, or
 // that has just one number left.
 proof fn leaves_alone(puzzle: Puzzle, row: Row, marks: [Range], patch: Int, count: Count) {
@@ -27,12 +30,4 @@ proof fn leaves_alone(puzzle: Puzzle, row: Row, marks: [Range], patch: Int, coun
       weigh_the_same(row.scale.weights, crowd, other, crowd.size)
     }
   }
-}
-
-// The answer makes a step's row true, and the step takes a number off one end of a mark.
-proof fn a_step_is_news(puzzle: Puzzle, marks: [Range], step: Step) {
-  require is_within(puzzle.answer, marks), step.helps(puzzle, marks), step.follows(puzzle, marks)
-  claim has_news(puzzle, step.row, marks)
-
-  row_says_its_fact(step.row, puzzle.beach, puzzle.log, puzzle.answer)
 }

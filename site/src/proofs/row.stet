@@ -3,6 +3,20 @@ part of row
 import ../filling { all_hold }
 import ../scale { known_weight }
 
+// A crowd's weight meets a row just when its fact is true.
+pub proof fn row_says_its_fact(row: Row, beach: Beach, log: [Turn], crowd: List<Count>) {
+  require row.is_faithful(beach, log), crowd.size == beach.patches.size
+  claim 0 <= row.turn < log.size
+    and row.scale.weights.size == crowd.size
+    and row.fact.is_true_of(beach, log[row.turn], crowd) == row.holds_for(crowd)
+
+  spec (turn, weights) = (log[row.turn], row.scale.weights)
+  match row.fact {
+    :declined(stop) => weighs_the_difference(beach, crowd, turn, stop, weights, crowd.size)
+    :takings => weighs_the_sales(beach, crowd, turn, weights, crowd.size)
+  }
+}
+
 // A comparison's weight is the sales at the chosen stop, less those at the declined one.
 proof fn weighs_the_difference(
   beach: Beach,
