@@ -123,11 +123,7 @@ fn open_steps(puzzle: Puzzle, marks: [Range]) -> List<Step> {
   }
 
   var steps = List<Step>()
-  for position, row in puzzle.rows {
-    invariant if steps.is_empty() {
-      every i in 0..position { puzzle.rows[i].is_spent(marks) }
-    }
-
+  for row in puzzle.rows {
     for bound in row.bounds() { steps.append(steps_from(puzzle, marks, row, bound)) }
   }
 

@@ -125,11 +125,7 @@ proof fn ends_by_areas(puzzle: Puzzle, row: Row, marks: [Range]) {
 
   heaviest_by_areas(weights, weights, 1, marks, size)
   heaviest_by_areas(row.scale.opposite().weights, weights, -1, marks, size)
-  lightest_by_areas(weights, marks, size)
-  if row.fact == :takings {
-    nothing_is_blue(weights, emptiest(marks), size)
-    nothing_is_blue(weights, fullest(marks), size)
-  }
+  if row.fact == :takings { nothing_is_blue(weights, emptiest(marks), size) }
 }
 
 // A scale weighs its orange area against its blue one.
@@ -247,16 +243,6 @@ proof fn rest_ends_are_apart(weights: [Weight], marks: [Range], patch: Int) {
     range_list(0, marks.size).map(i => if i == patch { Range.exactly(0) } else { marks[i] })
   one_range_differs(weights, marks, trial, patch, marks.size)
   ends_are_apart(weights, trial, marks.size)
-}
-
-// A row is at its lightest when orange is emptiest, and blue is fullest.
-proof fn lightest_by_areas(weights: [Weight], marks: [Range], count: Int) {
-  require 0 <= count <= marks.size == weights.size
-  claim lightest(weights, marks, count)
-    == comes_to(weights, :orange, emptiest(marks), count)
-      - comes_to(weights, :blue, fullest(marks), count)
-
-  if count > 0 { lightest_by_areas(weights, marks, count - 1) }
 }
 
 // With no other half open, the rest of orange ends in a half for every crowd, or for none.

@@ -62,6 +62,7 @@ pub proof fn bounds_say_it_all(row: Row, crowd: List<Count>) {
   claim all_hold(row.bounds(), crowd) == row.holds_for(crowd)
   claim row.is_spent(all_known(crowd)) == row.holds_for(crowd)
 
+  // Each bound is spent on a known crowd just when that crowd satisfies it.
   known_weight(row.scale.weights, crowd, crowd.size)
   if row.fact == :takings {
     known_weight(row.scale.opposite().weights, crowd, crowd.size)
