@@ -13,7 +13,7 @@ type Control = replay | previous | next
 
 pub view TurnCard(play: session, anchor: steadier) {
   <section id="turn-card" class="turn-card" aria-label="This turn">
-    <Face play={play} position={play.row.turn}>
+    <Face play={play} index={play.row.turn}>
       for control in Control.all {
         <ControlButton play={play} anchor={anchor} control={control}/>
       }
@@ -56,19 +56,19 @@ view ControlButton(play: session, anchor: steadier, control: Control) {
 // The cards of the other turns, which take up room and show nothing. Laid under the one on show,
 // they make its place as tall as the tallest.
 pub view UnseenCards(play: session) {
-  for position in 0..play.puzzle.log.size {
-    if position == play.row.turn { continue }
+  for index in 0..play.puzzle.log.size {
+    if index == play.row.turn { continue }
     <div class="unseen">
-      <Face play={play} position={position}>
+      <Face play={play} index={index}>
         for _ in Control.all { <span class="button icon"></span> }
       </Face>
     </div>
   }
 }
 
-// The children are the buttons beside the title.
-view Face(play: session, position: Int, children: view()) {
-  turn = play.puzzle.log[position]
+// `index` is a turn's place in the log. The children are the buttons beside the title.
+view Face(play: session, index: Int, children: view()) {
+  turn = play.puzzle.log[index]
 
   <header>
     <hgroup>
@@ -78,7 +78,7 @@ view Face(play: session, position: Int, children: view()) {
     children()
   </header>
   for row in play.puzzle.rows {
-    if row.turn == position {
+    if row.turn == index {
       <CardRow play={play} row={row}/>
     }
   }
