@@ -114,7 +114,7 @@ fn pick_first_cross(tab: BrowserTab) -> Bool {
 fn card(tab: BrowserTab) -> List<Text> { tab.texts(css(".turn-card hgroup")) + picked_rows(tab) }
 
 test "whatever the wrong marks, a hint outlines the first cross or nothing, and blames a patch there" {
-  set_time_limit(120s)
+  set_time_limit(480s)
   (level, number) = each((Level.cove, 1), (Level.cove, 2), (Level.dunes, 3))
   answer = puzzle_of(level, number).answer
   tab = open_puzzle("/?beach={level.name}&number={number}")

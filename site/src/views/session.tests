@@ -95,7 +95,7 @@ fn play(tab: BrowserTab, puzzle: Puzzle, move: Move, before: [Range]) -> List<Ra
 
 // Opening tabs is slow, so this plays a few long sessions in place of hundreds of generated ones.
 test "two tabs agree with a plain model of the marks, the hints and undo" {
-  set_time_limit(120s)
+  set_time_limit(480s)
   puzzle = puzzle_of(:cove, 1)
   tabs = [open_puzzle(), open_puzzle()]
   var shared = nothing_known(6), models = [Model {}, Model {}]

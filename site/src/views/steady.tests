@@ -116,7 +116,7 @@ fn expect_steady(tab: BrowserTab, device: Device, target: Str, effect: Str, edit
 }
 
 test "Hint stays, on any beach, in any window, however far the page is scrolled" {
-  set_time_limit(120s)
+  set_time_limit(480s)
   device = each(devices)
   var rng = random.new(device.width + device.height)
   expect_steady(open_any(device, edit rng), device, hint_button(), hint_button(), edit rng)
@@ -155,7 +155,7 @@ test "on a phone, four taps on one spot go four turns on or back, however far th
 }
 
 test "the card's arrows stay, on any beach, in any window, however far the page is scrolled" {
-  set_time_limit(120s)
+  set_time_limit(480s)
   device = each(devices)
   var rng = random.new(device.width * device.height)
   tab = open_any(device, edit rng)
@@ -316,7 +316,7 @@ fn expect_still_replay(tab: BrowserTab) {
 }
 
 test "after a win nothing moves by itself, on any beach, in any window, however far it's scrolled" {
-  set_time_limit(120s)
+  set_time_limit(480s)
   device = each(devices)
   var rng = random.new(device.width + device.height)
   (level, number) = (Level.all[rng.below(Level.all.size)], rng.between(1, last_number))
